@@ -1,6 +1,9 @@
 // Values that the rules' tests share.
 import time { Date }
+import ./job { Job }
+import ./machine { Machine }
 import ./shift { Shift, WallTime }
+import ./tooling { Pocket, ToolId }
 
 // January 4, 2027 is a Monday.
 pub fn january(day: Int) -> Date { Date.of(2027, 1, day) else panic("January has that day") }
@@ -10,3 +13,16 @@ pub fn on_january(day: Int, hour: Int, minute: Int = 0) -> WallTime {
 }
 
 pub const seven_to_three = Shift { opens: 7 * 60, closes: 15 * 60, week: :weekdays }
+
+pub const monday_morning = seven_to_three.work_minute(on_january(4, 7))
+
+pub fn job_with(id: Int, tools: [ToolId], hours: Int = 1, due: Int = 29) -> Job {
+  Job { id, name: "Job {id}", run_minutes: hours * 60, due: january(due), tools: tools.list() }
+}
+
+// A machine on which a swap takes ten minutes.
+pub fn mill_with(pockets: [Pocket], queue: [Job]) -> Machine {
+  var mill = Machine(100, "Mill", 10, pockets)
+  for rank, job in queue { mill.insert(rank, job) }
+  mill
+}

@@ -1,4 +1,5 @@
 // Decides which tools a machine gives up to make room for the next job's.
+import json { Json }
 
 pub type ToolId = Int
 
@@ -7,6 +8,8 @@ pub type Pocket = ToolId?
 
 // One line of a load-and-remove list. `removed` is none if the pocket was empty.
 pub data Swap { pocket: Size, removed: ToolId?, loaded: ToolId }
+
+pub Swap is Json
 
 // Whether no tool is in two pockets.
 pub fn has_no_repeats(pockets: [Pocket]) -> Bool {

@@ -1,0 +1,103 @@
+// A machine, with the tools that are in it now and its queue of jobs.
+import json { Json }
+import ./job { Job, JobId, Minutes }
+import ./shift { WallTime }
+import ./tooling { Pocket, Swap, ToolId }
+
+pub type MachineId = Int
+
+pub type Refusal =
+  | too_many_tools(job: Text, tools: Int, pockets: Int)
+  | tool_in_two_pockets
+  | tool_is_cutting(job: Text)
+
+// The job that's on the machine, and the swaps that it began with.
+pub data Running { job: Job, since: WallTime, swaps: List<Swap> }
+
+pub Running is Json
+
+pub type Machine {
+  pub readonly id: MachineId,
+  pub name: Text,
+  // How long it takes to put one tool in a pocket and touch it off.
+  pub swap_minutes: Minutes,
+  pub readonly pockets: List<Pocket> = [],
+  pub readonly running: Running? = none,
+  pub readonly queue: List<Job> = [],
+}
+  claim tooling.has_no_repeats(@pockets)
+  claim every job in @queue { job.tools.size <= @pockets.size }
+  claim if @running is some(running) {
+    every tool in running.job.tools { @pockets.has(tool) }
+  }
+
+pub Machine is Json
+
+pub fn Machine.new(id: MachineId, name: Str, swap_minutes: Minutes, pockets: [Pocket]) -> Machine {
+  var machine = Machine { id, name, swap_minutes }
+  machine.set_pockets(pockets)
+  machine
+}
+
+pub fn Machine.fits(self, job: Job) -> Bool { job.tools.size <= @pockets.size }
+
+// The tools of each job in the queue.
+pub fn Machine.needs(self) -> List<List<ToolId>> { @queue.map(job => job.tools) }
+
+// The running job, if there is one, and then the queue.
+pub fn Machine.jobs(self) -> List<Job> {
+  if @running is some(running) { [running.job] + @queue } else { @queue }
+}
+
+// Records what's really in the machine, and with that how many pockets it has.
+pub fn Machine.set_pockets(edit self, pockets: [Pocket]) {
+  claim if fails { identical(self, old self) } else { @pockets == pockets }
+
+  if not tooling.has_no_repeats(pockets) { fail Refusal.tool_in_two_pockets }
+  if @queue.first_where(job => job.tools.size > pockets.size) is some(job) {
+    fail Refusal.too_many_tools(job.name, job.tools.size, pockets.size)
+  }
+
+  if @running is some(running) and not running.job.tools.all(tool => pockets.has(tool)) {
+    fail Refusal.tool_is_cutting(running.job.name)
+  }
+
+  @pockets = pockets.list()
+}
+
+// Puts a job in the queue behind `rank` others, or last if there aren't that many.
+pub fn Machine.insert(edit self, rank: Size, job: Job) {
+  claim succeeds == (job.tools.size <= @pockets.size)
+  claim if fails { identical(self, old self) }
+
+  if not @fits(job) {
+    fail Refusal.too_many_tools(job.name, job.tools.size, @pockets.size)
+  }
+
+  @queue.insert(min(rank, @queue.size), job)
+}
+
+// Takes a job off the machine, whether it's queued or running. Its tools stay where they are.
+pub fn Machine.remove(edit self, id: JobId) {
+  @queue.retain(job => job.id != id)
+  if @running is some(running) and running.job.id == id { @running = none }
+}
+
+// Makes the swaps for the first job in the queue and starts it, unless the machine is busy.
+pub fn Machine.start_next(edit self, now: WallTime) {
+  claim if old @running is none and old @queue.size > 0 {
+    tooling.is_right_setup(old @pockets, @pockets, old @needs())
+      and @queue == (old @queue)[1..]
+      and @running is some(running)
+      and running.job == (old @queue)[0]
+      and tooling.lists_the_changes(running.swaps, old @pockets, @pockets)
+  } else {
+    identical(self, old self)
+  }
+
+  if @running is not none or @queue.is_empty() { return }
+  pockets = tooling.set_up(@pockets, @needs())
+  swaps = tooling.swaps_between(@pockets, pockets)
+  @pockets = pockets
+  @running = Running { job: @queue.remove(0), since: now, swaps }
+}

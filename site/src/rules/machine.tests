@@ -1,0 +1,28 @@
+import ./samples { job_with, mill_with, on_january }
+
+test "a job can use every pocket, and no more" {
+  var mill = mill_with([none, none], [job_with(1, [1, 2])])
+  expect mill.insert(0, job_with(2, [1, 2, 3])) fails :too_many_tools("Job 2", 3, 2)
+  expect mill.set_pockets([1]) fails :too_many_tools("Job 1", 2, 1)
+  expect mill.set_pockets([1, 1]) fails :tool_in_two_pockets
+}
+
+test "starting a job loads its tools, which stay in until it's done" {
+  var mill = mill_with([1, 2], [job_with(1, [3]), job_with(2, [1])])
+  mill.start_next(on_january(4, 7))
+  expect mill.pockets == [1, 3]
+  expect mill.set_pockets([1, 2]) fails :tool_is_cutting("Job 1")
+
+  mill.start_next(on_january(4, 8))
+  expect mill.queue.size == 1
+
+  mill.remove(1)
+  expect mill.running is none and mill.pockets == [1, 3]
+}
+
+test "a saved machine that breaks the rules isn't loaded" {
+  saved = json.encode(mill_with([1, 2], [job_with(1, [3, 4])]))
+  expect json.try_decode<Machine>(saved) is not none
+  expect json.try_decode<Machine>(saved.replace("[1,2]", "[1,1]")) is none
+  expect json.try_decode<Machine>(saved.replace("[3,4]", "[3,4,5]")) is none
+}

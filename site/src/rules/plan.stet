@@ -1,0 +1,105 @@
+// Works out the swaps, the setup time and the finish of each job in a machine's queue.
+import ./job { Job }
+import ./machine { Machine }
+import ./shift { Shift, WorkMinute }
+import ./tooling { Pocket, Swap }
+
+// One job's turn on a machine. `pockets` is what the machine holds while the job runs.
+pub data Turn {
+  job: Job,
+  swaps: List<Swap>,
+  pockets: List<Pocket>,
+  start: WorkMinute,
+  setup_minutes: Int,
+  finish: WorkMinute,
+  deadline: WorkMinute,
+}
+
+pub fn Turn.is_late(self) -> Bool { @finish > @deadline }
+
+pub fn count_swaps(turns: [Turn]) -> Int { turns.sum(turn => turn.swaps.size) }
+
+// A running job that takes longer than it should holds up the queue until it's marked as done.
+pub fn running_turn(machine: Machine, shift: Shift, now: WorkMinute) -> Turn? {
+  running = try machine.running
+  start = shift.work_minute(running.since)
+  turn = timed_turn(machine, shift, running.job, running.swaps, machine.pockets, start)
+  Turn { ..turn, finish: max(turn.finish, now) }
+}
+
+pub fn free_from(machine: Machine, shift: Shift, now: WorkMinute) -> WorkMinute {
+  running_turn(machine, shift, now)?.finish else now
+}
+
+pub fn plan_queue(machine: Machine, shift: Shift, now: WorkMinute) -> List<Turn> {
+  claim result.size == machine.queue.size
+  claim every at in 0..result.size { is_set_up_right(machine, result, at) }
+  claim every at in 0..result.size { is_timed_right(machine, shift, now, result, at) }
+
+  // Every job starts with all its tools loaded, and the machine never holds more than its capacity.
+  claim every turn in result {
+    every tool in turn.job.tools { turn.pockets.has(tool) }
+  }
+
+  claim every turn in result { turn.pockets.size == machine.pockets.size }
+
+  needs = machine.needs()
+  first_start = free_from(machine, shift, now)
+  var turns = List<Turn>()
+  for rank, job in machine.queue {
+    invariant turns.size == rank
+    invariant every turn in turns {
+      turn.pockets.size == machine.pockets.size and tooling.are_distinct(turn.pockets)
+    }
+
+    invariant every at in 0..rank { is_set_up_right(machine, turns, at) }
+    invariant every at in 0..rank { is_timed_right(machine, shift, now, turns, at) }
+
+    before = if rank == 0 { machine.pockets } else { turns[rank - 1].pockets }
+    start = if rank == 0 { first_start } else { turns[rank - 1].finish }
+    pockets = tooling.set_up(before, needs[rank..])
+    turns.push(
+      timed_turn(machine, shift, job, tooling.swaps_between(before, pockets), pockets, start)
+    )
+  }
+
+  turns
+}
+
+fn timed_turn(
+  machine: Machine,
+  shift: Shift,
+  job: Job,
+  take swaps: List<Swap>,
+  take pockets: List<Pocket>,
+  start: WorkMinute,
+) -> Turn {
+  setup_minutes = swaps.size * machine.swap_minutes + job.fixture_minutes
+  finish = start + setup_minutes + job.run_minutes
+  Turn { job, swaps, pockets, start, setup_minutes, finish, deadline: shift.deadline(job.due) }
+}
+
+spec fn is_set_up_right(machine: Machine, turns: [Turn], at: Int) -> Bool {
+  require 0 <= at < turns.size <= machine.queue.size
+
+  before = if at == 0 { machine.pockets } else { turns[at - 1].pockets }
+  turns[at].job == machine.queue[at]
+    and tooling.is_right_setup(before, turns[at].pockets, machine.queue.map(job => job.tools)[at..])
+    and tooling.lists_the_changes(turns[at].swaps, before, turns[at].pockets)
+}
+
+spec fn is_timed_right(
+  machine: Machine,
+  shift: Shift,
+  now: WorkMinute,
+  turns: [Turn],
+  at: Int,
+) -> Bool {
+  require 0 <= at < turns.size
+
+  turn = turns[at]
+  turn.start == (if at == 0 { free_from(machine, shift, now) } else { turns[at - 1].finish })
+    and turn.setup_minutes == turn.swaps.size * machine.swap_minutes + turn.job.fixture_minutes
+    and turn.finish == turn.start + turn.setup_minutes + turn.job.run_minutes
+    and turn.deadline == shift.deadline(turn.job.due)
+}
