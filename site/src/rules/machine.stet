@@ -83,6 +83,17 @@ pub fn Machine.remove(edit self, id: JobId) {
   if @running is some(running) and running.job.id == id { @running = none }
 }
 
+// The same machine, with the job at rank `from` moved to rank `to`.
+pub fn Machine.reordered(take self, from: Size, to: Size) -> Machine {
+  require from < @queue.size and to < @queue.size
+  claim identical(result, Machine { ..old self, queue: result.queue })
+  claim is_permutation(result.queue, old @queue) and result.queue[to] == (old @queue)[from]
+
+  job = @queue.remove(from)
+  @queue.insert(to, job)
+  self
+}
+
 // Makes the swaps for the first job in the queue and starts it, unless the machine is busy.
 pub fn Machine.start_next(edit self, now: WallTime) {
   claim if old @running is none and old @queue.size > 0 {
