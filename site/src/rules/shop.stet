@@ -1,0 +1,149 @@
+// Everything that the page saves, and the changes that can be made to it.
+import json { Json }
+import ./job { Job, JobId, Minutes }
+import ./machine { Machine, MachineId }
+import ./shift { Shift, WallTime }
+import ./tool { Tool }
+import ./tooling { Pocket, ToolId }
+
+pub type Dollars = Int where 0 <= it <= 100_000, "Enter whole dollars, up to 100000."
+
+pub type CribRefusal = number_is_taken(Tool) | tool_is_in_use(Tool)
+
+pub data Shop {
+  tools: List<Tool>,
+  machines: List<Machine>,
+  // The jobs that have no machine yet.
+  waiting: List<Job> = [],
+  shift: Shift = Shift { opens: 6 * 60, closes: 14 * 60 + 30, week: :weekdays },
+  hourly_rate: Dollars = 95,
+  // Tools, machines and jobs all take their ids from this.
+  next_id: Int = 1,
+}
+
+pub Shop is Json
+
+pub fn Shop.empty() -> Shop { Shop { tools: [], machines: [] } }
+
+pub fn Shop.new_id(edit self) -> Int {
+  @next_id += 1
+  @next_id - 1
+}
+
+pub fn Shop.jobs(self) -> List<Job> { @machines.flat_map(machine => machine.jobs()) + @waiting }
+
+pub fn Shop.job(self, id: JobId) -> Job? { @jobs().first_where(job => job.id == id) }
+
+pub fn Shop.machine(self, id: MachineId) -> edit Machine? {
+  @machines.first_where(machine => machine.id == id)
+}
+
+pub fn Shop.tool(self, id: ToolId) -> read Tool? { @tools.first_where(tool => tool.id == id) }
+
+// The machine that has this job, queued or running.
+pub fn Shop.home_of(self, id: JobId) -> MachineId? {
+  @machines.first_where(machine => machine.jobs().any(job => job.id == id))?.id
+}
+
+// What this much machine time is worth, to the nearest dollar.
+pub fn Shop.dollars_for(self, minutes: Int) -> Int { (minutes * @hourly_rate + 30).floor_div(60) }
+
+// Puts a job behind `rank` others on a machine, or among the waiting jobs if there's no such
+// machine. It replaces any job with the same id.
+pub fn Shop.place_job(edit self, job: Job, on: MachineId?, rank: Size) {
+  claim if fails { identical(self, old self) }
+
+  var changed = self
+  changed.remove_job(job.id)
+  if on is some(id) and edit changed.machine(id) is some(machine) {
+    machine.insert(rank, job)
+  } else {
+    changed.waiting.insert(min(rank, changed.waiting.size), job)
+  }
+
+  self = changed
+}
+
+// A job that stays where it was keeps its rank, and any other goes last.
+pub fn Shop.save_job(edit self, job: Job, on: MachineId?) {
+  list = if on is some(id) and @machine(id) is some(machine) { machine.queue } else { @waiting }
+  rank = list.find_where(other => other.id == job.id) else list.size
+  @place_job(job, on, rank)
+}
+
+pub fn Shop.remove_job(edit self, id: JobId) {
+  @waiting.retain(job => job.id != id)
+  for edit machine in @machines { machine.remove(id) }
+}
+
+pub fn Shop.start_next(edit self, on: MachineId, now: WallTime) {
+  if edit @machine(on) is some(machine) { machine.start_next(now) }
+}
+
+pub fn Shop.save_machine(
+  edit self,
+  id: MachineId,
+  name: Str,
+  swap_minutes: Minutes,
+  pockets: [Pocket],
+) {
+  if edit @machine(id) is some(machine) {
+    machine.set_pockets(pockets)
+    machine.name = name
+    machine.swap_minutes = swap_minutes
+  } else {
+    @machines.push(Machine(id, name, swap_minutes, pockets))
+  }
+}
+
+// The machine's jobs wait for another.
+pub fn Shop.remove_machine(edit self, id: MachineId) {
+  at = @machines.find_where(machine => machine.id == id) else return
+  @waiting.append(@machines.remove(at).jobs())
+}
+
+pub fn Shop.save_tool(edit self, tool: Tool) {
+  if @tools.first_where(it => it.number == tool.number and it.id != tool.id) is some(other) {
+    fail CribRefusal.number_is_taken(other)
+  }
+
+  @tools.retain(other => other.id != tool.id)
+  @tools.push(tool)
+  @tools.sort_by(it => it.number)
+}
+
+pub fn Shop.remove_tool(edit self, tool: Tool) {
+  if @tools_in_use().has(tool.id) { fail CribRefusal.tool_is_in_use(tool) }
+  @tools.retain(other => other.id != tool.id)
+}
+
+// Those that a job needs, a machine holds, or a running job's setup sheet says to remove.
+fn Shop.tools_in_use(self) -> Set<ToolId> {
+  var used = Set.of(@jobs().flat_map(job => job.tools))
+  for machine in @machines {
+    used.extend(machine.pockets.filter_map(pocket => pocket))
+    if machine.running is some(running) {
+      used.extend(running.swaps.filter_map(swap => swap.removed))
+    }
+  }
+
+  used
+}
+
+// Whether ids and tool numbers are unique, and every tool that's mentioned is in the crib.
+pub fn Shop.is_consistent(self) -> Bool {
+  jobs = @jobs()
+  ids = @tools.map(it => it.id) + @machines.map(it => it.id) + jobs.map(it => it.id)
+  are_unique(ids)
+    and ids.all(id => id < @next_id)
+    and are_unique(@tools.map(tool => Int(tool.number)))
+    and jobs.all(job => are_unique(job.tools))
+    and @tools_in_use().all(id => @tool(id) is not none)
+}
+
+fn are_unique(numbers: [Int]) -> Bool { Set.of(numbers).size == numbers.size }
+
+pub fn Shop.read(text: Str) -> Shop? {
+  shop = try json.try_decode<Shop>(text)
+  if shop.is_consistent() { shop } else { none }
+}
