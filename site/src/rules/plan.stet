@@ -19,15 +19,30 @@ pub fn Turn.is_late(self) -> Bool { @finish > @deadline }
 
 pub fn count_swaps(turns: [Turn]) -> Int { turns.sum(turn => turn.swaps.size) }
 
+// All that a machine has ahead of it.
+pub data Plan { machine: Machine, running: Turn?, queued: List<Turn> }
+
+pub fn Plan.new(machine: Machine, shift: Shift, now: WorkMinute) -> Plan {
+  Plan {
+    machine,
+    running: running_turn(machine, shift, now),
+    queued: plan_queue(machine, shift, now),
+  }
+}
+
+pub fn Plan.turns(self) -> List<Turn> {
+  if @running is some(turn) { [turn] + @queued } else { @queued }
+}
+
 // A running job that takes longer than it should holds up the queue until it's marked as done.
-pub fn running_turn(machine: Machine, shift: Shift, now: WorkMinute) -> Turn? {
+fn running_turn(machine: Machine, shift: Shift, now: WorkMinute) -> Turn? {
   running = try machine.running
   start = shift.work_minute(running.since)
   turn = timed_turn(machine, shift, running.job, running.swaps, machine.pockets, start)
   Turn { ..turn, finish: max(turn.finish, now) }
 }
 
-pub fn free_from(machine: Machine, shift: Shift, now: WorkMinute) -> WorkMinute {
+fn free_from(machine: Machine, shift: Shift, now: WorkMinute) -> WorkMinute {
   running_turn(machine, shift, now)?.finish else now
 }
 

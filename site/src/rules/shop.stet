@@ -2,7 +2,8 @@
 import json { Json }
 import ./job { Job, JobId, Minutes }
 import ./machine { Machine, MachineId }
-import ./shift { Shift, WallTime }
+import ./plan { Plan }
+import ./shift { Shift, WallTime, WorkMinute }
 import ./tool { Tool }
 import ./tooling { Pocket, ToolId }
 
@@ -43,6 +44,10 @@ pub fn Shop.tool(self, id: ToolId) -> read Tool? { @tools.first_where(tool => to
 // The machine that has this job, queued or running.
 pub fn Shop.home_of(self, id: JobId) -> MachineId? {
   @machines.first_where(machine => machine.jobs().any(job => job.id == id))?.id
+}
+
+pub fn Shop.plans(self, now: WorkMinute) -> List<Plan> {
+  @machines.map(machine => Plan(machine, @shift, now))
 }
 
 // What this much machine time is worth, to the nearest dollar.

@@ -1,0 +1,51 @@
+// The shop as it's saved in the browser, its plans, and the history for Undo.
+import storage
+import extra/undo
+import ./clock
+import ./rules/example { example_shop }
+import ./rules/plan { Plan }
+import ./rules/shop { Shop }
+
+var example = example_shop(clock.read())
+
+live store = storage.slot(
+  "shop",
+  @example,
+  from_text: Shop.read,
+  area: :unsent,
+  on.outside_change: @history.clear(),
+)
+
+var history = undo.History<Shop>.new(max_steps: 200)
+
+pub live shop = @store.value
+pub live is_unreadable = @store.is_unreadable
+pub live now = @shop.shift.work_minute(clock.now)
+pub live plans = @shop.plans(@now)
+pub live can_undo = @history.can_undo()
+pub live can_redo = @history.can_redo()
+
+// Saves a change as one step of Undo. If the change fails, nothing is saved.
+pub fn change<E>(make_change: fn(edit Shop) fails E) {
+  @store.read_again()
+  var changed = copy @shop
+  make_change(edit changed)
+  if changed == @shop { return }
+
+  // A shop that contradicts itself wouldn't load again, and all the work in it would be lost.
+  if not changed.is_consistent() { panic("this change would damage the shop") }
+  @history.record(@shop)
+  @store.set(changed)
+}
+
+pub fn undo_change() {
+  @store.read_again()
+  var restored = copy @shop
+  if @history.undo(edit restored) { @store.set(restored) }
+}
+
+pub fn redo_change() {
+  @store.read_again()
+  var restored = copy @shop
+  if @history.redo(edit restored) { @store.set(restored) }
+}

@@ -1,0 +1,56 @@
+// A shop that's small enough to plan by hand, for the page tests. Their clock starts at 9:00 on
+// Monday, March 1, 2027. The shop is open from 7:00 to 3:00, and an hour is worth $120.
+//
+// The mill has three pockets, which hold T1, T2 and nothing, and a swap takes 10 minutes.
+//
+//     Job      Tools   Swaps                    Setup   Run   Finishes    Due
+//     Arm      1 2     none                     15m     1h    Mon 10:15   Mon
+//     Base     3 4 5   1 to 4, 2 to 5, load 3   30m     2h    Mon 12:45   Tue
+//     Clamp    1 2     4 to 1, 5 to 2           20m     3h    Tue 8:05    Mon, so it's late
+//
+// The lathe has two empty pockets and no jobs, and a swap takes 5 minutes. Dowel is waiting. It
+// needs T5 and T6, runs for an hour and is due on Monday.
+import json
+import test_tabs { BrowserTab, css, open_tab }
+import time { Date }
+import ./rules/job { Job }
+import ./rules/machine { Machine }
+import ./rules/samples { seven_to_three }
+import ./rules/shop { Shop }
+import ./rules/tool { Tool }
+
+// A tool's id differs from its number, so that showing one for the other is noticed.
+fn tool_id(number: Int) -> Int { number + 50 }
+
+fn part(id: Int, name: Str, tools: [Int], hours: Int, due: Int) -> Job {
+  date = Date.of(2027, 3, due) else panic("March has that day")
+  Job { id, name, run_minutes: hours * 60, due: date, tools: tools.map(tool_id) }
+}
+
+pub fn small_shop() -> Shop {
+  names = ["Face mill", "End mill", "Spot drill", "Drill", "Tap", "Reamer", "Ball mill"]
+  var mill = Machine(1, "Mill", 10, [tool_id(1), tool_id(2), none])
+  mill.insert(0, Job { ..part(11, "Arm", [1, 2], 1, 1), fixture_minutes: 15 })
+  mill.insert(1, part(12, "Base", [3, 4, 5], 2, 2))
+  mill.insert(2, part(13, "Clamp", [1, 2], 3, 1))
+  Shop {
+    tools: List.filled_by(7, at => Tool { id: tool_id(at + 1), number: at + 1, name: names[at] }),
+    machines: [mill, Machine(2, "Lathe", 5, [none, none])],
+    waiting: [part(14, "Dowel", [5, 6], 1, 1)],
+    shift: seven_to_three,
+    hourly_rate: 120,
+    next_id: 100,
+  }
+}
+
+pub fn open_shop() -> BrowserTab {
+  tab = open_tab("/")
+  tab.store(:unsent, "shop", json.encode(small_shop()))
+  tab.reload()
+  tab
+}
+
+// The text of whatever matches `selector` in one of the board's columns.
+pub fn in_lane(tab: BrowserTab, lane: Str, selector: Str = "h3") -> List<Text> {
+  tab.texts(css(".lane[aria-label='{lane}'] {selector}"))
+}

@@ -1,0 +1,57 @@
+import test_tabs { css, open_tab, wait }
+import ../trial { in_lane, open_shop }
+
+with test_tabs
+
+test "each card shows its swaps, its setup and when it finishes" {
+  tab = open_shop()
+  expect in_lane(tab, "Mill") == ["Arm", "Base", "Clamp"]
+  expect in_lane(tab, "Mill", "hgroup p") == ["3 pockets · 5 swaps ahead"]
+  expect in_lane(tab, "Mill", ".tool") == ["T1", "T2", "+T3", "+T4", "+T5", "+T1", "+T2"]
+  expect in_lane(tab, "Mill", ".setup")
+    == ["Setup 15m · 0 swaps", "Setup 30m · 3 swaps", "Setup 20m · 2 swaps"]
+  expect in_lane(tab, "Mill", ".run") == ["Run 1h", "Run 2h", "Run 3h"]
+  expect in_lane(tab, "Mill", ".due") == ["Due Mon Mar 1", "Due Tue Mar 2", "Due Mon Mar 1"]
+  expect in_lane(tab, "Mill", ".finish strong")
+    == ["Mon Mar 1, 10:15 AM", "Mon Mar 1, 12:45 PM", "Tue Mar 2, 8:05 AM"]
+  expect in_lane(tab, "Mill", ".is-late h3") == ["Clamp"]
+}
+
+test "finishes slip while a machine stands idle" {
+  tab = open_shop()
+  wait(20m + 10s)
+  expect in_lane(tab, "Mill", ".finish strong")[0] == "Mon Mar 1, 10:35 AM"
+}
+
+test "a dragged card is planned on its new machine, and is there after a reload" {
+  tab = open_shop()
+  tab.drag(css(".job", showing: "Dowel"), css("[aria-label='Lathe queue']"))
+  wait(1s)
+  tab.reload()
+  expect in_lane(tab, "Lathe", ".finish strong") == ["Mon Mar 1, 10:10 AM"]
+  expect tab.is_visible("No jobs are waiting for a machine.")
+}
+
+test "a machine turns away a job that has too many tools" {
+  tab = open_shop()
+  tab.drag(css(".job", showing: "Base"), css("[aria-label='Lathe queue']"))
+  expect tab.is_visible("Base needs 3 tools at once, and this machine holds only 2.")
+  expect in_lane(tab, "Mill") == ["Arm", "Base", "Clamp"] and tab.is_disabled("Undo")
+}
+
+test "a move can be undone and redone, until another tab changes the shop" {
+  tab = open_shop()
+  tab.press_in("Move Arm", "space")
+  tab.press("down")
+  tab.press("space")
+  tab.click("Undo")
+  expect in_lane(tab, "Mill") == ["Arm", "Base", "Clamp"]
+  tab.click("Redo")
+  expect in_lane(tab, "Mill") == ["Base", "Arm", "Clamp"]
+
+  other = open_tab("/")
+  other.press_in("Move Clamp", "space")
+  other.press("up")
+  other.press("space")
+  expect in_lane(tab, "Mill") == ["Base", "Clamp", "Arm"] and tab.is_disabled("Undo")
+}

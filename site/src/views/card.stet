@@ -1,0 +1,53 @@
+// A job's card on the board.
+import icons { Icon }
+import ../dates
+import ../rules/job { Job }
+import ../rules/plan { Turn }
+import ../state
+import ../words
+
+// A job that has no machine yet has no `rank` and no `turn`.
+pub view JobCard(job: Job, rank: Int? = none, turn: Turn? = none) {
+  <article class="job" class.is-late={turn?.is_late() else false} class.is-rush={job.is_rush}>
+    <header>
+      if rank is some(ahead) { <span class="rank">"{ahead + 1}"</span> }
+      <h3>{job.name}</h3>
+      if job.is_rush {
+        <span class="flag rush"><Icon name={icons.zap}/>"Rush"</span>
+      }
+      if turn is some(planned) and planned.is_late() { <span class="flag late">"Late"</span> }
+    </header>
+    <p class="facts muted">
+      <span class="customer">{job.customer}</span>
+      <span class="due">"Due {dates.day(job.due)}"</span>
+    </p>
+    <ToolChips job={job} turn={turn}/>
+    if turn is some(planned) {
+      <Timing turn={planned}/>
+    } else {
+      <p class="facts">"Run {words.duration(job.run_minutes)}"</p>
+    }
+  </article>
+}
+
+view ToolChips(job: Job, turn: Turn?) {
+  <p class="tools">
+    for tool in state.shop.tools key tool.id {
+      if not job.tools.has(tool.id) { continue }
+      is_new = turn is some(planned) and planned.swaps.any(swap => swap.loaded == tool.id)
+      <span class="tool" class.to-load={is_new} data-tip={tool.name}>
+        if is_new { "+{tool.code()}" } else { {tool.code()} }
+      </span>
+    }
+  </p>
+}
+
+view Timing(turn: Turn) {
+  <p class="facts">
+    <span class="setup">
+      "Setup {words.duration(turn.setup_minutes)} · {words.swaps(turn.swaps.size)}"
+    </span>
+    <span class="run">"Run {words.duration(turn.job.run_minutes)}"</span>
+  </p>
+  <p class="finish">"Finishes " <strong>{dates.finish(turn.finish)}</strong></p>
+}

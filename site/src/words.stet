@@ -1,0 +1,42 @@
+// How the page writes times, amounts and refusals.
+import locale
+import time { Date, TimeOfDay }
+import ./rules/machine { Refusal }
+import ./rules/shift { WallTime, minutes_a_day }
+
+pub fn duration(minutes: Int) -> Text {
+  if minutes < 60 { return "{minutes}m" }
+  if minutes % 60 == 0 { "{minutes / 60}h" } else { "{minutes / 60}h {minutes % 60}m" }
+}
+
+expect [0, 59, 60, 135].map(duration) == ["0m", "59m", "1h", "2h 15m"]
+
+pub fn swaps(count: Int) -> Text { count.with_noun("swap", "swaps") }
+
+pub fn jobs(count: Int) -> Text { count.with_noun("job", "jobs") }
+
+pub fn dollars(amount: Int) -> Text { "${amount.with_commas()}" }
+
+// The year is only given for a date that's far enough off to be mistaken.
+pub fn day(date: Date, today: Date) -> Text {
+  if time.days_between(today, date).abs() > 180 { return locale.date(date) }
+  "{locale.date(date, :short_weekday)} {locale.date(date, :month_and_day)}"
+}
+
+pub fn day_and_time(at: WallTime, today: Date) -> Text {
+  "{day(at.date(), today)}, {time_of_day(at.minute)}"
+}
+
+fn time_of_day(minute: Int) -> Text {
+  if minute == minutes_a_day { return "midnight" }
+  locale.time(TimeOfDay.from_ms_since_midnight(minute * 60_000))
+}
+
+pub fn refusal(reason: Refusal) -> Text {
+  match reason {
+    :too_many_tools(job, tools, pockets) =>
+      "{job} needs {tools} tools at once, and this machine holds only {pockets}."
+    :tool_in_two_pockets => "A tool can only be in one pocket."
+    :tool_is_cutting(job) => "{job} is running, so its tools have to stay in."
+  }
+}
