@@ -7,6 +7,7 @@ import ../rules/shop { Shop }
 import ../state
 import ../words
 import ./card { JobCard }
+import ./suggestions { Suggestions }
 
 live lists = state.shop.machines.map(machine => machine.queue) + [state.shop.waiting]
 live board = sortable.board(@lists, job => job.id, job => job.name, on.move: drop_card(value))
@@ -44,6 +45,7 @@ view MachineColumn(plan: Plan, index: Size) {
         </p>
       </hgroup>
     </header>
+    <Suggestions plan={plan}/>
     <sortable.Column board={@board} index={index} label="{machine.name} queue" class="queue">
       view row(job) {
         rank = plan.queued.find_where(turn => turn.job.id == job.id)

@@ -1,0 +1,25 @@
+import test_tabs { css, wait }
+import ../trial { in_lane, open_shop }
+
+with test_tabs
+
+test "a suggestion saves what it says it will" {
+  tab = open_shop()
+  expect tab.texts(css(".offer strong")) == ["Save 2 swaps, 20m"]
+  expect tab.texts(css(".offer p")) == ["Run Clamp before Base. Gets Clamp out on time."]
+  tab.click("Apply: Run Clamp before Base")
+  expect in_lane(tab, "Mill") == ["Arm", "Clamp", "Base"]
+  expect in_lane(tab, "Mill", "hgroup p") == ["3 pockets · 3 swaps ahead"]
+  expect tab.count(css(".offer")) == 0 and tab.count(css(".job.is-late")) == 0
+}
+
+test "a suggestion is withdrawn once it would make a job late" {
+  // Clamp and then Arm take 4h 15m, so they have to start by 10:45 for Arm to be out by 3:00.
+  tab = open_shop()
+  tab.click("1 other way")
+  wait(105m + 10s)
+  expect tab.is_visible("Apply: Run Clamp before Arm")
+  wait(1m)
+  expect not tab.is_visible("Apply: Run Clamp before Arm")
+  expect tab.is_visible("Apply: Run Clamp before Base")
+}
