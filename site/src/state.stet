@@ -22,6 +22,7 @@ pub live shop = @store.value
 pub live is_unreadable = @store.is_unreadable
 pub live now = @shop.shift.work_minute(clock.now)
 pub live plans = @shop.plans(@now)
+pub live turns = @plans.flat_map(plan => plan.turns())
 pub live can_undo = @history.can_undo()
 pub live can_redo = @history.can_redo()
 

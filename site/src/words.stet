@@ -13,6 +13,14 @@ expect [0, 59, 60, 135].map(duration) == ["0m", "59m", "1h", "2h 15m"]
 
 pub fn swaps(count: Int) -> Text { count.with_noun("swap", "swaps") }
 
+pub fn extra_swaps(count: Int) -> Text { sign(count) + swaps(count.abs()) }
+
+pub fn extra_time(minutes: Int) -> Text { sign(minutes) + duration(minutes.abs()) }
+
+fn sign(number: Int) -> Str {
+  if number < 0 { "−" } else { "+" }
+}
+
 pub fn jobs(count: Int) -> Text { count.with_noun("job", "jobs") }
 
 pub fn dollars(amount: Int) -> Text { "${amount.with_commas()}" }

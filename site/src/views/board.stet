@@ -7,6 +7,7 @@ import ../rules/shop { Shop }
 import ../state
 import ../words
 import ./card { JobCard }
+import ./preview { DropPreview, Outcome }
 import ./suggestions { Suggestions }
 
 live lists = state.shop.machines.map(machine => machine.queue) + [state.shop.waiting]
@@ -24,6 +25,12 @@ fn drop_card(move: sortable.Move<JobId>) {
   }
 }
 
+fn try_move(move: sortable.Move<JobId>) -> Outcome {
+  var shop = copy state.shop
+  make_move(edit shop, move) catch refusal { return :refused(refusal) }
+  :planned(shop.plans(state.now).flat_map(plan => plan.turns()))
+}
+
 pub view Board() {
   <div class="board">
     for index, plan in state.plans key plan.machine.id {
@@ -31,6 +38,9 @@ pub view Board() {
     }
     <WaitingColumn/>
   </div>
+  if @board.planned is some(move) and move.from != move.to {
+    <DropPreview job={move.id} outcome={try_move(move)}/>
+  }
 }
 
 view MachineColumn(plan: Plan, index: Size) {

@@ -55,3 +55,31 @@ test "a move can be undone and redone, until another tab changes the shop" {
   other.press("space")
   expect in_lane(tab, "Mill") == ["Base", "Clamp", "Arm"] and tab.is_disabled("Undo")
 }
+
+test "a card in the air shows what the drop would cost, and Escape drops nothing" {
+  tab = open_shop()
+  tab.press_in("Move Arm", "space")
+  tab.press("down")
+  tab.press("down")
+  expect tab.texts(css(".preview > *")) == [
+    "+0 swaps, +0m setup",
+    "Finishes Tue Mar 2, 8:05 AM (late)",
+    "Makes Arm late",
+    "Gets Clamp out on time",
+  ]
+
+  tab.press("escape")
+  expect in_lane(tab, "Mill") == ["Arm", "Base", "Clamp"] and tab.count(css(".preview")) == 0
+
+  tab.press_in("Move Clamp", "space")
+  tab.press("up")
+  expect tab.texts(css(".preview strong")) == ["−2 swaps, −20m setup"]
+}
+
+test "a card over a machine that's too small says so before it's dropped" {
+  tab = open_shop()
+  tab.press_in("Move Base", "space")
+  tab.press("right")
+  expect tab.texts(css(".preview"))
+    == ["Base needs 3 tools at once, and this machine holds only 2."]
+}
