@@ -4,6 +4,7 @@ import widgets/toasts
 import widgets/tooltips
 import ./state
 import ./views/board { Board }
+import ./views/overview { Overview }
 
 view Page() {
   <div class="app">
@@ -30,7 +31,7 @@ view Page() {
         </button>
       </div>
     </header>
-    <main><Board/></main>
+    <main><Overview/><Board/></main>
     <toasts.ToastList/>
     <tooltips.Tooltips/>
   </div>

@@ -1,0 +1,31 @@
+import test_tabs { BrowserTab, css }
+import ../trial { open_shop }
+
+with test_tabs
+
+test "the totals cover every machine's queue, and leave out the waiting jobs" {
+  tab = open_shop()
+  expect tab.texts(css(".totals dd")) == ["5", "1h 5m", "1 of 3", "$130"]
+  tab.drag(css(".job", showing: "Dowel"), css("[aria-label='Lathe queue']"))
+  expect tab.texts(css(".totals dd")) == ["7", "1h 15m", "1 of 4", "$150"]
+}
+
+// Where each match begins and ends, in minutes along an axis of three eight-hour days.
+fn drawn_minutes(tab: BrowserTab, selector: Str) -> List<(F64, F64)> {
+  days = tab.bounding_box(css(".days"))
+  scale = 1440.0 / days.width
+  tab.bounding_boxes(css(selector)).map(box => {
+    left = box.x - days.x
+    ((left * scale).round(), ((left + box.width) * scale).round())
+  })
+}
+
+test "the timeline draws each job's fixture and run at their times" {
+  tab = open_shop()
+  expect tab.texts(css(".days span")) == ["Mon Mar 1", "Tue Mar 2", "Wed Mar 3"]
+  expect drawn_minutes(tab, ".bar") == [(120.0, 195.0), (195.0, 345.0), (345.0, 545.0)]
+  expect drawn_minutes(tab, ".bar .cutting") == [(135.0, 195.0), (225.0, 345.0), (365.0, 545.0)]
+  expect drawn_minutes(tab, ".bar .fixturing")[0] == (120.0, 135.0)
+  expect tab.attribute(css(".bar.is-late"), "data-tip")
+    == "Clamp: Mon Mar 1, 12:45 PM to Tue Mar 2, 8:05 AM"
+}
