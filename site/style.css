@@ -36,3 +36,9 @@ main { padding: 1rem 1.25rem 4rem }
 .sortable-row:has(.is-rush) { border-color: var(--rush) }
 .sortable-row:has(.is-late) { border-color: var(--late) }
 .sortable-handle { width: 1.5rem; min-width: 0; height: 1.5rem; min-height: 0; padding: 3px 6px; opacity: .6 }
+.job button.icon { width: 1.5rem; min-width: 0; height: 1.5rem; min-height: 0; padding: .3rem }
+
+.form-dialog { width: min(36rem, 100vw - 1rem); max-width: none }
+.form-dialog .delete { margin-inline-end: auto; color: var(--late) }
+.fields { display: grid; grid-auto-flow: column; grid-auto-columns: minmax(0, 1fr); align-items: end; gap: .75rem }
+.tool-picker { --gap: .375rem }

@@ -2,37 +2,49 @@
 import icons { Icon }
 import widgets/toasts
 import widgets/tooltips
+import ./dialogs
+import ./draft { JobDraft }
 import ./state
 import ./views/board { Board }
+import ./views/controls { IconButton }
+import ./views/job_form { JobForm }
 import ./views/overview { Overview }
 
 view Page() {
   <div class="app">
     <header class="top dark">
       <h1><Icon name={icons.refresh_cw}/>"Changeover"</h1>
-      <div class="actions">
-        <button
-          class="ghost icon"
-          aria-label="Undo"
-          data-tip="Undo"
-          disabled={not state.can_undo}
-          on.click={state.undo_change()}
-        >
-          <Icon name={icons.undo_2}/>
-        </button>
-        <button
-          class="ghost icon"
-          aria-label="Redo"
-          data-tip="Redo"
-          disabled={not state.can_redo}
-          on.click={state.redo_change()}
-        >
-          <Icon name={icons.redo_2}/>
-        </button>
-      </div>
+      <Actions/>
     </header>
     <main><Overview/><Board/></main>
+    <OpenDialog/>
     <toasts.ToastList/>
     <tooltips.Tooltips/>
   </div>
+}
+
+view Actions() {
+  <div class="actions">
+    <IconButton
+      label="Undo"
+      icon={icons.undo_2}
+      disabled={not state.can_undo}
+      on.click={state.undo_change()}
+    />
+    <IconButton
+      label="Redo"
+      icon={icons.redo_2}
+      disabled={not state.can_redo}
+      on.click={state.redo_change()}
+    />
+    <button on.click={dialogs.show(:job(JobDraft {}))}><Icon name={icons.plus}/>"Add job"</button>
+  </div>
+}
+
+view OpenDialog() {
+  open = dialogs.open else return
+
+  match open {
+    :job(draft) => <JobForm initial={draft}/>
+  }
 }

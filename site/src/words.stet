@@ -3,6 +3,7 @@ import locale
 import time { Date, TimeOfDay }
 import ./rules/machine { Refusal }
 import ./rules/shift { WallTime, minutes_a_day }
+import ./rules/shop { CribRefusal }
 
 pub fn duration(minutes: Int) -> Text {
   if minutes < 60 { return "{minutes}m" }
@@ -46,5 +47,12 @@ pub fn refusal(reason: Refusal) -> Text {
       "{job} needs {tools} tools at once, and this machine holds only {pockets}."
     :tool_in_two_pockets => "A tool can only be in one pocket."
     :tool_is_cutting(job) => "{job} is running, so its tools have to stay in."
+  }
+}
+
+pub fn crib_refusal(reason: CribRefusal) -> Text {
+  match reason {
+    :number_is_taken(tool) => "{tool.code()} is already the {tool.name}."
+    :tool_is_in_use(tool) => "{tool.label()} can't be deleted while a job or a machine has it."
   }
 }

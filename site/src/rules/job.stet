@@ -7,7 +7,7 @@ pub type JobId = Int
 // That's about five years on one shift, so anything longer is a slip of the finger.
 pub const max_hours = 10_000
 
-pub type Minutes = Int where 0 <= it <= max_hours * 60
+pub type Minutes = Int where 0 <= it <= max_hours * 60, "Enter whole minutes, up to 600000."
 
 pub data Job {
   id: JobId,

@@ -4,7 +4,7 @@ import ./job { Job, JobId, Minutes }
 import ./machine { Machine, MachineId }
 import ./plan { Plan }
 import ./shift { Shift, WallTime, WorkMinute }
-import ./tool { Tool }
+import ./tool { Tool, ToolNumber }
 import ./tooling { Pocket, ToolId }
 
 pub type Dollars = Int where 0 <= it <= 100_000, "Enter whole dollars, up to 100000."
@@ -105,6 +105,13 @@ pub fn Shop.save_machine(
 pub fn Shop.remove_machine(edit self, id: MachineId) {
   at = @machines.find_where(machine => machine.id == id) else return
   @waiting.append(@machines.remove(at).jobs())
+}
+
+pub fn Shop.free_tool_number(self) -> ToolNumber {
+  var number = 1
+  while @tools.any(tool => tool.number == number) { number += 1 }
+
+  number
 }
 
 pub fn Shop.save_tool(edit self, tool: Tool) {

@@ -10,4 +10,4 @@ pub Tool is Json
 
 pub fn Tool.code(self) -> Text { "T{@number}" }
 
-pub fn Tool.label(self) -> Text { "{@code()} {@name}" }
+pub fn Tool.label(self) -> Text { "{@code()} · {@name}" }

@@ -1,10 +1,13 @@
 // A job's card on the board.
 import icons { Icon }
 import ../dates
+import ../dialogs
+import ../draft { JobDraft }
 import ../rules/job { Job }
 import ../rules/plan { Turn }
 import ../state
 import ../words
+import ./controls { IconButton }
 
 // A job that has no machine yet has no `rank` and no `turn`.
 pub view JobCard(job: Job, rank: Int? = none, turn: Turn? = none) {
@@ -16,6 +19,11 @@ pub view JobCard(job: Job, rank: Int? = none, turn: Turn? = none) {
         <span class="flag rush"><Icon name={icons.zap}/>"Rush"</span>
       }
       if turn is some(planned) and planned.is_late() { <span class="flag late">"Late"</span> }
+      <IconButton
+        label="Edit {job.name}"
+        icon={icons.pencil}
+        on.click={dialogs.show(:job(JobDraft.of(job, state.shop.home_of(job.id))))}
+      />
     </header>
     <p class="facts muted">
       <span class="customer">{job.customer}</span>

@@ -2,6 +2,7 @@
 .offer { display: grid; grid-template-columns: 1fr auto; align-items: center; gap: .15rem .5rem }
 .offer strong { display: flex; align-items: center; gap: .3rem; color: var(--good); font-size: .85rem }
 .offer p { grid-column: 1 / -1; overflow-wrap: anywhere }
+.offer button { background: var(--good); color: var(--paper); font-weight: 600 }
 
 details { padding: 0; border: 0 }
 summary { padding: .15rem 0 0; color: var(--muted-foreground); font-weight: 500 }

@@ -1,0 +1,36 @@
+// Small pieces that several screens use.
+import icons { Icon }
+import widgets/dialog
+import ../dialogs
+
+pub view IconButton(label: Str, icon: icons.Drawing, ...button) {
+  <button type="button" class="ghost icon" aria-label={label} data-tip={label} ...>
+    <Icon name={icon}/>
+  </button>
+}
+
+// A click outside doesn't close it, so that a half-filled form isn't lost by accident.
+pub view FormDialog(
+  title: Str,
+  problem: Text?,
+  submit: Str = "Save",
+  can_delete: Bool = false,
+  on.save,
+  on.delete,
+  children: view(),
+) {
+  <dialog.AlertDialog aria-label={title} class="form-dialog" on.close={dialogs.close()}>
+    <form on.submit={on.save()}>
+      <h2>{title}</h2>
+      children()
+      if problem is some(message) { <p class="alert danger" role="alert">{message}</p> }
+      <footer>
+        if can_delete {
+          <button type="button" class="ghost delete" on.click={on.delete()}>"Delete"</button>
+        }
+        <button type="button" on.click={dialogs.close()}>"Cancel"</button>
+        <button class="primary">{submit}</button>
+      </footer>
+    </form>
+  </dialog.AlertDialog>
+}
