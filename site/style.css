@@ -12,6 +12,8 @@
   --steel: light-dark(#17697a, #2b8496);
   --swap: #f7b731;
   --on-swap: #2d2000;
+  --knock-on: #e2661a;
+  --fixture: #9fb0ba;
   --late: light-dark(#be2a22, #ff8d85);
   --rush: light-dark(#7a35c2, #c9a0f5);
   --good: light-dark(#176d3c, #6fd69a);
@@ -26,10 +28,12 @@ main { padding: 1rem 1.25rem 4rem }
 .top h1 { display: flex; align-items: center; gap: .5rem; font-size: 1.1rem; font-weight: 800; letter-spacing: .06em; text-transform: uppercase }
 .top h1 svg { color: var(--swap) }
 .top .actions { display: flex; align-items: center; gap: .4rem; margin-inline-start: auto }
+.top .primary { background: var(--swap); color: var(--on-swap); font-weight: 600 }
 
 .flag { display: inline-flex; align-items: center; gap: .15rem; padding: .05rem .4rem; border-radius: 3px; color: var(--paper); font-size: .7rem; font-weight: 700 }
 .flag.late { background: var(--late) }
 .flag.rush { background: var(--rush) }
+.flag.best { background: var(--good) }
 
 /* The board's cards are the rows of extra/sortable. */
 .sortable-row { align-items: start; gap: .1rem; padding: .55rem .6rem .55rem .1rem; border: 0; border-inline-start: 4px solid var(--steel); border-radius: 6px; background: var(--paper); box-shadow: 0 1px 2px #0003 }

@@ -9,6 +9,7 @@ import ./views/board { Board }
 import ./views/controls { IconButton }
 import ./views/job_form { JobForm }
 import ./views/overview { Overview }
+import ./views/pricing { Pricing }
 
 view Page() {
   <div class="app">
@@ -38,6 +39,9 @@ view Actions() {
       on.click={state.redo_change()}
     />
     <button on.click={dialogs.show(:job(JobDraft {}))}><Icon name={icons.plus}/>"Add job"</button>
+    <button class="primary" on.click={dialogs.show(:job(JobDraft { is_rush: true }))}>
+      <Icon name={icons.zap}/>"Rush job"
+    </button>
   </div>
 }
 
@@ -46,5 +50,6 @@ view OpenDialog() {
 
   match open {
     :job(draft) => <JobForm initial={draft}/>
+    :price(id) => if state.shop.job(id) is some(job) { <Pricing job={job}/> }
   }
 }

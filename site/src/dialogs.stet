@@ -1,7 +1,8 @@
 // Which dialog is open.
 import ./draft { JobDraft }
+import ./rules/job { JobId }
 
-pub type Open = job(JobDraft)
+pub type Open = job(JobDraft) | price(JobId)
 
 pub var open: Open? = none
 

@@ -27,16 +27,17 @@ pub live can_undo = @history.can_undo()
 pub live can_redo = @history.can_redo()
 
 // Saves a change as one step of Undo. If the change fails, nothing is saved.
-pub fn change<E>(make_change: fn(edit Shop) fails E) {
+pub fn change<R: Owned, E>(make_change: fn(edit Shop) -> R fails E) -> R {
   @store.read_again()
   var changed = copy @shop
-  make_change(edit changed)
-  if changed == @shop { return }
+  answer = make_change(edit changed)
+  if changed == @shop { return answer }
 
   // A shop that contradicts itself wouldn't load again, and all the work in it would be lost.
   if not changed.is_consistent() { panic("this change would damage the shop") }
   @history.record(@shop)
   @store.set(changed)
+  answer
 }
 
 pub fn undo_change() {

@@ -36,27 +36,31 @@ const tool_names: List<Text> = [
   "Grooving insert",
   "Knurling tool",
   `3/4" drill`,
+  "NPT thread mill",
+  "60° dovetail cutter",
+  `3" slitting saw`,
+  "82° countersink",
 ]
 
 type Home = haas | bridgeport | okuma | waiting
 
-// `run` and `fixture` are minutes, and `days` is how many working days from now it's due.
-table Order | home: Home  | part: Str            | customer: Str         | run: Int | fixture: Int | days: Int {
-  bracket   | :haas       | "Agitator bracket"   | "Monroe Dairy"        | 150      | 20           | 1
-  cavity    | :haas       | "Lure mold cavity"   | "Hayward Tackle"      | 210      | 15           | 3
-  plate     | :haas       | "Vat hinge plate"    | "Monroe Dairy"        | 135      | 20           | 3
-  block     | :haas       | "Bearing block"      | "Fox Valley Paper"    | 240      | 30           | 3
-  nameplate | :haas       | "Tap handle badge"   | "Potosi Hill Brewing" | 120      | 10           | 5
-  manifold  | :bridgeport | "Hydraulic manifold" | "Wausau Loader"       | 330      | 30           | 2
-  cover     | :bridgeport | "Gearcase cover"     | "Winnebago Marine"    | 270      | 25           | 4
-  valve     | :bridgeport | "Valve body"         | "Wausau Loader"       | 300      | 30           | 1
-  tine      | :bridgeport | "Harrow tine mount"  | "Tomah Cranberry"     | 180      | 15           | 6
-  shaft     | :okuma      | "Idler shaft"        | "Fox Valley Paper"    | 200      | 15           | 1
-  bushing   | :okuma      | "Pump bushing"       | "Tomah Cranberry"     | 160      | 15           | 2
-  knob      | :okuma      | "Thumb screw"        | "Hayward Tackle"      | 190      | 10           | 4
-  gland     | :okuma      | "Cylinder gland"     | "Wausau Loader"       | 260      | 20           | 4
-  hub       | :waiting    | "Conveyor drive hub" | "Plymouth Cheese"     | 180      | 25           | 1
-  spacer    | :waiting    | "Auger spacer"       | "Monroe Dairy"        | 90       | 10           | 8
+// `run` and `fixture` are minutes, and it's due on the day that's `hours` of work away.
+table Order | home: Home  | part: Str            | customer: Str         | run: Int | fixture: Int | hours: Int {
+  bracket   | :haas       | "Agitator bracket"   | "Monroe Dairy"        | 150      | 20           | 8
+  cavity    | :haas       | "Lure mold cavity"   | "Hayward Tackle"      | 210      | 15           | 26
+  plate     | :haas       | "Vat hinge plate"    | "Monroe Dairy"        | 135      | 20           | 20
+  block     | :haas       | "Bearing block"      | "Fox Valley Paper"    | 240      | 30           | 16
+  nameplate | :haas       | "Tap handle badge"   | "Potosi Hill Brewing" | 120      | 10           | 40
+  manifold  | :bridgeport | "Hydraulic manifold" | "Wausau Loader"       | 330      | 30           | 10
+  cover     | :bridgeport | "Gearcase cover"     | "Winnebago Marine"    | 270      | 25           | 32
+  valve     | :bridgeport | "Valve body"         | "Wausau Loader"       | 300      | 30           | 12
+  tine      | :bridgeport | "Harrow tine mount"  | "Tomah Cranberry"     | 180      | 15           | 22
+  shaft     | :okuma      | "Idler shaft"        | "Fox Valley Paper"    | 200      | 15           | 8
+  bushing   | :okuma      | "Pump bushing"       | "Tomah Cranberry"     | 160      | 15           | 18
+  knob      | :okuma      | "Thumb screw"        | "Hayward Tackle"      | 190      | 10           | 30
+  gland     | :okuma      | "Cylinder gland"     | "Wausau Loader"       | 260      | 20           | 34
+  hub       | :waiting    | "Conveyor drive hub" | "Plymouth Cheese"     | 180      | 25           | 12
+  spacer    | :waiting    | "Auger spacer"       | "Monroe Dairy"        | 90       | 10           | 70
 }
 
 table tools_for(order: Order) -> List<ToolId> {
@@ -73,7 +77,7 @@ table tools_for(order: Order) -> List<ToolId> {
   :bushing   => [21, 22, 23, 25, 26, 28]
   :knob      => [8, 9, 10, 21, 23, 24, 27]
   :gland     => [21, 22, 23, 24, 25, 26, 28]
-  :hub       => [3, 5, 13, 14, 16, 17, 20]
+  :hub       => [1, 5, 7, 17, 28, 29, 30, 31, 32]
   :spacer    => [21, 23, 28]
 }
 
@@ -95,7 +99,7 @@ fn build(now: WallTime) -> Shop {
   ]
 
   for order in Order.all {
-    due = shop.shift.start_time(shop.shift.work_minute(now) + order.days * shop.shift.length())
+    due = shop.shift.start_time(shop.shift.work_minute(now) + order.hours * 60)
     job = Job {
       id: shop.new_id(),
       name: order.part,

@@ -36,7 +36,7 @@ pub fn quotes(machine: Machine, job: Job, shift: Shift, now: WorkMinute) -> List
 
 // The best place gets the job out on time, or as nearly as it can. After that it makes the fewest
 // other jobs late, then takes the fewest swaps, and then holds up the fewest jobs.
-pub fn best(offered: [Quote]) -> read Quote? {
+pub fn best(offered: [Quote]) -> Quote? {
   offered.min_by(quote => {
     minutes_late = max(0, quote.turn.finish - quote.turn.deadline)
     (minutes_late, quote.impact.made_late().size, quote.impact.extra_swaps, -quote.rank)

@@ -1,10 +1,12 @@
 // A job's card on the board.
 import icons { Icon }
+import locale
 import ../dates
 import ../dialogs
 import ../draft { JobDraft }
 import ../rules/job { Job }
 import ../rules/plan { Turn }
+import ../rules/quote { quote_at }
 import ../state
 import ../words
 import ./controls { IconButton }
@@ -34,7 +36,9 @@ pub view JobCard(job: Job, rank: Int? = none, turn: Turn? = none) {
       <Timing turn={planned}/>
     } else {
       <p class="facts">"Run {words.duration(job.run_minutes)}"</p>
+      <PriceButton job={job}>"See what it would cost"</PriceButton>
     }
+    if job.is_rush and rank is some(ahead) { <RushCost job={job} rank={ahead}/> }
   </article>
 }
 
@@ -58,4 +62,23 @@ view Timing(turn: Turn) {
     <span class="run">"Run {words.duration(turn.job.run_minutes)}"</span>
   </p>
   <p class="finish">"Finishes " <strong>{dates.finish(turn.finish)}</strong></p>
+}
+
+// What a queued rush job is costing, compared with the same queue without it.
+view RushCost(job: Job, rank: Size) {
+  machine = state.shop.machine(state.shop.home_of(job.id) else return) else return
+  price = quote_at(machine, job, rank, state.shop.shift, state.now) else return
+  dollars = state.shop.dollars_for(price.machine_minutes())
+  made_late = price.impact.made_late()
+
+  <PriceButton job={job}>
+    "Costs {words.swaps(price.impact.extra_swaps)} and {words.dollars(dollars)} in all."
+    if not made_late.is_empty() { " Makes {locale.list(made_late)} late." }
+  </PriceButton>
+}
+
+view PriceButton(job: Job, children: view()) {
+  <button class="plain price" on.click={dialogs.show(:price(job.id))}>
+    <span>children()</span><Icon name={icons.chevron_right}/>
+  </button>
 }

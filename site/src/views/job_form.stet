@@ -9,14 +9,15 @@ import ./controls { FormDialog }
 pub view JobForm(initial: JobDraft) {
   var draft = initial
   var problem: Text? = none
+  live needs_a_place = initial.id is none and @draft.is_rush and @draft.machine is none
 
   fn save() {
-    state.change(shop => _ = @draft.save_in(edit shop)) catch refused {
+    id = state.change(shop => @draft.save_in(edit shop)) catch refused {
       @problem = refused.message
       return
     }
 
-    dialogs.close()
+    if @needs_a_place { dialogs.show(:price(id)) } else { dialogs.close() }
   }
 
   fn delete() {
@@ -28,6 +29,7 @@ pub view JobForm(initial: JobDraft) {
   <FormDialog
     title={if initial.id is none { "New job" } else { "Edit job" }}
     problem={@problem}
+    submit={if @needs_a_place { "Save and price it" } else { "Save" }}
     can_delete={initial.id is not none}
     on.save={save()}
     on.delete={delete()}

@@ -14,7 +14,7 @@ dd.is-late { color: var(--late) }
 .past { position: absolute; inset: 0 auto 0 0; background: repeating-linear-gradient(135deg, var(--rule) 0 1px, transparent 0 6px) }
 
 .swapping { --fill: var(--swap) }
-.fixturing { --fill: #9fb0ba }
+.fixturing { --fill: var(--fixture) }
 .cutting { --fill: #17697a }
 .is-rush .cutting { --fill: #7a35c2 }
 .is-late .cutting { --fill: #be2a22 }

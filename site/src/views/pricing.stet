@@ -1,0 +1,156 @@
+// The dialog that prices a job at every place in a machine's queue, and puts it in the chosen one.
+import fields
+import locale
+import extra/data_table
+import widgets/dialog
+import widgets/tabs
+import widgets/toasts
+import ../dates
+import ../dialogs
+import ../rules/job { Job }
+import ../rules/machine { Machine }
+import ../rules/quote { Quote, best, likeliest_machine, quotes }
+import ../state
+import ../words
+import ./breakdown { Breakdown }
+
+pub view Pricing(job: Job) {
+  var chosen = state.shop.home_of(job.id) else likeliest_machine(state.shop.machines, job)?.id
+  live machine =
+    state.shop.machines.first_where(it => it.id == @chosen) else state.shop.machines.first()
+
+  <dialog.Dialog aria-label="What {job.name} costs" class="pricing" on.close={dialogs.close()}>
+    <hgroup>
+      <h2>"What {job.name} really costs"</h2>
+      <p>"Due {dates.day(job.due)}. Each place is compared with the same queue without it."</p>
+    </hgroup>
+    if @machine is some(machine) {
+      <tabs.Tabs
+        id="priced"
+        aria-label="Machine"
+        items={state.shop.machines.map(it => it.id)}
+        selected={machine.id}
+        on.select={@chosen = value}
+      >
+        view label(id) { {state.shop.machine(id)?.name else ""} }
+      </tabs.Tabs>
+      <tabs.Panel id="priced" class="stack">
+        <Places key={machine.id} job={job} machine={machine}/>
+      </tabs.Panel>
+    } else {
+      <NoPlace reason="Add a machine to see what this job would cost on it."/>
+    }
+  </dialog.Dialog>
+}
+
+view NoPlace(reason: Str) {
+  <p class="alert warning">{reason}</p>
+  <footer><button on.click={dialogs.close()}>"Close"</button></footer>
+}
+
+view Places(job: Job, machine: Machine) {
+  var picked = machine.queue.find_where(it => it.id == job.id)
+  live offered = quotes(machine, job, state.shop.shift, state.now)
+  live shown = @offered.first_where(it => it.rank == @picked) else best(@offered)
+
+  fn place(rank: Size) {
+    state.change(shop => shop.place_job(job, machine.id, rank)) catch refusal {
+      toasts.show(words.refusal(refusal), kind: :warning)
+    }
+
+    dialogs.close()
+  }
+
+  if @shown is some(shown) {
+    <Breakdown price={shown} swap_minutes={machine.swap_minutes}/>
+    <PlaceTable
+      offered={@offered}
+      others={machine.queue.filter(it => it.id != job.id)}
+      picked={shown.rank}
+      on.pick={@picked = value}
+    />
+    <footer>
+      <button on.click={dialogs.close()}>"Close"</button>
+      <button class="primary" on.click={place(shown.rank)}>"Put it there"</button>
+    </footer>
+  } else {
+    <NoPlace
+      reason={words.refusal(:too_many_tools(job.name, job.tools.size, machine.pockets.size))}
+    />
+  }
+}
+
+data PlaceRow {
+  rank: Int,
+  place: Text,
+  finish: Text,
+  is_late: Bool,
+  swaps: Int,
+  cost: Text,
+  harm: Text,
+  delays: Text,
+}
+
+PlaceRow is fields.Fields
+
+fn row_for(price: Quote, others: [Job]) -> PlaceRow {
+  made_late = price.impact.made_late()
+  delayed = price.impact.delayed()
+  longest = delayed.map(slip => slip.minutes).max()
+  PlaceRow {
+    rank: price.rank,
+    place: if price.rank == 0 { "Next" } else { "After {others[price.rank - 1].name}" },
+    finish: dates.finish(price.turn.finish),
+    is_late: price.turn.is_late(),
+    swaps: price.impact.extra_swaps,
+    cost: words.dollars(state.shop.dollars_for(price.machine_minutes())),
+    harm: if made_late.is_empty() { "" } else { "Makes {locale.list(made_late)} late. " },
+    delays: if longest is some(minutes) {
+      "Delays {words.jobs(delayed.size)} up to {words.duration(minutes)}"
+    } else {
+      "No delays"
+    },
+  }
+}
+
+view PlaceTable(offered: [Quote], others: [Job], picked: Int, on.pick: Int) {
+  live columns = [
+    data_table.column("place", "Place", sortable: false, width: 270, cell_class: "wrap"),
+    data_table.column("finish", "Finishes", sortable: false, width: 215),
+    data_table.column("swaps", "Extra swaps", sortable: false, width: 100),
+    data_table.column("cost", "Cost", sortable: false, width: 85, numeric: true),
+    data_table.column("delays", "Other jobs", sortable: false, cell_class: "wrap"),
+  ]
+  live rows = offered.map(price => row_for(price, others))
+  live table = data_table.table(@rows, row => "{row.rank}", @columns, is_paged: false)
+  live best_rank = best(offered)?.rank
+
+  <data_table.Table
+    table={@table}
+    label="Places in the queue"
+    class="places"
+    style.max-height="19rem"
+  >
+    view cell(row, field) {
+      match field {
+        "place" => <span class="place">
+          <label>
+            <input
+              type="radio"
+              name="place"
+              checked={row.rank == picked}
+              on.change={on.pick(row.rank)}
+            />
+            {row.place}
+          </label>
+          if row.rank == @best_rank { " " <span class="flag best">"Best"</span> }
+        </span>
+        "finish" => {
+          "{row.finish} " if row.is_late { <span class="flag late">"Late"</span> }
+        }
+        "delays" => <span><strong class="danger">{row.harm}</strong>{row.delays}</span>
+        else => "{@table.cell_text(row, field)}"
+      }
+    }
+  </data_table.Table>
+}
