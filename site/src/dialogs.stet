@@ -1,6 +1,7 @@
 // Which dialog is open.
 import ./draft { JobDraft }
 import ./rules/job { JobId }
+import ./state
 
 pub type Open = job(JobDraft) | price(JobId)
 
@@ -9,3 +10,10 @@ pub var open: Open? = none
 pub fn show(take dialog: Open) { @open = dialog }
 
 pub fn close() { @open = none }
+
+// Another tab may start or delete the job that's being priced.
+task close_when_overtaken {
+  run while @open is some(:price(id)) and (state.shop.job(id) is none or state.shop.is_running(id))
+
+  close()
+}

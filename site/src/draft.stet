@@ -51,7 +51,7 @@ pub fn JobDraft.save_in(self, edit shop: Shop) -> JobId {
   run_minutes = @run_minutes()
   due = @due else fail Problem { message: "Give the job a due date." }
   id = @id else shop.new_id()
-  if shop.machines.any(machine => machine.running?.job.id == id) {
+  if shop.is_running(id) {
     fail Problem { message: "This job has been started since you opened it." }
   }
 

@@ -41,6 +41,10 @@ pub fn Shop.machine(self, id: MachineId) -> edit Machine? {
 
 pub fn Shop.tool(self, id: ToolId) -> read Tool? { @tools.first_where(tool => tool.id == id) }
 
+pub fn Shop.is_running(self, id: JobId) -> Bool {
+  @machines.any(machine => machine.running?.job.id == id)
+}
+
 // The machine that has this job, queued or running.
 pub fn Shop.home_of(self, id: JobId) -> MachineId? {
   @machines.first_where(machine => machine.jobs().any(job => job.id == id))?.id

@@ -8,6 +8,7 @@ import ../state
 import ../words
 import ./card { JobCard }
 import ./preview { DropPreview, Outcome }
+import ./spindle { Spindle }
 import ./suggestions { Suggestions }
 
 live lists = state.shop.machines.map(machine => machine.queue) + [state.shop.waiting]
@@ -56,6 +57,7 @@ view MachineColumn(plan: Plan, index: Size) {
       </hgroup>
     </header>
     <Suggestions plan={plan}/>
+    <Spindle plan={plan}/>
     <sortable.Column board={@board} index={index} label="{machine.name} queue" class="queue">
       view row(job) {
         rank = plan.queued.find_where(turn => turn.job.id == job.id)

@@ -1,0 +1,59 @@
+// The top of a machine's column, where jobs are started and finished.
+import icons { Icon }
+import ../clock
+import ../dates
+import ../rules/plan { Plan, Turn }
+import ../state
+
+pub view Spindle(plan: Plan) {
+  if plan.running is some(turn) {
+    <RunningJob plan={plan} turn={turn}/>
+  } else if plan.queued.first() is some(next) {
+    <button
+      class="start"
+      on.click={state.change(shop => shop.start_next(plan.machine.id, clock.read()))}
+    >
+      <Icon name={icons.play}/><span>"Start {next.job.name}"</span>
+    </button>
+  }
+}
+
+view RunningJob(plan: Plan, turn: Turn) {
+  planned_minutes = turn.setup_minutes + turn.job.run_minutes
+  minutes_in = state.now - turn.start
+
+  <article class="running dark">
+    <p class="title">
+      <strong>"Running {turn.job.name}"</strong>
+      if turn.is_late() { <span class="flag late">"Late"</span> }
+    </p>
+    <progress
+      aria-label="Time used by {turn.job.name}"
+      value={minutes_in}
+      max={planned_minutes}
+    ></progress>
+    <p class="outlook">
+      if minutes_in > planned_minutes {
+        "Over its time. The queue waits until it's done."
+      } else {
+        "Finishes {dates.finish(turn.finish)}"
+      }
+    </p>
+    <footer>
+      <button
+        class="small ghost"
+        aria-label="Put back {turn.job.name}"
+        on.click={state.change(shop => shop.place_job(turn.job, plan.machine.id, 0))}
+      >
+        "Put back"
+      </button>
+      <button
+        class="small"
+        aria-label="Done with {turn.job.name}"
+        on.click={state.change(shop => shop.remove_job(turn.job.id))}
+      >
+        <Icon name={icons.check}/>"Done"
+      </button>
+    </footer>
+  </article>
+}

@@ -1,0 +1,51 @@
+import test_tabs { css, open_tab, wait }
+import ../trial { in_lane, open_shop }
+
+with test_tabs
+
+test "a started job holds the queue's times still, until it runs over" {
+  tab = open_shop()
+  tab.click("Start Arm")
+  wait(30m + 10s)
+  expect in_lane(tab, "Mill", ".outlook") == ["Finishes Mon Mar 1, 10:15 AM"]
+  expect in_lane(tab, "Mill", ".finish strong")[0] == "Mon Mar 1, 12:45 PM"
+
+  wait(1h)
+  expect in_lane(tab, "Mill", ".outlook") == ["Over its time. The queue waits until it's done."]
+  expect in_lane(tab, "Mill", ".finish strong")[0] == "Mon Mar 1, 1:00 PM"
+}
+
+test "a finished job leaves its tools in the machine, and the next is planned from those" {
+  tab = open_shop()
+  for step in ["Start Arm", "Done with Arm", "Start Base", "Done with Base"] { tab.click(step) }
+  tab.reload()
+  expect in_lane(tab, "Mill", ".tool") == ["+T1", "+T2"]
+  expect in_lane(tab, "Mill", ".finish strong") == ["Mon Mar 1, 12:20 PM"]
+}
+
+test "a job that's put back goes first, with its tools still loaded" {
+  tab = open_shop()
+  for step in ["Start Arm", "Done with Arm", "Start Base", "Put back Base"] { tab.click(step) }
+  expect in_lane(tab, "Mill") == ["Base", "Clamp"]
+  expect in_lane(tab, "Mill", ".setup")[0] == "Setup 0m · 0 swaps"
+}
+
+test "a dialog that's open in one tab can't stop a job that another has started" {
+  tab = open_shop()
+  other = open_tab("/")
+  tab.click("Edit Arm")
+  other.click("Start Arm")
+  tab.click("Save")
+  expect tab.is_visible("This job has been started since you opened it.")
+
+  tab.click("Cancel")
+  tab.click("See what it would cost")
+  other.click("Edit Dowel")
+  other.type("Machine", "Lathe")
+  other.click("Save")
+  expect tab.is_visible("Put it there")
+  other.click("Start Dowel")
+  expect not tab.is_visible("Put it there")
+  other.click("Put back Dowel")
+  expect not tab.is_visible("Put it there")
+}
