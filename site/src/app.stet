@@ -8,6 +8,7 @@ import ./state
 import ./views/board { Board }
 import ./views/controls { IconButton }
 import ./views/job_form { JobForm }
+import ./views/machine_form { MachineForm }
 import ./views/overview { Overview }
 import ./views/pricing { Pricing }
 
@@ -50,6 +51,7 @@ view OpenDialog() {
 
   match open {
     :job(draft) => <JobForm initial={draft}/>
+    :machine(machine) => <MachineForm initial={machine}/>
     :price(id) => if state.shop.job(id) is some(job) { <Pricing job={job}/> }
   }
 }

@@ -1,9 +1,10 @@
 // Which dialog is open.
 import ./draft { JobDraft }
 import ./rules/job { JobId }
+import ./rules/machine { Machine }
 import ./state
 
-pub type Open = job(JobDraft) | price(JobId)
+pub type Open = job(JobDraft) | price(JobId) | machine(Machine?)
 
 pub var open: Open? = none
 

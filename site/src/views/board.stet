@@ -1,12 +1,16 @@
 // A column for each machine's queue, and one for the jobs that are waiting.
+import icons { Icon }
 import extra/sortable
 import widgets/toasts
+import ../dialogs
 import ../rules/job { Job, JobId }
 import ../rules/plan { Plan, count_swaps }
 import ../rules/shop { Shop }
 import ../state
 import ../words
 import ./card { JobCard }
+import ./carousel { Carousel }
+import ./controls { IconButton }
 import ./preview { DropPreview, Outcome }
 import ./spindle { Spindle }
 import ./suggestions { Suggestions }
@@ -49,12 +53,18 @@ view MachineColumn(plan: Plan, index: Size) {
 
   <section class="lane" aria-label={machine.name}>
     <header>
+      <Carousel pockets={machine.pockets}/>
       <hgroup>
         <h2>{machine.name}</h2>
         <p>
           "{machine.pockets.size.with_noun("pocket", "pockets")} · {words.swaps(count_swaps(plan.queued))} ahead"
         </p>
       </hgroup>
+      <IconButton
+        label="Edit {machine.name}"
+        icon={icons.settings_2}
+        on.click={dialogs.show(:machine(machine))}
+      />
     </header>
     <Suggestions plan={plan}/>
     <Spindle plan={plan}/>
@@ -75,5 +85,8 @@ view WaitingColumn() {
       view row(job) { <JobCard job={job}/> }
     </sortable.Column>
     if state.shop.waiting.is_empty() { <p class="hint">"No jobs are waiting for a machine."</p> }
+    <button class="ghost" on.click={dialogs.show(:machine(none))}>
+      <Icon name={icons.plus}/>"Add machine"
+    </button>
   </section>
 }

@@ -1,0 +1,83 @@
+import unicode
+import ../dialogs
+import ../rules/job { Minutes }
+import ../rules/machine { Machine }
+import ../rules/tooling { Pocket }
+import ../state
+import ../words
+import ./controls { FormDialog }
+
+type Capacity = Int where 1 <= it <= 400, "A machine has from 1 to 400 pockets."
+
+pub view MachineForm(initial: Machine?) {
+  var name: Text = initial?.name else ""
+  var swap_minutes: Minutes? = initial?.swap_minutes else 10
+  var capacity = Capacity.of(initial?.pockets.size else 10)
+
+  // This never shrinks, so typing 1 on the way to 12 doesn't empty any pockets.
+  var pockets: List<Pocket> = initial?.pockets else []
+  var problem: Text? = none
+  live shown =
+    List.filled_by(@capacity else 0, at => if at < @pockets.size { @pockets[at] } else { none })
+
+  fn fill(at: Int, tool: Pocket) {
+    @pockets.grow_to(at + 1, none)
+    @pockets[at] = tool
+  }
+
+  fn try_save() -> Text? {
+    trimmed: Text = unicode.trim(@name)
+    if trimmed.is_empty() { return "Give the machine a name." }
+    if @capacity is none { return "Say how many pockets it has." }
+    minutes = @swap_minutes else return "Say how long a swap takes."
+    if initial is some(seen) and state.shop.machine(seen.id)?.pockets != seen.pockets {
+      return "This machine has changed in another tab. Cancel, and open it again."
+    }
+
+    state.change(shop => {
+      id = initial?.id else shop.new_id()
+      shop.save_machine(id, trimmed, minutes, @shown)
+    }) catch refusal {
+      return words.refusal(refusal)
+    }
+
+    dialogs.close()
+    none
+  }
+
+  fn delete() {
+    id = initial?.id else return
+    state.change(shop => shop.remove_machine(id))
+    dialogs.close()
+  }
+
+  <FormDialog
+    title={if initial is none { "New machine" } else { "Edit machine" }}
+    problem={@problem}
+    can_delete={initial is not none}
+    on.save={@problem = try_save()}
+    on.delete={delete()}
+  >
+    <label>"Name" <input autofocus value={edit @name}/></label>
+    <div class="fields">
+      <label>"Pockets" <input inputmode="numeric" value={edit @capacity}/></label>
+      <label>"Minutes per swap" <input inputmode="numeric" value={edit @swap_minutes}/></label>
+    </div>
+    <fieldset class="pockets">
+      <legend>"What's in it right now"</legend>
+      for at, pocket in @shown key at {
+        <PocketField number={at + 1} pocket={pocket} on.pick={fill(at, value)}/>
+      }
+    </fieldset>
+  </FormDialog>
+}
+
+view PocketField(number: Int, pocket: Pocket, on.pick: Pocket) {
+  <label>
+    "{number}"
+    <select aria-label="Pocket {number}" value={pocket} on.change={on.pick(value)}>
+      <option value="">"Empty"</option>
+      for tool in state.shop.tools key tool.id { <option value={tool.id}>{tool.label()}</option> }
+    </select>
+  </label>
+}
