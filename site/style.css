@@ -27,6 +27,8 @@ main { padding: 1rem 1.25rem 4rem }
 .top { display: flex; flex-wrap: wrap; align-items: center; gap: .5rem 2rem; padding: .6rem 1.25rem; background: #17232b; color: #f1f3f4 }
 .top h1 { display: flex; align-items: center; gap: .5rem; font-size: 1.1rem; font-weight: 800; letter-spacing: .06em; text-transform: uppercase }
 .top h1 svg { color: var(--swap) }
+.top [role=tablist] { border: 0; box-shadow: none }
+main > [role=tabpanel] { margin: 0; padding: 0 }
 .top .actions { display: flex; align-items: center; gap: .4rem; margin-inline-start: auto }
 .top .primary { background: var(--swap); color: var(--on-swap); font-weight: 600 }
 
@@ -46,3 +48,15 @@ main { padding: 1rem 1.25rem 4rem }
 .form-dialog .delete { margin-inline-end: auto; color: var(--late) }
 .fields { display: grid; grid-auto-flow: column; grid-auto-columns: minmax(0, 1fr); align-items: end; gap: .75rem }
 .tool-picker { --gap: .375rem }
+
+.panel { padding: 1rem 1.25rem; border-radius: 10px; background: var(--paper); box-shadow: 0 1px 2px #0002 }
+.toolbar { display: flex; flex-wrap: wrap; align-items: center; gap: .5rem; margin-bottom: .75rem }
+.toolbar > :first-child { flex: 1 1 20rem }
+.toolbar select { width: auto; max-width: 14rem }
+.reading { max-width: 72rem; margin-inline: auto }
+
+@media print {
+  body { background: none }
+  main { padding: 0 }
+  .top, .toolbar, [role=tablist] { display: none }
+}

@@ -1,5 +1,6 @@
 // A machinist's board, which orders the jobs at each machine and works out the swaps between them.
 import icons { Icon }
+import widgets/tabs
 import widgets/toasts
 import widgets/tooltips
 import ./dialogs
@@ -10,15 +11,35 @@ import ./views/controls { IconButton }
 import ./views/job_form { JobForm }
 import ./views/machine_form { MachineForm }
 import ./views/overview { Overview }
+import ./views/per_machine { PerMachine }
 import ./views/pricing { Pricing }
+import ./views/sheets { Sheets }
+
+table Screen | title: Str {
+  board      | "Board"
+  sheets     | "Setup sheets"
+}
+
+var screen = Screen.board
 
 view Page() {
   <div class="app">
     <header class="top dark">
       <h1><Icon name={icons.refresh_cw}/>"Changeover"</h1>
+      <tabs.Tabs
+        id="screens"
+        aria-label="Screen"
+        items={Screen.all}
+        selected={@screen}
+        on.select={@screen = value}
+      >
+        view label(item) { {item.title} }
+      </tabs.Tabs>
       <Actions/>
     </header>
-    <main><Overview/><Board/></main>
+    <main class.reading={@screen != :board}>
+      <tabs.Panel id="screens"><OpenScreen/></tabs.Panel>
+    </main>
     <OpenDialog/>
     <toasts.ToastList/>
     <tooltips.Tooltips/>
@@ -44,6 +65,15 @@ view Actions() {
       <Icon name={icons.zap}/>"Rush job"
     </button>
   </div>
+}
+
+view OpenScreen() {
+  match @screen {
+    :board => { <Overview/><Board/> }
+    :sheets => <PerMachine>
+      view content(plan) { <Sheets plan={plan}/> }
+    </PerMachine>
+  }
 }
 
 view OpenDialog() {

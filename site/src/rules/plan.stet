@@ -2,7 +2,7 @@
 import ./job { Job }
 import ./machine { Machine }
 import ./shift { Shift, WorkMinute }
-import ./tooling { Pocket, Swap }
+import ./tooling { Pocket, Swap, ToolId }
 
 // One job's turn on a machine. `pockets` is what the machine holds while the job runs.
 pub data Turn {
@@ -16,6 +16,8 @@ pub data Turn {
 }
 
 pub fn Turn.is_late(self) -> Bool { @finish > @deadline }
+
+pub fn Turn.loads(self, tool: ToolId) -> Bool { @swaps.any(swap => swap.loaded == tool) }
 
 pub fn count_swaps(turns: [Turn]) -> Int { turns.sum(turn => turn.swaps.size) }
 

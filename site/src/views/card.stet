@@ -46,7 +46,7 @@ view ToolChips(job: Job, turn: Turn?) {
   <p class="tools">
     for tool in state.shop.tools key tool.id {
       if not job.tools.has(tool.id) { continue }
-      is_new = turn is some(planned) and planned.swaps.any(swap => swap.loaded == tool.id)
+      is_new = turn is some(planned) and planned.loads(tool.id)
       <span class="tool" class.to-load={is_new} data-tip={tool.name}>
         if is_new { "+{tool.code()}" } else { {tool.code()} }
       </span>

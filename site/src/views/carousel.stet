@@ -11,7 +11,7 @@ type Use = vacant | idle | needed | loaded
 fn use_of(pocket: Pocket, turn: Turn?) -> Use {
   tool = pocket else return :vacant
   planned = turn else return :needed
-  if planned.swaps.any(swap => swap.loaded == tool) { return :loaded }
+  if planned.loads(tool) { return :loaded }
   if planned.job.tools.has(tool) { :needed } else { :idle }
 }
 

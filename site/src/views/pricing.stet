@@ -13,6 +13,7 @@ import ../rules/quote { Quote, best, likeliest_machine, quotes }
 import ../state
 import ../words
 import ./breakdown { Breakdown }
+import ./per_machine { MachineTabs }
 
 pub view Pricing(job: Job) {
   var chosen = state.shop.home_of(job.id) else likeliest_machine(state.shop.machines, job)?.id
@@ -25,15 +26,7 @@ pub view Pricing(job: Job) {
       <p>"Due {dates.day(job.due)}. Each place is compared with the same queue without it."</p>
     </hgroup>
     if @machine is some(machine) {
-      <tabs.Tabs
-        id="priced"
-        aria-label="Machine"
-        items={state.shop.machines.map(it => it.id)}
-        selected={machine.id}
-        on.select={@chosen = value}
-      >
-        view label(id) { {state.shop.machine(id)?.name else ""} }
-      </tabs.Tabs>
+      <MachineTabs id="priced" selected={machine.id} on.select={@chosen = value}/>
       <tabs.Panel id="priced" class="stack">
         <Places key={machine.id} job={job} machine={machine}/>
       </tabs.Panel>
