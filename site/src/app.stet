@@ -14,9 +14,11 @@ import ./views/overview { Overview }
 import ./views/per_machine { PerMachine }
 import ./views/pricing { Pricing }
 import ./views/sheets { Sheets }
+import ./views/tool_chart { ToolChart }
 
 table Screen | title: Str {
   board      | "Board"
+  chart      | "Tool plan"
   sheets     | "Setup sheets"
 }
 
@@ -70,6 +72,9 @@ view Actions() {
 view OpenScreen() {
   match @screen {
     :board => { <Overview/><Board/> }
+    :chart => <PerMachine>
+      view content(plan) { <ToolChart plan={plan}/> }
+    </PerMachine>
     :sheets => <PerMachine>
       view content(plan) { <Sheets plan={plan}/> }
     </PerMachine>

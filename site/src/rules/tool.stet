@@ -1,3 +1,4 @@
+import fields
 import json { Json }
 import ./tooling { ToolId }
 
@@ -7,6 +8,7 @@ pub type ToolNumber = Int where 1 <= it <= 99_999, "A tool's number is from 1 to
 pub data Tool { id: ToolId, number: ToolNumber, name: Text }
 
 pub Tool is Json
+pub Tool is fields.Fields
 
 pub fn Tool.code(self) -> Text { "T{@number}" }
 

@@ -6,7 +6,7 @@ text { font-family: var(--figures); text-anchor: middle; dominant-baseline: cent
 .pocket { fill: var(--muted-foreground) }
 .code { fill: var(--foreground); font-weight: 700 }
 
-[data-use=vacant] circle { fill: var(--paper); stroke: var(--fixture); stroke-dasharray: 2 }
+[data-use=out] circle { fill: var(--paper); stroke: var(--fixture); stroke-dasharray: 2 }
 [data-use=idle] circle { fill: var(--rule) }
 [data-use=needed] circle { fill: var(--steel) }
 [data-use=needed] .code { fill: #fff }

@@ -1,18 +1,15 @@
 // A tool changer seen from above. Pocket 1 is at the top, and the rest follow clockwise.
 import math
+import ../rules/journey { Stop, stop_at }
 import ../rules/plan { Turn }
 import ../rules/tooling { Pocket }
 import ../state
 
 const ring_radius = 39.0
 
-type Use = vacant | idle | needed | loaded
-
-fn use_of(pocket: Pocket, turn: Turn?) -> Use {
-  tool = pocket else return :vacant
-  planned = turn else return :needed
-  if planned.loads(tool) { return :loaded }
-  if planned.job.tools.has(tool) { :needed } else { :idle }
+fn use_of(pocket: Pocket, turn: Turn?) -> Stop {
+  tool = pocket else return :out
+  if turn is some(planned) { stop_at(tool, planned) } else { :needed }
 }
 
 // With a `turn`, the pockets are labeled, and colored by what that job does with them.
