@@ -20,7 +20,7 @@
   --figures: ui-monospace, "SF Mono", Menlo, Consolas, monospace;
 }
 
-body { background: var(--floor) }
+html, body { background: var(--floor) }
 h1, h2, h3, p { margin: 0 }
 main { padding: 1rem 1.25rem 4rem }
 
@@ -50,13 +50,13 @@ main > [role=tabpanel] { margin: 0; padding: 0 }
 .tool-picker { --gap: .375rem }
 
 .panel { padding: 1rem 1.25rem; border-radius: 10px; background: var(--paper); box-shadow: 0 1px 2px #0002 }
-.toolbar { display: flex; flex-wrap: wrap; align-items: center; gap: .5rem; margin-bottom: .75rem }
+.toolbar { display: flex; flex-wrap: wrap; align-items: center; gap: .5rem; margin-block: .75rem }
 .toolbar > :first-child { flex: 1 1 20rem }
 .toolbar select { width: auto; max-width: 14rem }
 .reading { max-width: 72rem; margin-inline: auto }
 
 @media print {
-  body { background: none }
+  html, body { background: none }
   main { padding: 0 }
   .top, .toolbar, [role=tablist] { display: none }
 }

@@ -8,7 +8,7 @@ dd { margin: 0; font-weight: 600 }
 
 .steps { flex: 1 1 24rem }
 ol { margin: 0; padding: 0; list-style: none }
-li { display: grid; grid-template-columns: 7.5rem 1fr 1fr; align-items: center; gap: .25rem 1rem; margin: 0; padding: .4rem 0; border-bottom: 1px solid var(--rule); break-inside: avoid }
+li { display: grid; grid-template-columns: 6.5rem 3fr 2fr; align-items: center; gap: .25rem 1rem; margin: 0; padding: .4rem 0; border-bottom: 1px solid var(--rule); break-inside: avoid }
 small { display: block; color: var(--muted-foreground); font-size: .75rem }
 .remove b { color: var(--late) }
 .load b { color: light-dark(#8a5a00, var(--swap)) }
