@@ -8,6 +8,7 @@ import ./draft { JobDraft }
 import ./state
 import ./views/board { Board }
 import ./views/controls { IconButton }
+import ./views/crib { Crib, ToolForm }
 import ./views/job_form { JobForm }
 import ./views/machine_form { MachineForm }
 import ./views/overview { Overview }
@@ -20,6 +21,7 @@ table Screen | title: Str {
   board      | "Board"
   chart      | "Tool plan"
   sheets     | "Setup sheets"
+  crib       | "Tool crib"
 }
 
 var screen = Screen.board
@@ -78,6 +80,7 @@ view OpenScreen() {
     :sheets => <PerMachine>
       view content(plan) { <Sheets plan={plan}/> }
     </PerMachine>
+    :crib => <Crib/>
   }
 }
 
@@ -87,6 +90,7 @@ view OpenDialog() {
   match open {
     :job(draft) => <JobForm initial={draft}/>
     :machine(machine) => <MachineForm initial={machine}/>
+    :tool(tool) => <ToolForm initial={tool}/>
     :price(id) => if state.shop.job(id) is some(job) { <Pricing job={job}/> }
   }
 }

@@ -2,9 +2,10 @@
 import ./draft { JobDraft }
 import ./rules/job { JobId }
 import ./rules/machine { Machine }
+import ./rules/tool { Tool }
 import ./state
 
-pub type Open = job(JobDraft) | price(JobId) | machine(Machine?)
+pub type Open = job(JobDraft) | price(JobId) | machine(Machine?) | tool(Tool?)
 
 pub var open: Open? = none
 
