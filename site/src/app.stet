@@ -9,12 +9,14 @@ import ./state
 import ./views/board { Board }
 import ./views/controls { IconButton }
 import ./views/crib { Crib, ToolForm }
+import ./views/hours_form { HoursForm }
 import ./views/job_form { JobForm }
 import ./views/machine_form { MachineForm }
 import ./views/overview { Overview }
 import ./views/per_machine { PerMachine }
 import ./views/pricing { Pricing }
 import ./views/sheets { Sheets }
+import ./views/shop_menu { ShopMenu }
 import ./views/tool_chart { ToolChart }
 
 table Screen | title: Str {
@@ -64,6 +66,7 @@ view Actions() {
       disabled={not state.can_redo}
       on.click={state.redo_change()}
     />
+    <ShopMenu/>
     <button on.click={dialogs.show(:job(JobDraft {}))}><Icon name={icons.plus}/>"Add job"</button>
     <button class="primary" on.click={dialogs.show(:job(JobDraft { is_rush: true }))}>
       <Icon name={icons.zap}/>"Rush job"
@@ -91,6 +94,7 @@ view OpenDialog() {
     :job(draft) => <JobForm initial={draft}/>
     :machine(machine) => <MachineForm initial={machine}/>
     :tool(tool) => <ToolForm initial={tool}/>
+    :hours => <HoursForm/>
     :price(id) => if state.shop.job(id) is some(job) { <Pricing job={job}/> }
   }
 }

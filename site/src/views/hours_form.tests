@@ -1,0 +1,18 @@
+import test_tabs { css }
+import ../trial { in_lane, open_shop }
+
+with test_tabs
+
+test "staying open until midnight gets the late job out, at the new rate" {
+  tab = open_shop()
+  for step in ["Shop", "Hours and rate…"] { tab.click(step) }
+  tab.type("Closes", "07:30")
+  tab.click("Save")
+  expect tab.is_visible("The shop has to close by midnight, and at least an hour after it opens.")
+
+  tab.type("Closes", "00:00")
+  tab.type("Dollars per machine hour", "100")
+  tab.click("Save")
+  expect in_lane(tab, "Mill", ".finish strong")[2] == "Mon Mar 1, 4:05 PM"
+  expect tab.texts(css(".totals dd")) == ["5", "1h 5m", "0 of 3", "$108"]
+}
