@@ -1,11 +1,13 @@
 // A machinist's board, which orders the jobs at each machine and works out the swaps between them.
 import icons { Icon }
+import widgets/dialog
 import widgets/tabs
 import widgets/toasts
 import widgets/tooltips
 import ./dialogs
 import ./draft { JobDraft }
 import ./state
+import ./views/backup { Backup }
 import ./views/board { Board }
 import ./views/controls { IconButton }
 import ./views/crib { Crib, ToolForm }
@@ -16,7 +18,7 @@ import ./views/overview { Overview }
 import ./views/per_machine { PerMachine }
 import ./views/pricing { Pricing }
 import ./views/sheets { Sheets }
-import ./views/shop_menu { ShopMenu }
+import ./views/shop_menu { ShopMenu, ShopNotice }
 import ./views/tool_chart { ToolChart }
 
 table Screen | title: Str {
@@ -47,6 +49,7 @@ view Page() {
       <tabs.Panel id="screens"><OpenScreen/></tabs.Panel>
     </main>
     <OpenDialog/>
+    <dialog.ConfirmDialog/>
     <toasts.ToastList/>
     <tooltips.Tooltips/>
   </div>
@@ -76,7 +79,11 @@ view Actions() {
 
 view OpenScreen() {
   match @screen {
-    :board => { <Overview/><Board/> }
+    :board => {
+      <ShopNotice/>
+      if not state.plans.is_empty() { <Overview/> }
+      <Board/>
+    }
     :chart => <PerMachine>
       view content(plan) { <ToolChart plan={plan}/> }
     </PerMachine>
@@ -95,6 +102,7 @@ view OpenDialog() {
     :machine(machine) => <MachineForm initial={machine}/>
     :tool(tool) => <ToolForm initial={tool}/>
     :hours => <HoursForm/>
+    :backup => <Backup/>
     :price(id) => if state.shop.job(id) is some(job) { <Pricing job={job}/> }
   }
 }

@@ -5,7 +5,7 @@ import ./rules/machine { Machine }
 import ./rules/tool { Tool }
 import ./state
 
-pub type Open = job(JobDraft) | price(JobId) | machine(Machine?) | tool(Tool?) | hours
+pub type Open = job(JobDraft) | price(JobId) | machine(Machine?) | tool(Tool?) | hours | backup
 
 pub var open: Open? = none
 

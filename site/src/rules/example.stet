@@ -86,7 +86,7 @@ pub fn example_shop(now: WallTime) -> Shop {
 }
 
 fn build(now: WallTime) -> Shop {
-  var shop = Shop.empty()
+  var shop = Shop { ..Shop.empty(), is_example: true }
   for name in tool_names {
     id = shop.new_id()
     shop.tools.push(Tool { id, number: id, name })

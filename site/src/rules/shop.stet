@@ -20,6 +20,7 @@ pub data Shop {
   hourly_rate: Dollars = 95,
   // Tools, machines and jobs all take their ids from this.
   next_id: Int = 1,
+  is_example: Bool = false,
 }
 
 pub Shop is Json
