@@ -5,11 +5,10 @@ import widgets/tabs
 import widgets/toasts
 import widgets/tooltips
 import ./dialogs
-import ./draft { JobDraft }
 import ./state
+import ./views/actions { Actions }
 import ./views/backup { Backup }
 import ./views/board { Board }
-import ./views/controls { IconButton }
 import ./views/crib { Crib, ToolForm }
 import ./views/hours_form { HoursForm }
 import ./views/job_form { JobForm }
@@ -18,7 +17,7 @@ import ./views/overview { Overview }
 import ./views/per_machine { PerMachine }
 import ./views/pricing { Pricing }
 import ./views/sheets { Sheets }
-import ./views/shop_menu { ShopMenu, ShopNotice }
+import ./views/shop_menu { ShopNotice }
 import ./views/tool_chart { ToolChart }
 
 table Screen | title: Str {
@@ -31,7 +30,7 @@ table Screen | title: Str {
 var screen = Screen.board
 
 view Page() {
-  <div class="app">
+  <div on.keydown={actions.press(event)}>
     <header class="top dark">
       <h1><Icon name={icons.refresh_cw}/>"Changeover"</h1>
       <tabs.Tabs
@@ -52,28 +51,6 @@ view Page() {
     <dialog.ConfirmDialog/>
     <toasts.ToastList/>
     <tooltips.Tooltips/>
-  </div>
-}
-
-view Actions() {
-  <div class="actions">
-    <IconButton
-      label="Undo"
-      icon={icons.undo_2}
-      disabled={not state.can_undo}
-      on.click={state.undo_change()}
-    />
-    <IconButton
-      label="Redo"
-      icon={icons.redo_2}
-      disabled={not state.can_redo}
-      on.click={state.redo_change()}
-    />
-    <ShopMenu/>
-    <button on.click={dialogs.show(:job(JobDraft {}))}><Icon name={icons.plus}/>"Add job"</button>
-    <button class="primary" on.click={dialogs.show(:job(JobDraft { is_rush: true }))}>
-      <Icon name={icons.zap}/>"Rush job"
-    </button>
   </div>
 }
 
