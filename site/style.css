@@ -54,6 +54,18 @@ main > [role=tabpanel] { margin: 0; padding: 0 }
 .toolbar > :first-child { flex: 1 1 20rem }
 .toolbar select { width: auto; max-width: 14rem }
 .reading { max-width: 72rem; margin-inline: auto }
+.crib tr { --row-background: var(--paper) }
+
+@media screen and (max-width: 52rem) {
+  main { padding-inline: .6rem }
+  .top { gap: .25rem; padding: .5rem .6rem 0 }
+  .top h1 { font-size: .95rem }
+  .top [role=tablist] { order: 1; width: 100% }
+}
+
+@media screen and (max-width: 32rem) {
+  .top .wording { position: absolute; width: 1px; overflow: hidden; clip-path: inset(50%) }
+}
 
 @media print {
   html, body { background: none }

@@ -59,7 +59,7 @@ view OpenScreen() {
     :board => {
       <ShopNotice/>
       if not state.plans.is_empty() { <Overview/> }
-      <Board/>
+      if not state.plans.is_empty() or not state.shop.waiting.is_empty() { <Board/> }
     }
     :chart => <PerMachine>
       view content(plan) { <ToolChart plan={plan}/> }

@@ -47,7 +47,7 @@ pub view Actions() {
     />
     <ShopMenu/>
     <button data-tip="Add a job" data-tip-keys="J" on.click={perform(:add_job)}>
-      <Icon name={icons.plus}/>"Add job"
+      <Icon name={icons.plus}/><span class="wording">"Add job"</span>
     </button>
     <button
       class="primary"
@@ -55,7 +55,7 @@ pub view Actions() {
       data-tip-keys="R"
       on.click={perform(:add_rush_job)}
     >
-      <Icon name={icons.zap}/>"Rush job"
+      <Icon name={icons.zap}/><span class="wording">"Rush job"</span>
     </button>
   </div>
 }

@@ -57,7 +57,7 @@ view MachineColumn(plan: Plan, index: Size) {
       <hgroup>
         <h2>{machine.name}</h2>
         <p>
-          "{machine.pockets.size.with_noun("pocket", "pockets")} · {words.swaps(count_swaps(plan.queued))} ahead"
+          "{machine.pockets.size.with_noun("pocket", "pockets")} · {words.swaps(count_swaps(plan.queued))}"
         </p>
       </hgroup>
       <IconButton
@@ -66,8 +66,8 @@ view MachineColumn(plan: Plan, index: Size) {
         on.click={dialogs.show(:machine(machine))}
       />
     </header>
-    <Suggestions plan={plan}/>
     <Spindle plan={plan}/>
+    <Suggestions plan={plan}/>
     <sortable.Column board={@board} index={index} label="{machine.name} queue" class="queue">
       view row(job) {
         rank = plan.queued.find_where(turn => turn.job.id == job.id)

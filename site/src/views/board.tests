@@ -6,7 +6,7 @@ with test_tabs
 test "each card shows its swaps, its setup and when it finishes" {
   tab = open_shop()
   expect in_lane(tab, "Mill") == ["Arm", "Base", "Clamp"]
-  expect in_lane(tab, "Mill", "hgroup p") == ["3 pockets · 5 swaps ahead"]
+  expect in_lane(tab, "Mill", "hgroup p") == ["3 pockets · 5 swaps"]
   expect in_lane(tab, "Mill", ".tool") == ["T1", "T2", "+T3", "+T4", "+T5", "+T1", "+T2"]
   expect in_lane(tab, "Mill", ".setup")
     == ["Setup 15m · 0 swaps", "Setup 30m · 3 swaps", "Setup 20m · 2 swaps"]

@@ -5,7 +5,7 @@ import ../rules/plan { Turn }
 import ../rules/tooling { Pocket }
 import ../state
 
-const ring_radius = 39.0
+const ring_radius = 38.0
 
 fn use_of(pocket: Pocket, turn: Turn?) -> Stop {
   tool = pocket else return :out
@@ -23,7 +23,7 @@ pub view Carousel(pockets: [Pocket], turn: Turn? = none) {
     role="img"
     aria-label="{filled} of {pockets.size} pockets filled"
   >
-    <circle class="plate" r={ring_radius}/>
+    <circle class="plate" r="50"/>
     <circle class="hub" r="7"/>
     for at, pocket in pockets key at {
       angle = 2.0 * math.pi * F64(at) / F64(pockets.size)

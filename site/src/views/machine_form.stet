@@ -74,7 +74,7 @@ pub view MachineForm(initial: Machine?) {
 
 view PocketField(number: Int, pocket: Pocket, on.pick: Pocket) {
   <label>
-    "{number}"
+    <span>{number}</span>
     <select aria-label="Pocket {number}" value={pocket} on.change={on.pick(value)}>
       <option value="">"Empty"</option>
       for tool in state.shop.tools key tool.id { <option value={tool.id}>{tool.label()}</option> }

@@ -9,7 +9,7 @@ test "a suggestion saves what it says it will" {
   expect tab.texts(css(".offer p")) == ["Run Clamp before Base. Gets Clamp out on time."]
   tab.click("Apply: Run Clamp before Base")
   expect in_lane(tab, "Mill") == ["Arm", "Clamp", "Base"]
-  expect in_lane(tab, "Mill", "hgroup p") == ["3 pockets · 3 swaps ahead"]
+  expect in_lane(tab, "Mill", "hgroup p") == ["3 pockets · 3 swaps"]
   expect tab.count(css(".offer")) == 0 and tab.count(css(".job.is-late")) == 0
 }
 
