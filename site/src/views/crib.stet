@@ -9,7 +9,7 @@ import ../state
 import ../words
 import ./controls { FormDialog, IconButton }
 
-data CribRow { tool: Tool, loaded_in: Text, jobs: Int }
+data CribRow { tool: Tool, code: Text, loaded_in: Text, jobs: Int }
 
 CribRow is fields.Fields
 
@@ -19,6 +19,7 @@ fn crib_rows() -> List<CribRow> {
     holders = state.shop.machines.filter(machine => machine.pockets.has(tool.id))
     CribRow {
       tool,
+      code: tool.code(),
       loaded_in: holders.map(machine => machine.name).join(", "),
       jobs: jobs.count(job => job.tools.has(tool.id)),
     }
@@ -27,7 +28,7 @@ fn crib_rows() -> List<CribRow> {
 
 pub view Crib() {
   live columns = [
-    data_table.column("tool.number", "T number", width: 110),
+    data_table.column("tool.number", "T number", width: 110, also_shows: ["code"]),
     data_table.column("tool.name", "Tool"),
     data_table.column("loaded_in", "Loaded in"),
     data_table.column("jobs", "Jobs that need it"),

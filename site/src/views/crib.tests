@@ -1,4 +1,4 @@
-import test_tabs { css, open_tab }
+import test_tabs { css, open_tab, wait }
 import ../trial { in_lane, open_shop }
 
 with test_tabs
@@ -47,4 +47,12 @@ test "a job isn't saved with a tool that another tab has just deleted" {
   for step in ["Tool crib", "Edit T7", "Delete"] { other.click(step) }
   tab.click("Save")
   expect tab.is_visible("One of these tools is no longer in the crib.")
+}
+
+test "a tool can be found by its T number" {
+  tab = open_shop()
+  tab.click("Tool crib")
+  tab.type(css(".crib input"), "t5")
+  wait(1s)
+  expect tab.texts(css(".crib tbody tr")) == ["T5 Tap 2"]
 }
