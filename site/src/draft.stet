@@ -51,6 +51,10 @@ pub fn JobDraft.save_in(self, edit shop: Shop) -> JobId {
   run_minutes = @run_minutes()
   due = @due else fail Problem { message: "Give the job a due date." }
   id = @id else shop.new_id()
+  if @id is not none and shop.job(id) is none {
+    fail Problem { message: "This job has been finished or deleted since you opened it." }
+  }
+
   if shop.is_running(id) {
     fail Problem { message: "This job has been started since you opened it." }
   }

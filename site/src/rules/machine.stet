@@ -11,8 +11,12 @@ pub type Refusal =
   | tool_in_two_pockets
   | tool_is_cutting(job: Text)
 
+// A start that's centuries away can only come from a damaged backup, and might have no date.
+const max_start_day = 200_000
+
 // The job that's on the machine, and the swaps that it began with.
 pub data Running { job: Job, since: WallTime, swaps: List<Swap> }
+  where -max_start_day <= since.day <= max_start_day
 
 pub Running is Json
 

@@ -26,3 +26,10 @@ test "a saved machine that breaks the rules isn't loaded" {
   expect json.try_decode<Machine>(saved.replace("[1,2]", "[1,1]")) is none
   expect json.try_decode<Machine>(saved.replace("[3,4]", "[3,4,5]")) is none
 }
+
+test "a saved job that was started on an impossible day isn't loaded" {
+  var mill = mill_with([1], [job_with(1, [1])])
+  mill.start_next(WallTime { day: 20_822, minute: 0 })
+  expect json.try_decode<Machine>(json.encode(mill)) == mill
+  expect json.try_decode<Machine>(json.encode(mill).replace("20822", "20822000")) is none
+}

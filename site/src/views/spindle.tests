@@ -37,6 +37,9 @@ test "a dialog that's open in one tab can't stop a job that another has started"
   other.click("Start Arm")
   tab.click("Save")
   expect tab.is_visible("This job has been started since you opened it.")
+  other.click("Done with Arm")
+  tab.click("Save")
+  expect tab.is_visible("This job has been finished or deleted since you opened it.")
 
   tab.click("Cancel")
   tab.click("See what it would cost")
