@@ -1,5 +1,10 @@
 .board { display: grid; grid-auto-flow: column; grid-auto-columns: minmax(18rem, 26rem); gap: .75rem; overflow-x: auto }
 
+/* With many machines the board scrolls sideways, and its scroll bar has to stay within reach. */
+@media screen {
+  .board:has(> :nth-child(5)) { grid-auto-rows: max-content; max-height: calc(100dvh - 5rem) }
+}
+
 .lane { position: relative; display: flex; flex-direction: column; gap: .5rem; padding: .6rem; border-radius: 10px; background: var(--bench) }
 .lane.waiting { background: none; outline: 2px dashed var(--rule); outline-offset: -2px }
 .lane > header { display: flex; align-items: center; gap: .6rem; min-height: 2.75rem; padding-inline: .25rem }
