@@ -1,4 +1,9 @@
-.carousel { flex: none; width: var(--carousel-size, 2.75rem); height: var(--carousel-size, 2.75rem) }
+.carousel {
+  flex: none;
+  width: var(--carousel-size, 2.75rem);
+  height: var(--carousel-size, 2.75rem);
+}
+
 .plate { fill: var(--bench) }
 .hub { fill: var(--paper); stroke: var(--fixture); stroke-width: 3 }
 

@@ -2,8 +2,24 @@
 .start:hover { background: var(--paper) }
 .start span { overflow: hidden; text-overflow: ellipsis }
 
-.running { display: grid; gap: .4rem; padding: .6rem .75rem; border-radius: 6px; background: #23353f; color: #f1f3f4; font-size: .78rem }
-.title { display: flex; align-items: center; justify-content: space-between; gap: .5rem; font-size: .92rem }
+.running {
+  display: grid;
+  gap: .4rem;
+  padding: .6rem .75rem;
+  border-radius: 6px;
+  background: #23353f;
+  color: #f1f3f4;
+  font-size: .78rem;
+}
+
+.title {
+  display: flex;
+  align-items: center;
+  justify-content: space-between;
+  gap: .5rem;
+  font-size: .92rem;
+}
+
 .title strong { overflow-wrap: anywhere }
 progress { width: 100% }
 footer { display: flex; justify-content: end; gap: .25rem }
