@@ -23,7 +23,7 @@ pub fn suggestions(machine: Machine, shift: Shift, now: WorkMinute) -> List<Sugg
 
       // Moving a job down one place is the same as moving the next one up.
       if to == from or to == from + 1 { continue }
-      turns = plan_queue(machine.reordered(from, to), shift, now)
+      turns = plan_queue((copy machine).reordered(from, to), shift, now)
       swaps_saved = count_swaps(before) - count_swaps(turns)
       if swaps_saved > 0 and not breaks_a_promise(before, turns) {
         found.push(Suggestion { from, to, swaps_saved, turns })

@@ -47,7 +47,7 @@ view Sheet(machine: Str, turns: [Turn], at: Size) {
       </ol>
       <AlreadyLoaded turn={turn}/>
     </div>
-    <Carousel pockets={turn.pockets} turn={turn}/>
+    <Carousel pockets={turn.pockets} turn={copy turn}/>
   </article>
 }
 
@@ -65,7 +65,7 @@ view SwapLine(swap: Swap, later: [Turn]) {
   <li>
     <strong class="pocket">"Pocket {swap.pocket + 1}"</strong>
     if swap.removed is some(tool) {
-      next = later.first_where(turn => turn.job.tools.has(tool))
+      next: read Turn? = later.first_where(turn => turn.job.tools.has(tool))
       <div class="remove">
         <small>
           <b>"Remove"</b> if next is some(turn) {

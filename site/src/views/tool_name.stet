@@ -4,5 +4,5 @@ import ../state
 pub view ToolName(id: ToolId) {
   tool = state.shop.tool(id) else return
 
-  <span class="tool-name"><span><b>{tool.code()}</b>" {tool.name}"</span></span>
+  <span class="tool-name"><b>{tool.code()}</b>" {tool.name}"</span>
 }
