@@ -64,7 +64,6 @@ pub fn plan_queue(machine: Machine, shift: Shift, now: WorkMinute) -> List<Turn>
   first_start = free_from(machine, shift, now)
   var turns = List<Turn>()
   for rank, job in machine.queue {
-    invariant turns.size == rank
     invariant every turn in turns {
       turn.pockets.size == machine.pockets.size and tooling.are_distinct(turn.pockets)
     }

@@ -85,10 +85,4 @@ pub proof fn on_time_means_by_the_due_date(shift: Shift, finish: WorkMinute, due
   last_workday = (finish - 1).floor_div(shift.length())
   prove shift.deadline(due) == workdays * shift.length()
   prove (finish <= workdays * shift.length()) == (last_workday < workdays)
-  workdays_keep_their_order(shift.week, shift.week.workday(last_workday), due.day_number() + 1)
-}
-
-proof fn workdays_keep_their_order(week: Week, workday: Int, other: Int) {
-  require week.is_workday(workday)
-  claim (workday < other) == (week.workdays_before(workday) < week.workdays_before(other))
 }

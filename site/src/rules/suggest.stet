@@ -19,8 +19,6 @@ pub fn suggestions(machine: Machine, shift: Shift, now: WorkMinute) -> List<Sugg
     invariant every suggestion in found { is_sound(suggestion, machine, shift, now) }
 
     for to in max(0, from - reach)..min(before.size, from + reach + 1) {
-      invariant every suggestion in found { is_sound(suggestion, machine, shift, now) }
-
       // Moving a job down one place is the same as moving the next one up.
       if to == from or to == from + 1 { continue }
       turns = plan_queue((copy machine).reordered(from, to), shift, now)

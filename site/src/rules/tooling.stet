@@ -16,8 +16,6 @@ pub fn has_no_repeats(pockets: [Pocket]) -> Bool {
   claim result == are_distinct(pockets)
 
   for at, pocket in pockets {
-    invariant are_distinct(pockets[..at])
-
     if pocket is not none and pockets[..at].has(pocket) { return false }
   }
 
@@ -76,10 +74,8 @@ pub fn set_up(before: [Pocket], needs: [List<ToolId>]) -> List<Pocket> {
 
   var pockets = before.list()
   var idle = before.map(pocket => idle_time(pocket, needs))
-  for done, tool in needs[0] {
-    invariant pockets.size == before.size and idle.size == before.size and are_distinct(pockets)
+  for tool in needs[0] {
     invariant every at in 0..before.size { idle[at] == idle_time(pockets[at], needs) }
-    invariant every earlier in needs[0][..done] { pockets.has(earlier) }
     invariant every at in 0..before.size {
       pockets[at] == before[at]
         or (was_missing(pockets[at], before, needs[0])
@@ -103,8 +99,6 @@ pub fn swaps_between(before: [Pocket], after: [Pocket]) -> List<Swap> {
 
   var swaps = List<Swap>()
   for pocket, removed in before {
-    invariant lists_the_changes(swaps, before[..pocket], after[..pocket])
-
     if after[pocket] != removed and after[pocket] is some(loaded) {
       swaps.push(Swap { pocket, removed, loaded })
     }
