@@ -78,3 +78,8 @@ test "no job is ever lost or doubled" (steps: List<Step>) {
     expect layout(shop).flatten().sorted() == [11, 12, 13] and shop.is_consistent()
   }
 }
+
+test "machine time is priced to the nearest dollar" {
+  shop = Shop { ..small_shop(), hourly_rate: 100 }
+  expect [1, 2, 60].map(minutes => shop.dollars_for(minutes)) == [2, 3, 100]
+}

@@ -1,4 +1,4 @@
-import test_tabs { BrowserTab, css, role }
+import test_tabs { BrowserTab, css, open_tab }
 import ../trial { in_lane, open_shop }
 
 with test_tabs
@@ -73,4 +73,13 @@ test "a deleted job can be brought back" {
   expect in_lane(tab, "Mill") == ["Arm", "Clamp"]
   tab.click("Undo")
   expect in_lane(tab, "Mill") == ["Arm", "Base", "Clamp"]
+}
+
+test "opening a job and saving it changes nothing" {
+  tab = open_tab("/")
+  for step in ["Edit Conveyor drive hub", "Save", "Edit Agitator bracket", "Save"] {
+    tab.click(step)
+  }
+
+  expect tab.is_disabled("Undo")
 }

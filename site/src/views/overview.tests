@@ -29,3 +29,17 @@ test "the timeline draws each job's fixture and run at their times" {
   expect tab.attribute(css(".bar.is-late"), "data-tip")
     == "Clamp: Mon Mar 1, 12:45 PM to Tue Mar 2, 8:05 AM"
 }
+
+test "a running job's setup is no longer ahead, but it still counts as a job" {
+  tab = open_shop()
+  tab.click("Start Arm")
+  expect tab.texts(css(".totals dd")) == ["5", "50m", "1 of 3", "$100"]
+}
+
+test "the timeline reaches the last finish, and skips the weekend" {
+  tab = open_shop()
+  tab.click("Edit Clamp")
+  tab.type("Run hours", "35")
+  tab.click("Save")
+  expect tab.texts(css(".days span"))[4..] == ["Fri Mar 5", "Mon Mar 8"]
+}

@@ -23,3 +23,15 @@ test "a suggestion is withdrawn once it would make a job late" {
   expect not tab.is_visible("Apply: Run Clamp before Arm")
   expect tab.is_visible("Apply: Run Clamp before Base")
 }
+
+test "a suggestion owns up to delaying a job that's already late" {
+  tab = open_shop()
+  tab.click("Edit Base")
+  tab.type("Due", "2027-02-26")
+  tab.click("Save")
+  tab.press_in("Move Base", "space")
+  tab.press("up")
+  tab.press("space")
+  expect tab.texts(css(".offer p"))
+    == ["Run Base after Clamp. Gets Clamp out on time. Delays Base, already late."]
+}
