@@ -35,8 +35,7 @@ say nothing about a call that panics, as one would if a time overflowed.
 - A job's list of swaps has one line for each pocket that changes, and no others.
 - Setup is the swaps plus the fixture time, and each queued job starts when the one before finishes.
 - A suggestion moves one job by at most three places, and saves the swaps that it says. It never
-  makes an on-time job late, and never delays a rush job. That's checked again, by the clock, when
-  it's applied.
+  makes an on-time job late, and never delays a rush job. That's checked again when it's applied.
 - A job counts as on time exactly when its finish date is no later than its due date.
 
 These are only tested:
@@ -44,7 +43,8 @@ These are only tested:
 - No other choice of tools gets through the same order with fewer swaps. That's compared with trying
   every choice, on small machines.
 - Every safe nearby saving is found. The board shows the best four.
-- Rush prices, the best place, the drag preview, a running job's times and which days are workdays.
+- Rush prices, the best place, the drag preview, adding up a queue's swaps, a running job's times,
+  reading the clock, and which days are workdays.
 - Moving jobs around never loses or doubles one, and a damaged save or backup is refused.
 - All that the page draws and prints, its forms, Undo, and two tabs at once. The page tests compare
   its figures with a shop that's planned by hand in site/src/trial.tests.

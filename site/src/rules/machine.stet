@@ -92,10 +92,17 @@ pub fn Machine.reordered(take self, from: Size, to: Size) -> Machine {
   require from < @queue.size and to < @queue.size
   claim identical(result, Machine { ..old self, queue: result.queue })
   claim is_permutation(result.queue, old @queue) and result.queue[to] == (old @queue)[from]
+  claim without(result.queue, to) == without(old @queue, from)
 
   job = @queue.remove(from)
   @queue.insert(to, job)
   self
+}
+
+spec fn without(jobs: [Job], rank: Int) -> [Job] {
+  require 0 <= rank < jobs.size
+
+  jobs[..rank] + jobs[rank + 1..]
 }
 
 // Makes the swaps for the first job in the queue and starts it, unless the machine is busy.
