@@ -21,6 +21,7 @@
 }
 
 .title strong { overflow-wrap: anywhere }
-progress { width: 100% }
+progress { width: 100%; background: #0e161b }
+progress::-webkit-progress-bar { background: none }
 footer { display: flex; justify-content: end; gap: .25rem }
 footer button:last-child { background: #f1f3f4; color: #17232b }
