@@ -17,7 +17,7 @@ import ./rules/job { Job }
 import ./rules/machine { Machine }
 import ./rules/samples { seven_to_three }
 import ./rules/shop { Shop }
-import ./rules/tool { Tool }
+import ./rules/tool { Tool, ToolNumber }
 
 // A tool's id differs from its number, so that showing one for the other is noticed.
 fn tool_id(number: Int) -> Int { number + 50 }
@@ -43,9 +43,19 @@ pub fn small_shop() -> Shop {
   }
 }
 
-pub fn open_shop() -> BrowserTab {
+// A shop with just these tools, and an idle mill whose ten pockets hold those in `loaded`.
+pub fn shop_with(crib: [(ToolNumber, Text)], loaded: [Int] = []) -> Shop {
+  pockets = List.filled_by(10, at => loaded.get(at).map(number => tool_id(number)))
+  Shop {
+    tools: crib.map(((number, name)) => Tool { id: tool_id(number), number, name }),
+    machines: [Machine(1, "Mill", 10, pockets)],
+    next_id: 200_000,
+  }
+}
+
+pub fn open_shop(shop: Shop = small_shop()) -> BrowserTab {
   tab = open_tab("/")
-  tab.store(:unsent, "shop", json.encode(small_shop()))
+  tab.store(:unsent, "shop", json.encode(shop))
   tab.reload()
   tab
 }

@@ -1,0 +1,92 @@
+// Typing a job's tools into its form, with Enter after each.
+import test_tabs { BrowserTab, css, role }
+import ../rules/shop { Shop }
+import ../trial { in_lane, open_shop, shop_with }
+
+with test_tabs
+
+fn stocked_shop() -> Shop {
+  shop_with(
+    [(1, "Face mill"), (2, "End mill"), (3, "Spot drill"), (4, "Drill"), (50, "Tap")],
+    loaded: [1, 2],
+  )
+}
+
+fn fill_in_job(shop: Shop, tools: [Text]) -> BrowserTab {
+  tab = open_shop(shop)
+  tab.click("Add job")
+  tab.type("Part", "Hub")
+  tab.type("Run hours", "1")
+  tab.type("Due", "2027-03-02")
+  tab.type("Machine", "Mill")
+  for text in tools {
+    tab.type("Tools", text)
+    tab.press("enter")
+  }
+
+  tab
+}
+
+fn save_job(shop: Shop, tools: [Text]) -> BrowserTab {
+  tab = fill_in_job(shop, tools)
+  tab.click("Save")
+  tab
+}
+
+// The tools and the setup that the job's card shows.
+fn card(tab: BrowserTab) -> List<Text> { in_lane(tab, "Mill", ":is(.tool, .setup)") }
+
+// Each tool in the crib, with where it's loaded and how many jobs need it.
+fn crib(tab: BrowserTab) -> List<Text> {
+  tab.click("Tool crib")
+  tab.texts(css(".crib tbody tr"))
+}
+
+test "a number alone makes an unnamed tool with that number" {
+  tab = save_job(shop_with([]), ["T12", "T5", "T2"])
+  expect card(tab) == ["+T2", "+T5", "+T12", "Setup 30m · 3 swaps"]
+  expect crib(tab) == ["T2 Unnamed 1", "T5 Unnamed 1", "T12 Unnamed 1"]
+  tab.click(role(:tab, "Setup sheets"))
+  expect tab.texts(css("[aria-label=Hub] li")) == [
+    "Pocket 1 Empty Load T12 Unnamed",
+    "Pocket 2 Empty Load T5 Unnamed",
+    "Pocket 3 Empty Load T2 Unnamed",
+  ]
+}
+
+test "leading zeros and the T's case don't count" {
+  tab = save_job(stocked_shop(), ["T01", "t02"])
+  expect card(tab) == ["T1", "T2", "Setup 0m · 0 swaps"]
+  expect crib(tab).size == 5
+}
+
+test "a number with its own name is the crib's tool" {
+  tab = save_job(stocked_shop(), ["T1 face mill", "T01"])
+  expect card(tab) == ["T1", "Setup 0m · 0 swaps"]
+  expect crib(tab)
+    == ["T1 Face mill Mill 1", "T2 End mill Mill 0", "T3 Spot drill 0", "T4 Drill 0", "T50 Tap 0"]
+}
+
+test "a tool with no number leaves alone the numbers that come later on the form" {
+  tab = save_job(shop_with([]), ["Saw", "T1 Die", "T-slot cutter"])
+  expect crib(tab) == ["T1 Die 1", "T2 Saw 1", "T3 T-slot cutter 1"]
+}
+
+test "a new tool that's entered twice is made once, with the name that it was given" {
+  tab = save_job(shop_with([]), ["T7", "T07 Reamer"])
+  expect card(tab) == ["+T7", "Setup 10m · 1 swap"]
+  expect crib(tab) == ["T7 Reamer 1"]
+}
+
+test "a number that has another name or is out of range is refused, and nothing is saved" {
+  (text, reason) = each(
+    ("T1 Reamer", "T1 is already the Face mill."),
+    ("T0 Probe", "A tool's number is from 1 to 99999."),
+    ("T100000", "A tool's number is from 1 to 99999."),
+    ("T18446744073709551617", "A tool's number is from 1 to 99999."),
+  )
+  tab = save_job(stocked_shop(), ["Saw", text])
+  expect tab.texts(css("form .alert")) == [reason]
+  tab.click("Cancel")
+  expect in_lane(tab, "Mill").is_empty() and crib(tab).size == 5
+}
