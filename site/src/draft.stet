@@ -46,6 +46,9 @@ pub fn JobDraft.of(saved: Job, machine: MachineId?) -> JobDraft {
 
 // A failure may leave `shop` half changed, so give this a copy.
 pub fn JobDraft.save_in(self, edit shop: Shop) -> JobId {
+  claim if fails { identical(shop, old shop) }
+  claim every tool in old shop.tools { shop.tools.has(tool) }
+
   name = unicode.trim(@name)
   if name.is_empty() { fail Problem { message: "Give the job a name." } }
   run_minutes = @run_minutes()

@@ -1,0 +1,106 @@
+// A plain model of what the Tools field should do, for tests that draw what's typed into it. The
+// text is built from an entry's parts, so the model never has to read any.
+import unicode
+import ./rules/job { JobId }
+import ./rules/shop { Shop }
+import ./rules/tool { ToolNumber }
+import ./trial { shop_with }
+
+// There are few of each, so that entries often meet. Some are part of others.
+pub table Number | value: Int { one | 1; two | 2; three | 3; twelve | 12; last | 99_999 }
+pub table BadNumber | digits: Str { zero | "0"; next | "100000"; huge | "18446744073709551617" }
+pub table Name | words: Str {
+  drill | "Drill"
+  spot | "Spot drill"
+  slot | "T-slot cutter"
+  cutter | "T2x Fräser"
+}
+
+pub type Spelling = plain | lower | padded | shouted
+
+pub type Entry =
+  | number(Number, Spelling)
+  | name(Name, Spelling)
+  | both(Number, Name, Spelling)
+
+pub data Session { crib: List<(Number, Name)>, entries: List<Entry> } where entries.size <= 8
+
+// The numbers of the job's tools, in the order that they were entered, and the whole crib.
+pub data Outcome { job: List<Int>, crib: List<(Int, Text)> }
+
+pub fn Spelling.code(self, digits: Str) -> Text {
+  match self {
+    :plain | :shouted => "T{digits}"
+    :lower => "t{digits}"
+    :padded => "T00{digits}"
+  }
+}
+
+fn Spelling.words(self, name: Name) -> Text {
+  match self {
+    :plain | :padded => name.words
+    :lower => unicode.lower(name.words)
+    :shouted => unicode.upper(name.words)
+  }
+}
+
+pub fn Entry.text(self) -> Text {
+  match self {
+    :number(number, spelling) => spelling.code("{number.value}")
+    :name(name, spelling) => spelling.words(name)
+    :both(number, name, spelling) => "{spelling.code("{number.value}")} {spelling.words(name)}"
+  }
+}
+
+// Its crib is in no order, as a backup's may be.
+pub fn Session.shop(self) -> Shop {
+  shop_with(@stock().map((number, name) => (ToolNumber(number), name)))
+}
+
+fn Session.stock(self) -> Map<Int, Text> {
+  Map.of(@crib, ((number, name)) => (number.value, Text(name.words)))
+}
+
+fn lowest_called(crib: Map<Int, Text>, name: Name) -> Int? {
+  crib.filter((_, it) => unicode.lower(it) == unicode.lower(name.words)).keys().min()
+}
+
+// This is none if the job should be refused.
+pub fn Session.expected(self) -> Outcome? {
+  var crib = @stock()
+  for entry in @entries {
+    :both(number, name, spelling) = entry else continue
+    known = crib.get_or_insert(number.value, spelling.words(name))
+    if unicode.lower(known) != unicode.lower(name.words) { return none }
+  }
+
+  for entry in @entries {
+    if entry is :number(number, _) and not crib.has(number.value) { crib[number.value] = "Unnamed" }
+  }
+
+  var job = List<Int>()
+  for entry in @entries {
+    number = match entry {
+      :number(it, _) | :both(it, _, _) => it.value
+      :name(name, spelling) => {
+        var free = 1
+        while crib.has(free) { free += 1 }
+        found = lowest_called(crib, name) else free
+        if found == free { crib[free] = spelling.words(name) }
+        found
+      }
+    }
+
+    if not job.has(number) { job.push(number) }
+  }
+
+  Outcome { job, crib: crib.map((number, name) => (number, name)).sorted() }
+}
+
+pub fn outcome(shop: Shop, id: JobId) -> Outcome? {
+  job = try shop.job(id)
+  Outcome {
+    job: job.tools.map(tool => Int(shop.tool(tool)?.number else panic("it's in the crib"))),
+    crib: shop.tools.map(tool => (Int(tool.number), tool.name)).sorted(),
+  }
+}
