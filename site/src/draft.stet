@@ -4,14 +4,10 @@ import unicode
 import ./rules/job { Job, JobId, Minutes }
 import ./rules/machine { MachineId }
 import ./rules/shop { Shop }
-import ./rules/tool { Tool, ToolNumber }
-import ./rules/tooling { ToolId }
+import ./rules/tool_choice { ToolChoice }
 import ./words
 
 pub type Hours = Int where 0 <= it <= job.max_hours, "Enter whole hours, up to 10000."
-
-// A `typed` tool joins the crib when the job is saved.
-pub type ToolChoice = from_crib(ToolId) | typed(Text)
 
 // Why a form can't be saved, in words for the person.
 pub data Problem { message: Text }
@@ -44,22 +40,33 @@ pub fn JobDraft.of(saved: Job, machine: MachineId?) -> JobDraft {
   }
 }
 
-// A failure may leave `shop` half changed, so give this a copy.
 pub fn JobDraft.save_in(self, edit shop: Shop) -> JobId {
   claim if fails { identical(shop, old shop) }
   claim every tool in old shop.tools { shop.tools.has(tool) }
+  claim if succeeds {
+    any saved in shop.jobs() {
+      saved.id == result and every choice in @tools {
+        tool_choice.is_under_its_number(choice, saved.tools, shop.tools)
+      }
+    }
+  }
 
   name = unicode.trim(@name)
   if name.is_empty() { fail Problem { message: "Give the job a name." } }
   run_minutes = @run_minutes()
   due = @due else fail Problem { message: "Give the job a due date." }
-  id = @id else shop.new_id()
+  var changed = shop
+  id = @id else changed.new_id()
   if @id is not none and shop.job(id) is none {
     fail Problem { message: "This job has been finished or deleted since you opened it." }
   }
 
   if shop.is_running(id) {
     fail Problem { message: "This job has been started since you opened it." }
+  }
+
+  tools = tool_choice.resolve(@tools, edit changed) catch refusal {
+    fail Problem { message: words.crib_refusal(refusal) }
   }
 
   saved = Job {
@@ -69,11 +76,15 @@ pub fn JobDraft.save_in(self, edit shop: Shop) -> JobId {
     run_minutes,
     fixture_minutes: @fixture_minutes else 0,
     due,
-    tools: @tools.map(choice => tool_for(choice, edit shop)),
+    tools,
     is_rush: @is_rush,
   }
 
-  shop.save_job(saved, @machine) catch refusal { fail Problem { message: words.refusal(refusal) } }
+  changed.save_job(saved, @machine) catch refusal {
+    fail Problem { message: words.refusal(refusal) }
+  }
+
+  shop = changed
   id
 }
 
@@ -82,28 +93,3 @@ fn JobDraft.run_minutes(self) -> Minutes {
   if total == 0 { fail Problem { message: "Give the job a run time." } }
   Minutes.of(total) else fail Problem { message: "A run can't be over {job.max_hours} hours." }
 }
-
-fn tool_for(choice: ToolChoice, edit shop: Shop) -> ToolId {
-  match choice {
-    :from_crib(id) if shop.tool(id) is not none => id
-    :from_crib(_) => fail Problem { message: "One of these tools is no longer in the crib." }
-    :typed(text) => add_to_crib(text, edit shop)
-  }
-}
-
-fn add_to_crib(text: Str, edit shop: Shop) -> ToolId {
-  (number, name) = split_number(text) else (shop.free_tool_number(), text)
-  added = Tool { id: shop.new_id(), number, name }
-  shop.save_tool(added) catch refusal { fail Problem { message: words.crib_refusal(refusal) } }
-  added.id
-}
-
-// Reads a tool that's typed with its number, such as "T14 Reamer".
-fn split_number(text: Str) -> (ToolNumber, Str)? {
-  (code, name) = text.cut(' ')
-  digits = code.strip_prefix("T") else try code.strip_prefix("t")
-  (try ToolNumber.of(try digits.to_int()), (try name).trim())
-}
-
-expect split_number("t14  Reamer") is some((14, "Reamer"))
-expect split_number("T-slot cutter") is none

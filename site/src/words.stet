@@ -53,6 +53,8 @@ pub fn refusal(reason: Refusal) -> Text {
 pub fn crib_refusal(reason: CribRefusal) -> Text {
   match reason {
     :number_is_taken(tool) => "{tool.code()} is already the {tool.name}."
+    :number_is_out_of_range => "A tool's number is from 1 to 99999."
+    :tool_is_gone => "One of these tools is no longer in the crib."
     :tool_is_in_use(tool) => "{tool.label()} can't be deleted while a job or a machine has it."
   }
 }

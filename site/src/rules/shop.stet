@@ -9,7 +9,7 @@ import ./tooling { Pocket, ToolId }
 
 pub type Dollars = Int where 0 <= it <= 100_000, "Enter whole dollars, up to 100000."
 
-pub type CribRefusal = number_is_taken(Tool) | tool_is_in_use(Tool)
+pub type CribRefusal = number_is_taken(Tool) | number_is_out_of_range | tool_is_in_use(Tool) | tool_is_gone
 
 pub data Shop {
   tools: List<Tool>,
@@ -117,6 +117,15 @@ pub fn Shop.free_tool_number(self) -> ToolNumber {
   while @tools.any(tool => tool.number == number) { number += 1 }
 
   number
+}
+
+pub fn Shop.add_tool(edit self, number: ToolNumber, name: Str) -> Tool {
+  require not @tools.any(tool => tool.number == number)
+
+  added = Tool { id: @new_id(), number, name }
+  @tools.push(added)
+  @tools.sort_by(it => it.number)
+  added
 }
 
 pub fn Shop.save_tool(edit self, tool: Tool) {

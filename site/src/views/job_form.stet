@@ -2,7 +2,8 @@ import text_search
 import unicode
 import widgets/combobox { MultiSelect, Option }
 import ../dialogs
-import ../draft { JobDraft, ToolChoice }
+import ../draft { JobDraft }
+import ../rules/tool_choice { ToolChoice }
 import ../state
 import ./controls { FormDialog }
 

@@ -1,0 +1,13 @@
+test "a T number is T or t and digits, alone or followed by a space and a name" {
+  expect Entry.read("T12") == Entry { number: 12, name: "" }
+  expect Entry.read("T0000000000000000000000012") == Entry { number: 12, name: "" }
+  for text in ["t14  Reamer", "T014 Reamer", "T14\tReamer", "T14\u{a0}Reamer", "T14 · Reamer"] {
+    expect Entry.read(text) == Entry { number: 14, name: "Reamer" }
+  }
+}
+
+test "anything else is a name" {
+  text =
+    each("T", "T 5", "T-slot cutter", "T-5 Die", "T+5 Die", "T5x", "T1.5 Die", "TT5", "5", "Tap T5")
+  expect Entry.read(text) == Entry { number: none, name: text }
+}
