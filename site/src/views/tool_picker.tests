@@ -33,6 +33,12 @@ fn save_job(shop: Shop, tools: [Text]) -> BrowserTab {
   tab
 }
 
+// What the list offers for this text. Enter would take the first.
+fn offered(tab: BrowserTab, text: Str) -> List<Text> {
+  tab.type("Tools", text)
+  tab.texts(css("[role=option]"))
+}
+
 // The tools and the setup that the job's card shows.
 fn card(tab: BrowserTab) -> List<Text> { in_lane(tab, "Mill", ":is(.tool, .setup)") }
 
@@ -89,4 +95,33 @@ test "a number that has another name or is out of range is refused, and nothing 
   expect tab.texts(css("form .alert")) == [reason]
   tab.click("Cancel")
   expect in_lane(tab, "Mill").is_empty() and crib(tab).size == 5
+}
+
+test "Enter takes the number that was typed, and not one that begins the same way" {
+  tab = save_job(shop_with([(12, "Tap")]), ["T1"])
+  expect crib(tab) == ["T1 Unnamed 1", "T12 Tap 0"]
+}
+
+test "partial matches stay in the list, behind the tool that's meant" {
+  tab = fill_in_job(stocked_shop(), [])
+  expect offered(tab, "drill") == ["T4 · Drill", "T3 · Spot drill"]
+  expect offered(tab, "mill") == ["T1 · Face mill", "T2 · End mill", "New: mill"]
+  expect offered(tab, "T5") == ["New: T5", "T50 · Tap"]
+  tab.press("enter")
+  tab.click("Save")
+  expect card(tab) == ["+T5", "Setup 10m · 1 swap"]
+  expect crib(tab)[4..] == ["T5 Unnamed 1", "T50 Tap 0"]
+}
+
+test "Enter takes a whole name ahead of a partial match, and still finds part of a name" {
+  tab = save_job(stocked_shop(), ["drill", "face"])
+  expect card(tab) == ["T1", "+T4", "Setup 10m · 1 swap"]
+  expect crib(tab).size == 5
+}
+
+test "entering a tool again doesn't take the next one in the list" {
+  texts: List<Text> =
+    each(["T1", "T1"], ["T1", "drill"], ["drill", "Drill"], ["T01 Drill", "T1 · Drill"])
+  tab = save_job(shop_with([(1, "Drill"), (12, "Spot drill")]), texts)
+  expect card(tab) == ["+T1", "Setup 10m · 1 swap"]
 }
