@@ -65,6 +65,37 @@ fn lowest_called(crib: Map<Int, Text>, name: Name) -> Int? {
   crib.filter((_, it) => unicode.lower(it) == unicode.lower(name.words)).keys().min()
 }
 
+// The same session, once Enter has turned each name that it finds in the crib into that tool's
+// number. Part of a name only counts if no tool in the crib or on the form has the whole of it.
+pub fn Session.searched(self) -> Session {
+  crib = @stock()
+  var entries = List<Entry>()
+  for entry in @entries {
+    var found: Int? = none
+    if entry is :name(name, _) {
+      found = lowest_called(crib, name)
+      if found is none and not entries.any(earlier => earlier.given_name() == name) {
+        partial = crib.filter((_, it) => unicode.lower(it).contains(unicode.lower(name.words))).keys()
+        unused = partial.first_where(it => not entries.any(earlier => earlier.given_number() == it))
+        found = unused else partial.first()
+      }
+    }
+
+    number = Number.all.first_where(it => it.value == found)
+    entries.push(if number is some(it) { :number(it, :plain) } else { entry })
+  }
+
+  Session { ..self, entries }
+}
+
+fn Entry.given_name(self) -> Name? {
+  if self is :name(it, _) | :both(_, it, _) { it } else { none }
+}
+
+fn Entry.given_number(self) -> Int? {
+  if self is :number(it, _) | :both(it, _, _) { it.value } else { none }
+}
+
 // This is none if the job should be refused.
 pub fn Session.expected(self) -> Outcome? {
   var crib = @stock()

@@ -1,6 +1,7 @@
 // Typing a job's tools into its form, with Enter after each.
 import test_tabs { BrowserTab, css, role }
 import ../rules/shop { Shop }
+import ../tool_model { Session }
 import ../trial { in_lane, open_shop, shop_with }
 
 with test_tabs
@@ -124,4 +125,18 @@ test "entering a tool again doesn't take the next one in the list" {
     each(["T1", "T1"], ["T1", "drill"], ["drill", "Drill"], ["T01 Drill", "T1 · Drill"])
   tab = save_job(shop_with([(1, "Drill"), (12, "Spot drill")]), texts)
   expect card(tab) == ["+T1", "Setup 10m · 1 swap"]
+}
+
+test "whatever is typed, the page gives the job the tools that the model does" (session: Session) {
+  set_time_limit(120s)
+  tab = save_job(session.shop(), session.entries.map(entry => entry.text()))
+  if session.searched().expected() is some(expected) {
+    expect crib(tab) == expected.crib.map(
+      ((number, name)) => "T{number} {name} {expected.job.count(it => it == number)}"
+    )
+  } else {
+    expect tab.has_text(css("form .alert"), "is already the")
+    tab.click("Cancel")
+    expect tab.is_disabled("Undo")
+  }
 }
