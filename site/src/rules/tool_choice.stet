@@ -1,4 +1,5 @@
 // Works out which tools are meant by what's entered in a job's Tools field.
+import json { Json }
 import text_search
 import unicode
 import ./shop { CribRefusal, Shop }
@@ -7,6 +8,8 @@ import ./tooling { ToolId }
 
 // A `typed` tool is looked up when the job is saved, and joins the crib if it isn't there.
 pub type ToolChoice = from_crib(ToolId) | typed(Text)
+
+pub ToolChoice is Json
 
 // What was typed, taken apart. The number may be out of range, and the name may be empty.
 data Entry { number: Size?, name: Str }
@@ -31,6 +34,57 @@ pub fn ToolChoice.number(self) -> Size? {
     :from_crib(_) => none
     :typed(text) => Entry.read(text).number
   }
+}
+
+// What the field's list offers for `text`. Enter takes the first.
+pub fn offers(text: Str, chosen: [ToolChoice], crib: [Tool]) -> List<ToolChoice> {
+  found = crib.filter(tool => text_search.contains(tool.label(), text))
+  partial = found.map(tool => ToolChoice.from_crib(tool.id))
+  unchosen = partial.filter(choice => not choice.is_among(chosen))
+  if text.is_empty() { return unchosen }
+
+  entry = Entry.read(text)
+  if entry.find_in(crib) is some(tool) and entry.allows_name(tool.name) {
+    meant = ToolChoice.from_crib(tool.id)
+    return [meant] + unchosen.filter(choice => choice != meant)
+  }
+
+  typed = ToolChoice.typed(text)
+  if entry.number is not none or typed.is_among(chosen) { return [typed] + unchosen }
+
+  // If every match is on the job, Enter takes one again and doesn't name a new tool after a search.
+  (if unchosen.is_empty() { partial } else { unchosen }) + [typed]
+}
+
+// Where a tool was entered twice, keeps the entry that says more, in the place of the first.
+pub fn without_repeats(choices: [ToolChoice]) -> List<ToolChoice> {
+  claim every choice in choices {
+    choice.number() is none or any kept in result { kept.number() == choice.number() }
+  }
+
+  var kept = List<ToolChoice>()
+  for choice in choices {
+    if choice.is_among(kept) { continue }
+    at = kept.find_where(earlier => choice.covers(earlier)) else kept.size
+    kept = kept[..at] + [choice] + kept[at..].filter(earlier => not choice.covers(earlier))
+  }
+
+  kept
+}
+
+pub fn ToolChoice.is_among(self, chosen: [ToolChoice]) -> Bool {
+  chosen.any(choice => choice.covers(self))
+}
+
+// Whether this says all that `other` does, as "T7 Reamer" does for "T07" and for "reamer".
+fn ToolChoice.covers(self, other: ToolChoice) -> Bool {
+  is_same_tool = match (self, other) {
+    (:from_crib(id), :from_crib(other_id)) => id == other_id
+    (:typed(text), :typed(other_text)) => Entry.read(other_text).allows_name(Entry.read(text).name)
+    else => false
+  }
+
+  is_same_tool and (other.number() is none or other.number() == @number())
 }
 
 // Returns each chosen tool once, in the order that they were entered, and adds new ones to the

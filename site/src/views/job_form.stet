@@ -1,4 +1,4 @@
-import text_search
+import json
 import unicode
 import widgets/combobox { MultiSelect, Option }
 import ../dialogs
@@ -70,44 +70,41 @@ pub view JobForm(initial: JobDraft) {
 
 view ToolPicker(edit chosen: List<ToolChoice>) {
   var search = ""
+  live offered = tool_choice.offers(unicode.trim(@search), @chosen, state.shop.tools)
 
   <div class="stack tool-picker">
     <label for="job-tools">"Tools"</label>
     <MultiSelect
       id="job-tools"
       placeholder="Search the crib, or name a new tool"
-      chosen={@chosen.map(choice => option_for(choice))}
-      options={matches(unicode.trim(@search)).map(choice => option_for(choice))}
+      chosen={@chosen.map(choice => chip_for(choice))}
+      options={@offered.map(choice => option_for(choice, @chosen))}
       on.search={@search = value}
-      on.change={@chosen = value.map(choice_for)}
+      on.change={@chosen = tool_choice.without_repeats(value.map(choice_for))}
     />
   </div>
 }
 
-fn matches(search: Str) -> List<ToolChoice> {
-  found = state.shop.tools.filter(tool => text_search.contains(tool.label(), search))
-  var choices = found.map(tool => ToolChoice.from_crib(tool.id))
-  is_known = found.any(
-    tool => [tool.code(), tool.name, tool.label()].any(name => name.equals_no_case_ascii(search))
-  )
-  if not search.is_empty() and not is_known { choices.push(:typed(search)) }
-  choices
+fn chip_for(choice: ToolChoice) -> Option {
+  label = match choice {
+    :from_crib(id) => state.shop.tool(id)?.label() else "Deleted tool"
+    :typed(text) => "New: {text}"
+  }
+
+  Option { value: json.encode(choice), label }
 }
 
-// An option's value is a tool's id, or else what was typed, after this mark.
-const typed_mark = "typed:"
+// MultiSelect hides an option whose value is a chip's, which would leave Enter to take the next
+// one. So a tool that's offered again has this mark before its value.
+const repeat_mark = "again:"
 
-fn option_for(choice: ToolChoice) -> Option {
-  match choice {
-    :from_crib(id) => Option {
-      value: "{id}",
-      label: state.shop.tool(id)?.label() else "Deleted tool",
-    }
-    :typed(text) => Option { value: typed_mark + text, label: "New: {text}" }
-  }
+fn option_for(choice: ToolChoice, chosen: [ToolChoice]) -> Option {
+  chip = chip_for(choice)
+  if not choice.is_among(chosen) { return chip }
+  Option { value: repeat_mark + chip.value, label: "{chip.label} (already on the job)" }
 }
 
 fn choice_for(option: Option) -> ToolChoice {
-  if option.value.strip_prefix(typed_mark) is some(text) { return :typed(text) }
-  :from_crib(option.value.to_int() else panic("any other value is an id"))
+  encoded = option.value.strip_prefix(repeat_mark) else option.value
+  json.try_decode<ToolChoice>(encoded) else panic("every value is an encoded choice")
 }

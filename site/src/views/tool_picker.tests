@@ -1,7 +1,7 @@
 // Typing a job's tools into its form, with Enter after each.
 import test_tabs { BrowserTab, css, role }
 import ../rules/shop { Shop }
-import ../tool_model { Session }
+import ../tool_model { Session, outcome }
 import ../trial { in_lane, open_shop, shop_with }
 
 with test_tabs
@@ -127,13 +127,32 @@ test "entering a tool again doesn't take the next one in the list" {
   expect card(tab) == ["+T1", "Setup 10m · 1 swap"]
 }
 
+test "a tool that's on the job is marked in the list, and its chip isn't doubled" {
+  tab = fill_in_job(stocked_shop(), [
+    "T7", "face", "Saw", "T07 Reamer", "T1", "reamer", "SAW", "face",
+  ])
+  expect tab.texts(css(".tool-picker .chip"))
+    == ["New: T07 Reamer ×", "T1 · Face mill ×", "New: Saw ×"]
+  expect offered(tab, "T1") == ["T1 · Face mill (already on the job)"]
+  expect offered(tab, "face") == ["T1 · Face mill (already on the job)", "New: face"]
+  expect offered(tab, "mill") == ["T2 · End mill", "New: mill"]
+  expect offered(tab, "") == ["T2 · End mill", "T3 · Spot drill", "T4 · Drill", "T50 · Tap"]
+}
+
+test "a chip that's removed takes its tool off the job, however often it was entered" {
+  tab = fill_in_job(stocked_shop(), ["T4", "T1", "drill", "T04 Drill"])
+  tab.click("Remove: T4 · Drill")
+  tab.click("Save")
+  expect card(tab) == ["T1", "Setup 0m · 0 swaps"]
+}
+
 test "whatever is typed, the page gives the job the tools that the model does" (session: Session) {
   set_time_limit(120s)
   tab = save_job(session.shop(), session.entries.map(entry => entry.text()))
   if session.searched().expected() is some(expected) {
-    expect crib(tab) == expected.crib.map(
-      ((number, name)) => "T{number} {name} {expected.job.count(it => it == number)}"
-    )
+    saved = Shop.read(tab.stored(:unsent, "shop") else "") else panic("the shop was saved")
+    found = outcome(saved, saved.jobs()[0].id) else panic("it has that job")
+    expect found.crib == expected.crib and found.job.sorted() == expected.job.sorted()
   } else {
     expect tab.has_text(css("form .alert"), "is already the")
     tab.click("Cancel")
