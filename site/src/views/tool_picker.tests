@@ -1,5 +1,5 @@
 // Typing a job's tools into its form, with Enter after each.
-import test_tabs { BrowserTab, css, role }
+import test_tabs { BrowserTab, css, open_tab, role }
 import ../rules/shop { Shop }
 import ../tool_model { Session, outcome }
 import ../trial { in_lane, open_shop, shop_with }
@@ -144,6 +144,29 @@ test "a chip that's removed takes its tool off the job, however often it was ent
   tab.click("Remove: T4 · Drill")
   tab.click("Save")
   expect card(tab) == ["T1", "Setup 0m · 0 swaps"]
+}
+
+fn renumber_in_another_tab(from: Int, to: Int) {
+  other = open_tab("/")
+  for step in ["Tool crib", "Edit T{from}"] { other.click(step) }
+  other.type("Number", "{to}")
+  other.click("Save")
+}
+
+test "a tool that was entered by its number isn't saved under one that another tab gave it" {
+  texts: List<Text> = each(["T4"], ["drill", "T04 Drill"], ["T4", "drill"])
+  tab = fill_in_job(stocked_shop(), texts)
+  renumber_in_another_tab(4, 40)
+  tab.click("Save")
+  expect tab.texts(css("form .alert"))
+    == ["T4 has become T40 since you entered it. Remove it, and enter the one you want."]
+}
+
+test "a tool that was entered by its name follows its new number" {
+  tab = fill_in_job(stocked_shop(), ["drill"])
+  renumber_in_another_tab(4, 40)
+  tab.click("Save")
+  expect card(tab) == ["+T40", "Setup 10m · 1 swap"]
 }
 
 test "whatever is typed, the page gives the job the tools that the model does" (session: Session) {
