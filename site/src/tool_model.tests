@@ -7,21 +7,30 @@ import ./rules/tool { ToolNumber }
 import ./trial { shop_with }
 
 // There are few of each, so that entries often meet. Some are part of others.
-pub table Number | value: Int { one | 1; two | 2; three | 3; twelve | 12; last | 99_999 }
-pub table BadNumber | digits: Str { zero | "0"; next | "100000"; huge | "18446744073709551617" }
+pub table Number | value: Int {
+  one            | 1
+  two            | 2
+  three          | 3
+  twelve         | 12
+  last           | 99_999
+}
+
+pub table BadNumber | digits: Str {
+  zero              | "0"
+  next              | "100000"
+  huge              | "18446744073709551617"
+}
+
 pub table Name | words: Str {
-  drill | "Drill"
-  spot | "Spot drill"
-  slot | "T-slot cutter"
-  cutter | "T2x Fräser"
+  drill        | "Drill"
+  spot         | "Spot drill"
+  slot         | "T-slot cutter"
+  cutter       | "T2x Fräser"
 }
 
 pub type Spelling = plain | lower | padded | shouted
 
-pub type Entry =
-  | number(Number, Spelling)
-  | name(Name, Spelling)
-  | both(Number, Name, Spelling)
+pub type Entry = number(Number, Spelling) | name(Name, Spelling) | both(Number, Name, Spelling)
 
 pub data Session { crib: List<(Number, Name)>, entries: List<Entry> } where entries.size <= 8
 
@@ -75,7 +84,8 @@ pub fn Session.searched(self) -> Session {
     if entry is :name(name, _) {
       found = lowest_called(crib, name)
       if found is none and not entries.any(earlier => earlier.given_name() == name) {
-        partial = crib.filter((_, it) => unicode.lower(it).contains(unicode.lower(name.words))).keys()
+        partial =
+          crib.filter((_, it) => unicode.lower(it).contains(unicode.lower(name.words))).keys()
         unused = partial.first_where(it => not entries.any(earlier => earlier.given_number() == it))
         found = unused else partial.first()
       }

@@ -9,7 +9,11 @@ import ./tooling { Pocket, ToolId }
 
 pub type Dollars = Int where 0 <= it <= 100_000, "Enter whole dollars, up to 100000."
 
-pub type CribRefusal = number_is_taken(Tool) | number_is_out_of_range | tool_is_in_use(Tool) | tool_is_gone
+pub type CribRefusal =
+  | number_is_taken(Tool)
+  | number_is_out_of_range
+  | tool_is_in_use(Tool)
+  | tool_is_gone
 
 pub data Shop {
   tools: List<Tool>,

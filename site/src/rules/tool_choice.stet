@@ -38,6 +38,8 @@ pub fn ToolChoice.number(self) -> Size? {
 
 // What the field's list offers for `text`. Enter takes the first.
 pub fn offers(text: Str, chosen: [ToolChoice], crib: [Tool]) -> List<ToolChoice> {
+  claim if Entry.read(text).number is some(number) { result.first()?.number() == number }
+
   found = crib.filter(tool => text_search.contains(tool.label(), text))
   partial = found.map(tool => ToolChoice.from_crib(tool.id))
   unchosen = partial.filter(choice => not choice.is_among(chosen))
