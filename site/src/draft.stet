@@ -34,7 +34,7 @@ pub fn JobDraft.of(saved: Job, machine: MachineId?) -> JobDraft {
     minutes: saved.run_minutes % 60,
     fixture_minutes: saved.fixture_minutes,
     due: saved.due,
-    tools: saved.tools.map(id => ToolChoice.from_crib(id)),
+    tools: saved.tools.map(id => ToolChoice.from_crib(id, none)),
     machine,
     is_rush: saved.is_rush,
   }

@@ -55,6 +55,7 @@ pub fn crib_refusal(reason: CribRefusal) -> Text {
     :number_is_taken(tool) => "{tool.code()} is already the {tool.name}."
     :number_is_out_of_range => "A tool's number is from 1 to 99999."
     :tool_is_gone => "One of these tools is no longer in the crib."
+    :tool_was_renumbered(from, tool) => "T{from} has become {tool.code()} since you entered it. Remove it, and enter the one you want."
     :tool_is_in_use(tool) => "{tool.label()} can't be deleted while a job or a machine has it."
   }
 }

@@ -14,6 +14,7 @@ pub type CribRefusal =
   | number_is_out_of_range
   | tool_is_in_use(Tool)
   | tool_is_gone
+  | tool_was_renumbered(from: Int, now: Tool)
 
 pub data Shop {
   tools: List<Tool>,

@@ -6,8 +6,11 @@ import ./shop { CribRefusal, Shop }
 import ./tool { Tool, ToolNumber }
 import ./tooling { ToolId }
 
-// A `typed` tool is looked up when the job is saved, and joins the crib if it isn't there.
-pub type ToolChoice = from_crib(ToolId) | typed(Text)
+pub type ToolChoice =
+  // It keeps any number that it was entered by, since another tab may renumber the tool.
+  | from_crib(id: ToolId, entered_as: Size?)
+  // It's looked up when the job is saved, and joins the crib if it isn't there.
+  | typed(Text)
 
 pub ToolChoice is Json
 
@@ -31,7 +34,7 @@ fn number_in(code: Str) -> Size? {
 // The T number that the tool was entered by, if it was.
 pub fn ToolChoice.number(self) -> Size? {
   match self {
-    :from_crib(_) => none
+    :from_crib(_, entered_as) => entered_as
     :typed(text) => Entry.read(text).number
   }
 }
@@ -41,14 +44,14 @@ pub fn offers(text: Str, chosen: [ToolChoice], crib: [Tool]) -> List<ToolChoice>
   claim if Entry.read(text).number is some(number) { result.first()?.number() == number }
 
   found = crib.filter(tool => text_search.contains(tool.label(), text))
-  partial = found.map(tool => ToolChoice.from_crib(tool.id))
+  partial = found.map(tool => ToolChoice.from_crib(tool.id, none))
   unchosen = partial.filter(choice => not choice.is_among(chosen))
   if text.is_empty() { return unchosen }
 
   entry = Entry.read(text)
   if entry.find_in(crib) is some(tool) and entry.allows_name(tool.name) {
-    meant = ToolChoice.from_crib(tool.id)
-    return [meant] + unchosen.filter(choice => choice != meant)
+    meant = ToolChoice.from_crib(tool.id, entry.number)
+    return [meant] + unchosen.filter(choice => not meant.covers(choice))
   }
 
   typed = ToolChoice.typed(text)
@@ -66,7 +69,7 @@ pub fn without_repeats(choices: [ToolChoice]) -> List<ToolChoice> {
 
   var kept = List<ToolChoice>()
   for choice in choices {
-    if choice.is_among(kept) { continue }
+    if kept.any(earlier => earlier.covers(choice)) { continue }
     at = kept.find_where(earlier => choice.covers(earlier)) else kept.size
     kept = kept[..at] + [choice] + kept[at..].filter(earlier => not choice.covers(earlier))
   }
@@ -75,13 +78,13 @@ pub fn without_repeats(choices: [ToolChoice]) -> List<ToolChoice> {
 }
 
 pub fn ToolChoice.is_among(self, chosen: [ToolChoice]) -> Bool {
-  chosen.any(choice => choice.covers(self))
+  chosen.any(choice => choice.covers(self) or @covers(choice))
 }
 
 // Whether this says all that `other` does, as "T7 Reamer" does for "T07" and for "reamer".
 fn ToolChoice.covers(self, other: ToolChoice) -> Bool {
   is_same_tool = match (self, other) {
-    (:from_crib(id), :from_crib(other_id)) => id == other_id
+    (:from_crib(id, _), :from_crib(other_id, _)) => id == other_id
     (:typed(text), :typed(other_text)) => Entry.read(other_text).allows_name(Entry.read(text).name)
     else => false
   }
@@ -136,7 +139,14 @@ fn Entry.allows_name(self, name: Str) -> Bool {
 
 fn ToolChoice.resolve(self, edit shop: Shop) -> Tool {
   match self {
-    :from_crib(id) => shop.tool(id) else fail CribRefusal.tool_is_gone
+    :from_crib(id, entered_as) => {
+      tool = shop.tool(id) else fail CribRefusal.tool_is_gone
+      if entered_as is some(number) and number != tool.number {
+        fail CribRefusal.tool_was_renumbered(number, tool)
+      }
+
+      tool
+    }
     :typed(text) => Entry.read(text).resolve(edit shop)
   }
 }

@@ -87,7 +87,7 @@ view ToolPicker(edit chosen: List<ToolChoice>) {
 
 fn chip_for(choice: ToolChoice) -> Option {
   label = match choice {
-    :from_crib(id) => state.shop.tool(id)?.label() else "Deleted tool"
+    :from_crib(id, _) => state.shop.tool(id)?.label() else "Deleted tool"
     :typed(text) => "New: {text}"
   }
 
