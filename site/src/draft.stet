@@ -44,7 +44,7 @@ pub fn JobDraft.save_in(self, edit shop: Shop) -> JobId {
   claim if fails { identical(shop, old shop) }
   claim every tool in old shop.tools { shop.tools.has(tool) }
   claim if succeeds {
-    any saved in shop.jobs() {
+    any saved in shop.jobs_to_run() {
       saved.id == result and every choice in @tools {
         tool_choice.is_under_its_number(choice, saved.tools, shop.tools)
       }

@@ -39,6 +39,11 @@ pub fn Shop.new_id(edit self) -> Int {
 
 pub fn Shop.jobs(self) -> List<Job> { @machines.flat_map(machine => machine.jobs()) + @waiting }
 
+// Those that are queued or waiting.
+pub spec fn Shop.jobs_to_run(self) -> [Job] {
+  @machines.flat_map(machine => machine.queue) + @waiting
+}
+
 pub fn Shop.job(self, id: JobId) -> Job? { @jobs().first_where(job => job.id == id) }
 
 pub fn Shop.machine(self, id: MachineId) -> edit Machine? {
@@ -66,7 +71,8 @@ pub fn Shop.dollars_for(self, minutes: Int) -> Int { (minutes * @hourly_rate + 3
 // Puts a job behind `rank` others on a machine, or among the waiting jobs if there's no such
 // machine. It replaces any job with the same id.
 pub fn Shop.place_job(edit self, job: Job, on: MachineId?, rank: Size) {
-  claim if fails { identical(self, old self) }
+  claim if fails { identical(self, old self) } else { @jobs_to_run().has(job) }
+  claim @tools == old @tools
 
   var changed = self
   changed.remove_job(job.id)
@@ -81,6 +87,9 @@ pub fn Shop.place_job(edit self, job: Job, on: MachineId?, rank: Size) {
 
 // A job that stays where it was keeps its rank, and any other goes last.
 pub fn Shop.save_job(edit self, job: Job, on: MachineId?) {
+  claim if succeeds { @jobs_to_run().has(job) }
+  claim @tools == old @tools
+
   list = if on is some(id) and @machine(id) is some(machine) { machine.queue } else { @waiting }
   rank = list.find_where(other => other.id == job.id) else list.size
   @place_job(job, on, rank)
