@@ -11,3 +11,9 @@ test "anything else is a name" {
     each("T", "T 5", "T-slot cutter", "T-5 Die", "T+5 Die", "T5x", "T1.5 Die", "TT5", "5", "Tap T5")
   expect Entry.read(text) == Entry { number: none, name: text }
 }
+
+test "every number reads back as itself" (number: ToolNumber, name: Text) {
+  for code in ["T{number}", "t{number}", "T{number.zero_pad(6)}"] {
+    expect Entry.read(code).number == number and Entry.read("{code} {name}").number == number
+  }
+}

@@ -169,6 +169,26 @@ test "a tool that was entered by its name follows its new number" {
   expect card(tab) == ["+T40", "Setup 10m · 1 swap"]
 }
 
+test "tools that another tab has just made aren't made again" {
+  tab = fill_in_job(stocked_shop(), ["saw", "T7"])
+  other = open_tab("/")
+  other.click("Tool crib")
+  for (number, name) in [("7", "Reamer"), ("9", "Saw")] {
+    other.click("Add tool")
+    other.type("Number", number)
+    other.type("Name", name)
+    other.click("Save")
+  }
+
+  tab.click("Save")
+  expect crib(tab)[4..] == ["T7 Reamer 1", "T9 Saw 1", "T50 Tap 0"]
+}
+
+test "a saved tool whose name looks like a number keeps both, and isn't taken for that number" {
+  tab = save_job(shop_with([(1, "T12"), (2, "T5")]), ["T12", "T2"])
+  expect crib(tab) == ["T1 T12 0", "T2 T5 1", "T12 Unnamed 1"]
+}
+
 test "whatever is typed, the page gives the job the tools that the model does" (session: Session) {
   set_time_limit(120s)
   tab = save_job(session.shop(), session.entries.map(entry => entry.text()))
