@@ -19,9 +19,26 @@ The first visit shows an example shop. **Start my own shop** clears it.
   later jobs, the dollars, and who it makes late. Any waiting job can be priced too.
 - **Tool plan** draws when each tool goes in, sits idle and comes out.
 - **Setup sheets** prints each job's load-and-remove list, pocket by pocket.
-- **Tool crib** lists the tools. You can also type a new one into a job, as in `T40 Thread mill`.
+- **Tool crib** lists the tools. You can also type a new one into a job, as below.
 - The gear has the shop's hours, its hourly rate and backups. Ctrl+Z undoes, J adds a job and R a
   rush job.
+
+### Typing a job's tools
+
+Press Enter after each one. New tools join the crib when the job is saved, and a refusal shows then.
+
+- A T number is T or t and then digits, alone or followed by a space and a name. Leading zeros don't
+  count, and one outside 1 to 99999 is refused.
+- `T12` is the crib's tool with that number, or else a new T12 called Unnamed.
+- `T12 Tap`, or `T12 · Tap` as the list writes it, is the crib's T12 if the names match, ignoring
+  case, and is refused if they don't. If there's no T12, it makes one.
+- Other text takes the tool with exactly that name, ignoring case: the crib's lowest, or else a new
+  one on the form. Failing that it takes a partial match, first one that isn't on the job yet. To
+  make a new tool in spite of a partial match, choose **New** from the list.
+- A new tool with no number gets the lowest that neither the crib nor the form has.
+- A tool that's entered twice is on the job once. So `T7`, `T07 Reamer` and `reamer` make one T7
+  Reamer.
+- If another tab renumbers a tool that you entered by its number, the job is refused.
 
 ## The rules
 
@@ -38,6 +55,12 @@ say nothing about a call that panics, as one would if a time overflowed.
   makes an on-time job late, and never delays a rush job. That's checked again when it's applied.
 - A job counts as on time exactly when its finish date is no later than its due date.
 
+These are proved of saving a job from its form:
+
+- A tool that's entered by its T number is on the job under that number, or the job is refused.
+  Reading the number from the text, and the field's passing on what Enter took, are only tested.
+- Every tool in the crib keeps its number and its name, and a refused save changes nothing.
+
 These are only tested:
 
 - No other choice of tools gets through the same order with fewer swaps. That's compared with trying
@@ -45,6 +68,8 @@ These are only tested:
 - Every safe nearby saving is found. The board shows the best four.
 - Rush prices, the best place, the drag preview, adding up a queue's swaps, a running job's times,
   reading the clock, and which days are workdays.
+- Which tool a name means, what a new tool is called and numbered, that a job gets each tool once and
+  no others, and when its tools are refused. That's compared with site/src/tool_model.tests.
 - Moving jobs around never loses or doubles one, and a damaged save or backup is refused.
 - All that the page draws and prints, its forms, Undo, and two tabs at once. The page tests compare
   its figures with a shop that's planned by hand in site/src/trial.tests.
