@@ -32,9 +32,9 @@ Press Enter after each one. New tools join the crib when the job is saved, and a
 - `T12` is the crib's tool with that number, or else a new T12 called Unnamed.
 - `T12 Tap`, or `T12 · Tap` as the list writes it, is the crib's T12 if the names match, ignoring
   case, and is refused if they don't. If there's no T12, it makes one.
-- Other text takes the tool with exactly that name, ignoring case: the crib's lowest, or else a new
-  one on the form. Failing that it takes a partial match, first one that isn't on the job yet. To
-  make a new tool in spite of a partial match, choose **New** from the list.
+- Other text takes the tool with exactly that name, ignoring case: the crib's lowest, or else one
+  that's already on the form. Failing that it takes a partial match, preferring one that isn't on
+  the job yet. With no match it makes a new tool, and so does choosing **New** from the list.
 - A new tool with no number gets the lowest that neither the crib nor the form has.
 - A tool that's entered twice is on the job once. So `T7`, `T07 Reamer` and `reamer` make one T7
   Reamer.
@@ -68,8 +68,8 @@ These are only tested:
 - Every safe nearby saving is found. The board shows the best four.
 - Rush prices, the best place, the drag preview, adding up a queue's swaps, a running job's times,
   reading the clock, and which days are workdays.
-- Which tool a name means, what a new tool is called and numbered, that a job gets each tool once and
-  no others, and when its tools are refused. That's compared with site/src/tool_model.tests.
+- Which tool a name means, what a new tool is called and numbered, that a job gets each tool once
+  and no others, and when its tools are refused. That's compared with site/src/tool_model.tests.
 - Moving jobs around never loses or doubles one, and a damaged save or backup is refused.
 - All that the page draws and prints, its forms, Undo, and two tabs at once. The page tests compare
   its figures with a shop that's planned by hand in site/src/trial.tests.
