@@ -40,6 +40,8 @@ fn offered(tab: BrowserTab, text: Str) -> List<Text> {
   tab.texts(css("[role=option]"))
 }
 
+fn chips(tab: BrowserTab) -> List<Text> { tab.texts(css(".tool-picker .chip")) }
+
 // The tools and the setup that the job's card shows.
 fn card(tab: BrowserTab) -> List<Text> { in_lane(tab, "Mill", ":is(.tool, .setup)") }
 
@@ -131,8 +133,7 @@ test "a tool that's on the job is marked in the list, and its chip isn't doubled
   tab = fill_in_job(stocked_shop(), [
     "T7", "face", "Saw", "T07 Reamer", "T1", "reamer", "SAW", "face",
   ])
-  expect tab.texts(css(".tool-picker .chip"))
-    == ["New: T07 Reamer ×", "T1 · Face mill ×", "New: Saw ×"]
+  expect chips(tab) == ["New: T07 Reamer ×", "T1 · Face mill ×", "New: Saw ×"]
   expect offered(tab, "T1") == ["T1 · Face mill (already on the job)"]
   expect offered(tab, "face") == ["T1 · Face mill (already on the job)", "New: face"]
   expect offered(tab, "mill") == ["T2 · End mill", "New: mill"]
@@ -146,6 +147,41 @@ test "a chip that's removed takes its tool off the job, however often it was ent
   expect card(tab) == ["T1", "Setup 0m · 0 swaps"]
 }
 
+test "a pasted list gives the job each of its tools" {
+  tab = fill_in_job(stocked_shop(), [])
+  tab.paste("Tools", "T1, T2, T3")
+  tab.press("enter")
+  expect chips(tab) == ["T1 · Face mill ×", "T2 · End mill ×", "T3 · Spot drill ×"]
+  tab.click("Save")
+  expect card(tab) == ["T1", "T2", "+T3", "Setup 10m · 1 swap"]
+  expect crib(tab).size == 5
+}
+
+test "each tool of a list can be removed alone" {
+  tab = fill_in_job(stocked_shop(), ["T1, T2, T3"])
+  tab.click("Remove: T2 · End mill")
+  expect chips(tab) == ["T1 · Face mill ×", "T3 · Spot drill ×"]
+  tab.click("Remove: T3 · Spot drill")
+  tab.click("Save")
+  expect card(tab) == ["T1", "Setup 0m · 0 swaps"]
+}
+
+test "a list with only spaces in it isn't taken for a number and a name" {
+  tab = save_job(shop_with([]), ["T12 T5 T2"])
+  expect crib(tab) == ["T2 Unnamed 1", "T5 Unnamed 1", "T12 Unnamed 1"]
+}
+
+test "a list may repeat a number, make a tool and end in a comma" {
+  tab = save_job(stocked_shop(), ["t04,T4, T9,"])
+  expect card(tab) == ["+T4", "+T9", "Setup 20m · 2 swaps"]
+  expect crib(tab)[3..] == ["T4 Drill 1", "T9 Unnamed 1", "T50 Tap 0"]
+}
+
+test "text that has more than T numbers in it is one tool" {
+  tab = save_job(shop_with([]), ["T9 Torx T25", "T7, T8 Tap"])
+  expect crib(tab) == ["T1 T7, T8 Tap 1", "T9 Torx T25 1"]
+}
+
 fn renumber_in_another_tab(from: Int, to: Int) {
   other = open_tab("/")
   for step in ["Tool crib", "Edit T{from}"] { other.click(step) }
@@ -154,7 +190,7 @@ fn renumber_in_another_tab(from: Int, to: Int) {
 }
 
 test "a tool that was entered by its number isn't saved under one that another tab gave it" {
-  texts: List<Text> = each(["T4"], ["drill", "T04 Drill"], ["T4", "drill"])
+  texts: List<Text> = each(["T4"], ["drill", "T04 Drill"], ["T4", "drill"], ["drill", "T1, T4"])
   tab = fill_in_job(stocked_shop(), texts)
   renumber_in_another_tab(4, 40)
   tab.click("Save")
