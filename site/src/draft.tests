@@ -8,7 +8,7 @@ fn draft_with(texts: [Text]) -> JobDraft {
 
 test "a job is saved with the tools that the model gives it" (session: Session) {
   var shop = session.shop()
-  draft = draft_with(session.entries.map(entry => entry.text()))
+  draft = draft_with(session.one_by_one().map(entry => entry.text()))
   if session.expected() is some(expected) {
     id = draft.save_in(edit shop)
     expect outcome(shop, id) == expected and shop.is_consistent()

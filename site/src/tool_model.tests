@@ -30,7 +30,22 @@ pub table Name | words: Str {
 
 pub type Spelling = plain | lower | padded | shouted
 
-pub type Entry = number(Number, Spelling) | name(Name, Spelling) | both(Number, Name, Spelling)
+pub table Gap | text: Str {
+  comma       | ","
+  space       | " "
+  both        | ", "
+  loose       | " ,,\u{a0}\t"
+}
+
+// Each number has a gap after it, though the last one's may be left off.
+pub data Numbers { items: List<(Number, Spelling, Gap)>, has_last_gap: Bool }
+  where 1 <= items.size <= 4
+
+pub type Entry =
+  | number(Number, Spelling)
+  | name(Name, Spelling)
+  | both(Number, Name, Spelling)
+  | list(Numbers)
 
 pub data Session { crib: List<(Number, Name)>, entries: List<Entry> } where entries.size <= 8
 
@@ -58,7 +73,26 @@ pub fn Entry.text(self) -> Text {
     :number(number, spelling) => spelling.code("{number.value}")
     :name(name, spelling) => spelling.words(name)
     :both(number, name, spelling) => "{spelling.code("{number.value}")} {spelling.words(name)}"
+    :list(numbers) => numbers.text()
   }
+}
+
+fn Numbers.text(self) -> Text {
+  var text = ""
+  for at, (number, spelling, gap) in @items {
+    text.add(spelling.code("{number.value}"))
+    if at < @items.size - 1 or @has_last_gap { text.add(gap.text) }
+  }
+
+  text
+}
+
+// The entries, with each list's numbers in its place.
+pub fn Session.one_by_one(self) -> List<Entry> { @entries.flat_map(entry => entry.one_by_one()) }
+
+fn Entry.one_by_one(self) -> List<Entry> {
+  :list(numbers) = self else return [self]
+  numbers.items.map(((number, spelling, _)) => Entry.number(number, spelling))
 }
 
 // Its crib is in no order, as a backup's may be.
@@ -86,7 +120,7 @@ pub fn Session.searched(self) -> Session {
       if found is none and not entries.any(earlier => earlier.given_name() == name) {
         partial =
           crib.filter((_, it) => unicode.lower(it).contains(unicode.lower(name.words))).keys()
-        unused = partial.first_where(it => not entries.any(earlier => earlier.given_number() == it))
+        unused = partial.first_where(it => not entries.any(earlier => earlier.gives_number(it)))
         found = unused else partial.first()
       }
     }
@@ -102,25 +136,26 @@ fn Entry.given_name(self) -> Name? {
   if self is :name(it, _) | :both(_, it, _) { it } else { none }
 }
 
-fn Entry.given_number(self) -> Int? {
-  if self is :number(it, _) | :both(it, _, _) { it.value } else { none }
+fn Entry.gives_number(self, number: Int) -> Bool {
+  @one_by_one().any(entry => entry is :number(it, _) | :both(it, _, _) and it.value == number)
 }
 
 // This is none if the job should be refused.
 pub fn Session.expected(self) -> Outcome? {
+  entries = @one_by_one()
   var crib = @stock()
-  for entry in @entries {
+  for entry in entries {
     :both(number, name, spelling) = entry else continue
     known = crib.get_or_insert(number.value, spelling.words(name))
     if unicode.lower(known) != unicode.lower(name.words) { return none }
   }
 
-  for entry in @entries {
+  for entry in entries {
     if entry is :number(number, _) and not crib.has(number.value) { crib[number.value] = "Unnamed" }
   }
 
   var job = List<Int>()
-  for entry in @entries {
+  for entry in entries {
     number = match entry {
       :number(it, _) | :both(it, _, _) => it.value
       :name(name, spelling) => {
@@ -130,6 +165,7 @@ pub fn Session.expected(self) -> Outcome? {
         if found == free { crib[free] = spelling.words(name) }
         found
       }
+      :list(_) => panic("lists have been taken apart")
     }
 
     if not job.has(number) { job.push(number) }
