@@ -32,6 +32,9 @@ Press Enter after each one. New tools join the crib when the job is saved, and a
 - `T12` is the crib's tool with that number, or else a new T12 called Unnamed.
 - `T12 Tap`, or `T12 · Tap` as the list writes it, is the crib's T12 if the names match, ignoring
   case, and is refused if they don't. If there's no T12, it makes one.
+- Text made only of T numbers, with commas or spaces between or after them, is a list, as in
+  `T1, T2 T3`. Enter takes each number in turn. A list can't have names in it, since any other text
+  is one tool: `T9 Torx T25` is a T9 called Torx T25, and `T1, T2 Drill` is one name.
 - Other text takes the tool with exactly that name, ignoring case: the crib's lowest, or else one
   that's already on the form. Failing that it takes a partial match, preferring one that isn't on
   the job yet. With no match it makes a new tool, and so does choosing **New** from the list.

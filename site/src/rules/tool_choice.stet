@@ -31,6 +31,15 @@ fn number_in(code: Str) -> Size? {
   digits.bytes.parse_size_clamped()
 }
 
+// Each number in a list such as "T1, T2 T3,". Any other text is one entry.
+fn entries_in(text: Str) -> List<Str> {
+  if text.is_empty() { return [] }
+  parts = unicode.split_where(text, c => c == ',' or c.is_space())
+  codes = parts.filter(part => not part.is_empty())
+  is_list = not parts[0].is_empty() and codes.all(code => number_in(code) is not none)
+  if is_list { codes } else { [text] }
+}
+
 // The T number that the tool was entered by, if it was.
 pub fn ToolChoice.number(self) -> Size? {
   match self {
@@ -39,26 +48,47 @@ pub fn ToolChoice.number(self) -> Size? {
   }
 }
 
-// What the field's list offers for `text`. Enter takes the first.
-pub fn offers(text: Str, chosen: [ToolChoice], crib: [Tool]) -> List<ToolChoice> {
-  claim if Entry.read(text).number is some(number) { result.first()?.number() == number }
+// What the field's list offers for `text`, with the tools that each offer adds. Enter takes the
+// first.
+pub fn offers(text: Str, chosen: [ToolChoice], crib: [Tool]) -> List<List<ToolChoice>> {
+  claim every entry in entries_in(text) {
+    number = Entry.read(entry).number
+    if number is not none {
+      not result.is_empty() and any it in result[0] { it.number() == number }
+    }
+  }
 
   found = crib.filter(tool => text_search.contains(tool.label(), text))
   partial = found.map(tool => ToolChoice.from_crib(tool.id, none))
   unchosen = partial.filter(choice => not choice.is_among(chosen))
-  if text.is_empty() { return unchosen }
-
-  entry = Entry.read(text)
-  if entry.find_in(crib) is some(tool) and entry.allows_name(tool.name) {
-    meant = ToolChoice.from_crib(tool.id, entry.number)
-    return [meant] + unchosen.filter(choice => not meant.covers(choice))
+  if text.is_empty() { return singly(unchosen) }
+  if meant_by(text, chosen, crib) is some(meant) {
+    return [meant] + singly(unchosen.filter(choice => not choice.is_among(meant)))
   }
 
-  typed = ToolChoice.typed(text)
-  if entry.number is not none or typed.is_among(chosen) { return [typed] + unchosen }
-
   // If every match is on the job, Enter takes one again and doesn't name a new tool after a search.
-  (if unchosen.is_empty() { partial } else { unchosen }) + [typed]
+  singly((if unchosen.is_empty() { partial } else { unchosen }) + [ToolChoice.typed(text)])
+}
+
+fn singly(choices: [ToolChoice]) -> List<List<ToolChoice>> { choices.map(choice => [choice]) }
+
+// The tools that `text` gives by their numbers or a whole name, or none if it may be only a search.
+fn meant_by(text: Str, chosen: [ToolChoice], crib: [Tool]) -> List<ToolChoice>? {
+  meant = entries_in(text).map(entry => ToolChoice.look_up(entry, crib))
+  if meant is [only] and only is :typed(_) and only.number() is none and not only.is_among(chosen) {
+    return none
+  }
+
+  meant
+}
+
+fn ToolChoice.look_up(text: Str, crib: [Tool]) -> ToolChoice {
+  entry = Entry.read(text)
+  if entry.find_in(crib) is some(tool) and entry.allows_name(tool.name) {
+    return :from_crib(tool.id, entry.number)
+  }
+
+  :typed(text)
 }
 
 // Where a tool was entered twice, keeps the entry that says more, in the place of the first.

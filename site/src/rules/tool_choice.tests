@@ -17,3 +17,17 @@ test "every number reads back as itself" (number: ToolNumber, name: Text) {
     expect Entry.read(code).number == number and Entry.read("{code} {name}").number == number
   }
 }
+
+test "a list is T numbers with commas or spaces between or after them" {
+  text = each("T1,t02", "T1 t02", "T1, t02,", "T1 , t02 ,,", "T1\t\u{a0}t02")
+  expect entries_in(text) == ["T1", "t02"]
+}
+
+expect entries_in("T99999 ,,") == ["T99999"]
+expect entries_in("").is_empty()
+
+test "any other text is one entry" {
+  text =
+    each("T9 Torx T25", "T1, T2 Drill", "T1 · T2", "T1T2", "T1; T2", "T1, 2", "T1, T", ", T1", ",")
+  expect entries_in(text) == [text]
+}

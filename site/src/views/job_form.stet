@@ -78,33 +78,37 @@ view ToolPicker(edit chosen: List<ToolChoice>) {
       id="job-tools"
       placeholder="Search the crib, or name a new tool"
       chosen={@chosen.map(choice => chip_for(choice))}
-      options={@offered.map(choice => option_for(choice, @chosen))}
+      options={@offered.map(offer => option_for(offer, @chosen))}
       on.search={@search = value}
-      on.change={@chosen = tool_choice.without_repeats(value.map(choice_for))}
+      on.change={@chosen = tool_choice.without_repeats(value.flat_map(choices_for))}
     />
   </div>
 }
 
-fn chip_for(choice: ToolChoice) -> Option {
-  label = match choice {
+fn label_for(choice: ToolChoice) -> Text {
+  match choice {
     :from_crib(id, _) => state.shop.tool(id)?.label() else "Deleted tool"
     :typed(text) => "New: {text}"
   }
+}
 
-  Option { value: json.encode(choice), label }
+fn chip_for(choice: ToolChoice) -> Option {
+  Option { value: json.encode<List<ToolChoice>>([choice]), label: label_for(choice) }
 }
 
 // MultiSelect hides an option whose value is a chip's, which would leave Enter to take the next
-// one. So a tool that's offered again has this mark before its value.
-const repeat_mark = "again:"
+// one. So every option has this mark before its value.
+const offer_mark = "offer:"
 
-fn option_for(choice: ToolChoice, chosen: [ToolChoice]) -> Option {
-  chip = chip_for(choice)
-  if not choice.is_among(chosen) { return chip }
-  Option { value: repeat_mark + chip.value, label: "{chip.label} (already on the job)" }
+fn option_for(offer: List<ToolChoice>, chosen: [ToolChoice]) -> Option {
+  labels = tool_choice.without_repeats(offer).map(choice => {
+    label_for(choice) + if choice.is_among(chosen) { " (already on the job)" } else { "" }
+  })
+
+  Option { value: offer_mark + json.encode(offer), label: labels.join(", ") }
 }
 
-fn choice_for(option: Option) -> ToolChoice {
-  encoded = option.value.strip_prefix(repeat_mark) else option.value
-  json.try_decode<ToolChoice>(encoded) else panic("every value is an encoded choice")
+fn choices_for(option: Option) -> List<ToolChoice> {
+  encoded = option.value.strip_prefix(offer_mark) else option.value
+  json.try_decode<List<ToolChoice>>(encoded) else panic("every value is an encoded list of choices")
 }

@@ -157,6 +157,12 @@ test "a pasted list gives the job each of its tools" {
   expect crib(tab).size == 5
 }
 
+test "a list is one offer, which says what each of its numbers is" {
+  tab = fill_in_job(stocked_shop(), ["T1"])
+  expect offered(tab, "T4 T1 T9 t04")
+    == ["T4 · Drill, T1 · Face mill (already on the job), New: T9"]
+}
+
 test "each tool of a list can be removed alone" {
   tab = fill_in_job(stocked_shop(), ["T1, T2, T3"])
   tab.click("Remove: T2 · End mill")
