@@ -1,4 +1,4 @@
-// Typing a job's tools into its form, with Enter after each.
+// Typing a job's tools into its form, with Enter after each or with text left in the field.
 import test_tabs { BrowserTab, css, open_tab, role }
 import ../rules/shop { Shop }
 import ../tool_model { Session, outcome }
@@ -30,6 +30,14 @@ fn fill_in_job(shop: Shop, tools: [Text]) -> BrowserTab {
 
 fn save_job(shop: Shop, tools: [Text]) -> BrowserTab {
   tab = fill_in_job(shop, tools)
+  tab.click("Save")
+  tab
+}
+
+// Enters `tools`, and saves the job with `left` still in the field.
+fn save_leaving(shop: Shop, tools: [Text], left: Str) -> BrowserTab {
+  tab = fill_in_job(shop, tools)
+  tab.type("Tools", left)
   tab.click("Save")
   tab
 }
@@ -186,6 +194,109 @@ test "a list may repeat a number, make a tool and end in a comma" {
 test "text that has more than T numbers in it is one tool" {
   tab = save_job(shop_with([]), ["T9 Torx T25", "T7, T8 Tap"])
   expect crib(tab) == ["T1 T7, T8 Tap 1", "T9 Torx T25 1"]
+}
+
+test "a number or a whole name that's left in the field is on the job" {
+  tab = fill_in_job(stocked_shop(), ["T1"])
+  tab.type("Tools", each("T4", "drill", " t04 DRILL ", "T4 · Drill"))
+  tab.press("tab")
+  tab.click("Save")
+  expect card(tab) == ["T1", "+T4", "Setup 10m · 1 swap"]
+}
+
+test "a new tool that's left in the field is made, and one Undo removes it with the job" {
+  tab = save_leaving(stocked_shop(), [], "T9 Torx T25")
+  expect card(tab) == ["+T9", "Setup 10m · 1 swap"]
+  expect crib(tab)[3..] == ["T4 Drill 0", "T9 Torx T25 1", "T50 Tap 0"]
+  tab.click("Undo")
+  expect crib(tab)[3..] == ["T4 Drill 0", "T50 Tap 0"]
+  tab.click("Board")
+  expect in_lane(tab, "Mill").is_empty()
+}
+
+test "a search that's left in the field is refused, and spaces aren't" {
+  tab = save_leaving(stocked_shop(), ["Saw"], "mill")
+  expect tab.texts(css("form .alert"))
+    == [`"mill" is still in Tools. Choose a tool for it, or clear it.`]
+  expect Shop.read(tab.stored(:unsent, "shop") else "") == stocked_shop()
+  expect chips(tab) == ["New: Saw ×"] and tab.value("Tools") == "mill"
+
+  tab.type("Tools", "  ")
+  tab.click("Save")
+  expect card(tab) == ["+T5", "Setup 10m · 1 swap"]
+  expect crib(tab)[4..] == ["T5 Saw 1", "T50 Tap 0"]
+}
+
+test "nothing is guessed from a single match, a new name or a list with a name in it" {
+  text = each("face", "Reamer", "rea", "T1, T2 End mill", ",")
+  tab = save_leaving(stocked_shop(), ["T7 Big reamer"], " {text} ")
+  expect tab.texts(css("form .alert"))
+    == ["\"{text}\" is still in Tools. Choose a tool for it, or clear it."]
+}
+
+test "text that's left in the field gets the usual refusals, and stays there" {
+  (text, reason) = each(
+    ("T1 Reamer", "T1 is already the Face mill."),
+    ("T7, T0", "A tool's number is from 1 to 99999."),
+    (
+      "T1 T2 T3 T4 T5 T6 T7 T8 T9 T10 T11",
+      "Hub needs 11 tools at once, and this machine holds only 10.",
+    ),
+  )
+  tab = save_leaving(stocked_shop(), [], text)
+  expect tab.texts(css("form .alert")) == [reason]
+  expect Shop.read(tab.stored(:unsent, "shop") else "") == stocked_shop()
+  expect chips(tab).is_empty() and tab.value("Tools") == text
+}
+
+test "a list that's left in the field is loaded in its order" {
+  tab = save_leaving(shop_with([]), [], "T12 T5 T2")
+  expect card(tab) == ["+T2", "+T5", "+T12", "Setup 30m · 3 swaps"]
+  expect crib(tab) == ["T2 Unnamed 1", "T5 Unnamed 1", "T12 Unnamed 1"]
+  tab.click(role(:tab, "Setup sheets"))
+  expect tab.texts(css("[aria-label=Hub] li")) == [
+    "Pocket 1 Empty Load T12 Unnamed",
+    "Pocket 2 Empty Load T5 Unnamed",
+    "Pocket 3 Empty Load T2 Unnamed",
+  ]
+}
+
+test "text that's left in the field is one tool with the chip that it names" {
+  (entered, left) = each(("T7 Reamer", "REAMER"), ("reamer", "T7 Reamer"), ("T7", "T7 Reamer"))
+  tab = save_leaving(shop_with([]), [entered], left)
+  expect crib(tab) == ["T7 Reamer 1"]
+}
+
+test "text that's left in an edited job is dropped by Cancel, and kept by Save" {
+  tab = save_leaving(stocked_shop(), ["T1"], "T4")
+  tab.click("Edit Hub")
+  tab.type("Tools", "T50")
+  tab.click("Cancel")
+  expect card(tab) == ["T1", "+T4", "Setup 10m · 1 swap"]
+
+  tab.click("Edit Hub")
+  expect chips(tab) == ["T1 · Face mill ×", "T4 · Drill ×"] and tab.value("Tools") == ""
+  tab.type("Tools", "T50")
+  tab.click("Save")
+  expect card(tab) == ["T1", "+T4", "+T50", "Setup 20m · 2 swaps"]
+}
+
+test "text stays in the field when a chip is removed, and counts when Enter sends the form" {
+  tab = fill_in_job(stocked_shop(), ["T1", "T2"])
+  tab.type("Tools", "T4")
+  tab.press("escape")
+  tab.click("Remove: T2 · End mill")
+  tab.press_in("Tools", "enter")
+  expect card(tab) == ["T1", "+T4", "Setup 10m · 1 swap"]
+}
+
+test "a rush job is priced with the tools that are left in the field" {
+  tab = fill_in_job(stocked_shop(), [])
+  tab.type("Machine", "None yet")
+  tab.click("Rush")
+  tab.type("Tools", "T1, T3, T4")
+  tab.click("Save and price it")
+  expect tab.texts(css(".breakdown li")) == ["+1h Run", "+20m 2 swaps for its own tools"]
 }
 
 fn renumber_in_another_tab(from: Int, to: Int) {
