@@ -21,6 +21,8 @@ pub data JobDraft {
   fixture_minutes: Minutes? = none,
   due: Date? = none,
   tools: List<ToolChoice> = [],
+  // What's typed in the Tools field, and hasn't been entered.
+  tool_text: Text = "",
   machine: MachineId? = none,
   is_rush: Bool = false,
 }
@@ -45,9 +47,8 @@ pub fn JobDraft.save_in(self, edit shop: Shop) -> JobId {
   claim every tool in old shop.tools { shop.tools.has(tool) }
   claim if succeeds {
     any saved in shop.jobs_to_run() {
-      saved.id == result and every choice in @tools {
-        tool_choice.is_under_its_number(choice, saved.tools, shop.tools)
-      }
+      saved.id == result
+        and tool_choice.has_all_shown(@tools, unicode.trim(@tool_text), saved.tools, shop.tools)
     }
   }
 

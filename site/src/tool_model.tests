@@ -132,6 +132,16 @@ pub fn Session.searched(self) -> Session {
   Session { ..self, entries }
 }
 
+// The last entry, if it's a name that's neither in the crib nor on the form. It can't be saved
+// without Enter.
+pub fn Session.last_search(self) -> Text? {
+  last = try @entries.last()
+  :name(name, _) = last else return none
+  earlier = Session { ..self, entries: @entries[..@entries.size - 1] }.searched().entries
+  is_on_form = earlier.any(entry => entry.given_name() == name)
+  if is_on_form or lowest_called(@stock(), name) is not none { none } else { last.text() }
+}
+
 fn Entry.given_name(self) -> Name? {
   if self is :name(it, _) | :both(_, it, _) { it } else { none }
 }

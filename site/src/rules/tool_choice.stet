@@ -127,7 +127,7 @@ fn ToolChoice.covers(self, other: ToolChoice) -> Bool {
 pub fn resolve(choices: [ToolChoice], edit shop: Shop) -> List<ToolId> {
   claim every tool in old shop.tools { shop.tools.has(tool) }
   claim if succeeds {
-    every choice in choices { is_under_its_number(choice, result, shop.tools) }
+    every choice in choices { has_choice(choice, result, shop.tools) }
   }
 
   // Tools that have both go first, so that a bare number finds its name and a bare name its number.
@@ -149,10 +149,22 @@ pub fn resolve(choices: [ToolChoice], edit shop: Shop) -> List<ToolId> {
   ids
 }
 
-// If the tool was entered by a T number, then the crib's tool with that number is among `ids`.
-pub spec fn is_under_its_number(choice: ToolChoice, ids: [ToolId], crib: [Tool]) -> Bool {
-  number = choice.number() else return true
-  any tool in crib { tool.number == number and ids.has(tool.id) }
+// Whether `ids` has every tool that the field shows, as a chip or in its text.
+pub spec fn has_all_shown(chips: [ToolChoice], text: Str, ids: [ToolId], crib: [Tool]) -> Bool {
+  (every chip in chips { has_choice(chip, ids, crib) })
+    and every entry in entries_in(text) { has_choice(:typed(entry), ids, crib) }
+}
+
+spec fn has_choice(choice: ToolChoice, ids: [ToolId], crib: [Tool]) -> Bool {
+  any tool in crib { ids.has(tool.id) and fits(tool, choice) }
+}
+
+// Whether the tool has any number and name that were typed, or is the one that was picked.
+spec fn fits(tool: Tool, choice: ToolChoice) -> Bool {
+  (choice.number() is none or choice.number() == tool.number) and match choice {
+    :from_crib(id, _) => tool.id == id
+    :typed(text) => Entry.read(text).allows_name(tool.name)
+  }
 }
 
 fn Entry.is_complete(self) -> Bool { @number is not none and not @name.is_empty() }

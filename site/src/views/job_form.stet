@@ -51,7 +51,7 @@ pub view JobForm(initial: JobDraft) {
         <input inputmode="numeric" placeholder="0" value={edit @draft.fixture_minutes}/>
       </label>
     </div>
-    <ToolPicker chosen={edit @draft.tools}/>
+    <ToolPicker chosen={edit @draft.tools} text={edit @draft.tool_text}/>
     <div class="fields">
       <label>"Due" <input type="date" value={edit @draft.due}/></label>
       <label>
@@ -68,9 +68,8 @@ pub view JobForm(initial: JobDraft) {
   </FormDialog>
 }
 
-view ToolPicker(edit chosen: List<ToolChoice>) {
-  var search = ""
-  live offered = tool_choice.offers(unicode.trim(@search), @chosen, state.shop.tools)
+view ToolPicker(edit chosen: List<ToolChoice>, edit text: Text) {
+  live offered = tool_choice.offers(unicode.trim(@text), @chosen, state.shop.tools)
 
   <div class="stack tool-picker">
     <label for="job-tools">"Tools"</label>
@@ -79,7 +78,7 @@ view ToolPicker(edit chosen: List<ToolChoice>) {
       placeholder="Search the crib, or name a new tool"
       chosen={@chosen.map(choice => chip_for(choice))}
       options={@offered.map(offer => option_for(offer, @chosen))}
-      on.search={@search = value}
+      on.search={@text = value}
       on.change={@chosen = tool_choice.without_repeats(value.flat_map(choices_for))}
     />
   </div>

@@ -342,15 +342,28 @@ test "a saved tool whose name looks like a number keeps both, and isn't taken fo
   expect crib(tab) == ["T1 T12 0", "T2 T5 1", "T12 Unnamed 1"]
 }
 
-test "whatever is typed, the page gives the job the tools that the model does" (session: Session) {
+test "whatever is typed, the page gives the job the tools that the model does" (
+  session: Session,
+  is_last_entered: Bool,
+) {
   set_time_limit(120s)
-  tab = save_job(session.shop(), session.entries.map(entry => entry.text()))
-  if session.searched().expected() is some(expected) {
+  var texts = session.entries.map(entry => entry.text())
+  left: Text = if is_last_entered { "" } else { texts.pop() else "" }
+  tab = fill_in_job(session.shop(), texts)
+  if not left.is_empty() {
+    tab.type("Tools", left)
+    tab.press("tab")
+  }
+
+  tab.click("Save")
+  search = if is_last_entered { none } else { session.last_search() }
+  if search is none and session.searched().expected() is some(expected) {
     saved = Shop.read(tab.stored(:unsent, "shop") else "") else panic("the shop was saved")
     found = outcome(saved, saved.jobs()[0].id) else panic("it has that job")
     expect found.crib == expected.crib and found.job.sorted() == expected.job.sorted()
   } else {
-    expect tab.has_text(css("form .alert"), "is already the")
+    reason = if search is some(text) { "\"{text}\" is still in Tools." } else { "is already the" }
+    expect tab.has_text(css("form .alert"), reason) and tab.value("Tools") == left
     tab.click("Cancel")
     expect tab.is_disabled("Undo")
   }
