@@ -41,6 +41,10 @@ Press Enter after each one. New tools join the crib when the job is saved, and a
 - A new tool with no number gets the lowest that neither the crib nor the form has.
 - A tool that's entered twice is on the job once. So `T7`, `T07 Reamer` and `reamer` make one T7
   Reamer.
+- Text that's still in Tools when you save counts as entered if it's a T number, a list, or the whole
+  name of a tool in the crib or on the form, ignoring case. Any other text may be only a search, so
+  the job is refused until you choose a tool for it or clear it. Spaces alone are no text.
+- After a refusal, all that you typed is still on the form.
 - If another tab renumbers a tool that you entered by its number, the job is refused.
 
 ## The rules
@@ -60,8 +64,10 @@ say nothing about a call that panics, as one would if a time overflowed.
 
 These are proved of saving a job from its form:
 
-- A tool that's entered by its T number is on the job under that number, or the job is refused.
-  Reading the number from the text, and the field's passing on what Enter took, are only tested.
+- Every tool that the Tools field shows, entered or only typed, is on the job, or the job is refused.
+  One that's given by its T number, alone or in a list, is there under that number. Reading numbers,
+  names and lists from the text, and the field's passing on its text and what Enter took, are only
+  tested.
 - Every tool in the crib keeps its number and its name, and a refused save changes nothing.
 
 These are only tested:

@@ -66,7 +66,7 @@ pub fn JobDraft.save_in(self, edit shop: Shop) -> JobId {
     fail Problem { message: "This job has been started since you opened it." }
   }
 
-  tools = tool_choice.resolve(@tools, edit changed) catch refusal {
+  tools = tool_choice.resolve(@tools, unicode.trim(@tool_text), edit changed) catch refusal {
     fail Problem { message: words.crib_refusal(refusal) }
   }
 

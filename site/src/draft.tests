@@ -1,5 +1,6 @@
 import ./rules/samples { january }
 import ./tool_model { BadNumber, Name, Session, Spelling, outcome }
+import ./trial { shop_with }
 
 fn draft_with(texts: [Text]) -> JobDraft {
   tools = texts.map(text => ToolChoice.typed(text))
@@ -15,6 +16,34 @@ test "a job is saved with the tools that the model gives it" (session: Session) 
   } else {
     expect draft.save_in(edit shop) fails Problem { .. }
   }
+}
+
+test "the last entry gives the same job if it's left in the field, unless it's a search" (
+  session: Session,
+) {
+  var shop = session.shop()
+  earlier = Session { ..session, entries: session.entries[..max(session.entries.size - 1, 0)] }
+  draft = JobDraft {
+    ..draft_with(earlier.searched().one_by_one().map(entry => entry.text())),
+    tool_text: " {session.entries.last()?.text() else ""} ",
+  }
+
+  if session.last_search() is some(text) {
+    expect draft.save_in(edit shop) fails Problem {
+      message: "\"{text}\" is still in Tools. Choose a tool for it, or clear it.",
+    }
+  } else if session.searched().expected() is some(expected) {
+    id = draft.save_in(edit shop)
+    expect outcome(shop, id) == expected
+  } else {
+    expect draft.save_in(edit shop) fails Problem { .. }
+  }
+}
+
+test "a bare name means the crib's tool, though a new one on the form has that name too" {
+  var shop = shop_with([(1, "Drill")])
+  id = draft_with(["T2 Drill", "drill"]).save_in(edit shop)
+  expect outcome(shop, id)?.job == [2, 1]
 }
 
 test "a number that's out of range is refused, however it's written" (

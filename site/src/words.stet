@@ -56,6 +56,7 @@ pub fn crib_refusal(reason: CribRefusal) -> Text {
     :number_is_out_of_range => "A tool's number is from 1 to 99999."
     :tool_is_gone => "One of these tools is no longer in the crib."
     :tool_was_renumbered(from, tool) => "T{from} has become {tool.code()} since you entered it. Remove it, and enter the one you want."
+    :search_was_left(text) => "\"{text}\" is still in Tools. Choose a tool for it, or clear it."
     :tool_is_in_use(tool) => "{tool.label()} can't be deleted while a job or a machine has it."
   }
 }

@@ -15,6 +15,7 @@ pub type CribRefusal =
   | tool_is_in_use(Tool)
   | tool_is_gone
   | tool_was_renumbered(from: Int, now: Tool)
+  | search_was_left(Text)
 
 pub data Shop {
   tools: List<Tool>,

@@ -83,6 +83,10 @@ fn meant_by(text: Str, chosen: [ToolChoice], crib: [Tool]) -> List<ToolChoice>? 
 }
 
 fn ToolChoice.look_up(text: Str, crib: [Tool]) -> ToolChoice {
+  claim result == :typed(text) or any tool in crib {
+    result is :from_crib(id, _) and tool.id == id and fits(tool, :typed(text))
+  }
+
   entry = Entry.read(text)
   if entry.find_in(crib) is some(tool) and entry.allows_name(tool.name) {
     return :from_crib(tool.id, entry.number)
@@ -122,9 +126,25 @@ fn ToolChoice.covers(self, other: ToolChoice) -> Bool {
   is_same_tool and (other.number() is none or other.number() == @number())
 }
 
-// Returns each chosen tool once, in the order that they were entered, and adds new ones to the
-// crib.
-pub fn resolve(choices: [ToolChoice], edit shop: Shop) -> List<ToolId> {
+// Returns each tool that the field shows once, in the order that they were entered, and adds new
+// ones to the crib. Text that's still in the field counts as entered, unless it may be a search.
+pub fn resolve(chips: [ToolChoice], text: Str, edit shop: Shop) -> List<ToolId> {
+  claim every tool in old shop.tools { shop.tools.has(tool) }
+  claim if succeeds { has_all_shown(chips, text, result, shop.tools) }
+
+  meant = meant_by(text, chips, shop.tools) else fail CribRefusal.search_was_left(text)
+  spec crib = shop.tools
+  ids = resolve_each(chips + meant, edit shop)
+  prove every chip in chips { has_choice(chip, ids, shop.tools) }
+  prove every entry in entries_in(text) {
+    has_choice(ToolChoice.look_up(entry, crib), ids, shop.tools)
+  }
+
+  prove every entry in entries_in(text) { has_choice(:typed(entry), ids, shop.tools) }
+  ids
+}
+
+fn resolve_each(choices: [ToolChoice], edit shop: Shop) -> List<ToolId> {
   claim every tool in old shop.tools { shop.tools.has(tool) }
   claim if succeeds {
     every choice in choices { has_choice(choice, result, shop.tools) }
@@ -141,7 +161,9 @@ pub fn resolve(choices: [ToolChoice], edit shop: Shop) -> List<ToolId> {
   }
 
   var ids = List<ToolId>()
-  for choice in choices {
+  for at, choice in choices {
+    invariant every done in choices[..at] { has_choice(done, ids, shop.tools) }
+
     id = choice.resolve(edit shop).id
     if not ids.has(id) { ids.push(id) }
   }
@@ -163,7 +185,10 @@ spec fn has_choice(choice: ToolChoice, ids: [ToolId], crib: [Tool]) -> Bool {
 spec fn fits(tool: Tool, choice: ToolChoice) -> Bool {
   (choice.number() is none or choice.number() == tool.number) and match choice {
     :from_crib(id, _) => tool.id == id
-    :typed(text) => Entry.read(text).allows_name(tool.name)
+    :typed(text) => {
+      name = Entry.read(text).name
+      name.is_empty() or name == tool.name or text_search.equals_no_case(name, tool.name)
+    }
   }
 }
 
@@ -180,6 +205,9 @@ fn Entry.allows_name(self, name: Str) -> Bool {
 }
 
 fn ToolChoice.resolve(self, edit shop: Shop) -> Tool {
+  claim every tool in old shop.tools { shop.tools.has(tool) }
+  claim if succeeds { shop.tools.has(result) and fits(result, self) }
+
   match self {
     :from_crib(id, entered_as) => {
       tool = shop.tool(id) else fail CribRefusal.tool_is_gone
