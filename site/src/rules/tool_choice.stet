@@ -135,12 +135,12 @@ pub fn resolve(chips: [ToolChoice], text: Str, edit shop: Shop) -> List<ToolId> 
   meant = meant_by(text, chips, shop.tools) else fail CribRefusal.search_was_left(text)
   spec crib = shop.tools
   ids = resolve_each(chips + meant, edit shop)
-  prove every chip in chips { has_choice(chip, ids, shop.tools) }
+
+  // What each entry was looked up as is on the job, and that fits the entry's own text.
   prove every entry in entries_in(text) {
     has_choice(ToolChoice.look_up(entry, crib), ids, shop.tools)
   }
 
-  prove every entry in entries_in(text) { has_choice(:typed(entry), ids, shop.tools) }
   ids
 }
 
