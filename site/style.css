@@ -104,6 +104,9 @@ main > [role=tabpanel] { margin: 0; padding: 0 }
 
 .tool-picker { --gap: .375rem }
 
+/* A list of T numbers is one option, which may be long. */
+.tool-picker [role=option] { max-width: min(33rem, 85vw); white-space: normal }
+
 .panel {
   padding: 1rem 1.25rem;
   border-radius: 10px;

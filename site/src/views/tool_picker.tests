@@ -171,6 +171,15 @@ test "a list is one offer, which says what each of its numbers is" {
     == ["T4 · Drill, T1 · Face mill (already on the job), New: T9"]
 }
 
+test "a long list's offer fits a phone" {
+  tab = fill_in_job(stocked_shop(), [])
+  tab.resize(390, 800)
+  tab.type("Tools", "T1, T2, T3, T4, T9, T50, T12, T13")
+  box = tab.bounding_box(css("[role=option]"))
+  expect box.x >= 0.0 and box.x + box.width <= 390.0
+  expect not tab.overflows_horizontally(css("[role=option]"))
+}
+
 test "each tool of a list can be removed alone" {
   tab = fill_in_job(stocked_shop(), ["T1, T2, T3"])
   tab.click("Remove: T2 · End mill")
