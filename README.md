@@ -25,7 +25,8 @@ The first visit shows an example shop. **Start my own shop** clears it.
 
 ### Typing a job's tools
 
-Press Enter after each one. New tools join the crib when the job is saved, and a refusal shows then.
+Press Enter after each tool or list. New tools join the crib when the job is saved, and a refusal
+shows then.
 
 - A T number is T or t and then digits, alone or followed by a space and a name. Leading zeros don't
   count, and one outside 1 to 99999 is refused.
@@ -34,7 +35,7 @@ Press Enter after each one. New tools join the crib when the job is saved, and a
   case, and is refused if they don't. If there's no T12, it makes one.
 - Text made only of T numbers, with commas or spaces between or after them, is a list, as in
   `T1, T2 T3`. Enter takes each number in turn. A list can't have names in it, since any other text
-  is one tool: `T9 Torx T25` is a T9 called Torx T25, and `T1, T2 Drill` is one name.
+  is one tool: `T9 Torx T25` is a T9 called Torx T25, and `T1, T2 Drill` and `, T1` are names.
 - Other text takes the tool with exactly that name, ignoring case: the crib's lowest, or else one
   that's already on the form. Failing that it takes a partial match, preferring one that isn't on
   the job yet. With no match it makes a new tool, and so does choosing **New** from the list.
@@ -64,10 +65,10 @@ say nothing about a call that panics, as one would if a time overflowed.
 
 These are proved of saving a job from its form:
 
-- Every tool that the Tools field shows, entered or only typed, is on the job, or the job is refused.
-  One that's given by its T number, alone or in a list, is there under that number. Reading numbers,
-  names and lists from the text, and the field's passing on its text and what Enter took, are only
-  tested.
+- Every tool that the Tools field shows, entered or only typed, is on the job, or the job is
+  refused. One that's given by its T number, alone or in a list, is there under that number. Reading
+  numbers, names and lists from the text, and the field's passing on its text and what Enter took,
+  are only tested.
 - Every tool in the crib keeps its number and its name, and a refused save changes nothing.
 
 These are only tested:
@@ -78,7 +79,8 @@ These are only tested:
 - Rush prices, the best place, the drag preview, adding up a queue's swaps, a running job's times,
   reading the clock, and which days are workdays.
 - Which tool a name means, what a new tool is called and numbered, that a job gets each tool once
-  and no others, and when its tools are refused. That's compared with site/src/tool_model.tests.
+  and no others, that text left in Tools gives what Enter would, and when its tools are refused.
+  That's compared with site/src/tool_model.tests.
 - Moving jobs around never loses or doubles one, and a damaged save or backup is refused.
 - All that the page draws and prints, its forms, Undo, and two tabs at once. The page tests compare
   its figures with a shop that's planned by hand in site/src/trial.tests.

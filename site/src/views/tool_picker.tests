@@ -276,6 +276,12 @@ test "text that's left in the field is one tool with the chip that it names" {
   expect crib(tab) == ["T7 Reamer 1"]
 }
 
+test "an Unnamed tool in the crib isn't renamed, whether its name is entered or left" {
+  (entered, left) = each(("T7 Reamer", ""), ("T7", "T7 Reamer"))
+  tab = save_leaving(shop_with([(7, "Unnamed")]), [entered], left)
+  expect tab.texts(css("form .alert")) == ["T7 is already the Unnamed."]
+}
+
 test "text that's left in an edited job is dropped by Cancel, and kept by Save" {
   tab = save_leaving(stocked_shop(), ["T1"], "T4")
   tab.click("Edit Hub")
