@@ -38,6 +38,13 @@ pub type Machine {
 pub Machine is Json
 
 pub fn Machine.new(id: MachineId, name: Str, swap_minutes: Minutes, pockets: [Pocket]) -> Machine {
+  claim if succeeds {
+    result.id == id
+      and result.pockets == pockets
+      and result.running is none
+      and result.queue.is_empty()
+  }
+
   var machine = Machine { id, name, swap_minutes }
   machine.set_pockets(pockets)
   machine
@@ -50,12 +57,21 @@ pub fn Machine.needs(self) -> List<List<ToolId>> { @queue.map(job => job.tools) 
 
 // The running job, if there is one, and then the queue.
 pub fn Machine.jobs(self) -> List<Job> {
+  claim if @running is some(running) { result == [running.job] + @queue } else { result == @queue }
+
   if @running is some(running) { [running.job] + @queue } else { @queue }
 }
 
 // Records what's really in the machine, and with that how many pockets it has.
 pub fn Machine.set_pockets(edit self, pockets: [Pocket]) {
   claim if fails { identical(self, old self) } else { @pockets == pockets }
+  claim identical(self, Machine { ..old self, pockets: @pockets })
+  claim succeeds
+    == (tooling.are_distinct(pockets)
+      and (every job in @queue { job.tools.size <= pockets.size })
+      and if @running is some(running) {
+        every tool in running.job.tools { pockets.has(tool) }
+      })
 
   if not tooling.has_no_repeats(pockets) { fail Refusal.tool_in_two_pockets }
   if @queue.first_where(job => job.tools.size > pockets.size) is some(job) {
@@ -72,7 +88,8 @@ pub fn Machine.set_pockets(edit self, pockets: [Pocket]) {
 // Puts a job in the queue behind `rank` others, or last if there aren't that many.
 pub fn Machine.insert(edit self, rank: Size, job: Job) {
   claim succeeds == (job.tools.size <= @pockets.size)
-  claim if fails { identical(self, old self) }
+  claim if fails { identical(self, old self) } else { @is_with(job, rank, old self) }
+  claim if succeeds { is_permutation(@jobs(), old @jobs() + [job]) }
 
   if not @fits(job) {
     fail Refusal.too_many_tools(job.name, job.tools.size, @pockets.size)
@@ -81,8 +98,39 @@ pub fn Machine.insert(edit self, rank: Size, job: Job) {
   @queue.insert(min(rank, @queue.size), job)
 }
 
+// Whether this is `before` with the job put in its queue, and nothing else changed.
+pub spec fn Machine.is_with(self, job: Job, rank: Size, before: Machine) -> Bool {
+  @queue == inserted(job, rank, before.queue)
+    and @running == before.running
+    and @is_set_up_as(before)
+}
+
+pub spec fn inserted(job: Job, rank: Size, jobs: [Job]) -> [Job] {
+  if rank < jobs.size { jobs[..rank] + [job] + jobs[rank..] } else { jobs + [job] }
+}
+
+// Whether this is `before` with the job gone, and nothing else changed.
+pub spec fn Machine.is_without(self, id: JobId, before: Machine) -> Bool {
+  @queue == all_but(id, before.queue)
+    and @running == (if before.running?.job.id == id { none } else { before.running })
+    and @is_set_up_as(before)
+}
+
+pub spec fn all_but(id: JobId, jobs: [Job]) -> [Job] { jobs.filter(job => job.id != id) }
+
+// Whether the two differ only in their jobs.
+pub spec fn Machine.is_set_up_as(self, other: Machine) -> Bool {
+  @id == other.id
+    and @name == other.name
+    and @swap_minutes == other.swap_minutes
+    and @pockets == other.pockets
+}
+
 // Takes a job off the machine, whether it's queued or running. Its tools stay where they are.
 pub fn Machine.remove(edit self, id: JobId) {
+  claim @is_without(id, old self)
+  claim @jobs() == all_but(id, old @jobs())
+
   @queue.retain(job => job.id != id)
   if @running is some(running) and running.job.id == id { @running = none }
 }
@@ -112,10 +160,14 @@ pub fn Machine.start_next(edit self, now: WallTime) {
       and @queue == (old @queue)[1..]
       and @running is some(running)
       and running.job == (old @queue)[0]
+      and running.since == now
       and tooling.lists_the_changes(running.swaps, old @pockets, @pockets)
   } else {
     identical(self, old self)
   }
+
+  claim identical(self, Machine { ..old self, pockets: @pockets, running: @running, queue: @queue })
+  claim @jobs() == old @jobs()
 
   if @running is not none or @queue.is_empty() { return }
   pockets = tooling.set_up(@pockets, @needs())
