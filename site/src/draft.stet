@@ -52,6 +52,13 @@ pub fn JobDraft.save_in(self, edit shop: Shop) -> JobId {
     }
   }
 
+  // The job is in the shop once, as it was filled in, and every other job stays.
+  claim if succeeds {
+    result == (@id else old shop.next_id) and any saved in shop.jobs_to_run() {
+      saved.id == result and @describes(saved) and shop.has_gained(saved, old shop.all_jobs())
+    }
+  }
+
   name = unicode.trim(@name)
   if name.is_empty() { fail Problem { message: "Give the job a name." } }
   run_minutes = @run_minutes()
@@ -81,12 +88,21 @@ pub fn JobDraft.save_in(self, edit shop: Shop) -> JobId {
     is_rush: @is_rush,
   }
 
+  prove changed.all_jobs() == shop.all_jobs()
   changed.save_job(saved, @machine) catch refusal {
     fail Problem { message: words.refusal(refusal) }
   }
 
   shop = changed
   id
+}
+
+// Whether the job has the times, the date and the rush mark that the form shows.
+spec fn JobDraft.describes(self, saved: Job) -> Bool {
+  saved.run_minutes == Int(@hours else 0) * 60 + Int(@minutes else 0)
+    and saved.fixture_minutes == (@fixture_minutes else 0)
+    and saved.due == @due
+    and saved.is_rush == @is_rush
 }
 
 fn JobDraft.run_minutes(self) -> Minutes {

@@ -40,6 +40,7 @@ pub Machine is Json
 pub fn Machine.new(id: MachineId, name: Str, swap_minutes: Minutes, pockets: [Pocket]) -> Machine {
   claim if succeeds {
     result.id == id
+      and result.swap_minutes == swap_minutes
       and result.pockets == pockets
       and result.running is none
       and result.queue.is_empty()
@@ -57,9 +58,13 @@ pub fn Machine.needs(self) -> List<List<ToolId>> { @queue.map(job => job.tools) 
 
 // The running job, if there is one, and then the queue.
 pub fn Machine.jobs(self) -> List<Job> {
-  claim if @running is some(running) { result == [running.job] + @queue } else { result == @queue }
+  claim result == @all_jobs()
 
   if @running is some(running) { [running.job] + @queue } else { @queue }
+}
+
+pub spec fn Machine.all_jobs(self) -> [Job] {
+  (if @running is some(running) { [running.job] } else { [] }) + @queue
 }
 
 // Records what's really in the machine, and with that how many pockets it has.
@@ -89,7 +94,7 @@ pub fn Machine.set_pockets(edit self, pockets: [Pocket]) {
 pub fn Machine.insert(edit self, rank: Size, job: Job) {
   claim succeeds == (job.tools.size <= @pockets.size)
   claim if fails { identical(self, old self) } else { @is_with(job, rank, old self) }
-  claim if succeeds { is_permutation(@jobs(), old @jobs() + [job]) }
+  claim if succeeds { is_permutation(@all_jobs(), old @all_jobs() + [job]) }
 
   if not @fits(job) {
     fail Refusal.too_many_tools(job.name, job.tools.size, @pockets.size)
@@ -129,7 +134,7 @@ pub spec fn Machine.is_set_up_as(self, other: Machine) -> Bool {
 // Takes a job off the machine, whether it's queued or running. Its tools stay where they are.
 pub fn Machine.remove(edit self, id: JobId) {
   claim @is_without(id, old self)
-  claim @jobs() == all_but(id, old @jobs())
+  claim @all_jobs() == all_but(id, old @all_jobs())
 
   @queue.retain(job => job.id != id)
   if @running is some(running) and running.job.id == id { @running = none }
@@ -167,7 +172,7 @@ pub fn Machine.start_next(edit self, now: WallTime) {
   }
 
   claim identical(self, Machine { ..old self, pockets: @pockets, running: @running, queue: @queue })
-  claim @jobs() == old @jobs()
+  claim @all_jobs() == old @all_jobs()
 
   if @running is not none or @queue.is_empty() { return }
   pockets = tooling.set_up(@pockets, @needs())

@@ -1,7 +1,7 @@
 // Everything that the page saves, and the changes that can be made to it.
 import json { Json }
 import ./job { Job, JobId, Minutes }
-import ./machine { Machine, MachineId }
+import ./machine { Machine, MachineId, all_but, inserted }
 import ./plan { Plan }
 import ./shift { Shift, WallTime, WorkMinute }
 import ./tool { Tool, ToolNumber }
@@ -38,7 +38,16 @@ pub fn Shop.new_id(edit self) -> Int {
   @next_id - 1
 }
 
-pub fn Shop.jobs(self) -> List<Job> { @machines.flat_map(machine => machine.jobs()) + @waiting }
+pub fn Shop.jobs(self) -> List<Job> {
+  claim result == @all_jobs()
+
+  @machines.flat_map(machine => machine.jobs()) + @waiting
+}
+
+// Those that are running, queued or waiting.
+pub spec fn Shop.all_jobs(self) -> [Job] { jobs_on(@machines) + @waiting }
+
+spec fn jobs_on(machines: [Machine]) -> [Job] { machines.flat_map(machine => machine.all_jobs()) }
 
 // Those that are queued or waiting.
 pub spec fn Shop.jobs_to_run(self) -> [Job] {
@@ -74,34 +83,98 @@ pub fn Shop.dollars_for(self, minutes: Int) -> Int { (minutes * @hourly_rate + 3
 pub fn Shop.place_job(edit self, job: Job, on: MachineId?, rank: Size) {
   claim if fails { identical(self, old self) } else { @jobs_to_run().has(job) }
   claim @tools == old @tools
+  claim fails
+    == (old @place_of(on) is some(at) and job.tools.size > (old @machines)[at].pockets.size)
+  claim if succeeds { @has_placed(job, on, rank, old self) }
+  claim if succeeds { @has_gained(job, old @all_jobs()) }
 
   var changed = self
   changed.remove_job(job.id)
+  spec cleared = changed.machines
   if on is some(id) and edit changed.machine(id) is some(machine) {
     machine.insert(rank, job)
   } else {
     changed.waiting.insert(min(rank, changed.waiting.size), job)
   }
 
+  proof if old @place_of(on) is some(at) { added_to_one(job, at, cleared, changed.machines) }
   self = changed
+}
+
+// Which of the shop's machines is meant, counting from the left.
+pub spec fn Shop.place_of(self, on: MachineId?) -> Int? {
+  @machines.find_where(machine => machine.id == on)
+}
+
+// Whether this is `before` with the job at that rank and nowhere else, and all other jobs as they
+// were.
+pub spec fn Shop.has_placed(self, job: Job, on: MachineId?, rank: Size, before: Shop) -> Bool {
+  home = before.place_of(on)
+  waiting = all_but(job.id, before.waiting)
+  @has_settings_of(before)
+    and @waiting == (if home is none { inserted(job, rank, waiting) } else { waiting })
+    and @machines.size == before.machines.size
+    and every at, was in before.machines {
+      queue = all_but(job.id, was.queue)
+      @machines[at].queue == (if home == at { inserted(job, rank, queue) } else { queue })
+        and @machines[at].running
+          == (if was.running?.job.id == job.id { none } else { was.running })
+        and @machines[at].is_set_up_as(was)
+    }
+}
+
+// Whether this has the job once, and all the others in `before`, with none lost or doubled.
+pub spec fn Shop.has_gained(self, job: Job, before: [Job]) -> Bool {
+  is_permutation(@all_jobs(), all_but(job.id, before) + [job])
+}
+
+// Whether the two differ only in their machines and jobs.
+pub spec fn Shop.has_settings_of(self, other: Shop) -> Bool {
+  self == Shop { ..other, machines: @machines, waiting: @waiting }
 }
 
 // A job that stays where it was keeps its rank, and any other goes last.
 pub fn Shop.save_job(edit self, job: Job, on: MachineId?) {
   claim if succeeds { @jobs_to_run().has(job) }
   claim @tools == old @tools
+  claim if fails { identical(self, old self) }
+  claim if succeeds { @has_placed(job, on, old @rank_kept_by(job, on), old self) }
+  claim if succeeds { @has_gained(job, old @all_jobs()) }
 
   list = if on is some(id) and @machine(id) is some(machine) { machine.queue } else { @waiting }
   rank = list.find_where(other => other.id == job.id) else list.size
   @place_job(job, on, rank)
 }
 
+spec fn Shop.rank_kept_by(self, job: Job, on: MachineId?) -> Size {
+  list = if @place_of(on) is some(at) { @machines[at].queue } else { @waiting }
+  list.find_where(other => other.id == job.id) else list.size
+}
+
 pub fn Shop.remove_job(edit self, id: JobId) {
+  claim @all_jobs() == all_but(id, old @all_jobs())
+  claim @waiting == all_but(id, old @waiting) and @has_settings_of(old self)
+  claim @machines.size == old @machines.size
+  claim every at, was in old @machines { @machines[at].is_without(id, was) }
+
   @waiting.retain(job => job.id != id)
   for edit machine in @machines { machine.remove(id) }
+  proof gone_from_each(id, old @machines, @machines)
 }
 
 pub fn Shop.start_next(edit self, on: MachineId, now: WallTime) {
+  claim @all_jobs() == old @all_jobs()
+  claim @machines.size == old @machines.size
+  claim every at, was in old @machines {
+    if old @place_of(on) == at and was.running is none and was.queue.size > 0 {
+      @machines[at].running is some(running)
+        and running.job == was.queue[0]
+        and running.since == now
+    } else {
+      @machines[at] == was
+    }
+  }
+
   if edit @machine(on) is some(machine) { machine.start_next(now) }
 }
 
@@ -112,6 +185,14 @@ pub fn Shop.save_machine(
   swap_minutes: Minutes,
   pockets: [Pocket],
 ) {
+  claim @all_jobs() == old @all_jobs()
+  claim if fails { self == old self }
+  claim if succeeds {
+    any saved in @machines {
+      saved.id == id and saved.swap_minutes == swap_minutes and saved.pockets == pockets
+    }
+  }
+
   if edit @machine(id) is some(machine) {
     machine.set_pockets(pockets)
     machine.name = name
@@ -123,6 +204,14 @@ pub fn Shop.save_machine(
 
 // The machine's jobs wait for another.
 pub fn Shop.remove_machine(edit self, id: MachineId) {
+  claim is_permutation(@all_jobs(), old @all_jobs())
+  claim if old @place_of(id) is some(at) {
+    @machines == (old @machines)[..at] + (old @machines)[at + 1..]
+      and @waiting == old @waiting + (old @machines)[at].all_jobs()
+  } else {
+    self == old self
+  }
+
   at = @machines.find_where(machine => machine.id == id) else return
   @waiting.append(@machines.remove(at).jobs())
 }
@@ -144,6 +233,8 @@ pub fn Shop.add_tool(edit self, number: ToolNumber, name: Str) -> Tool {
 }
 
 pub fn Shop.save_tool(edit self, tool: Tool) {
+  claim self == Shop { ..old self, tools: @tools }
+
   if @tools.first_where(it => it.number == tool.number and it.id != tool.id) is some(other) {
     fail CribRefusal.number_is_taken(other)
   }
@@ -154,6 +245,8 @@ pub fn Shop.save_tool(edit self, tool: Tool) {
 }
 
 pub fn Shop.remove_tool(edit self, tool: Tool) {
+  claim self == Shop { ..old self, tools: @tools }
+
   if @tools_in_use().has(tool.id) { fail CribRefusal.tool_is_in_use(tool) }
   @tools.retain(other => other.id != tool.id)
 }
@@ -187,4 +280,33 @@ fn are_unique(numbers: [Int]) -> Bool { Set.of(numbers).size == numbers.size }
 pub fn Shop.read(text: Str) -> Shop? {
   shop = try json.try_decode<Shop>(text)
   if shop.is_consistent() { shop } else { none }
+}
+
+proof fn gone_from_each(id: JobId, before: [Machine], after: [Machine]) {
+  require after.size == before.size
+  require every at, was in before { after[at].all_jobs() == all_but(id, was.all_jobs()) }
+  claim jobs_on(after) == all_but(id, jobs_on(before))
+
+  if before.size > 0 {
+    gone_from_each(id, before[..before.size - 1], after[..after.size - 1])
+  }
+}
+
+proof fn added_to_one(job: Job, home: Int, before: [Machine], after: [Machine]) {
+  require 0 <= home < before.size and after.size == before.size
+  require every at, was in before { at == home or after[at] == was }
+  require is_permutation(after[home].all_jobs(), before[home].all_jobs() + [job])
+  claim is_permutation(jobs_on(after), jobs_on(before) + [job])
+
+  prove after[..home] == before[..home] and after[home + 1..] == before[home + 1..]
+
+  (left, right) = (jobs_on(before[..home]), jobs_on(before[home + 1..]))
+  prove jobs_on(before) == left + before[home].all_jobs() + right by { split_around(home, before) }
+  prove jobs_on(after) == left + after[home].all_jobs() + right by { split_around(home, after) }
+}
+
+proof fn split_around(at: Int, machines: [Machine]) {
+  require 0 <= at < machines.size
+  claim jobs_on(machines)
+    == jobs_on(machines[..at]) + machines[at].all_jobs() + jobs_on(machines[at + 1..])
 }

@@ -79,6 +79,123 @@ test "no job is ever lost or doubled" (steps: List<Step>) {
   }
 }
 
+// A shop as plain lists of ids. The last lane has the waiting jobs.
+data Lane { machine: MachineId?, pockets: Int, running: JobId? = none, queue: List<JobId> = [] }
+
+type ManyJobs = Int where 11 <= it <= 22
+type ManyMachines = Int where 100 <= it <= 103
+type Rank = Int where 0 <= it <= 6
+
+type Change =
+  | place(ManyJobs, ManyMachines?, Rank)
+  | save(ManyJobs, ManyMachines?)
+  | delete(ManyJobs)
+  | start(ManyMachines)
+  | scrap(ManyMachines)
+
+// Every third job needs three tools, which machine 100 can't hold.
+fn numbered_job(id: JobId) -> Job { job_with(id, [1, 2, 3][..id % 3 + 1]) }
+
+fn take_out(edit lanes: List<Lane>, id: JobId) {
+  for edit lane in lanes {
+    lane.queue.retain(other => other != id)
+    if lane.running == id { lane.running = none }
+  }
+}
+
+fn lane_of(lanes: [Lane], on: ManyMachines?) -> Size {
+  lanes.find_where(lane => lane.machine == on.map(it => Int(it))) else lanes.size - 1
+}
+
+// Returns whether the job fits.
+fn put_in(edit lanes: List<Lane>, id: JobId, at: Size, rank: Int) -> Bool {
+  if numbered_job(id).tools.size > lanes[at].pockets { return false }
+  take_out(edit lanes, id)
+  lanes[at].queue.insert(min(rank, lanes[at].queue.size), id)
+  true
+}
+
+fn make_in_both(change: Change, edit shop: Shop, edit lanes: List<Lane>) {
+  match change {
+    :place(id, on, rank) => {
+      fits = put_in(edit lanes, id, lane_of(lanes, on), rank)
+      shop.place_job(numbered_job(id), on.map(it => Int(it)), rank) catch _ {
+        expect not fits
+        return
+      }
+
+      expect fits
+    }
+    :save(id, on) => {
+      at = lane_of(lanes, on)
+      fits = put_in(edit lanes, id, at, lanes[at].queue.find(id) else lanes[at].queue.size)
+      shop.save_job(numbered_job(id), on.map(it => Int(it))) catch _ {
+        expect not fits
+        return
+      }
+
+      expect fits
+    }
+    :delete(id) => {
+      take_out(edit lanes, id)
+      shop.remove_job(id)
+    }
+    :start(on) => {
+      edit lane = lanes[lane_of(lanes, on)]
+      if lane.machine is not none and lane.running is none and not lane.queue.is_empty() {
+        lane.running = lane.queue.remove(0)
+      }
+
+      shop.start_next(on, on_january(4, 7))
+    }
+    :scrap(id) => {
+      if lanes.find_where(lane => lane.machine == id) is some(at) {
+        gone = lanes.remove(at)
+        edit waiting = lanes[lanes.size - 1].queue
+        if gone.running is some(running) { waiting.push(running) }
+        waiting.extend(gone.queue)
+      }
+
+      shop.remove_machine(id)
+    }
+  }
+}
+
+test "every job is where plain lists put it, after any changes" (changes: List<Change>) {
+  var lanes: List<Lane> = [
+    Lane { machine: 100, pockets: 2, queue: [12, 13, 15] },
+    Lane { machine: 101, pockets: 3, queue: [11, 14, 16, 17] },
+    Lane { machine: 102, pockets: 3 },
+    Lane { machine: none, pockets: 99, queue: [18, 19, 20] },
+  ]
+
+  var shop = Shop { ..small_shop(), machines: [], waiting: [] }
+  for lane in lanes {
+    if lane.machine is some(id) {
+      shop.save_machine(id, "Mill", 10, List.filled(lane.pockets, none))
+    }
+
+    for id in lane.queue { shop.save_job(numbered_job(id), lane.machine) }
+  }
+
+  for change in changes {
+    make_in_both(change, edit shop, edit lanes)
+    expect shop.machines.map(it => it.queue) + [shop.waiting]
+      == lanes.map(it => it.queue.map(numbered_job))
+    expect shop.machines.map(it => it.running?.job.id) + [none] == lanes.map(it => it.running)
+    expect shop.is_consistent()
+    for lane in lanes {
+      for id in lane.queue {
+        expect shop.home_of(id) == lane.machine and not shop.is_running(id)
+      }
+
+      if lane.running is some(id) {
+        expect shop.home_of(id) == lane.machine and shop.is_running(id)
+      }
+    }
+  }
+}
+
 test "machine time is priced to the nearest dollar" {
   shop = Shop { ..small_shop(), hourly_rate: 100 }
   expect [1, 2, 60].map(minutes => shop.dollars_for(minutes)) == [2, 3, 100]
