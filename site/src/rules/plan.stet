@@ -15,16 +15,31 @@ pub data Turn {
   deadline: WorkMinute,
 }
 
-pub fn Turn.is_late(self) -> Bool { @finish > @deadline }
+pub fn Turn.is_late(self) -> Bool {
+  // A job that finishes at the last minute is on time.
+  claim result == not (@finish <= @deadline)
+
+  @finish > @deadline
+}
 
 pub fn Turn.loads(self, tool: ToolId) -> Bool { @swaps.any(swap => swap.loaded == tool) }
 
-pub fn count_swaps(turns: [Turn]) -> Int { turns.sum(turn => turn.swaps.size) }
+pub fn count_swaps(turns: [Turn]) -> Int {
+  claim result == sheet_lines(turns)
+
+  turns.sum(turn => turn.swaps.size)
+}
+
+// How many lines these jobs' setup sheets have between them.
+pub spec fn sheet_lines(turns: [Turn]) -> Int { turns.flat_map(turn => turn.swaps).size }
 
 // All that a machine has ahead of it.
 pub data Plan { machine: Machine, running: Turn?, queued: List<Turn> }
 
 pub fn Plan.new(machine: Machine, shift: Shift, now: WorkMinute) -> Plan {
+  claim result.machine == machine and result.queued == plan_queue(machine, shift, now)
+  claim is_running_turn(result.running, machine, shift, now)
+
   Plan {
     machine,
     running: running_turn(machine, shift, now),
@@ -33,11 +48,15 @@ pub fn Plan.new(machine: Machine, shift: Shift, now: WorkMinute) -> Plan {
 }
 
 pub fn Plan.turns(self) -> List<Turn> {
+  claim result == (if @running is some(turn) { [turn] } else { [] }) + @queued
+
   if @running is some(turn) { [turn] + @queued } else { @queued }
 }
 
 // A running job that takes longer than it should holds up the queue until it's marked as done.
 fn running_turn(machine: Machine, shift: Shift, now: WorkMinute) -> Turn? {
+  claim is_running_turn(result, machine, shift, now)
+
   running = try machine.running
   start = shift.work_minute(running.since)
   turn = timed_turn(machine, shift, running.job, running.swaps, machine.pockets, start)
@@ -45,7 +64,33 @@ fn running_turn(machine: Machine, shift: Shift, now: WorkMinute) -> Turn? {
 }
 
 fn free_from(machine: Machine, shift: Shift, now: WorkMinute) -> WorkMinute {
+  claim result == ready_at(machine, shift, now)
+
+  // No work is ever planned for a time that has passed.
+  claim result >= now
+
   running_turn(machine, shift, now)?.finish else now
+}
+
+// When the machine can begin its queue: now, or once the running job has had all its time.
+spec fn ready_at(machine: Machine, shift: Shift, now: WorkMinute) -> Int {
+  running = machine.running else return now
+  job = running.job
+  minutes = running.swaps.size * machine.swap_minutes + job.fixture_minutes + job.run_minutes
+  max(now, shift.work_minute(running.since) + minutes)
+}
+
+spec fn is_running_turn(planned: Turn?, machine: Machine, shift: Shift, now: WorkMinute) -> Bool {
+  running = machine.running else return planned is none
+  planned is some(turn)
+    and turn.job == running.job
+    and turn.swaps == running.swaps
+    and turn.pockets == machine.pockets
+    and turn.start == shift.work_minute(running.since)
+    and turn.setup_minutes
+      == running.swaps.size * machine.swap_minutes + running.job.fixture_minutes
+    and turn.finish == ready_at(machine, shift, now)
+    and turn.deadline == shift.deadline(running.job.due)
 }
 
 pub fn plan_queue(machine: Machine, shift: Shift, now: WorkMinute) -> List<Turn> {
@@ -102,6 +147,7 @@ spec fn is_set_up_right(machine: Machine, turns: [Turn], at: Int) -> Bool {
   turns[at].job == machine.queue[at]
     and tooling.is_right_setup(before, turns[at].pockets, machine.queue.map(job => job.tools)[at..])
     and tooling.lists_the_changes(turns[at].swaps, before, turns[at].pockets)
+    and turns[at].swaps.size == tooling.tools_put_in(before, turns[at].pockets)
 }
 
 spec fn is_timed_right(

@@ -72,6 +72,9 @@ pub fn Shop.home_of(self, id: JobId) -> MachineId? {
 }
 
 pub fn Shop.plans(self, now: WorkMinute) -> List<Plan> {
+  claim result.size == @machines.size
+  claim every at, plan in result { plan == Plan(@machines[at], @shift, now) }
+
   @machines.map(machine => Plan(machine, @shift, now))
 }
 

@@ -96,15 +96,27 @@ pub fn set_up(before: [Pocket], needs: [List<ToolId>]) -> List<Pocket> {
 pub fn swaps_between(before: [Pocket], after: [Pocket]) -> List<Swap> {
   require before.size == after.size
   claim lists_the_changes(result, before, after)
+  claim result.size == tools_put_in(before, after)
 
   var swaps = List<Swap>()
   for pocket, removed in before {
+    invariant swaps.size == range_list(0, pocket).count(at => is_filled_anew(at, before, after))
+
     if after[pocket] != removed and after[pocket] is some(loaded) {
       swaps.push(Swap { pocket, removed, loaded })
     }
   }
 
   swaps
+}
+
+// A swap is one tool going into a pocket, whether or not another comes out.
+pub spec fn tools_put_in(before: [Pocket], after: [Pocket]) -> Int {
+  range_list(0, before.size).count(at => is_filled_anew(at, before, after))
+}
+
+spec fn is_filled_anew(at: Int, before: [Pocket], after: [Pocket]) -> Bool {
+  0 <= at < min(before.size, after.size) and after[at] is not none and after[at] != before[at]
 }
 
 // Every line is a real change, and each pocket that gets a new tool has exactly one line.
