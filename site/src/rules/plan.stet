@@ -95,6 +95,7 @@ spec fn is_running_turn(planned: Turn?, machine: Machine, shift: Shift, now: Wor
 
 pub fn plan_queue(machine: Machine, shift: Shift, now: WorkMinute) -> List<Turn> {
   claim result.size == machine.queue.size
+  claim result.map(turn => turn.job) == machine.queue
   claim every at in 0..result.size { is_set_up_right(machine, result, at) }
   claim every at in 0..result.size { is_timed_right(machine, shift, now, result, at) }
 

@@ -73,6 +73,9 @@ pub fn Shift.start_time(self, minute: WorkMinute) -> WallTime {
 
 // When work that ends at this minute ends. Between two shifts, that's the evening before.
 pub fn Shift.finish_time(self, minute: WorkMinute) -> WallTime {
+  claim @work_minute(result) == minute
+  claim @opens < result.minute <= @closes and @week.is_workday(result.day)
+
   last = @start_time(minute - 1)
   WallTime { day: last.day, minute: last.minute + 1 }
 }
@@ -85,4 +88,25 @@ pub proof fn on_time_means_by_the_due_date(shift: Shift, finish: WorkMinute, due
   last_workday = (finish - 1).floor_div(shift.length())
   prove shift.deadline(due) == workdays * shift.length()
   prove (finish <= workdays * shift.length()) == (last_workday < workdays)
+}
+
+// The plans' claims all count in work minutes, so these say what those are.
+pub proof fn workdays_follow_the_calendar(week: Week, date: Date) {
+  claim week.is_workday(date.day_number()) == match week {
+    :weekdays => date.weekday() <= 5
+    :with_saturday => date.weekday() <= 6
+    :every_day => true
+  }
+}
+
+pub proof fn only_open_minutes_count(shift: Shift, at: WallTime, next: WallTime) {
+  require next.day == at.day and next.minute == at.minute + 1
+
+  spec is_open = shift.week.is_workday(at.day) and shift.opens <= at.minute < shift.closes
+  claim shift.work_minute(next) == shift.work_minute(at) + (if is_open { 1 } else { 0 })
+}
+
+pub proof fn no_time_passes_at_midnight(shift: Shift, end: WallTime, start: WallTime) {
+  require end.minute == minutes_a_day and start.minute == 0 and start.day == end.day + 1
+  claim shift.work_minute(start) == shift.work_minute(end)
 }
