@@ -106,6 +106,10 @@ pub fn plan_queue(machine: Machine, shift: Shift, now: WorkMinute) -> List<Turn>
 
   claim every turn in result { turn.pockets.size == machine.pockets.size }
 
+  // The machine is never idle, and no minute is counted twice.
+  claim done_at(result, machine, shift, now)
+    == free_from(machine, shift, now) + setup_time(result) + run_time(machine.queue)
+
   needs = machine.needs()
   first_start = free_from(machine, shift, now)
   var turns = List<Turn>()
@@ -116,6 +120,8 @@ pub fn plan_queue(machine: Machine, shift: Shift, now: WorkMinute) -> List<Turn>
 
     invariant every at in 0..rank { is_set_up_right(machine, turns, at) }
     invariant every at in 0..rank { is_timed_right(machine, shift, now, turns, at) }
+    invariant (if rank == 0 { first_start } else { turns[rank - 1].finish })
+      == first_start + setup_time(turns) + run_time(machine.queue[..rank])
 
     before = if rank == 0 { machine.pockets } else { turns[rank - 1].pockets }
     start = if rank == 0 { first_start } else { turns[rank - 1].finish }
@@ -127,6 +133,15 @@ pub fn plan_queue(machine: Machine, shift: Shift, now: WorkMinute) -> List<Turn>
 
   turns
 }
+
+// When the machine has got through all its work, if `turns` is the plan of its queue.
+pub spec fn done_at(turns: [Turn], machine: Machine, shift: Shift, now: WorkMinute) -> Int {
+  if turns.size > 0 { turns[turns.size - 1].finish } else { free_from(machine, shift, now) }
+}
+
+pub spec fn setup_time(turns: [Turn]) -> Int { turns.sum(turn => turn.setup_minutes) }
+
+pub spec fn run_time(jobs: [Job]) -> Int { jobs.sum(job => job.run_minutes) }
 
 fn timed_turn(
   machine: Machine,

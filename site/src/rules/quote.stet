@@ -1,8 +1,8 @@
 // What it costs to fit a job into a queue, compared with the same queue without it.
-import ./impact { Impact }
+import ./impact { Impact, has_turned_late }
 import ./job { Job }
-import ./machine { Machine }
-import ./plan { Turn, plan_queue }
+import ./machine { Machine, all_but }
+import ./plan { Turn, done_at, plan_queue, sheet_lines }
 import ./shift { Shift, WorkMinute }
 
 // The job runs behind `rank` others. `impact` includes the job's own setup.
@@ -16,16 +16,73 @@ pub fn Quote.machine_minutes(self) -> Int { @impact.extra_setup_minutes + @turn.
 
 // Returns none if the machine has too few pockets. The job may be in the queue already.
 pub fn quote_at(machine: Machine, job: Job, rank: Size, shift: Shift, now: WorkMinute) -> Quote? {
+  claim (result is none) == (rank >= count_places(machine, job))
+  claim if result is some(quote) {
+    quote.rank == rank and quote.turn.job == job and any without: Machine {
+      without.is_without(job.id, machine) and any placed: Machine {
+        placed.is_with(job, rank, without) and quote.compares(without, placed, shift, now)
+      }
+    }
+  }
+
   var trial = copy machine
   trial.remove(job.id)
+  spec lacking = trial
   before = plan_queue(trial, shift, now)
   trial.insert(rank, job) catch _ { return none }
   after = plan_queue(trial, shift, now)
-  Quote { rank, turn: try after.get(rank), impact: Impact.between(before, after) }
+  price = Quote { rank, turn: try after.get(rank), impact: Impact.between(before, after) }
+  prove price.turn.job == job
+  prove plan.run_time(trial.queue) == plan.run_time(lacking.queue) + job.run_minutes
+  prove price.machine_minutes()
+    == done_at(after, trial, shift, now) - done_at(before, lacking, shift, now)
+  prove price.knock_on_swaps()
+    == sheet_lines(after[..rank] + after[rank + 1..]) - sheet_lines(before)
+  prove if has_distinct_ids(lacking.queue) { impact.have_same_deadlines(before, after) }
+  prove price.compares(lacking, trial, shift, now)
+  price
+}
+
+// The job can go in front of any other job or last, if it fits the machine at all.
+spec fn count_places(machine: Machine, job: Job) -> Int {
+  if job.tools.size <= machine.pockets.size { all_but(job.id, machine.queue).size + 1 } else { 0 }
+}
+
+// Whether the quote's figures are the differences between the two machines' plans.
+spec fn Quote.compares(
+  self,
+  without: Machine,
+  placed: Machine,
+  shift: Shift,
+  now: WorkMinute,
+) -> Bool {
+  before = plan_queue(without, shift, now)
+  after = plan_queue(placed, shift, now)
+  @rank < after.size
+    and @turn == after[@rank]
+    and @impact == Impact.between(before, after)
+    and @impact.extra_swaps == sheet_lines(after) - sheet_lines(before)
+    and @knock_on_swaps() == sheet_lines(after[..@rank] + after[@rank + 1..]) - sheet_lines(before)
+    and @machine_minutes()
+      == done_at(after, placed, shift, now) - done_at(before, without, shift, now)
+    and if has_distinct_ids(without.queue) {
+      @impact.made_late()
+        == after.filter(turn => has_turned_late(turn, before)).map(turn => turn.job.name)
+    }
+}
+
+// The page refuses to load or save a shop in which two jobs have one id.
+spec fn has_distinct_ids(jobs: [Job]) -> Bool {
+  every one in jobs {
+    every other in jobs { one.id != other.id or one == other }
+  }
 }
 
 // A quote for every place in the queue, from first to last.
 pub fn quotes(machine: Machine, job: Job, shift: Shift, now: WorkMinute) -> List<Quote> {
+  claim result.size == count_places(machine, job)
+  claim every rank, quote in result { quote_at(machine, job, rank, shift, now) == quote }
+
   var found = List<Quote>()
   for rank in 0..=machine.queue.size {
     found.push(quote_at(machine, job, rank, shift, now) else break)
@@ -37,10 +94,35 @@ pub fn quotes(machine: Machine, job: Job, shift: Shift, now: WorkMinute) -> List
 // The best place gets the job out on time, or as nearly as it can. After that it makes the fewest
 // other jobs late, then takes the fewest swaps, and then holds up the fewest jobs.
 pub fn best(offered: [Quote]) -> Quote? {
+  claim (result is none) == offered.is_empty()
+  claim if result is some(chosen) {
+    offered.has(chosen) and every other in offered { not other.beats(chosen) }
+  }
+
+  // The job is never sent out late when some place would have got it out on time.
+  claim if result is some(chosen) and chosen.turn.is_late() {
+    every other in offered { other.turn.is_late() }
+  }
+
   offered.min_by(quote => {
     minutes_late = max(0, quote.turn.finish - quote.turn.deadline)
     (minutes_late, quote.impact.made_late().size, quote.impact.extra_swaps, -quote.rank)
   })
+}
+
+spec fn Quote.beats(self, other: Quote) -> Bool {
+  if @overdue() != other.overdue() { return @overdue() < other.overdue() }
+  (hurt, other_hurt) = (@impact.made_late().size, other.impact.made_late().size)
+  if hurt != other_hurt { return hurt < other_hurt }
+  if @impact.extra_swaps != other.impact.extra_swaps {
+    return @impact.extra_swaps < other.impact.extra_swaps
+  }
+
+  @rank > other.rank
+}
+
+spec fn Quote.overdue(self) -> Int {
+  if @turn.finish > @turn.deadline { @turn.finish - @turn.deadline } else { 0 }
 }
 
 // The page can't tell a lathe from a mill, so it guesses the machine that already has the most of

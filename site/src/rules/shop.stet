@@ -79,7 +79,11 @@ pub fn Shop.plans(self, now: WorkMinute) -> List<Plan> {
 }
 
 // What this much machine time is worth, to the nearest dollar.
-pub fn Shop.dollars_for(self, minutes: Int) -> Int { (minutes * @hourly_rate + 30).floor_div(60) }
+pub fn Shop.dollars_for(self, minutes: Int) -> Int {
+  claim -30 < result * 60 - minutes * @hourly_rate <= 30
+
+  (minutes * @hourly_rate + 30).floor_div(60)
+}
 
 // Puts a job behind `rank` others on a machine, or among the waiting jobs if there's no such
 // machine. It replaces any job with the same id.
