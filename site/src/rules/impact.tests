@@ -1,3 +1,4 @@
+import ../price_model { Scene, wall_time }
 import ./job { Job }
 import ./plan { plan_queue }
 import ./samples { job_with, mill_with, monday_morning, seven_to_three }
@@ -21,4 +22,35 @@ test "jobs that turn late, get later and are rescued are told apart" {
   expect impact.made_late() == ["Job 2"]
   expect impact.made_later() == ["Job 3"]
   expect impact.rescued() == ["Job 4"]
+}
+
+type Place = Int where 0 <= it <= 5
+
+test "a move makes late, delays and rescues the jobs that the model says" (
+  scene: Scene,
+  from: Place,
+  to: Place,
+) {
+  var queue = scene.queue()
+  if queue.is_empty() { return }
+  before = scene.plan(queue, (0, 540))
+  rank = to % queue.size
+  job = queue.remove(from % queue.size)
+  queue.insert(rank, job)
+
+  var made_late = List<Text>(), made_later = List<Text>(), rescued = List<Text>()
+  for it in scene.plan(queue, (0, 540)) {
+    was = before.first_where(other => other.name == it.name) else panic("it's the same jobs")
+    if it.is_late and not was.is_late { made_late.push(it.name) }
+    if was.is_late and it.finish > was.finish { made_later.push(it.name) }
+    if was.is_late and not it.is_late { rescued.push(it.name) }
+  }
+
+  var shop = scene.shop()
+  now = shop.shift.work_minute(wall_time((0, 540)))
+  turns = shop.plans(now)[0].turns()
+  shop.place_job(job, 10, rank)
+  impact = Impact.between(turns, shop.plans(now)[0].turns())
+  expect (impact.made_late(), impact.made_later(), impact.rescued())
+    == (made_late, made_later, rescued)
 }

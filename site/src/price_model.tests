@@ -1,0 +1,225 @@
+// A slow, plain model of what a job costs at each place in a queue, written from README.md. It
+// walks a calendar and a row of pockets, and works nothing out with the code in rules/.
+//
+// Day 0 is Monday, March 1, 2027, when the page tests' clock starts.
+import time { Date }
+import ./rules/job { Job }
+import ./rules/machine { Machine }
+import ./rules/shift { Shift, WallTime, Week }
+import ./rules/shop { Shop }
+import ./rules/tool { Tool }
+
+// With few tools and round times, jobs often share tools, tie, and end just at closing time.
+pub type SomeTool = Int where 1 <= it <= 6
+pub type Tools = List<SomeTool> where it.size <= 4
+pub type HalfHours = Int where 1 <= it <= 10
+pub type Tens = Int where 0 <= it <= 3
+pub type SomeDay = Int where -3 <= it <= 7
+pub type Hour = Int where 0 <= it <= 23
+pub type Capacity = Int where 2 <= it <= 4
+pub type Rate = Int where 0 <= it <= 200
+
+pub data Order { tools: Tools, run: HalfHours, fixture: Tens, due: SomeDay }
+pub type Orders = List<Order> where it.size <= 6
+
+pub table Hours | opens: Int | closes: Int | workdays: Int | week: Week {
+  usual         | 420        | 900         | 5             | :weekdays
+  mornings      | 480        | 720         | 6             | :with_saturday
+  evenings      | 960        | 1440        | 7             | :every_day
+}
+
+pub data Scene {
+  hours: Hours,
+  rate: Rate,
+  capacity: Capacity,
+  swap_time: Tens,
+  loaded: Tools,
+  // If this is given, the first of `orders` was started then.
+  started: (SomeDay, Hour)?,
+  orders: Orders,
+  rush: Order,
+}
+
+// A day, and the minutes since its midnight.
+pub type Time = (Int, Int)
+
+// `elapsed` counts the minutes of work from now until the job is finished.
+pub data Planned { name: Text, swaps: Int, elapsed: Int, finish: Time, is_late: Bool }
+
+pub data Price {
+  own_swaps: Int,
+  extra_swaps: Int,
+  machine_minutes: Int,
+  dollars: Int,
+  finish: Time,
+  is_late: Bool,
+  made_late: List<Text>,
+  delays: List<Int>,
+}
+
+pub fn wall_time(at: Time) -> WallTime {
+  first = Date.of(2027, 3, 1) else panic("March has that day")
+  WallTime { day: first.day_number() + at.0, minute: at.1 }
+}
+
+fn distinct(tools: Tools) -> List<Int> { Set.of(tools).keys().map(tool => Int(tool)) }
+
+fn Order.job(self, id: Int, name: Str, most_tools: Int) -> Job {
+  Job {
+    id,
+    name,
+    run_minutes: @run * 30,
+    fixture_minutes: @fixture * 10,
+    due: wall_time((@due, 0)).date(),
+    tools: distinct(@tools).first_items(most_tools).list(),
+  }
+}
+
+// This one may need more pockets than the machine has.
+pub fn Scene.rush_job(self) -> Job { Job { ..@rush.job(50, "Rush", 4), is_rush: true } }
+
+fn Scene.jobs(self) -> List<Job> {
+  List.filled_by(@orders.size, at => @orders[at].job(20 + at, "Part {at}", @capacity))
+}
+
+fn Scene.has_started(self) -> Bool { @started is not none and not @orders.is_empty() }
+
+pub fn Scene.queue(self) -> List<Job> {
+  @jobs()[if @has_started() { 1 } else { 0 }..].list()
+}
+
+fn Scene.first_pockets(self) -> List<Int?> {
+  tools = distinct(@loaded)
+  List.filled_by(@capacity, at => tools.get(at))
+}
+
+// The real shop for this scene, in which the rush job is waiting.
+pub fn Scene.shop(self) -> Shop {
+  var mill = Machine(10, "Mill", @swap_time * 10, @first_pockets())
+  for rank, job in @jobs() { mill.insert(rank, job) }
+  if @started is some((day, hour)) { mill.start_next(wall_time((day, hour * 60))) }
+  Shop {
+    tools: List.filled_by(6, at => Tool { id: at + 1, number: at + 1, name: "Drill" }),
+    machines: [mill],
+    waiting: [@rush_job()],
+    shift: Shift { opens: @hours.opens, closes: @hours.closes, week: @hours.week },
+    hourly_rate: @rate,
+    next_id: 100,
+  }
+}
+
+// Loads the first job's tools, and returns how many went in.
+fn load(edit pockets: List<Int?>, jobs: [Job]) -> Int {
+  missing = jobs[0].tools.filter(tool => not pockets.has(tool))
+  for tool in missing {
+    spare = pockets.find(none) else furthest(pockets, jobs)
+    pockets[spare] = tool
+  }
+
+  missing.size
+}
+
+// Crosses off each coming job's tools until that would leave none, and takes the lowest pocket.
+fn furthest(pockets: [Int?], jobs: [Job]) -> Size {
+  var left = List.filled_by(pockets.size, at => Size(at))
+  for job in jobs {
+    unused = left.filter(at => not job.tools.any(tool => pockets[at] == tool))
+    if unused.is_empty() { break }
+    left = unused
+  }
+
+  left[0]
+}
+
+fn Hours.minutes_between(self, from: Time, to: Time) -> Int {
+  var total = 0
+  for day in from.0..=to.0 {
+    if day.floor_mod(7) >= @workdays { continue }
+    first = if day == from.0 { max(from.1, @opens) } else { @opens }
+    last = if day == to.0 { min(to.1, @closes) } else { @closes }
+    total += max(0, last - first)
+  }
+
+  total
+}
+
+fn Hours.after_working(self, from: Time, minutes: Int) -> Time {
+  var day = from.0
+  while @minutes_between(from, (day, 1440)) < minutes { day += 1 }
+
+  (day, @closes - (@minutes_between(from, (day, 1440)) - minutes))
+}
+
+// What becomes of each job if the machine runs `queue`, after any job that it has started.
+pub fn Scene.plan(self, queue: [Job], now: Time) -> List<Planned> {
+  var pockets = @first_pockets(), elapsed = 0
+  if @has_started() and @started is some((day, hour)) {
+    job = @jobs()[0]
+    takes = load(edit pockets, @jobs()) * @swap_time * 10 + job.fixture_minutes + job.run_minutes
+    since: Time = (day, hour * 60)
+
+    // A clock that was put back leaves a start in the future.
+    spent = @hours.minutes_between(since, now) - @hours.minutes_between(now, since)
+    elapsed = max(0, takes - spent)
+  }
+
+  var planned = List<Planned>()
+  for rank, job in queue {
+    swaps = load(edit pockets, queue[rank..])
+    elapsed += swaps * @swap_time * 10 + job.fixture_minutes + job.run_minutes
+    finish = @hours.after_working(now, elapsed)
+    is_late = wall_time(finish).date() > job.due
+    planned.push(Planned { name: job.name, swaps, elapsed, finish, is_late })
+  }
+
+  planned
+}
+
+pub fn Scene.plan_with_rush(self, rank: Int, now: Time) -> List<Planned> {
+  @plan(@queue()[..rank] + [@rush_job()] + @queue()[rank..], now)
+}
+
+pub fn Scene.prices(self, now: Time) -> List<Price> {
+  job = @rush_job()
+  if job.tools.size > @capacity { return [] }
+  before = @plan(@queue(), now)
+  List.filled_by(before.size + 1, rank => {
+    var others = @plan_with_rush(rank, now)
+    own = others.remove(rank)
+    extra_swaps = own.swaps + others.sum(it => it.swaps) - before.sum(it => it.swaps)
+    machine_minutes = job.run_minutes + job.fixture_minutes + extra_swaps * @swap_time * 10
+    var made_late = List<Text>(), delays = List<Int>()
+    for at, other in others {
+      if other.is_late and not before[at].is_late { made_late.push(other.name) }
+      if other.elapsed > before[at].elapsed { delays.push(other.elapsed - before[at].elapsed) }
+    }
+
+    sixtieths = machine_minutes * @rate
+    Price {
+      own_swaps: own.swaps,
+      extra_swaps,
+      machine_minutes,
+      dollars: sixtieths / 60 + (if sixtieths % 60 >= 30 { 1 } else { 0 }),
+      finish: own.finish,
+      is_late: own.is_late,
+      made_late,
+      delays,
+    }
+  })
+}
+
+// Narrows the places down by each of README.md's wishes in turn, and takes the last that's left.
+pub fn best_rank(prices: [Price]) -> Int? {
+  var left = List.filled_by(prices.size, rank => Int(rank))
+  if prices.any(price => not price.is_late) {
+    left.retain(rank => not prices[rank].is_late)
+  } else {
+    soonest = prices.map(price => price.finish).min()
+    left.retain(rank => prices[rank].finish == soonest)
+  }
+
+  least_harm = left.map(rank => prices[rank].made_late.size).min()
+  left.retain(rank => prices[rank].made_late.size == least_harm)
+  fewest_swaps = left.map(rank => prices[rank].extra_swaps).min()
+  left.last_where(rank => prices[rank].extra_swaps == fewest_swaps)
+}
