@@ -1,5 +1,7 @@
 import test_tabs { css, role }
+import ../price_model { Price, Scene, Time, best_rank }
 import ../trial { in_lane, open_shop }
+import ../words
 
 with test_tabs
 
@@ -61,4 +63,64 @@ test "a new rush job is priced at once, and its card goes on saying what it cost
   tab.click("After Base")
   tab.click("Put it there")
   expect in_lane(tab, "Mill") == ["Arm", "Base", "Hub", "Clamp"]
+}
+
+const nine_on_monday: Time = (0, 540)
+
+// No scene has enough work to run past March.
+fn written(at: Time) -> Text {
+  (day, minute) = at
+  date = "{["Mon", "Tue", "Wed", "Thu", "Fri", "Sat", "Sun"][day % 7]} Mar {day + 1}"
+  if minute == 24 * 60 { return "{date}, midnight" }
+  half = if minute < 12 * 60 { "AM" } else { "PM" }
+  "{date}, {(minute / 60 + 11) % 12 + 1}:{(minute % 60).zero_pad(2)} {half}"
+}
+
+fn harm_of(price: Price) -> Text {
+  match price.made_late {
+    [] => ""
+    [only] => " Makes {only} late."
+    [first, second] => " Makes {first} and {second} late."
+    else => {
+      last = price.made_late.size - 1
+      " Makes {price.made_late[..last].join(", ")}, and {price.made_late[last]} late."
+    }
+  }
+}
+
+fn row_of(price: Price, place: Str, is_best: Bool) -> Text {
+  var row = "{place}{if is_best { " Best" } else { "" }} {written(price.finish)}"
+  if price.is_late { row.add(" Late") }
+  row.add(" {price.extra_swaps} {words.dollars(price.dollars)}{harm_of(price)}")
+  longest = price.delays.max() else return "{row} No delays"
+  "{row} Delays {words.jobs(price.delays.size)} up to {words.duration(longest)}"
+}
+
+test "the page shows the model's prices, and the best place turns out as it was priced" (
+  scene: Scene,
+) {
+  set_time_limit(120s)
+  prices = scene.prices(nine_on_monday)
+  places = ["Next"] + scene.queue().map(job => "After {job.name}")
+  chosen = best_rank(prices)
+  tab = open_shop(scene.shop())
+  tab.click("See what it would cost")
+  expect tab.texts(css(".places tbody tr"))
+    == List.filled_by(prices.size, at => row_of(prices[at], places[at], chosen == at))
+
+  rank = chosen else {
+    expect not tab.is_visible("Put it there")
+    return
+  }
+
+  tab.click("Put it there")
+  planned = scene.plan_with_rush(rank, nine_on_monday)
+  expect in_lane(tab, "Mill") == planned.map(it => it.name)
+  expect in_lane(tab, "Mill", ".finish strong") == planned.map(it => written(it.finish))
+  expect in_lane(tab, "Mill", ".is-late h3") == planned.filter(it => it.is_late).map(it => it.name)
+
+  price = prices[rank]
+  expect in_lane(tab, "Mill", ".price") == [
+    "Costs {words.swaps(price.extra_swaps)} and {words.dollars(price.dollars)} in all.{harm_of(price)}",
+  ]
 }
