@@ -28,6 +28,8 @@ pub data JobDraft {
 }
 
 pub fn JobDraft.of(saved: Job, machine: MachineId?) -> JobDraft {
+  claim result.id == saved.id and result.machine == machine and result.describes(saved)
+
   JobDraft {
     id: saved.id,
     name: saved.name,

@@ -1,4 +1,4 @@
-import ./rules/samples { january }
+import ./rules/samples { january, job_with }
 import ./tool_model { BadNumber, Name, Session, Spelling, outcome }
 import ./trial { shop_with }
 
@@ -56,4 +56,20 @@ test "a number that's out of range is refused, however it's written" (
   expect draft_with(["Saw", text]).save_in(edit shop) fails Problem {
     message: "A tool's number is from 1 to 99999.",
   }
+}
+
+test "a job's form saves it as it was, however short or long its run" {
+  minutes: Minutes = each(1, 59, 60, 61, 600_000)
+  saved = Job {
+    ..job_with(7, [51]),
+    customer: "Kohl",
+    run_minutes: minutes,
+    fixture_minutes: 5,
+    is_rush: true,
+  }
+
+  var shop = shop_with([(1, "Drill")])
+  shop.save_job(saved, 1)
+  before = copy shop
+  expect JobDraft.of(saved, 1).save_in(edit shop) == 7 and shop == before
 }

@@ -40,6 +40,7 @@ pub Machine is Json
 pub fn Machine.new(id: MachineId, name: Str, swap_minutes: Minutes, pockets: [Pocket]) -> Machine {
   claim if succeeds {
     result.id == id
+      and result.name == name
       and result.swap_minutes == swap_minutes
       and result.pockets == pockets
       and result.running is none

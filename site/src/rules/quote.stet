@@ -38,7 +38,7 @@ pub fn quote_at(machine: Machine, job: Job, rank: Size, shift: Shift, now: WorkM
     == done_at(after, trial, shift, now) - done_at(before, lacking, shift, now)
   prove price.knock_on_swaps()
     == sheet_lines(after[..rank] + after[rank + 1..]) - sheet_lines(before)
-  prove if has_distinct_ids(lacking.queue) { impact.have_same_deadlines(before, after) }
+  prove if lacking.queue.all_distinct(it => it.id) { impact.have_same_deadlines(before, after) }
   prove price.compares(lacking, trial, shift, now)
   price
 }
@@ -48,7 +48,8 @@ spec fn count_places(machine: Machine, job: Job) -> Int {
   if job.tools.size <= machine.pockets.size { all_but(job.id, machine.queue).size + 1 } else { 0 }
 }
 
-// Whether the quote's figures are the differences between the two machines' plans.
+// Whether the quote's figures are the differences between the two machines' plans. Jobs are
+// matched by id, and the page never loads or saves a shop in which two have the same.
 spec fn Quote.compares(
   self,
   without: Machine,
@@ -65,17 +66,10 @@ spec fn Quote.compares(
     and @knock_on_swaps() == sheet_lines(after[..@rank] + after[@rank + 1..]) - sheet_lines(before)
     and @machine_minutes()
       == done_at(after, placed, shift, now) - done_at(before, without, shift, now)
-    and if has_distinct_ids(without.queue) {
+    and if without.queue.all_distinct(job => job.id) {
       @impact.made_late()
         == after.filter(turn => has_turned_late(turn, before)).map(turn => turn.job.name)
     }
-}
-
-// The page refuses to load or save a shop in which two jobs have one id.
-spec fn has_distinct_ids(jobs: [Job]) -> Bool {
-  every one in jobs {
-    every other in jobs { one.id != other.id or one == other }
-  }
 }
 
 // A quote for every place in the queue, from first to last.

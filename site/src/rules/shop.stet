@@ -196,7 +196,10 @@ pub fn Shop.save_machine(
   claim if fails { self == old self }
   claim if succeeds {
     any saved in @machines {
-      saved.id == id and saved.swap_minutes == swap_minutes and saved.pockets == pockets
+      saved.id == id
+        and saved.name == name
+        and saved.swap_minutes == swap_minutes
+        and saved.pockets == pockets
     }
   }
 
@@ -241,6 +244,12 @@ pub fn Shop.add_tool(edit self, number: ToolNumber, name: Str) -> Tool {
 
 pub fn Shop.save_tool(edit self, tool: Tool) {
   claim self == Shop { ..old self, tools: @tools }
+  claim fails == any other in old @tools { other.number == tool.number and other.id != tool.id }
+  claim if fails {
+    @tools == old @tools
+  } else {
+    is_permutation(@tools, (old @tools).filter(other => other.id != tool.id) + [tool])
+  }
 
   if @tools.first_where(it => it.number == tool.number and it.id != tool.id) is some(other) {
     fail CribRefusal.number_is_taken(other)
@@ -253,6 +262,12 @@ pub fn Shop.save_tool(edit self, tool: Tool) {
 
 pub fn Shop.remove_tool(edit self, tool: Tool) {
   claim self == Shop { ..old self, tools: @tools }
+  claim @tools == if fails { old @tools } else { (old @tools).filter(other => other.id != tool.id) }
+
+  // No job is ever left needing a tool that has gone from the crib.
+  claim if succeeds {
+    every job in @all_jobs() { not job.tools.has(tool.id) }
+  }
 
   if @tools_in_use().has(tool.id) { fail CribRefusal.tool_is_in_use(tool) }
   @tools.retain(other => other.id != tool.id)
@@ -260,8 +275,16 @@ pub fn Shop.remove_tool(edit self, tool: Tool) {
 
 // Those that a job needs, a machine holds, or a running job's setup sheet says to remove.
 fn Shop.tools_in_use(self) -> Set<ToolId> {
+  claim every job in @all_jobs() {
+    every tool in job.tools { result.has(tool) }
+  }
+
   var used = Set.of(@jobs().flat_map(job => job.tools))
   for machine in @machines {
+    invariant every job in @all_jobs() {
+      every tool in job.tools { used.has(tool) }
+    }
+
     used.extend(machine.pockets.filter_map(pocket => pocket))
     if machine.running is some(running) {
       used.extend(running.swaps.filter_map(swap => swap.removed))
@@ -273,6 +296,8 @@ fn Shop.tools_in_use(self) -> Set<ToolId> {
 
 // Whether ids and tool numbers are unique, and every tool that's mentioned is in the crib.
 pub fn Shop.is_consistent(self) -> Bool {
+  claim if result { @all_jobs().all_distinct(job => job.id) }
+
   jobs = @jobs()
   ids = @tools.map(it => it.id) + @machines.map(it => it.id) + jobs.map(it => it.id)
   are_unique(ids)
@@ -285,6 +310,8 @@ pub fn Shop.is_consistent(self) -> Bool {
 fn are_unique(numbers: [Int]) -> Bool { Set.of(numbers).size == numbers.size }
 
 pub fn Shop.read(text: Str) -> Shop? {
+  claim if result is some(shop) { shop.all_jobs().all_distinct(job => job.id) }
+
   shop = try json.try_decode<Shop>(text)
   if shop.is_consistent() { shop } else { none }
 }

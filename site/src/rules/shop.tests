@@ -59,6 +59,45 @@ test "a saved shop reads back, unless it contradicts itself" {
   expect Shop.read(`{}`) is none
 }
 
+test "a saved shop with any one fault is refused" {
+  (sound, damaged) = each(
+    (`"number":2`, `"number":1`),
+    (`"number":2`, `"number":0`),
+    (`"id":13`, `"id":4`),
+    (`"id":101`, `"id":100`),
+    (`"tools":[1,2]`, `"tools":[1,1]`),
+    (`"tools":[2]`, `"tools":[5]`),
+    (`"pockets":[1,3]`, `"pockets":[1,5]`),
+    (`"run_minutes":60`, `"run_minutes":0`),
+    (`"swap_minutes":10`, `"swap_minutes":-1`),
+    (`"closes":870`, `"closes":419`),
+    (`"closes":870`, `"closes":1441`),
+    (`"hourly_rate":95`, `"hourly_rate":-1`),
+  )
+
+  saved = json.encode(small_shop())
+  expect saved.contains(sound) and Shop.read(saved) is not none
+  expect Shop.read(saved.replace(sound, damaged)) is none
+}
+
+test "a tool stays in the crib while the running job's sheet says to remove it" {
+  var shop = small_shop()
+  shop.remove_job(11)
+  shop.start_next(100, on_january(4, 7))
+  expect shop.machines[0].pockets == [1, 2]
+  expect shop.remove_tool(small_shop().tools[2]) fails :tool_is_in_use(_)
+  shop.remove_job(12)
+  expect shop.remove_tool(small_shop().tools[2]) succeeds
+}
+
+test "the crib stays in order of T number, as cards and sheets list it" {
+  var shop = small_shop()
+  shop.save_tool(Tool { id: 1, number: 9, name: "Tap" })
+  expect shop.tools.map(tool => tool.code()) == ["T2", "T3", "T4", "T9"]
+  _ = shop.add_tool(1, "Die")
+  expect shop.tools.map(tool => tool.code()) == ["T1", "T2", "T3", "T4", "T9"]
+}
+
 type SomeJob = Int where 11 <= it <= 13
 type SomeMachine = Int where 100 <= it <= 101
 type Step = place(SomeJob, SomeMachine?, u8) | start(SomeMachine) | scrap(SomeMachine)
