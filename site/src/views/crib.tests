@@ -56,3 +56,12 @@ test "a tool can be found by its T number" {
   wait(1s)
   expect tab.texts(css(".crib tbody tr")) == ["T5 Tap 2"]
 }
+
+test "a tool can't be saved into a shop that another tab has started afresh" {
+  tab = open_shop()
+  for step in ["Tool crib", "Edit T7"] { tab.click(step) }
+  other = open_tab("/")
+  for step in ["Shop", "Start an empty shop…", "Replace"] { other.click(step) }
+  tab.click("Save")
+  expect tab.is_visible("This tool has been deleted since you opened it.")
+}

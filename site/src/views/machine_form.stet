@@ -34,6 +34,10 @@ pub view MachineForm(initial: Machine?) {
       return "This machine has changed in another tab. Cancel, and open it again."
     }
 
+    if @shown.any(pocket => pocket is some(tool) and state.shop.tool(tool) is none) {
+      return words.crib_refusal(:tool_is_gone)
+    }
+
     state.change(shop => {
       id = initial?.id else shop.new_id()
       shop.save_machine(id, trimmed, minutes, @shown)

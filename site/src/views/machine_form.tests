@@ -58,3 +58,16 @@ test "a machine can be added, and a deleted one's jobs wait for another" {
   expect tab.texts(css(".lane h2")) == ["Lathe", "Router", "Waiting"]
   expect in_lane(tab, "Waiting") == ["Dowel", "Arm", "Base", "Clamp"]
 }
+
+test "a tool that another tab has deleted can't be put in a pocket" {
+  tab = open_shop()
+  tab.click("Edit Mill")
+  tab.type("Pocket 3", "T7 · Ball mill")
+  other = open_tab("/")
+  for step in ["Tool crib", "Edit T7", "Delete"] { other.click(step) }
+  tab.click("Save")
+  expect tab.is_visible("One of these tools is no longer in the crib.")
+  tab.type("Pocket 3", "T6 · Reamer")
+  tab.click("Save")
+  expect tab.is_visible(role(:img, "3 of 3 pockets filled"))
+}
