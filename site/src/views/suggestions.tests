@@ -35,3 +35,15 @@ test "a suggestion owns up to delaying a job that's already late" {
   expect tab.texts(css(".offer p"))
     == ["Run Base after Clamp. Gets Clamp out on time. Delays Base, already late."]
 }
+
+test "Apply goes by the clock, though the board is a few seconds behind it" {
+  // The board reads the clock every five seconds, so this has it notice 10:46 three seconds late.
+  tab = open_shop()
+  wait(3s)
+  tab.reload()
+  tab.click("1 other way")
+  wait(106m - 3s)
+  tab.click("Apply: Run Clamp before Arm")
+  expect tab.is_visible("It's too late for that move now, so nothing has changed.")
+  expect in_lane(tab, "Mill") == ["Arm", "Base", "Clamp"]
+}
