@@ -16,3 +16,14 @@ test "staying open until midnight gets the late job out, at the new rate" {
   expect in_lane(tab, "Mill", ".finish strong")[2] == "Mon Mar 1, 4:05 PM"
   expect tab.texts(css(".totals dd")) == ["5", "1h 5m", "0 of 3", "$108"]
 }
+
+test "the shortest day is an hour" {
+  tab = open_shop()
+  for step in ["Shop", "Hours and rate…"] { tab.click(step) }
+  tab.type("Closes", "07:59")
+  tab.click("Save")
+  expect tab.is_visible("The shop has to close by midnight, and at least an hour after it opens.")
+  tab.type("Closes", "08:00")
+  tab.click("Save")
+  expect in_lane(tab, "Mill", ".finish strong")[0] == "Wed Mar 3, 7:15 AM"
+}

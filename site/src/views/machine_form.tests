@@ -71,3 +71,12 @@ test "a tool that another tab has deleted can't be put in a pocket" {
   tab.click("Save")
   expect tab.is_visible(role(:img, "3 of 3 pockets filled"))
 }
+
+test "a machine can be renamed, and may have just one pocket" {
+  tab = open_shop()
+  tab.click("Edit Lathe")
+  tab.type("Name", "Drill press")
+  tab.type("Pockets", "1")
+  tab.click("Save")
+  expect in_lane(tab, "Drill press", "hgroup p") == ["1 pocket · 0 swaps"]
+}

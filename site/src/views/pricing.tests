@@ -65,6 +65,17 @@ test "a new rush job is priced at once, and its card goes on saying what it cost
   expect in_lane(tab, "Mill") == ["Arm", "Base", "Hub", "Clamp"]
 }
 
+test "a waiting job opens at its best place, and a queued one where it is" {
+  tab = open_shop()
+  for step in ["Edit Dowel", "Rush", "Save", "See what it would cost"] { tab.click(step) }
+  places = ["Next", "After Arm", "After Base", "After Clamp"]
+  expect places.filter(place => tab.is_checked(place)) == ["After Base"]
+
+  for step in ["After Clamp", "Put it there"] { tab.click(step) }
+  tab.click(css(".is-rush .price"))
+  expect places.filter(place => tab.is_checked(place)) == ["After Clamp"]
+}
+
 const nine_on_monday: Time = (0, 540)
 
 // No scene has enough work to run past March.

@@ -52,3 +52,14 @@ test "a machine with no jobs says so" {
   tab.click(role(:tab, "Lathe"))
   expect tab.is_visible("Lathe has no jobs. Queue one on the board.")
 }
+
+test "a sheet calls a tool already loaded only if the job needs it and it's in" {
+  tab = open_shop()
+  for step in ["See what it would cost", "After Base", "Put it there", "Setup sheets"] {
+    tab.click(step)
+  }
+
+  expect tab.texts(css("[aria-label=Dowel] .load .tool-name")) == ["T6 Reamer"]
+  expect tab.texts(css("[aria-label=Dowel] .kept")) == ["Already loaded: T5 in pocket 2."]
+  expect tab.count(css("[aria-label=Base] .kept")) == 0
+}

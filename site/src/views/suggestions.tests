@@ -1,5 +1,6 @@
 import test_tabs { css, wait }
-import ../trial { in_lane, open_shop }
+import ../rules/samples { job_with }
+import ../trial { in_lane, open_shop, small_shop }
 
 with test_tabs
 
@@ -46,4 +47,14 @@ test "Apply goes by the clock, though the board is a few seconds behind it" {
   tab.click("Apply: Run Clamp before Arm")
   expect tab.is_visible("It's too late for that move now, so nothing has changed.")
   expect in_lane(tab, "Mill") == ["Arm", "Base", "Clamp"]
+}
+
+test "the board offers the four largest savings" {
+  // The lathe's six jobs alternate between two tools, and it has one pocket. All are late already.
+  var shop = small_shop()
+  shop.save_machine(2, "Lathe", 5, [51])
+  for at in 0..6 { shop.save_job(job_with(20 + at, [51 + at % 2]), 2) }
+  tab = open_shop(shop)
+  tab.click("3 other ways")
+  expect in_lane(tab, "Lathe", ".offer strong") == List.filled(4, "Save 2 swaps, 10m")
 }
