@@ -1,6 +1,7 @@
 // The shop as it's saved in the browser, its plans, and the history for Undo.
 import storage
 import extra/undo
+import widgets/toasts
 import ./clock
 import ./rules/example { example_shop }
 import ./rules/plan { Plan }
@@ -28,7 +29,7 @@ pub live can_redo = @history.can_redo()
 
 // Saves a change as one step of Undo. If the change fails, nothing is saved.
 pub fn change<R: Owned, E>(make_change: fn(edit Shop) -> R fails E) -> R {
-  @store.read_again()
+  catch_up()
   var changed = copy @shop
   answer = make_change(edit changed)
   if changed == @shop { return answer }
@@ -40,14 +41,28 @@ pub fn change<R: Owned, E>(make_change: fn(edit Shop) -> R fails E) -> R {
   answer
 }
 
+// For a press whose meaning comes from what's on the screen, such as which job is next.
+pub fn change_as_shown<E>(make_change: fn(edit Shop) fails E) {
+  shown = copy @shop
+  catch_up()
+  if @shop == shown { return change(make_change) }
+  toasts.show(
+    "Another tab had changed the shop, so nothing was done. This is how it stands now.",
+    kind: :warning,
+  )
+}
+
+// A tab that was frozen hasn't heard what other tabs saved meanwhile.
+pub fn catch_up() { @store.read_again() }
+
 pub fn undo_change() {
-  @store.read_again()
+  catch_up()
   var restored = copy @shop
   if @history.undo(edit restored) { @store.set(restored) }
 }
 
 pub fn redo_change() {
-  @store.read_again()
+  catch_up()
   var restored = copy @shop
   if @history.redo(edit restored) { @store.set(restored) }
 }

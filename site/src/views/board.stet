@@ -25,7 +25,7 @@ fn make_move(edit shop: Shop, move: sortable.Move<JobId>) {
 }
 
 fn drop_card(move: sortable.Move<JobId>) {
-  state.change(shop => make_move(edit shop, move)) catch refusal {
+  state.change_as_shown(shop => make_move(edit shop, move)) catch refusal {
     toasts.show(words.refusal(refusal), kind: :warning)
   }
 }

@@ -67,6 +67,7 @@ pub view ToolForm(initial: Tool?) {
     chosen = @number else return "Give the tool a number."
     trimmed: Text = unicode.trim(@name)
     if trimmed.is_empty() { return "Give the tool a name." }
+    state.catch_up()
     if initial is some(seen) and state.shop.tool(seen.id) is none {
       return "This tool has been deleted since you opened it."
     }

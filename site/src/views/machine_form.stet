@@ -30,6 +30,7 @@ pub view MachineForm(initial: Machine?) {
     if trimmed.is_empty() { return "Give the machine a name." }
     if @capacity is none { return "Say how many pockets it has." }
     minutes = @swap_minutes else return "Say how long a swap takes."
+    state.catch_up()
     if initial is some(seen) and state.shop.machine(seen.id)?.pockets != seen.pockets {
       return "This machine has changed in another tab. Cancel, and open it again."
     }

@@ -47,7 +47,7 @@ view Places(job: Job, machine: Machine) {
   live shown = @offered.first_where(it => it.rank == @picked) else best(@offered)
 
   fn place(rank: Size) {
-    state.change(shop => shop.place_job(job, machine.id, rank)) catch refusal {
+    state.change_as_shown(shop => shop.place_job(job, machine.id, rank)) catch refusal {
       toasts.show(words.refusal(refusal), kind: :warning)
     }
 

@@ -11,7 +11,7 @@ pub view Spindle(plan: Plan) {
   } else if plan.queued.first() is some(next) {
     <button
       class="start"
-      on.click={state.change(shop => shop.start_next(plan.machine.id, clock.read()))}
+      on.click={state.change_as_shown(shop => shop.start_next(plan.machine.id, clock.read()))}
     >
       <Icon name={icons.play}/><span>"Start {next.job.name}"</span>
     </button>
@@ -43,7 +43,7 @@ view RunningJob(plan: Plan, turn: Turn) {
       <button
         class="small ghost"
         aria-label="Put back {turn.job.name}"
-        on.click={state.change(shop => shop.place_job(turn.job, plan.machine.id, 0))}
+        on.click={state.change_as_shown(shop => shop.place_job(turn.job, plan.machine.id, 0))}
       >
         "Put back"
       </button>

@@ -57,7 +57,7 @@ fn describe(plan: Plan, suggestion: Suggestion) -> Text {
 }
 
 fn follow(plan: Plan, suggestion: Suggestion) {
-  state.change(shop => {
+  state.change_as_shown(shop => {
     shift = shop.shift
     now = shift.work_minute(clock.read())
     edit machine = shop.machine(plan.machine.id) else return

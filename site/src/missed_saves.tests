@@ -1,0 +1,105 @@
+// A tab that's frozen, or in the back/forward cache, doesn't hear what other tabs save.
+import json
+import test_tabs { BrowserTab }
+import ./price_model { wall_time }
+import ./rules/shop { Shop }
+import ./trial { in_lane, open_shop, small_shop }
+
+with test_tabs
+
+const warning = "Another tab had changed the shop, so nothing was done. This is how it stands now."
+
+fn saved_in(tab: BrowserTab) -> Shop {
+  Shop.read(tab.stored(:unsent, "shop") else "") else panic("the shop was saved")
+}
+
+// Returns the shop as the other tab saved it.
+fn miss(tab: BrowserTab, change: fn(edit Shop)) -> Shop {
+  var shop = saved_in(tab)
+  change(edit shop)
+  tab.store(:unsent, "shop", json.encode(shop), is_heard: false)
+  shop
+}
+
+test "a change keeps what the other tab saved" {
+  tab = open_shop()
+  _ = miss(tab, shop => shop.remove_job(13))
+  for step in ["Edit Arm", "Delete"] { tab.click(step) }
+  expect in_lane(tab, "Mill") == ["Base"]
+}
+
+test "Undo and Redo don't erase what the other tab saved" {
+  button = each("Undo", "Redo")
+  tab = open_shop()
+  for step in ["Start Arm", "Done with Arm", "Undo"] { tab.click(step) }
+  theirs = miss(tab, shop => shop.remove_job(13))
+  tab.click(button)
+  expect saved_in(tab) == theirs
+}
+
+test "Start doesn't start another job than the one that it names" {
+  tab = open_shop()
+  theirs = miss(tab, shop => shop.remove_job(11))
+  tab.click("Start Arm")
+  expect saved_in(tab) == theirs and tab.is_visible(warning)
+  tab.click("Start Base")
+  expect in_lane(tab, "Mill") == ["Clamp"]
+}
+
+test "Put back doesn't bring back a job that's done" {
+  tab = open_shop()
+  tab.click("Start Arm")
+  theirs = miss(tab, shop => shop.remove_job(11))
+  tab.click("Put back Arm")
+  expect saved_in(tab) == theirs and tab.is_visible(warning)
+}
+
+test "Put it there doesn't bring back a job that's been deleted" {
+  tab = open_shop()
+  tab.click("See what it would cost")
+  theirs = miss(tab, shop => shop.remove_job(14))
+  tab.click("Put it there")
+  expect saved_in(tab) == theirs and tab.is_visible(warning)
+}
+
+test "Apply doesn't move another job than the one that it names" {
+  // Arm and Clamp need the same tools, so the move still saves swaps once they've changed places.
+  tab = open_shop()
+  [arm, _, clamp] = small_shop().machines[0].queue else panic("the mill has three jobs")
+  theirs = miss(tab, shop => {
+    shop.place_job(clamp, 1, 0) catch _ { panic("it fits") }
+    shop.place_job(arm, 1, 2) catch _ { panic("it fits") }
+  })
+
+  tab.click("Apply: Run Clamp before Base")
+  expect saved_in(tab) == theirs and tab.is_visible(warning)
+}
+
+test "a drop doesn't stop a job that's been started" {
+  tab = open_shop()
+  theirs = miss(tab, shop => shop.start_next(1, wall_time((0, 540))))
+  tab.press_in("Move Arm", "space")
+  for key in ["down", "space"] { tab.press(key) }
+  expect saved_in(tab) == theirs and tab.is_visible(warning)
+}
+
+test "a machine's form doesn't undo the swaps that the other tab made" {
+  tab = open_shop()
+  theirs = miss(tab, shop => {
+    shop.remove_job(11)
+    shop.start_next(1, wall_time((0, 540)))
+    shop.remove_job(12)
+  })
+
+  for step in ["Edit Mill", "Save"] { tab.click(step) }
+  expect saved_in(tab) == theirs
+  expect tab.is_visible("This machine has changed in another tab. Cancel, and open it again.")
+}
+
+test "a tool's form doesn't bring back a tool that's been deleted" {
+  tab = open_shop()
+  theirs = miss(tab, shop => shop.tools.retain(tool => tool.number != 7))
+  for step in ["Tool crib", "Edit T7", "Save"] { tab.click(step) }
+  expect saved_in(tab) == theirs
+    and tab.is_visible("This tool has been deleted since you opened it.")
+}
