@@ -81,3 +81,225 @@ A move down is described as a move up
   right: else { "after" }
   wrong: else { "before" }
   check: test views/suggestions.tests --only "owns up"
+
+# Slips in what the claims are about, or in a helper that they call. The proofs have to fail.
+
+count_swaps counts only the swaps that remove a tool
+  in:    rules/plan.stet
+  right: turns.sum(turn => turn.swaps.size)
+  wrong: turns.sum(turn => turn.swaps.count(it => it.removed is not none))
+  check: prove rules/plan.stet
+
+free_from ignores the running job
+  in:    rules/plan.stet
+  right: running_turn(machine, shift, now)?.finish else now
+  wrong: running_turn(machine, shift, now)?.start else now
+  check: prove rules/plan.stet
+
+A job that runs over doesn't hold up the queue
+  in:    rules/plan.stet
+  right: finish: max(turn.finish, now)
+  wrong: finish: turn.finish
+  check: prove rules/plan.stet
+
+A job that ends at closing time is late
+  in:    rules/plan.stet
+  right: @finish > @deadline
+  wrong: @finish >= @deadline
+  check: prove rules/plan.stet
+
+The week starts on Sunday
+  in:    rules/shift.stet
+  right: first_monday = -3
+  wrong: first_monday = -4
+  check: prove rules/shift.stet
+
+Work goes on after closing
+  in:    rules/shift.stet
+  right: at.minute.clamp(@opens, @closes)
+  wrong: max(at.minute, @opens)
+  check: prove rules/shift.stet
+
+Inserting ignores the rank
+  in:    rules/machine.stet
+  right: @queue.insert(min(rank, @queue.size), job)
+  wrong: @queue.push(job)
+  check: prove rules/machine.stet
+
+Removing takes later jobs too
+  in:    rules/machine.stet
+  right: @queue.retain(job => job.id != id)
+  wrong: @queue.retain(job => job.id < id)
+  check: prove rules/machine.stet
+
+Removing stops whichever job is running
+  in:    rules/machine.stet
+  right: and running.job.id == id {
+  wrong: and running.job.id <= id {
+  check: prove rules/machine.stet
+
+Placing a job leaves it where it was too
+  in:    rules/shop.stet
+  right: changed.remove_job(job.id)
+  wrong: changed.waiting.retain(other => other.id != job.id)
+  check: prove rules/shop.stet
+
+Placing a job ignores the rank
+  in:    rules/shop.stet
+  right: machine.insert(rank, job)
+  wrong: machine.insert(0, job)
+  check: prove rules/shop.stet
+
+Placing a job takes the wrong machine
+  in:    rules/shop.stet
+  right: @machines.first_where(machine => machine.id == id)
+  wrong: @machines.first_where(machine => machine.id >= id)
+  check: prove rules/shop.stet
+
+Deleting a machine loses its running job
+  in:    rules/shop.stet
+  right: @machines.remove(at).jobs()
+  wrong: @machines.remove(at).queue
+  check: prove rules/shop.stet
+
+follow says that it moved, and does nothing
+  in:    rules/suggest.stet
+  right: machine = machine.reordered(from, to)
+  wrong: machine = machine.reordered(from, from)
+  check: prove rules/suggest.stet
+
+follow makes the move backward
+  in:    rules/suggest.stet
+  right: machine = machine.reordered(from, to)
+  wrong: machine = machine.reordered(to, from)
+  check: prove rules/suggest.stet
+
+Suggestions reach four places
+  in:    rules/suggest.stet
+  right: reach = 3
+  wrong: reach = 4
+  check: prove rules/suggest.stet
+
+Suggestions miss a move down by three
+  in:    rules/suggest.stet
+  right: from + reach + 1)
+  wrong: from + reach)
+  check: prove rules/suggest.stet
+
+The smallest saving comes first
+  in:    rules/suggest.stet
+  right: (-it.swaps_saved,
+  wrong: (it.swaps_saved,
+  check: prove rules/suggest.stet
+
+A queued job is priced against a queue that still has it
+  in:    rules/quote.stet
+  right: trial.remove(job.id)
+  wrong: trial.remove(job.id - 1)
+  check: prove rules/quote.stet
+
+The last place isn't priced
+  in:    rules/quote.stet
+  right: 0..=machine.queue.size
+  wrong: 0..machine.queue.size
+  check: prove rules/quote.stet
+
+A price leaves out the swaps added to later jobs
+  in:    rules/quote.stet
+  right: { @impact.extra_setup_minutes +
+  wrong: { @turn.setup_minutes +
+  check: prove rules/quote.stet
+
+The best place puts swaps before lateness
+  in:    rules/quote.stet
+  right: quote.impact.made_late().size, quote.impact.extra_swaps,
+  wrong: quote.impact.extra_swaps, quote.impact.made_late().size,
+  check: prove rules/quote.stet
+
+A job that was late already is called made late
+  in:    rules/impact.stet
+  right: it.is_late and not it.was_late) }
+  wrong: it.is_late) }
+  check: prove rules/impact.stet
+
+# The drawn tests have to catch these without the proofs.
+
+The best place ignores who is made late
+  in:    rules/quote.stet
+  right: quote.impact.made_late().size, quote
+  wrong: 0, quote
+  check: test rules/quote.tests --only "busy shops"
+
+The best place ignores swaps
+  in:    rules/quote.stet
+  right: quote.impact.extra_swaps, -quote.rank
+  wrong: 0, -quote.rank
+  check: test rules/quote.tests --only "busy shops"
+
+The best place is the earliest finish, even when on time
+  in:    rules/quote.stet
+  right: max(0, quote.turn.finish - quote.turn.deadline)
+  wrong: quote.turn.finish - quote.turn.deadline
+  check: test rules/quote.tests --only "busy shops"
+
+A price treats a finish at closing time as late
+  in:    rules/plan.stet
+  right: @finish > @deadline
+  wrong: @finish >= @deadline
+  check: test rules/quote.tests --only "busy shops"
+
+A price ignores a running job's overrun
+  in:    rules/plan.stet
+  right: finish: max(turn.finish, now)
+  wrong: finish: turn.finish
+  check: test rules/quote.tests --only "busy shops"
+
+A job that ends sooner counts as delayed
+  in:    rules/impact.stet
+  right: slip.minutes > 0
+  wrong: slip.minutes != 0
+  check: test rules/impact.tests --only "the model says"
+
+An edited job goes last
+  in:    rules/shop.stet
+  right: @place_job(job, on, rank)
+  wrong: @place_job(job, on, max(rank, list.size))
+  check: test rules/shop.tests --only "plain lists"
+
+# What the page does with the rules' answers.
+
+The table marks the earliest place as best
+  in:    views/pricing.stet
+  right: best(offered)?.rank
+  wrong: offered.first()?.rank
+  check: test views/pricing.tests --only "busy shops"
+
+The table shows the shortest delay
+  in:    views/pricing.stet
+  right: slip.minutes).max()
+  wrong: slip.minutes).min()
+  check: test views/pricing.tests --only "each place in the queue"
+
+The dialog ticks the wrong place
+  in:    views/pricing.stet
+  right: row.rank == picked
+  wrong: row.rank != picked
+  check: test views/pricing.tests --only "opens at"
+
+A sheet calls a tool loaded when it's still to go in
+  in:    views/sheets.stet
+  right:  or turn.loads(tool.id)
+  wrong:
+  check: test views/sheets.tests --only "already loaded only"
+
+Apply goes by the last tick of the clock
+  in:    views/suggestions.stet
+  right: clock.read()
+  wrong: clock.now
+  check: test views/suggestions.tests --only "by the clock"
+
+A tab doesn't look for saves that it missed
+  in:    state.stet
+  right: { @store.read_again() }
+  wrong: {}
+  check: test missed_saves.tests --only "keeps what"

@@ -2,6 +2,7 @@
 // walks a calendar and a row of pockets, and works nothing out with the code in rules/.
 //
 // Day 0 is Monday, March 1, 2027, when the page tests' clock starts.
+import random
 import time { Date }
 import ./rules/job { Job }
 import ./rules/machine { Machine }
@@ -38,6 +39,31 @@ pub data Scene {
   started: (SomeDay, Hour)?,
   orders: Orders,
   rush: Order,
+}
+
+// Generated scenes lean toward short queues and dates long past, where one place is plainly best.
+// These have queues and dates that make the places compete.
+pub fn busy_scene(seed: Int) -> Scene {
+  var dice = random.new(u64.wrap(seed))
+  Scene {
+    hours: Hours.all[dice.below(3)],
+    rate: dice.below(201),
+    capacity: 2 + dice.below(3),
+    swap_time: dice.below(4),
+    loaded: List.filled_by(dice.below(5), _ => 1 + dice.below(6)),
+    started: if dice.below(3) == 0 { (0, 6 + dice.below(4)) } else { none },
+    orders: List.filled_by(3 + dice.below(4), at => busy_order(edit dice, at / 3)),
+    rush: busy_order(edit dice, dice.below(2)),
+  }
+}
+
+fn busy_order(edit dice: random.Rng, earliest: Int) -> Order {
+  Order {
+    tools: List.filled_by(1 + dice.below(3), _ => 1 + dice.below(6)),
+    run: 1 + dice.below(6),
+    fixture: dice.below(4),
+    due: earliest + dice.below(2),
+  }
 }
 
 // A day, and the minutes since its midnight.

@@ -1,5 +1,5 @@
 import time { Date }
-import ../price_model { Hour, Price, Scene, SomeDay, best_rank, wall_time }
+import ../price_model { Hour, Price, Scene, SomeDay, best_rank, busy_scene, wall_time }
 import ./samples { job_with, mill_with, monday_morning, seven_to_three }
 
 // Both of the mill's jobs use the tools that are in it, and they fill Monday.
@@ -45,6 +45,14 @@ test "every price and the best place are the model's, wherever the job is now" (
   hour: Hour,
   queued_at: Place?,
 ) {
+  compare_with_model(scene, day, hour, queued_at)
+}
+
+test "in busy shops, every price and the best place are the model's" {
+  for seed in 0..1000 { compare_with_model(busy_scene(seed), 0, 9, none) }
+}
+
+fn compare_with_model(scene: Scene, day: SomeDay, hour: Hour, queued_at: Place?) {
   var shop = scene.shop()
   job = scene.rush_job()
   if queued_at is some(rank) and shop.machines[0].fits(job) { shop.place_job(job, 10, rank) }

@@ -1,5 +1,5 @@
 import test_tabs { css, role }
-import ../price_model { Price, Scene, Time, best_rank }
+import ../price_model { Price, Scene, Time, best_rank, busy_scene }
 import ../trial { in_lane, open_shop }
 import ../words
 
@@ -111,6 +111,15 @@ test "the page shows the model's prices, and the best place turns out as it was 
   scene: Scene,
 ) {
   set_time_limit(120s)
+  compare_with_model(scene)
+}
+
+test "in busy shops, the page shows the model's prices" {
+  set_time_limit(120s)
+  compare_with_model(busy_scene(each(0..20)))
+}
+
+fn compare_with_model(scene: Scene) {
   prices = scene.prices(nine_on_monday)
   places = ["Next"] + scene.queue().map(job => "After {job.name}")
   chosen = best_rank(prices)
