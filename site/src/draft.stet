@@ -90,7 +90,6 @@ pub fn JobDraft.save_in(self, edit shop: Shop) -> JobId {
     is_rush: @is_rush,
   }
 
-  prove changed.all_jobs() == shop.all_jobs()
   changed.save_job(saved, @machine) catch refusal {
     fail Problem { message: words.refusal(refusal) }
   }

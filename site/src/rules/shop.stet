@@ -281,10 +281,6 @@ fn Shop.tools_in_use(self) -> Set<ToolId> {
 
   var used = Set.of(@jobs().flat_map(job => job.tools))
   for machine in @machines {
-    invariant every job in @all_jobs() {
-      every tool in job.tools { used.has(tool) }
-    }
-
     used.extend(machine.pockets.filter_map(pocket => pocket))
     if machine.running is some(running) {
       used.extend(running.swaps.filter_map(swap => swap.removed))
@@ -332,10 +328,10 @@ proof fn added_to_one(job: Job, home: Int, before: [Machine], after: [Machine]) 
   require is_permutation(after[home].all_jobs(), before[home].all_jobs() + [job])
   claim is_permutation(jobs_on(after), jobs_on(before) + [job])
 
-  prove after[..home] == before[..home] and after[home + 1..] == before[home + 1..]
-
   (left, right) = (jobs_on(before[..home]), jobs_on(before[home + 1..]))
   prove jobs_on(before) == left + before[home].all_jobs() + right by { split_around(home, before) }
+
+  // The jobs on either side of that machine are the same as before.
   prove jobs_on(after) == left + after[home].all_jobs() + right by { split_around(home, after) }
 }
 

@@ -31,6 +31,7 @@ pub fn suggestions(machine: Machine, shift: Shift, now: WorkMinute) -> List<Sugg
     }
 
     for to in max(0, from - reach)..min(before.size, from + reach + 1) {
+      invariant every suggestion in found { is_sound(suggestion, machine, shift, now) }
       invariant every done in 0..from {
         every other in 0..before.size {
           if is_worth_suggesting(done, other, machine, shift, now) { has_move(found, done, other) }
@@ -46,6 +47,8 @@ pub fn suggestions(machine: Machine, shift: Shift, now: WorkMinute) -> List<Sugg
       turns = plan_queue((copy machine).reordered(from, to), shift, now)
       swaps_saved = count_swaps(before) - count_swaps(turns)
       if swaps_saved > 0 and not breaks_a_promise(before, turns) {
+        // Moving a job only reorders the queue, so both plans have the same jobs.
+        prove keeps_promises(before, turns)
         found.push(Suggestion { from, to, swaps_saved, turns })
       }
     }

@@ -76,6 +76,8 @@ pub fn set_up(before: [Pocket], needs: [List<ToolId>]) -> List<Pocket> {
   var idle = before.map(pocket => idle_time(pocket, needs))
   for tool in needs[0] {
     invariant every at in 0..before.size { idle[at] == idle_time(pockets[at], needs) }
+
+    // Each pocket is as it was, or has had a swap that the rules allow.
     invariant every at in 0..before.size {
       pockets[at] == before[at]
         or (was_missing(pockets[at], before, needs[0])
