@@ -57,11 +57,40 @@ say nothing about a call that panics, as one would if a time overflowed.
   pockets. No queue can hold a job that needs more than that.
 - A tool only comes out if the job doesn't need it, no pocket is left empty, and no tool that stays
   has its next use further away. Only tools that the job is missing go in.
-- A job's list of swaps has one line for each pocket that changes, and no others.
+- A job's list of swaps has one line for each pocket that changes, and no others. A queue's count of
+  swaps is the number of those lines.
 - Setup is the swaps plus the fixture time, and each queued job starts when the one before finishes.
-- A suggestion moves one job by at most three places, and saves the swaps that it says. It never
-  makes an on-time job late, and never delays a rush job. That's checked again when it's applied.
+  The first starts now, or once the running job has had all its time, whichever is later.
+- Only the minutes when the shop is open count, and its workdays are those of the calendar.
 - A job counts as on time exactly when its finish date is no later than its due date.
+- A suggestion moves one job by at most three places, keeps the same jobs, and saves the swaps that
+  it says. It never makes an on-time job late, and never delays a rush job.
+- Every such move that saves swaps is suggested, the largest saving first. A move down by one place
+  is offered as the next job's move up, and that those are the same is only tested.
+- Applying a suggestion makes just that move if it's still safe and still saves swaps, and otherwise
+  changes nothing.
+
+These are proved of a job's prices:
+
+- A job that fits the machine is priced at every place in its queue, and one that doesn't at none.
+- Each price compares the plan that has the job there with the plan that doesn't have it. That gives
+  the job's finish, its own swaps, and the swaps that it adds to other jobs. Its machine time is how
+  much later the machine gets through all its work.
+- The jobs that it "makes late" are exactly those that are on time without it and late with it. That
+  relies on no two jobs having one id, which is checked at run time, as below.
+- No place beats the best one by the order under "Where the brief was silent". So the best place is
+  never late if any place is on time.
+- Minutes are turned into the nearest dollar.
+
+These are proved of changing the shop:
+
+- A job that's placed is on the machine and at the rank that were asked for, and nowhere else. The
+  other jobs stay where they were, in order. It's refused exactly when that machine has too few
+  pockets, and then nothing changes. If the machine is gone, the job waits.
+- An edited job keeps its rank unless it changes machines. Deleting a job, or marking it done, takes
+  out that job alone.
+- Starting a job, saving or deleting a machine, and saving or deleting a tool never lose or double a
+  job. A tool that a job needs can't be deleted.
 
 These are proved of saving a job from its form:
 
@@ -69,21 +98,36 @@ These are proved of saving a job from its form:
   refused. One that's given by its T number, alone or in a list, is there under that number. Reading
   numbers, names and lists from the text, and the field's passing on its text and what Enter took,
   are only tested.
+- The job is in the shop once, with the form's run time, fixture time, due date and rush mark. Every
+  job with another id stays. That a new job's id is unused rests on the check below.
 - Every tool in the crib keeps its number and its name, and a refused save changes nothing.
 
-These are only tested:
+This is checked at run time, whenever a shop is loaded, restored or changed:
+
+- Ids and T numbers are unique, every id is below the next one to be given out, no job lists a tool
+  twice, and every tool that's mentioned is in the crib. A save or backup that fails is refused, and
+  a change that fails panics and isn't saved. It's proved that a shop which passes has no two jobs
+  with one id. The rest of the check is only tested.
+
+The proofs stop at the views. These are only tested:
 
 - No other choice of tools gets through the same order with fewer swaps. That's compared with trying
-  every choice, on small machines.
-- Every safe nearby saving is found. The board shows the best four.
-- Rush prices, the best place, the drag preview, adding up a queue's swaps, a running job's times,
-  reading the clock, and which days are workdays.
+  every choice, on small machines. It's also tested that no price is below the job's own run and
+  fixture time.
+- Which jobs a price or a move delays, by how much, and which it gets out on time. Those and the
+  prices are compared with site/src/price_model.tests, on queues of up to six jobs.
 - Which tool a name means, what a new tool is called and numbered, that a job gets each tool once
   and no others, that text left in Tools gives what Enter would, and when its tools are refused.
   That's compared with site/src/tool_model.tests.
-- Moving jobs around never loses or doubles one, and a damaged save or backup is refused.
+- That each button and drop passes the right job, machine and time to the rules.
+- Reading the clock, the guess at a job's machine, and that the board shows the best four savings.
 - All that the page draws and prints, its forms, Undo, and two tabs at once. The page tests compare
-  its figures with a shop that's planned by hand in site/src/trial.tests.
+  its figures with a shop that's planned by hand in site/src/trial.tests, and the pricing dialog
+  with the model too.
+
+`slow/plant_mistakes.py` tests the checks themselves. It plants each mistake in slow/mistakes.txt in
+a copy of the project, and sees that the test or proof named beside it fails. It takes about eight
+minutes, so the gate doesn't run it. Run it after changing a test or a claim.
 
 ## Where the brief was silent
 
@@ -94,9 +138,11 @@ These are only tested:
 - Plans run from the present minute, so dates slip while a machine stands idle or a job runs over.
 - A suggestion may delay a job that's already late, and then says so.
 - The best place for a job gets it out on time, or as nearly as it can. After that it makes the
-  fewest others late, and then takes the fewest swaps.
+  fewest others late, and then takes the fewest swaps. If that's a tie, it's the latest place.
 - Each machine has its own copy of a tool, and any job may go on any machine with enough pockets.
 - **Done** takes a job off the board, and no record of it is kept.
+- A tab that has missed another's save, as a frozen one does, ignores the next Start, Put back,
+  Apply, Put it there or drop. It brings the board up to date, and says so.
 
 ## The code
 
