@@ -3,15 +3,11 @@ import json
 import test_tabs { BrowserTab }
 import ./price_model { wall_time }
 import ./rules/shop { Shop }
-import ./trial { in_lane, open_shop, small_shop }
+import ./trial { in_lane, open_shop, saved_in, small_shop }
 
 with test_tabs
 
 const warning = "Another tab had changed the shop, so nothing was done. This is how it stands now."
-
-fn saved_in(tab: BrowserTab) -> Shop {
-  Shop.read(tab.stored(:unsent, "shop") else "") else panic("the shop was saved")
-}
 
 // Returns the shop as the other tab saved it.
 fn miss(tab: BrowserTab, change: fn(edit Shop)) -> Shop {

@@ -60,6 +60,10 @@ pub fn open_shop(shop: Shop = small_shop()) -> BrowserTab {
   tab
 }
 
+pub fn saved_in(tab: BrowserTab) -> Shop {
+  Shop.read(tab.stored(:unsent, "shop") else "") else panic("the shop was saved")
+}
+
 // The text of whatever matches `selector` in one of the board's columns.
 pub fn in_lane(tab: BrowserTab, lane: Str, selector: Str = "h3") -> List<Text> {
   tab.texts(css(".lane[aria-label='{lane}'] {selector}"))
