@@ -1,6 +1,12 @@
 // A form may be left open in one tab while the shop is changed in another.
-import test_tabs { open_tab }
-import ./trial { in_lane, open_shop }
+import json
+import test_tabs { css, open_tab }
+import ./price_model { wall_time }
+import ./rules/job { Job }
+import ./rules/shift { Shift }
+import ./rules/shop { Shop }
+import ./rules/tool { Tool }
+import ./trial { in_lane, open_shop, saved_in, small_shop }
 
 with test_tabs
 
@@ -18,4 +24,83 @@ test "a job's form doesn't undo another tab's edit, or take the job back to its 
   expect in_lane(other, "Lathe", ".run") == ["Run 4h"]
   expect tab.is_visible("This job has changed in another tab. Cancel, and open it again.")
   expect tab.value("Customer") == "Kohl Farm"
+}
+
+table Form  | steps: List<Text> {
+  arm       | ["Edit Arm"]
+  mill      | ["Edit Mill"]
+  ball_mill | ["Tool crib", "Edit T7"]
+  hours     | ["Shop", "Hours and rate…"]
+}
+
+// What the other tab does, and which forms then show something that's no longer so.
+table Change    | outdates: List<Form> {
+  edit_arm      | [:arm]
+  move_arm      | [:arm]
+  start_arm     | [:arm]
+  delete_arm    | [:arm]
+  rerank_arm    | []
+  delete_clamp  | []
+  rename_mill   | [:mill]
+  slow_mill     | [:mill]
+  load_mill     | [:mill]
+  delete_mill   | [:arm, :mill]
+  rename_tool   | [:ball_mill]
+  renumber_tool | [:ball_mill]
+  delete_tool   | [:ball_mill]
+  close_later   | [:hours]
+  raise_rate    | [:hours]
+}
+
+fn Change.make(self, edit shop: Shop) {
+  arm = small_shop().machines[0].queue[0]
+  ball_mill = small_shop().tools[6]
+  match self {
+    :edit_arm => shop.save_job(Job { ..arm, tools: [51] }, 1)
+    :move_arm => shop.place_job(arm, 2, 0)
+    :start_arm => shop.start_next(1, wall_time((0, 540)))
+    :delete_arm => shop.remove_job(11)
+    :rerank_arm => shop.place_job(arm, 1, 2)
+    :delete_clamp => shop.remove_job(13)
+    :rename_mill => shop.save_machine(1, "Haas", 10, [51, 52, none])
+    :slow_mill => shop.save_machine(1, "Mill", 25, [51, 52, none])
+    :load_mill => shop.save_machine(1, "Mill", 10, [51, 52, 53])
+    :delete_mill => shop.remove_machine(1)
+    :rename_tool => shop.save_tool(Tool { ..ball_mill, name: "Probe" })
+    :renumber_tool => shop.save_tool(Tool { ..ball_mill, number: 70 })
+    :delete_tool => shop.remove_tool(ball_mill)
+    :close_later => shop.shift = Shift { ..shop.shift, closes: 17 * 60 }
+    :raise_rate => shop.hourly_rate = 150
+  }
+}
+
+// Nothing is typed in the form, so whatever Save changed would be the other tab's work.
+fn try_form(form: Form, button: Str, change: Change, is_heard: Bool) {
+  tab = open_shop()
+  for step in form.steps { tab.click(step) }
+  var expected = small_shop()
+  change.make(edit expected)
+  tab.store(:unsent, "shop", json.encode(expected), is_heard: is_heard)
+  tab.click(button)
+
+  is_outdated = change.outdates.has(form)
+  if button == "Delete" and not is_outdated {
+    match form {
+      :arm => expected.remove_job(11)
+      :mill => expected.remove_machine(1)
+      :ball_mill => expected.remove_tool(small_shop().tools[6])
+      :hours => panic("the hours can't be deleted")
+    }
+  }
+
+  expect saved_in(tab) == expected
+  expect tab.count(css("form .alert")) == if is_outdated { 1 } else { 0 }
+}
+
+test "Save loses none of another tab's work, and is refused just when the form is out of date" {
+  try_form(each(Form.all), "Save", each(Change.all), each(true, false))
+}
+
+test "Delete is refused just when the form is out of date" {
+  try_form(each(Form.arm, Form.mill, Form.ball_mill), "Delete", each(Change.all), each(true, false))
 }
