@@ -141,6 +141,8 @@ minutes, so the gate doesn't run it. Run it after changing a test or a claim.
   fewest others late, and then takes the fewest swaps. If that's a tie, it's the latest place.
 - Each machine has its own copy of a tool, and any job may go on any machine with enough pockets.
 - **Done** takes a job off the board, and no record of it is kept.
+- A form won't save or delete what another tab has changed since it was opened, and says so. A job's
+  rank and a machine's jobs aren't on their forms, so those may change meanwhile.
 - A tab that has missed another's save, as a frozen one does, ignores the next Start, Put back,
   Apply, Put it there or drop. It brings the board up to date, and says so.
 

@@ -45,6 +45,7 @@ pub fn JobDraft.of(saved: Job, machine: MachineId?) -> JobDraft {
 }
 
 pub fn JobDraft.save_in(self, edit shop: Shop) -> JobId {
+  require @id is not some(edited) or (shop.job(edited) is not none and not shop.is_running(edited))
   claim if fails { identical(shop, old shop) }
   claim every tool in old shop.tools { shop.tools.has(tool) }
   claim if succeeds {
@@ -67,14 +68,6 @@ pub fn JobDraft.save_in(self, edit shop: Shop) -> JobId {
   due = @due else fail Problem { message: "Give the job a due date." }
   var changed = shop
   id = @id else changed.new_id()
-  if @id is not none and shop.job(id) is none {
-    fail Problem { message: "This job has been finished or deleted since you opened it." }
-  }
-
-  if shop.is_running(id) {
-    fail Problem { message: "This job has been started since you opened it." }
-  }
-
   tools = tool_choice.resolve(@tools, unicode.trim(@tool_text), edit changed) catch refusal {
     fail Problem { message: words.crib_refusal(refusal) }
   }

@@ -1,6 +1,6 @@
 // A form may be left open in one tab while the shop is changed in another.
 import json
-import test_tabs { css, open_tab }
+import test_tabs { BrowserTab, css, open_tab }
 import ./price_model { wall_time }
 import ./rules/job { Job }
 import ./rules/shift { Shift }
@@ -75,8 +75,8 @@ fn Change.make(self, edit shop: Shop) {
 }
 
 // Nothing is typed in the form, so whatever Save changed would be the other tab's work.
-fn try_form(form: Form, button: Str, change: Change, is_heard: Bool) {
-  tab = open_shop()
+fn try_form(tab: BrowserTab, form: Form, button: Str, change: Change, is_heard: Bool) {
+  tab.store(:unsent, "shop", json.encode(small_shop()))
   for step in form.steps { tab.click(step) }
   var expected = small_shop()
   change.make(edit expected)
@@ -93,14 +93,23 @@ fn try_form(form: Form, button: Str, change: Change, is_heard: Bool) {
     }
   }
 
-  expect saved_in(tab) == expected
-  expect tab.count(css("form .alert")) == if is_outdated { 1 } else { 0 }
+  is_refused = tab.count(css("form .alert")) == 1
+  expect (change, is_refused, saved_in(tab)) == (change, is_outdated, expected)
+  if is_refused { tab.click("Cancel") }
+}
+
+// The changes share a tab, since opening one takes most of the time.
+fn try_every_change(form: Form, button: Str, is_heard: Bool) {
+  tab = open_shop()
+  for change in Change.all { try_form(tab, form, button, change, is_heard) }
 }
 
 test "Save loses none of another tab's work, and is refused just when the form is out of date" {
-  try_form(each(Form.all), "Save", each(Change.all), each(true, false))
+  set_time_limit(120s)
+  try_every_change(each(Form.all), "Save", each(true, false))
 }
 
 test "Delete is refused just when the form is out of date" {
-  try_form(each(Form.arm, Form.mill, Form.ball_mill), "Delete", each(Change.all), each(true, false))
+  set_time_limit(120s)
+  try_every_change(each(Form.arm, Form.mill, Form.ball_mill), "Delete", each(true, false))
 }

@@ -2,6 +2,8 @@
 import icons { Icon }
 import widgets/dialog
 import ../dialogs
+import ../state
+import ../subject { Subject }
 
 pub view IconButton(label: Str, icon: icons.Drawing, ...button) {
   <button type="button" class="ghost icon" aria-label={label} data-tip={label} ...>
@@ -9,9 +11,11 @@ pub view IconButton(label: Str, icon: icons.Drawing, ...button) {
   </button>
 }
 
-// A click outside doesn't close it, so that a half-filled form isn't lost by accident.
+// A click outside doesn't close it, so that a half-filled form isn't lost by accident. `subject`
+// is none if the form makes something new.
 pub view FormDialog(
   title: Str,
+  subject: Subject?,
   problem: Text?,
   submit: Str = "Save",
   can_delete: Bool = false,
@@ -19,14 +23,27 @@ pub view FormDialog(
   on.delete,
   children: view(),
 ) {
+  var opened_on = copy state.shop
+  var conflict: Text? = none
+
+  fn is_up_to_date() -> Bool {
+    state.catch_up()
+    @conflict = subject?.conflict(@opened_on, state.shop)
+    @conflict is none
+  }
+
   <dialog.AlertDialog aria-label={title} class="form-dialog" on.close={dialogs.close()}>
-    <form on.submit={on.save()}>
+    <form on.submit={if is_up_to_date() { on.save() }}>
       <h2>{title}</h2>
       children()
-      if problem is some(message) { <p class="alert danger" role="alert">{message}</p> }
+      if (@conflict else problem) is some(message) {
+        <p class="alert danger" role="alert">{message}</p>
+      }
       <footer>
         if can_delete {
-          <button type="button" class="ghost delete" on.click={on.delete()}>"Delete"</button>
+          <button type="button" class="ghost delete" on.click={if is_up_to_date() { on.delete() }}>
+            "Delete"
+          </button>
         }
         <button type="button" on.click={dialogs.close()}>"Cancel"</button>
         <button class="primary">{submit}</button>

@@ -6,6 +6,7 @@ import extra/data_table { DataTable }
 import ../dialogs
 import ../rules/tool { Tool, ToolNumber }
 import ../state
+import ../subject { Subject }
 import ../words
 import ./controls { FormDialog, IconButton }
 
@@ -67,11 +68,6 @@ pub view ToolForm(initial: Tool?) {
     chosen = @number else return "Give the tool a number."
     trimmed: Text = unicode.trim(@name)
     if trimmed.is_empty() { return "Give the tool a name." }
-    state.catch_up()
-    if initial is some(seen) and state.shop.tool(seen.id) is none {
-      return "This tool has been deleted since you opened it."
-    }
-
     state.change(shop => {
       id = initial?.id else shop.new_id()
       shop.save_tool(Tool { id, number: chosen, name: trimmed })
@@ -95,6 +91,7 @@ pub view ToolForm(initial: Tool?) {
 
   <FormDialog
     title={if initial is none { "New tool" } else { "Edit tool" }}
+    subject={initial.map(it => Subject.tool(it.id))}
     problem={@problem}
     can_delete={initial is not none}
     on.save={@problem = try_save()}

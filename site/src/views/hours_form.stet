@@ -36,7 +36,12 @@ pub view HoursForm() {
     none
   }
 
-  <FormDialog title="Hours and rate" problem={@problem} on.save={@problem = try_save()}>
+  <FormDialog
+    title="Hours and rate"
+    subject={:hours}
+    problem={@problem}
+    on.save={@problem = try_save()}
+  >
     <div class="fields">
       <label>"Opens" <input type="time" value={edit @opens}/></label>
       <label>"Closes" <input type="time" value={edit @closes}/></label>

@@ -5,6 +5,7 @@ import ../dialogs
 import ../draft { JobDraft }
 import ../rules/tool_choice { ToolChoice }
 import ../state
+import ../subject { Subject }
 import ./controls { FormDialog }
 
 pub view JobForm(initial: JobDraft) {
@@ -29,6 +30,7 @@ pub view JobForm(initial: JobDraft) {
 
   <FormDialog
     title={if initial.id is none { "New job" } else { "Edit job" }}
+    subject={initial.id.map(id => Subject.job(id))}
     problem={@problem}
     submit={if @needs_a_place { "Save and price it" } else { "Save" }}
     can_delete={initial.id is not none}

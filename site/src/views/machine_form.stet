@@ -4,6 +4,7 @@ import ../rules/job { Minutes }
 import ../rules/machine { Machine }
 import ../rules/tooling { Pocket }
 import ../state
+import ../subject { Subject }
 import ../words
 import ./controls { FormDialog }
 
@@ -30,11 +31,6 @@ pub view MachineForm(initial: Machine?) {
     if trimmed.is_empty() { return "Give the machine a name." }
     if @capacity is none { return "Say how many pockets it has." }
     minutes = @swap_minutes else return "Say how long a swap takes."
-    state.catch_up()
-    if initial is some(seen) and state.shop.machine(seen.id)?.pockets != seen.pockets {
-      return "This machine has changed in another tab. Cancel, and open it again."
-    }
-
     if @shown.any(pocket => pocket is some(tool) and state.shop.tool(tool) is none) {
       return words.crib_refusal(:tool_is_gone)
     }
@@ -58,6 +54,7 @@ pub view MachineForm(initial: Machine?) {
 
   <FormDialog
     title={if initial is none { "New machine" } else { "Edit machine" }}
+    subject={initial.map(it => Subject.machine(it.id))}
     problem={@problem}
     can_delete={initial is not none}
     on.save={@problem = try_save()}
