@@ -1,6 +1,9 @@
-import test_tabs { css, role }
+import test_tabs { BrowserTab, css, role, wait }
 import ../price_model { Price, Scene, Time, best_rank, busy_scene }
-import ../trial { in_lane, open_shop }
+import ../rules/job { Job }
+import ../rules/samples { job_with }
+import ../rules/shop { Shop }
+import ../trial { in_lane, open_shop, small_shop }
 import ../words
 
 with test_tabs
@@ -74,6 +77,34 @@ test "a waiting job opens at its best place, and a queued one where it is" {
   for step in ["After Clamp", "Put it there"] { tab.click(step) }
   tab.click(css(".is-rush .price"))
   expect places.filter(place => tab.is_checked(place)) == ["After Clamp"]
+}
+
+// The lathe's jobs need no tools and are late already, so Dowel's best place there is the last one
+// that gets it out on Monday.
+fn shop_with_long_queue(count: Int, minutes_each: Int) -> Shop {
+  var shop = Shop { ..small_shop(), next_id: 1000 }
+  for at in 0..count {
+    shop.save_job(Job { ..job_with(100 + at, []), run_minutes: minutes_each }, 2)
+  }
+
+  shop
+}
+
+// The ticked place, if it's where it can be seen without scrolling the table.
+fn place_in_sight(tab: BrowserTab) -> Text? {
+  wait(1s)
+  ticked = css(".places label:has(:checked)")
+  place = try tab.texts(ticked).first()
+  (label, table) = (tab.bounding_box(ticked), tab.bounding_box(css(".places")))
+  is_inside = label.y >= table.y and label.y + label.height <= table.y + table.height
+  if is_inside { copy place } else { none }
+}
+
+test "the place that's priced can be seen, though it's the ninth" {
+  tab = open_shop(shop_with_long_queue(8, 10))
+  tab.click("See what it would cost")
+  tab.click(role(:tab, "Lathe"))
+  expect place_in_sight(tab) == "After Job 107"
 }
 
 const nine_on_monday: Time = (0, 540)
