@@ -1,3 +1,4 @@
+import json
 import test_tabs { BrowserTab, css, role, wait }
 import ../price_model { Price, Scene, Time, best_rank, busy_scene }
 import ../rules/job { Job }
@@ -90,13 +91,15 @@ fn shop_with_long_queue(count: Int, minutes_each: Int) -> Shop {
   shop
 }
 
-// The ticked place, if it's where it can be seen without scrolling the table.
+// The ticked place, if it can be seen without scrolling, and isn't under the table's header.
 fn place_in_sight(tab: BrowserTab) -> Text? {
   wait(1s)
   ticked = css(".places label:has(:checked)")
   place = try tab.texts(ticked).first()
   (label, table) = (tab.bounding_box(ticked), tab.bounding_box(css(".places")))
-  is_inside = label.y >= table.y and label.y + label.height <= table.y + table.height
+  header = tab.bounding_box(css(".places thead"))
+  top = max(table.y, header.y + header.height)
+  is_inside = label.y >= top and label.y + label.height <= table.y + table.height
   if is_inside { copy place } else { none }
 }
 
@@ -105,6 +108,26 @@ test "the place that's priced can be seen, though it's the ninth" {
   tab.click("See what it would cost")
   tab.click(role(:tab, "Lathe"))
   expect place_in_sight(tab) == "After Job 107"
+}
+
+test "the dialog opens with its place in sight, wherever that is in however long a queue" {
+  set_time_limit(120s)
+  (count, rank) = each((6, 6), (40, 0), (40, 20), (40, 40), (120, 70), (120, 120))
+  var shop = shop_with_long_queue(count, 10)
+  shop.place_job(Job { ..shop.waiting[0], is_rush: true }, 2, rank)
+  tab = open_shop(shop)
+  tab.resize(each(1280, 390), 800)
+  tab.click(css(".is-rush .price"))
+  expect place_in_sight(tab) == if rank == 0 { "Next" } else { "After Job {99 + rank}" }
+}
+
+test "the best place stays in sight when another tab moves it" {
+  tab = open_shop(shop_with_long_queue(40, 10))
+  tab.click("See what it would cost")
+  tab.click(role(:tab, "Lathe"))
+  expect place_in_sight(tab) == "After Job 128"
+  tab.store(:unsent, "shop", json.encode(shop_with_long_queue(40, 100)))
+  expect place_in_sight(tab) == "After Job 101"
 }
 
 const nine_on_monday: Time = (0, 540)
