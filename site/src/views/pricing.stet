@@ -118,7 +118,14 @@ view PlaceTable(offered: [Quote], others: [Job], picked: Int, on.pick: Int) {
   live table = data_table.table(@rows, row => "{row.rank}", @columns, is_paged: false)
   live best_rank = best(offered)?.rank
 
+  task keep_picked_in_sight {
+    restart on picked
+
+    Window.reveal_row("places", "{picked}")
+  }
+
   <data_table.Table
+    id="places"
     table={@table}
     label="Places in the queue"
     class="places"

@@ -98,7 +98,7 @@ fn place_in_sight(tab: BrowserTab) -> Text? {
   place = try tab.texts(ticked).first()
   (label, table) = (tab.bounding_box(ticked), tab.bounding_box(css(".places")))
   header = tab.bounding_box(css(".places thead"))
-  top = max(table.y, header.y + header.height)
+  top = if header.height > 0.0 { header.y + header.height } else { table.y }
   is_inside = label.y >= top and label.y + label.height <= table.y + table.height
   if is_inside { copy place } else { none }
 }
