@@ -15,7 +15,7 @@ import test_tabs { BrowserTab, css, open_tab }
 import time { Date }
 import ./rules/job { Job }
 import ./rules/machine { Machine }
-import ./rules/samples { seven_to_three }
+import ./rules/samples { job_with, seven_to_three }
 import ./rules/shop { Shop }
 import ./rules/tool { Tool, ToolNumber }
 
@@ -41,6 +41,14 @@ pub fn small_shop() -> Shop {
     hourly_rate: 120,
     next_id: 100,
   }
+}
+
+// The lathe's six jobs alternate between two tools, and it has one pocket. All are late already.
+pub fn shop_with_many_savings() -> Shop {
+  var shop = small_shop()
+  shop.save_machine(2, "Lathe", 5, [tool_id(1)])
+  for at in 0..6 { shop.save_job(job_with(20 + at, [tool_id(1 + at % 2)]), 2) }
+  shop
 }
 
 // A shop with just these tools, and an idle mill whose ten pockets hold those in `loaded`.

@@ -1,6 +1,5 @@
 import test_tabs { css, wait }
-import ../rules/samples { job_with }
-import ../trial { in_lane, open_shop, small_shop }
+import ../trial { in_lane, open_shop, shop_with_many_savings }
 
 with test_tabs
 
@@ -50,11 +49,14 @@ test "Apply goes by the clock, though the board is a few seconds behind it" {
 }
 
 test "the board offers the four largest savings" {
-  // The lathe's six jobs alternate between two tools, and it has one pocket. All are late already.
-  var shop = small_shop()
-  shop.save_machine(2, "Lathe", 5, [51])
-  for at in 0..6 { shop.save_job(job_with(20 + at, [51 + at % 2]), 2) }
-  tab = open_shop(shop)
+  tab = open_shop(shop_with_many_savings())
   tab.click("3 other ways")
   expect in_lane(tab, "Lathe", ".offer strong") == List.filled(4, "Save 2 swaps, 10m")
+}
+
+test "a double click on Apply doesn't also make the move that's suggested next" {
+  tab = open_shop(shop_with_many_savings())
+  expect in_lane(tab, "Lathe", "hgroup p") == ["1 pocket · 5 swaps"]
+  tab.double_click(css("[aria-label=Lathe] .suggestions > .offer button"))
+  expect in_lane(tab, "Lathe", "hgroup p") == ["1 pocket · 3 swaps"]
 }
