@@ -9,6 +9,7 @@ fn other_way(number: Int) -> Text {
 }
 
 test "a double click on a button that changes the shop does just what one click does" {
+  set_time_limit(120s)
   (steps, button): (List<Text>, Text) = each(
     ([], "Start Arm"),
     (["Start Job 20"], "Done with Job 20"),

@@ -38,7 +38,12 @@ view Offer(plan: Plan, suggestion: Suggestion) {
 
   <div class="offer">
     <strong><Icon name={icons.lightbulb}/>"Save {@saving}"</strong>
-    <button class="small" aria-label="Apply: {@move}" on.click={follow(plan, suggestion)}>
+    // The next suggestion takes over this button, so a double click would apply that one unread.
+    <button
+      class="small"
+      aria-label="Apply: {@move}"
+      on.click={if event.click_count <= 1 { follow(plan, suggestion) }}
+    >
       "Apply"
     </button>
     <p>
