@@ -1,6 +1,6 @@
 // A tab that's frozen, or in the back/forward cache, doesn't hear what other tabs save.
 import json
-import test_tabs { BrowserTab }
+import test_tabs { BrowserTab, css, wait }
 import ./price_model { wall_time }
 import ./rules/shop { Shop }
 import ./trial { in_lane, open_shop, saved_in, small_shop }
@@ -98,4 +98,29 @@ test "a tool's form doesn't bring back a tool that's been deleted" {
   for step in ["Tool crib", "Edit T7", "Save"] { tab.click(step) }
   expect saved_in(tab) == theirs
     and tab.is_visible("This tool has been deleted since you opened it.")
+}
+
+test "a backup has what the other tab saved" {
+  tab = open_shop()
+  for step in ["Shop", "Backups…"] { tab.click(step) }
+  theirs = miss(tab, shop => shop.hourly_rate = 150)
+  tab.click("Download")
+  expect Shop.read(tab.downloads()[0].text()) == theirs
+}
+
+test "the setup sheets don't go on listing a job that's done" {
+  tab = open_shop()
+  _ = miss(tab, shop => shop.remove_job(11))
+  wait(6s)
+  tab.click("Setup sheets")
+  expect tab.texts(css(".setup-sheet h2")) == ["Base", "Clamp"]
+}
+
+test "Done doesn't take away a job that's been put back" {
+  tab = open_shop()
+  tab.click("Start Arm")
+  arm = small_shop().machines[0].queue[0]
+  theirs = miss(tab, shop => shop.place_job(arm, 2, 0) catch _ { panic("it fits") })
+  tab.click("Done with Arm")
+  expect saved_in(tab) == theirs and tab.is_visible(warning)
 }
