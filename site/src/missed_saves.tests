@@ -124,3 +124,26 @@ test "Done doesn't take away a job that's been put back" {
   tab.click("Done with Arm")
   expect saved_in(tab) == theirs and tab.is_visible(warning)
 }
+
+test "within seconds, and with no press, every screen is as it would be after a reload" {
+  screen = each("Board", "Tool plan", "Setup sheets", "Tool crib")
+  tab = open_shop()
+  tab.click(screen)
+  shown = tab.texts(css("main"))
+  _ = miss(tab, shop => shop.remove_job(11))
+  wait(6s)
+  caught_up = tab.texts(css("main"))
+  tab.reload()
+  tab.click(screen)
+  expect caught_up == tab.texts(css("main")) and caught_up != shown
+}
+
+test "looking for missed saves costs neither Undo nor a change that there was no room to save" {
+  tab = open_shop()
+  tab.set_storage_full(each(false, true))
+  tab.click("Start Arm")
+  wait(11s)
+  expect in_lane(tab, "Mill") == ["Base", "Clamp"]
+  tab.click("Undo")
+  expect in_lane(tab, "Mill") == ["Arm", "Base", "Clamp"]
+}
