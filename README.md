@@ -143,8 +143,9 @@ minutes, so the gate doesn't run it. Run it after changing a test or a claim.
 - **Done** takes a job off the board, and no record of it is kept.
 - A form won't save or delete what another tab has changed since it was opened, and says so. A job's
   rank and a machine's jobs aren't on their forms, so those may change meanwhile.
-- A tab that has missed another's save, as a frozen one does, ignores the next Start, Put back,
-  Apply, Put it there or drop. It brings the board up to date, and says so.
+- A tab that has missed another's save, as a frozen one may, catches up within five seconds. If
+  Start, Done, Put back, Apply, Put it there or a drop comes first, that only brings the board up to
+  date, and the page says so.
 
 ## The code
 

@@ -55,6 +55,13 @@ pub fn change_as_shown<E>(make_change: fn(edit Shop) fails E) {
 // A tab that was frozen hasn't heard what other tabs saved meanwhile.
 pub fn catch_up() { @store.read_again() }
 
+task keep_up {
+  loop {
+    await sleep(5s)
+    catch_up()
+  }
+}
+
 pub fn undo_change() {
   catch_up()
   var restored = copy @shop

@@ -43,6 +43,7 @@ pub view Backup() {
 }
 
 fn download() {
+  state.catch_up()
   Files.download(File([json.encode(state.shop)], "changeover-{clock.now.date()}.json"))
 }
 

@@ -50,7 +50,7 @@ view RunningJob(plan: Plan, turn: Turn) {
       <button
         class="small"
         aria-label="Done with {turn.job.name}"
-        on.click={state.change(shop => shop.remove_job(turn.job.id))}
+        on.click={state.change_as_shown(shop => shop.remove_job(turn.job.id))}
       >
         <Icon name={icons.check}/>"Done"
       </button>
