@@ -1,5 +1,7 @@
 import test_tabs { css, open_tab, wait }
-import ../trial { in_lane, open_shop }
+import ../rules/samples { job_with }
+import ../rules/shift { Shift }
+import ../trial { in_lane, open_shop, small_shop }
 
 with test_tabs
 
@@ -82,4 +84,18 @@ test "a card over a machine that's too small says so before it's dropped" {
   tab.press("right")
   expect tab.texts(css(".preview"))
     == ["Base needs 3 tools at once, and this machine holds only 2."]
+}
+
+test "a job that would finish beyond the calendar's end says so" {
+  // Each job takes 30,000 one-hour days, which is 115 years.
+  var shop = small_shop()
+  shop.shift = Shift { ..shop.shift, closes: 8 * 60 }
+  shop.next_id = 1000
+  shop.save_machine(2, "Lathe", 600_000, [none, none, none])
+  for at in 0..70 {
+    shop.save_job(job_with(100 + at, if at % 2 == 0 { [51, 52, 53] } else { [54, 55, 56] }), 2)
+  }
+
+  tab = open_shop(shop)
+  expect in_lane(tab, "Lathe", "li:last-child .finish") == ["Finishes after the year 9999"]
 }
