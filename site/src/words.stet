@@ -33,6 +33,7 @@ pub fn day(date: Date, today: Date) -> Text {
 }
 
 pub fn day_and_time(at: WallTime, today: Date) -> Text {
+  if time.DayNumber.of(at.day) is none { return "after the year 9999" }
   "{day(at.date(), today)}, {time_of_day(at.minute)}"
 }
 
