@@ -62,6 +62,17 @@ pub fn JobDraft.save_in(self, edit shop: Shop) -> JobId {
     }
   }
 
+  // It's on the machine that the form names, and waits only if there's no such machine.
+  claim if succeeds {
+    list = if old shop.place_of(@machine) is some(at) {
+      shop.machines[at].queue
+    } else {
+      shop.waiting
+    }
+
+    any saved in list { saved.id == result }
+  }
+
   name = unicode.trim(@name)
   if name.is_empty() { fail Problem { message: "Give the job a name." } }
   run_minutes = @run_minutes()

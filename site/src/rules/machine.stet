@@ -163,6 +163,7 @@ spec fn without(jobs: [Job], rank: Int) -> [Job] {
 pub fn Machine.start_next(edit self, now: WallTime) {
   claim if old @running is none and old @queue.size > 0 {
     tooling.is_right_setup(old @pockets, @pockets, old @needs())
+      and @pockets == tooling.set_up(old @pockets, old @needs())
       and @queue == (old @queue)[1..]
       and @running is some(running)
       and running.job == (old @queue)[0]

@@ -99,6 +99,11 @@ pub fn plan_queue(machine: Machine, shift: Shift, now: WorkMinute) -> List<Turn>
   claim every at in 0..result.size { is_set_up_right(machine, result, at) }
   claim every at in 0..result.size { is_timed_right(machine, shift, now, result, at) }
 
+  // Where several tools could equally come out, the first sheet chooses as Shop.start_next does.
+  claim if result.size > 0 {
+    result[0].pockets == tooling.set_up(machine.pockets, machine.needs())
+  }
+
   // Every job starts with all its tools loaded, and the machine never holds more than its capacity.
   claim every turn in result {
     every tool in turn.job.tools { turn.pockets.has(tool) }
@@ -118,6 +123,7 @@ pub fn plan_queue(machine: Machine, shift: Shift, now: WorkMinute) -> List<Turn>
       turn.pockets.size == machine.pockets.size and tooling.are_distinct(turn.pockets)
     }
 
+    invariant if rank > 0 { turns[0].pockets == tooling.set_up(machine.pockets, needs) }
     invariant every at in 0..rank { is_set_up_right(machine, turns, at) }
     invariant every at in 0..rank { is_timed_right(machine, shift, now, turns, at) }
     invariant (if rank == 0 { first_start } else { turns[rank - 1].finish })

@@ -177,6 +177,8 @@ pub fn Shop.start_next(edit self, on: MachineId, now: WallTime) {
       @machines[at].running is some(running)
         and running.job == was.queue[0]
         and running.since == now
+        and @machines[at].pockets == tooling.set_up(was.pockets, was.needs())
+        and tooling.lists_the_changes(running.swaps, was.pockets, @machines[at].pockets)
     } else {
       @machines[at] == was
     }
