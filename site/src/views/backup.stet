@@ -50,7 +50,7 @@ fn download() {
 pub action replace_shop(replacement: Shop, question: Text) {
   skip if running
 
-  detail = "Its jobs, machines and tools will go. Undo brings them back until you leave the page."
+  detail = "Its jobs, machines and tools will go. Undo brings them back until you leave the page or make a change in another tab."
   if await dialog.confirm(question, detail: detail, accept: "Replace", is_destructive: true) {
     state.change(shop => shop = copy replacement)
   }
