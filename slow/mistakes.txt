@@ -222,6 +222,12 @@ A job that was late already is called made late
   wrong: it.is_late) }
   check: prove rules/impact.stet
 
+A job's form sends every job to Waiting
+  in:    draft.stet
+  right: changed.save_job(saved, @machine)
+  wrong: changed.save_job(saved, none)
+  check: prove draft.stet
+
 # The drawn tests have to catch these without the proofs.
 
 The best place ignores who is made late
@@ -303,3 +309,21 @@ A tab doesn't look for saves that it missed
   right: { @store.read_again() }
   wrong: {}
   check: test missed_saves.tests --only "keeps what"
+
+A job's form doesn't notice that the job has changed machines
+  in:    subject.stet
+  right:  or now.home_of(id) != then.home_of(id)
+  wrong:
+  check: test open_forms.tests --only "Save loses none"
+
+The hours' form doesn't notice a new rate
+  in:    subject.stet
+  right:  or now.hourly_rate != then.hourly_rate
+  wrong:
+  check: test open_forms.tests --only "Save loses none"
+
+A form's Delete doesn't look for another tab's change
+  in:    views/controls.stet
+  right: if is_up_to_date() { on.delete() }
+  wrong: on.delete()
+  check: test open_forms.tests --only "Delete is refused"
