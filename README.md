@@ -8,6 +8,21 @@ It's written in Stet, whose pages are experimental, and has only been tried in C
     stet prove && stet test
     stet release        # writes the site to site/dist
 
+## Questions for the owner
+
+1. **Should a printed sheet be fixed once it's printed?** Any change to a queue can change its
+   sheets. With T1 and T2 loaded, a job's sheet says to remove T1. Queue a job that needs T1 behind
+   it, and Start records T2 as removed, so the next sheet calls T1 "already loaded" though you took
+   it out. For now, print again after a change. The page could instead warn of a changed sheet.
+2. **Should Enter take a match that starts inside a number?** With only a `15/16" drill` in the
+   crib, typing `5/16" drill` and Enter puts the 15/16" on the job, since it's a partial match. It
+   could make a new tool instead, and leave the match in the list.
+3. **Should Put back ask whether the swaps were made?** It takes them as made, so the job's sheet
+   then has nothing to load. After pressing Start by mistake, use Undo.
+4. **Should a waiting job that's past its date be marked Late?** Only jobs on a machine are marked
+   and counted. A running job that overruns its due date isn't marked until the shop next opens.
+5. **Should Escape ask before it discards a half-filled form?** It acts as Cancel.
+
 ## Using it
 
 The first visit shows an example shop. **Start my own shop** clears it.
@@ -51,14 +66,15 @@ shows then.
 ## The rules
 
 These are proved for every queue that the code in site/src/rules plans. Like any Stet claim, they
-say nothing about a call that panics, as one would if a time overflowed.
+say nothing about a call that panics, as one would if a time overflowed. They go by the pockets as
+the page has them recorded, which Start changes and a machine's form corrects.
 
 - Every job starts with all its tools loaded, and a machine never holds more tools than it has
   pockets. No queue can hold a job that needs more than that.
 - A tool only comes out if the job doesn't need it, no pocket is left empty, and no tool that stays
   has its next use further away. Only tools that the job is missing go in.
 - A job's list of swaps has one line for each pocket that changes, and no others. A queue's count of
-  swaps is the number of those lines.
+  swaps is the number of those lines. Start records the swaps that are on the job's sheet just then.
 - Setup is the swaps plus the fixture time, and each queued job starts when the one before finishes.
   The first starts now, or once the running job has had all its time, whichever is later.
 - Only the minutes when the shop is open count, and its workdays are those of the calendar.
@@ -98,8 +114,9 @@ These are proved of saving a job from its form:
   refused. One that's given by its T number, alone or in a list, is there under that number. Reading
   numbers, names and lists from the text, and the field's passing on its text and what Enter took,
   are only tested.
-- The job is in the shop once, with the form's run time, fixture time, due date and rush mark. Every
-  job with another id stays. That a new job's id is unused rests on the check below.
+- The job is in the shop once, with the form's machine, run time, fixture time, due date and rush
+  mark. Every job with another id stays. That a new job's id is unused rests on the check below. Its
+  name and customer, and that a form which is filled in properly is accepted, are only tested.
 - Every tool in the crib keeps its number and its name, and a refused save changes nothing.
 
 This is checked at run time, whenever a shop is loaded, restored or changed:
@@ -119,6 +136,7 @@ The proofs stop at the views. These are only tested:
 - Which tool a name means, what a new tool is called and numbered, that a job gets each tool once
   and no others, that text left in Tools gives what Enter would, and when its tools are refused.
   That's compared with site/src/tool_model.tests.
+- That a tie between tools to take out goes to the lowest pocket.
 - That each button and drop passes the right job, machine and time to the rules.
 - Reading the clock, the guess at a job's machine, and that the board shows the best four savings.
 - All that the page draws and prints, its forms, Undo, and two tabs at once. The page tests compare
@@ -126,7 +144,7 @@ The proofs stop at the views. These are only tested:
   with the model too.
 
 `slow/plant_mistakes.py` tests the checks themselves. It plants each mistake in slow/mistakes.txt in
-a copy of the project, and sees that the test or proof named beside it fails. It takes about eight
+a copy of the project, and sees that the test or proof named beside it fails. It takes about twelve
 minutes, so the gate doesn't run it. Run it after changing a test or a claim.
 
 ## Where the brief was silent
@@ -146,11 +164,15 @@ minutes, so the gate doesn't run it. Run it after changing a test or a claim.
 - A tab that has missed another's save, as a frozen one may, catches up within five seconds. If
   Start, Done, Put back, Apply, Put it there or a drop comes first, that only brings the board up to
   date, and the page says so.
+- A double click on Apply makes one move, since the second suggestion hasn't been read.
 
 ## The code
 
 site/src/rules has the rules, with no vars or views. Read tooling, plan and suggest first.
 site/src/state.stet saves the shop, and site/src/views draws it.
+
+Each change plans every nearby move again, so a very long queue is slow. A press takes about a tenth
+of a second with 30 jobs on each of four machines, a second with 100 on one, and seven with 200.
 
 The page uses Stet's look, sortable, data_table, undo, uploads, icons, dialog, toasts, tabs, menus,
 tooltips, shortcuts and MultiSelect. It leaves out panes, since the columns are of equal width and
