@@ -130,6 +130,16 @@ test "Enter takes a whole name ahead of a partial match, and still finds part of
   expect crib(tab).size == 5
 }
 
+fn sizes_shop() -> Shop {
+  shop_with([(1, "1-1/2 end mill"), (2, `15/16" drill`), (3, "Drill #29"), (4, "Face mill")])
+}
+
+test "Enter doesn't take a cutter of another size" {
+  tab = save_job(sizes_shop(), [`5/16" drill`, "1/2 end mill", "Drill #2"])
+  expect card(tab) == ["+T5", "+T6", "+T7", "Setup 30m · 3 swaps"]
+  expect crib(tab)[4..] == [`T5 5/16" drill 1`, "T6 1/2 end mill 1", "T7 Drill #2 1"]
+}
+
 test "entering a tool again doesn't take the next one in the list" {
   texts: List<Text> =
     each(["T1", "T1"], ["T1", "drill"], ["drill", "Drill"], ["T01 Drill", "T1 · Drill"])
