@@ -21,11 +21,16 @@ pub table BadNumber | digits: Str {
   huge              | "18446744073709551617"
 }
 
-pub table Name | words: Str {
-  drill        | "Drill"
-  spot         | "Spot drill"
-  slot         | "T-slot cutter"
-  cutter       | "T2x Fräser"
+// `digits` is the number that a name of digits alone stands for.
+pub table Name | words: Str      | has_digit: Bool | digits: Int? {
+  drill        | "Drill"         | false           | none
+  spot         | "Spot drill"    | false           | none
+  slot         | "T-slot cutter" | false           | none
+  cutter       | "T2x Fräser"    | true            | none
+  small        | "5/16 drill"    | true            | none
+  large        | "15/16 drill"   | true            | none
+  one          | "1"             | true            | 1
+  twelve       | "012"           | true            | 12
 }
 
 pub type Spelling = plain | lower | padded | shouted
@@ -109,7 +114,8 @@ fn lowest_called(crib: Map<Int, Text>, name: Name) -> Int? {
 }
 
 // The same session, once Enter has turned each name that it finds in the crib into that tool's
-// number. Part of a name only counts if no tool in the crib or on the form has the whole of it.
+// number. If no tool in the crib or on the form has the whole name, digits alone are a number, and
+// text with no digit may be part of a name.
 pub fn Session.searched(self) -> Session {
   crib = @stock()
   var entries = List<Entry>()
@@ -121,7 +127,8 @@ pub fn Session.searched(self) -> Session {
         partial =
           crib.filter((_, it) => unicode.lower(it).contains(unicode.lower(name.words))).keys()
         unused = partial.first_where(it => not entries.any(earlier => earlier.gives_number(it)))
-        found = unused else partial.first()
+        numbered = crib.keys().first_where(it => it == name.digits)
+        found = if name.has_digit { numbered } else { unused else partial.first() }
       }
     }
 

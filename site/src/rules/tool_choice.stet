@@ -58,6 +58,14 @@ pub fn offers(text: Str, chosen: [ToolChoice], crib: [Tool]) -> List<List<ToolCh
     }
   }
 
+  // Text with a digit may be a size, and a cutter whose size is nearly the same would scrap the
+  // part.
+  claim if has_digit(text) {
+    not result.is_empty() and every choice in result[0] {
+      any entry in entries_in(text) { is_just(entry, choice, crib) }
+    }
+  }
+
   found = crib.filter(tool => text_search.contains(tool.label(), text))
   partial = found.map(tool => ToolChoice.from_crib(tool.id, none))
   unchosen = partial.filter(choice => not choice.is_among(chosen))
@@ -69,6 +77,17 @@ pub fn offers(text: Str, chosen: [ToolChoice], crib: [Tool]) -> List<List<ToolCh
   // If every match is on the job, Enter takes one again and doesn't name a new tool after a search.
   singly((if unchosen.is_empty() { partial } else { unchosen }) + [ToolChoice.typed(text)])
 }
+
+// Whether the choice is the entry as it was typed, or a tool whose number or whole name that is.
+spec fn is_just(entry: Str, choice: ToolChoice, crib: [Tool]) -> Bool {
+  choice == :typed(entry) or any tool in crib {
+    choice is :from_crib(id, _)
+      and tool.id == id
+      and (fits(tool, :typed(entry)) or entry.bytes.parse_size_clamped() == tool.number)
+  }
+}
+
+fn has_digit(text: Str) -> Bool { text.chars.any(c => unicode.is_digit(c)) }
 
 fn singly(choices: [ToolChoice]) -> List<List<ToolChoice>> { choices.map(choice => [choice]) }
 
