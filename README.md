@@ -14,14 +14,11 @@ It's written in Stet, whose pages are experimental, and has only been tried in C
    sheets. With T1 and T2 loaded, a job's sheet says to remove T1. Queue a job that needs T1 behind
    it, and Start records T2 as removed, so the next sheet calls T1 "already loaded" though you took
    it out. For now, print again after a change. The page could instead warn of a changed sheet.
-2. **Should Enter take a match that starts inside a number?** With only a `15/16" drill` in the
-   crib, typing `5/16" drill` and Enter puts the 15/16" on the job, since it's a partial match. It
-   could make a new tool instead, and leave the match in the list.
-3. **Should Put back ask whether the swaps were made?** It takes them as made, so the job's sheet
+2. **Should Put back ask whether the swaps were made?** It takes them as made, so the job's sheet
    then has nothing to load. After pressing Start by mistake, use Undo.
-4. **Should a waiting job that's past its date be marked Late?** Only jobs on a machine are marked
+3. **Should a waiting job that's past its date be marked Late?** Only jobs on a machine are marked
    and counted. A running job that overruns its due date isn't marked until the shop next opens.
-5. **Should Escape ask before it discards a half-filled form?** It acts as Cancel.
+4. **Should Escape ask before it discards a half-filled form?** It acts as Cancel.
 
 ## Using it
 
@@ -52,8 +49,12 @@ shows then.
   `T1, T2 T3`. Enter takes each number in turn. A list can't have names in it, since any other text
   is one tool: `T9 Torx T25` is a T9 called Torx T25, and `T1, T2 Drill` and `, T1` are names.
 - Other text takes the tool with exactly that name, ignoring case: the crib's lowest, or else one
-  that's already on the form. Failing that it takes a partial match, preferring one that isn't on
-  the job yet. With no match it makes a new tool, and so does choosing **New** from the list.
+  that's already on the form.
+- Failing that, **if the text has a digit in it, Enter never takes a partial match.** Digits alone
+  take the crib's tool with that number, if there is one. Otherwise Enter makes a new tool, so
+  `5/16" drill` is never your 15/16". The partial matches are listed below, and you can choose one.
+- Text with no digit takes a partial match, preferring one that isn't on the job yet. With no match
+  it makes a new tool, and so does choosing **New** from the list.
 - A new tool with no number gets the lowest that neither the crib nor the form has.
 - A tool that's entered twice is on the job once. So `T7`, `T07 Reamer` and `reamer` make one T7
   Reamer.
@@ -114,6 +115,8 @@ These are proved of saving a job from its form:
   refused. One that's given by its T number, alone or in a list, is there under that number. Reading
   numbers, names and lists from the text, and the field's passing on its text and what Enter took,
   are only tested.
+- For text with a digit, the list's first offer, which Enter takes, has a tool from the crib only if
+  the text gives its number or its whole name. That it does have that tool then is only tested.
 - The job is in the shop once, with the form's machine, run time, fixture time, due date and rush
   mark. Every job with another id stays. That a new job's id is unused rests on the check below. Its
   name and customer, and that a form which is filled in properly is accepted, are only tested.

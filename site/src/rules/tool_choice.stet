@@ -75,7 +75,18 @@ pub fn offers(text: Str, chosen: [ToolChoice], crib: [Tool]) -> List<List<ToolCh
   }
 
   // If every match is on the job, Enter takes one again and doesn't name a new tool after a search.
-  singly((if unchosen.is_empty() { partial } else { unchosen }) + [ToolChoice.typed(text)])
+  listed = (if unchosen.is_empty() { partial } else { unchosen }) + [ToolChoice.typed(text)]
+  if not has_digit(text) { return singly(listed) }
+  prove entries_in(text) == [text]
+  first = numbered(text, crib) else ToolChoice.typed(text)
+  [[first]] + singly(listed.filter(choice => not choice.is_among([first])))
+}
+
+// The crib's tool with this number, if the text is digits alone.
+fn numbered(text: Str, crib: [Tool]) -> ToolChoice? {
+  number = try text.bytes.parse_size_clamped()
+  tool = try crib.first_where(it => it.number == number)
+  :from_crib(tool.id, number)
 }
 
 // Whether the choice is the entry as it was typed, or a tool whose number or whole name that is.

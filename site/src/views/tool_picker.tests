@@ -140,6 +140,30 @@ test "Enter doesn't take a cutter of another size" {
   expect crib(tab)[4..] == [`T5 5/16" drill 1`, "T6 1/2 end mill 1", "T7 Drill #2 1"]
 }
 
+test "Enter still takes a whole name, part of one that has no digit typed, or a number" {
+  tab = save_job(sizes_shop(), ["drill #29", "face", "2"])
+  expect card(tab) == ["+T2", "+T3", "+T4", "Setup 30m · 3 swaps"]
+  expect crib(tab).size == 4
+}
+
+test "a near size is listed below the new tool, and can be chosen" {
+  tab = fill_in_job(sizes_shop(), [])
+  expect offered(tab, "15/16") == ["New: 15/16", `T2 · 15/16" drill`]
+  tab.click(role(:option, `T2 · 15/16" drill`))
+  expect offered(tab, "15/16") == ["New: 15/16", `T2 · 15/16" drill (already on the job)`]
+  tab.type("Tools", "")
+  tab.click("Save")
+  expect card(tab) == ["+T2", "Setup 10m · 1 swap"]
+}
+
+test "digits alone are a whole name, or else a number in the crib, or else a new name" {
+  tab = fill_in_job(shop_with([(1, "3"), (2, "Tap"), (3, "Drill #29")]), [])
+  expect offered(tab, "3") == ["T1 · 3", "T3 · Drill #29"]
+  expect offered(tab, "2") == ["T2 · Tap", "T3 · Drill #29", "New: 2"]
+  expect offered(tab, "002") == ["T2 · Tap", "New: 002"]
+  expect offered(tab, "29") == ["New: 29", "T3 · Drill #29"]
+}
+
 test "entering a tool again doesn't take the next one in the list" {
   texts: List<Text> =
     each(["T1", "T1"], ["T1", "drill"], ["drill", "Drill"], ["T01 Drill", "T1 · Drill"])
@@ -247,7 +271,7 @@ test "a search that's left in the field is refused, and spaces aren't" {
 }
 
 test "nothing is guessed from a single match, a new name or a list with a name in it" {
-  text = each("face", "Reamer", "rea", "T1, T2 End mill", ",")
+  text = each("face", "Reamer", "rea", "T1, T2 End mill", ",", "2", "5/16 drill")
   tab = save_leaving(stocked_shop(), ["T7 Big reamer"], " {text} ")
   expect tab.texts(css("form .alert"))
     == ["\"{text}\" is still in Tools. Choose a tool for it, or clear it."]
@@ -332,7 +356,8 @@ fn renumber_in_another_tab(from: Int, to: Int) {
 }
 
 test "a tool that was entered by its number isn't saved under one that another tab gave it" {
-  texts: List<Text> = each(["T4"], ["drill", "T04 Drill"], ["T4", "drill"], ["drill", "T1, T4"])
+  texts: List<Text> =
+    each(["T4"], ["4"], ["drill", "T04 Drill"], ["T4", "drill"], ["drill", "T1, T4"])
   tab = fill_in_job(stocked_shop(), texts)
   renumber_in_another_tab(4, 40)
   tab.click("Save")
