@@ -51,6 +51,19 @@ pub fn shop_with_many_savings() -> Shop {
   shop
 }
 
+// The mill's two pockets hold T1 and T2. Base is queued, and needs T3. Clamp is waiting, and needs
+// T1. Alone, Base swaps T1 for T3 in pocket 1. With Clamp behind it, it swaps T2 in pocket 2.
+pub fn two_pocket_shop() -> Shop {
+  var mill = Machine(1, "Mill", 10, [tool_id(1), tool_id(2)])
+  mill.insert(0, part(11, "Base", [3], 1, 2))
+  Shop {
+    ..shop_with([(1, "Face mill"), (2, "End mill"), (3, "Drill")]),
+    machines: [mill],
+    waiting: [part(12, "Clamp", [1], 1, 2)],
+    shift: seven_to_three,
+  }
+}
+
 // A shop with just these tools, and an idle mill whose ten pockets hold those in `loaded`.
 pub fn shop_with(crib: [(ToolNumber, Text)], loaded: [Int] = []) -> Shop {
   pockets = List.filled_by(10, at => loaded.get(at).map(number => tool_id(number)))
@@ -75,4 +88,11 @@ pub fn saved_in(tab: BrowserTab) -> Shop {
 // The text of whatever matches `selector` in one of the board's columns.
 pub fn in_lane(tab: BrowserTab, lane: Str, selector: Str = "h3") -> List<Text> {
   tab.texts(css(".lane[aria-label='{lane}'] {selector}"))
+}
+
+// Changes one field of a form, from the screen that has its button.
+pub fn set_field(tab: BrowserTab, of: Str, field: Str, value: Str) {
+  tab.click("Edit {of}")
+  tab.type(field, value)
+  tab.click("Save")
 }
