@@ -10,15 +10,11 @@ It's written in Stet, whose pages are experimental, and has only been tried in C
 
 ## Questions for the owner
 
-1. **Should a printed sheet be fixed once it's printed?** Any change to a queue can change its
-   sheets. With T1 and T2 loaded, a job's sheet says to remove T1. Queue a job that needs T1 behind
-   it, and Start records T2 as removed, so the next sheet calls T1 "already loaded" though you took
-   it out. For now, print again after a change. The page could instead warn of a changed sheet.
-2. **Should Put back ask whether the swaps were made?** It takes them as made, so the job's sheet
+1. **Should Put back ask whether the swaps were made?** It takes them as made, so the job's sheet
    then has nothing to load. After pressing Start by mistake, use Undo.
-3. **Should a waiting job that's past its date be marked Late?** Only jobs on a machine are marked
+2. **Should a waiting job that's past its date be marked Late?** Only jobs on a machine are marked
    and counted. A running job that overruns its due date isn't marked until the shop next opens.
-4. **Should Escape ask before it discards a half-filled form?** It acts as Cancel.
+3. **Should Escape ask before it discards a half-filled form?** It acts as Cancel.
 
 ## Using it
 
@@ -34,6 +30,23 @@ The first visit shows an example shop. **Start my own shop** clears it.
 - **Tool crib** lists the tools. You can also type a new one into a job, as below.
 - The gear has the shop's hours, its hourly rate and backups. Ctrl+Z undoes, J adds a job and R a
   rush job.
+
+### Printed sheets
+
+The page remembers each sheet that's shown when you press **Print**, as last printed. **Only the
+page's own Print button counts,** and it counts even if you then cancel the printing. The browser's
+Print, or Ctrl+P, isn't remembered.
+
+- A queued job's printed sheet is stale while its current sheet names another machine, or differs in
+  which T number is removed, loaded or already loaded in which pocket. Times, names and where a
+  removed tool is kept don't count. A sheet that was never printed isn't stale.
+- A stale job's card and sheet say "Sheet changed. Print it again.", though never on paper. That
+  goes when you print the sheet again, or the plan matches the paper again. A running or waiting job
+  has no warning.
+- Printing isn't a step of Undo, and neither Undo nor Redo changes what was printed.
+- What was printed belongs to the shop. A backup has what had been printed when it was made, and an
+  old backup, an empty shop or the example has nothing. Undoing a Replace brings back the earlier
+  shop with what was printed for it.
 
 ### Typing a job's tools
 
@@ -165,8 +178,8 @@ minutes, so the gate doesn't run it. Run it after changing a test or a claim.
 - A form won't save or delete what another tab has changed since it was opened, and says so. A job's
   rank and a machine's jobs aren't on their forms, so those may change meanwhile.
 - A tab that has missed another's save, as a frozen one may, catches up within five seconds. If
-  Start, Done, Put back, Apply, Put it there or a drop comes first, that only brings the board up to
-  date, and the page says so.
+  Start, Done, Put back, Apply, Put it there, Print or a drop comes first, that only brings the board
+  up to date, and the page says so.
 - A double click on Apply makes one move, since the second suggestion hasn't been read.
 
 ## The code

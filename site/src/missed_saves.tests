@@ -147,3 +147,11 @@ test "looking for missed saves costs neither Undo nor a change that there was no
   tab.click("Undo")
   expect in_lane(tab, "Mill") == ["Arm", "Base", "Clamp"]
 }
+
+test "Print doesn't remember sheets that weren't shown" {
+  tab = open_shop()
+  tab.click("Setup sheets")
+  theirs = miss(tab, shop => shop.remove_job(11))
+  tab.click("Print")
+  expect saved_in(tab) == theirs and tab.is_visible(warning)
+}

@@ -1,6 +1,6 @@
 // A sheet that's been printed stays as it is, while the plan that it came from may change.
-import test_tabs { BrowserTab, css, open_tab }
-import ./trial { open_shop, set_field, two_pocket_shop }
+import test_tabs { BrowserTab, css, open_tab, wait }
+import ./trial { in_lane, open_shop, saved_in, set_field, two_pocket_shop }
 
 with test_tabs
 
@@ -30,4 +30,179 @@ test "a job is warned of while its sheet isn't the one that was printed" {
   expect warned(tab) == ["Base"] and warned(open_tab("/")) == ["Base"]
   set_field(tab, "Clamp", "Machine", "None yet")
   expect warned(tab).is_empty()
+}
+
+// Both jobs are on the mill, and both sheets are printed.
+fn open_printed() -> BrowserTab {
+  tab = open_shop(two_pocket_shop())
+  set_field(tab, "Clamp", "Machine", "Mill")
+  print(tab)
+  tab
+}
+
+test "neither Undo nor Redo changes what was printed, and the warning is never on paper" {
+  tab = open_printed()
+  tab.click("Undo")
+  expect in_lane(tab, "Waiting") == ["Clamp"] and warned(tab) == ["Base"]
+  tab.click("Redo")
+  expect warned(tab).is_empty()
+
+  tab.click("Undo")
+  tab.set_printing(true)
+  expect not tab.is_visible(warning)
+  tab.set_printing(false)
+  tab.click("Setup sheets")
+  expect tab.is_visible(warning)
+  tab.set_printing(true)
+  expect not tab.is_visible(warning)
+  tab.set_printing(false)
+  print(tab)
+  expect warned(tab).is_empty() and not tab.is_disabled("Redo")
+  tab.click("Start Base")
+  expect tab.is_visible("Running Base")
+}
+
+test "times and names don't make a sheet stale, but a T number does" {
+  tab = open_printed()
+  set_field(tab, "Base", "Run hours", "3")
+  set_field(tab, "Mill", "Name", "Haas")
+  tab.click("Tool crib")
+  set_field(tab, "T3", "Name", "Jobber drill")
+  wait(1h)
+  expect warned(tab).is_empty()
+  for step in ["Start Base", "Done with Base"] { tab.click(step) }
+  expect warned(tab).is_empty()
+
+  // Clamp doesn't use T3, which is only left in the machine.
+  tab.click("Tool crib")
+  set_field(tab, "T3", "Number", "8")
+  expect warned(tab).is_empty()
+  tab.click("Tool crib")
+  set_field(tab, "T1", "Number", "9")
+  expect warned(tab) == ["Clamp"]
+}
+
+test "a sheet is stale if it removes or loads another T number" {
+  tab = open_printed()
+  tab.click("Tool crib")
+  set_field(tab, each("T2", "T3"), "Number", "9")
+  expect warned(tab) == ["Base"]
+}
+
+test "where a removed tool is kept doesn't make a sheet stale" {
+  tab = open_shop()
+  print(tab)
+  set_field(tab, "Clamp", "Machine", "None yet")
+  tab.click("Setup sheets")
+  expect tab.has_text(css("[aria-label=Base]"), "return to the crib") and warned(tab).is_empty()
+}
+
+test "only the sheets that are shown are remembered" {
+  tab = open_printed()
+  set_field(tab, "Mill", "Pocket 1", "Empty")
+  expect warned(tab) == ["Base", "Clamp"]
+  tab.click("Setup sheets")
+  tab.type("Sheets to show", "Clamp")
+  for step in ["Print", "Board"] { tab.click(step) }
+  expect warned(tab) == ["Base"]
+}
+
+test "printing in another tab is heard, and leaves this one its Undo" {
+  tab = open_shop(two_pocket_shop())
+  set_field(tab, "Clamp", "Machine", "Mill")
+  print(open_tab("/"))
+  tab.click("Undo")
+  expect in_lane(tab, "Waiting") == ["Clamp"] and warned(tab) == ["Base"]
+}
+
+test "a job that's done is forgotten at the next printing, and Undo still brings back its paper" {
+  tab = open_printed()
+  for step in ["Start Base", "Done with Base"] { tab.click(step) }
+  print(tab)
+  expect saved_in(tab).printed.keys() == [12]
+  for _ in 0..3 { tab.click("Undo") }
+  expect warned(tab) == ["Base"]
+}
+
+fn add_job(tab: BrowserTab, name: Str, tool: Str) {
+  tab.click("Add job")
+  for (field, value) in [
+    ("Part", name),
+    ("Run hours", "1"),
+    ("Due", "2027-03-02"),
+    ("Machine", "Mill"),
+    ("Tools", tool),
+  ] {
+    tab.type(field, value)
+  }
+
+  tab.press("tab")
+  tab.click("Save")
+}
+
+test "a new job doesn't get the paper of one that was undone" {
+  tab = open_shop(two_pocket_shop())
+  add_job(tab, "Hub", "T2")
+  print(tab)
+  tab.click("Undo")
+  add_job(tab, "Shaft", "T3")
+  expect in_lane(tab, "Mill") == ["Base", "Shaft"] and warned(tab).is_empty()
+}
+
+fn move_base_to_new(tab: BrowserTab, machine: Str) {
+  tab.click("Add machine")
+  tab.type("Name", machine)
+  tab.click("Save")
+  set_field(tab, "Base", "Machine", machine)
+}
+
+test "a new machine isn't taken for one that was undone, though its sheet is the same otherwise" {
+  tab = open_shop(two_pocket_shop())
+  move_base_to_new(tab, "Haas")
+  for step in ["Setup sheets", "Haas", "Print", "Board", "Undo", "Undo"] { tab.click(step) }
+  move_base_to_new(tab, "Okuma")
+  expect tab.texts(css(".job:has(.stale) h3")) == ["Base"]
+}
+
+fn restore(tab: BrowserTab, backup: Str) {
+  tab.add_file("backup.json", "application/json", backup.bytes)
+  for step in ["Shop", "Backups…"] { tab.click(step) }
+  tab.type("Restore…", "backup.json")
+  tab.click("Replace")
+}
+
+// The two-pocket shop with both jobs queued, as it was saved before printing was remembered.
+const old_save =
+  `{"tools":[{"id":51,"number":1,"name":"Face mill"},{"id":52,"number":2,"name":"End mill"},`
+    + `{"id":53,"number":3,"name":"Drill"}],"machines":[{"id":1,"name":"Mill","swap_minutes":10,`
+    + `"pockets":[51,52],"queue":[{"id":11,"name":"Base","run_minutes":60,"due":"2027-03-02",`
+    + `"tools":[53]},{"id":12,"name":"Clamp","run_minutes":60,"due":"2027-03-02","tools":[51]}]}],`
+    + `"waiting":[],"next_id":100,"is_example":false}`
+
+test "an old save opens with nothing printed" {
+  tab = open_tab("/")
+  tab.store(:unsent, "shop", old_save)
+  tab.reload()
+  expect in_lane(tab, "Mill") == ["Base", "Clamp"] and warned(tab).is_empty()
+}
+
+test "an old backup has nothing printed, and Undo brings back the paper of the shop that it replaced" {
+  tab = open_shop(two_pocket_shop())
+  print(tab)
+  set_field(tab, "Clamp", "Machine", "Mill")
+  restore(tab, old_save)
+  expect in_lane(tab, "Mill") == ["Base", "Clamp"] and warned(tab).is_empty()
+  tab.click("Undo")
+  expect warned(tab) == ["Base"]
+  tab.click("Redo")
+  expect warned(tab).is_empty()
+}
+
+test "a backup carries what was printed to another browser" {
+  tab = open_printed()
+  for step in ["Shop", "Backups…", "Download"] { tab.click(step) }
+  other = open_tab("/", browser: "office")
+  restore(other, tab.downloads()[0].text())
+  set_field(other, "Clamp", "Machine", "None yet")
+  expect warned(other) == ["Base"]
 }

@@ -4,7 +4,8 @@ import extra/undo
 import widgets/toasts
 import ./clock
 import ./rules/example { example_shop }
-import ./rules/plan { Plan }
+import ./rules/machine { MachineId }
+import ./rules/plan { Plan, Turn }
 import ./rules/shop { Shop }
 
 var example = example_shop(clock.read())
@@ -14,16 +15,26 @@ live store = storage.slot(
   @example,
   from_text: Shop.read,
   area: :unsent,
-  on.outside_change: @history.clear(),
+  on.outside_change: if not is_as_left() { @history.clear() },
 )
 
 var history = undo.History<Shop>.new(max_steps: 200)
+var last_saved: Shop? = none
 
 pub live shop = @store.value
 pub live is_unreadable = @store.is_unreadable
 pub live now = @shop.shift.work_minute(clock.now)
 pub live plans = @shop.plans(@now)
 pub live turns = @plans.flat_map(plan => plan.turns())
+
+pub live stale_jobs = Set.of(
+  @plans.flat_map(
+    plan => plan.queued
+      .filter(turn => @shop.is_stale(plan.machine.id, turn))
+      .map(turn => turn.job.id)
+  )
+)
+
 pub live can_undo = @history.can_undo()
 pub live can_redo = @history.can_redo()
 
@@ -37,19 +48,42 @@ pub fn change<R: Owned, E>(make_change: fn(edit Shop) -> R fails E) -> R {
   // A shop that contradicts itself wouldn't load again, and all the work in it would be lost.
   if not changed.is_consistent() { panic("this change would damage the shop") }
   @history.record(@shop)
-  @store.set(changed)
+  save(changed)
   answer
+}
+
+fn save(changed: Shop) {
+  @last_saved = changed
+  @store.set(changed)
+}
+
+// Whether other tabs have done no more than print, which Undo can't erase.
+fn is_as_left() -> Bool {
+  @last_saved is some(left) and @store.value == Shop { ..left, printed: @store.value.printed }
+}
+
+// Printing isn't a step of Undo.
+pub fn note_printed(on: MachineId, sheets: [Turn]) {
+  var changed = copy @shop
+  changed.note_printed(on, sheets)
+  save(changed)
 }
 
 // For a press whose meaning comes from what's on the screen, such as which job is next.
 pub fn change_as_shown<E>(make_change: fn(edit Shop) fails E) {
+  if is_as_shown() { change(make_change) }
+}
+
+// If this tab has missed a save, it catches up and says so, and the press should be ignored.
+pub fn is_as_shown() -> Bool {
   shown = copy @shop
   catch_up()
-  if @shop == shown { return change(make_change) }
+  if @shop == shown { return true }
   toasts.show(
     "Another tab had changed the shop, so nothing was done. This is how it stands now.",
     kind: :warning,
   )
+  false
 }
 
 // A tab that was frozen hasn't heard what other tabs saved meanwhile.
@@ -65,11 +99,17 @@ task keep_up {
 pub fn undo_change() {
   catch_up()
   var restored = copy @shop
-  if @history.undo(edit restored) { @store.set(restored) }
+  if @history.undo(edit restored) { revert_to(restored) }
 }
 
 pub fn redo_change() {
   catch_up()
   var restored = copy @shop
-  if @history.redo(edit restored) { @store.set(restored) }
+  if @history.redo(edit restored) { revert_to(restored) }
+}
+
+fn revert_to(restored: Shop) {
+  var changed = copy @shop
+  changed.revert_to(restored)
+  save(changed)
 }

@@ -2,7 +2,8 @@
 import json { Json }
 import ./job { Job, JobId, Minutes }
 import ./machine { Machine, MachineId, all_but, inserted }
-import ./plan { Plan }
+import ./plan { Plan, Turn }
+import ./printout { Printout }
 import ./shift { Shift, WallTime, WorkMinute }
 import ./tool { Tool, ToolNumber }
 import ./tooling { Pocket, ToolId }
@@ -27,6 +28,10 @@ pub data Shop {
   // Tools, machines and jobs all take their ids from this.
   next_id: Int = 1,
   is_example: Bool = false,
+  // Each job's setup sheet, as it was last printed.
+  printed: Map<JobId, Printout> = Map(),
+  // This goes up when the shop is replaced, since the new one has the same ids for other jobs.
+  edition: Int = 0,
 }
 
 pub Shop is Json
@@ -167,6 +172,42 @@ pub fn Shop.remove_job(edit self, id: JobId) {
   @waiting.retain(job => job.id != id)
   for edit machine in @machines { machine.remove(id) }
   proof gone_from_each(id, old @machines, @machines)
+}
+
+// Remembers these jobs' sheets, and forgets those of jobs that have gone.
+pub fn Shop.note_printed(edit self, on: MachineId, turns: [Turn]) {
+  claim self == Shop { ..old self, printed: @printed }
+
+  ids = Set.of(@jobs().map(job => job.id))
+  @printed.retain((id, _) => ids.has(id))
+  for turn in turns { @printed[turn.job.id] = Printout(on, turn, @tools) }
+}
+
+// Whether a queued job's sheet has been printed, and would now be printed differently.
+pub fn Shop.is_stale(self, on: MachineId, turn: Turn) -> Bool {
+  @printed.get(turn.job.id) is some(paper) and paper != Printout(on, turn, @tools)
+}
+
+pub fn Shop.replace_with(edit self, other: Shop) { self = Shop { ..other, edition: @edition + 1 } }
+
+// Undo and Redo can't take back a sheet of paper, or the ids of the job and machine that it's for.
+pub fn Shop.revert_to(edit self, other: Shop) {
+  claim self == Shop { ..other, printed: @printed, next_id: @next_id }
+  claim if other.edition == old @edition {
+    @next_id >= max(other.next_id, old @next_id) and every id: JobId {
+      @printed.get(id) == ((old @printed).get(id) else other.printed.get(id))
+    }
+  } else {
+    self == other
+  }
+
+  var reverted = other
+  if other.edition == @edition {
+    for id, paper in @printed { reverted.printed[id] = paper }
+    reverted.next_id = max(other.next_id, @next_id)
+  }
+
+  self = reverted
 }
 
 pub fn Shop.start_next(edit self, on: MachineId, now: WallTime) {

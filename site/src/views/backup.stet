@@ -52,6 +52,6 @@ pub action replace_shop(replacement: Shop, question: Text) {
 
   detail = "Its jobs, machines and tools will go. Undo brings them back until you leave the page or make a change in another tab."
   if await dialog.confirm(question, detail: detail, accept: "Replace", is_destructive: true) {
-    state.change(shop => shop = copy replacement)
+    state.change(shop => shop.replace_with(replacement))
   }
 }

@@ -10,6 +10,7 @@ import ../rules/quote { quote_at }
 import ../state
 import ../words
 import ./controls { IconButton }
+import ./stale_warning { StaleWarning }
 
 // A job that has no machine yet has no `rank` and no `turn`.
 pub view JobCard(job: Job, rank: Int? = none, turn: Turn? = none) {
@@ -32,6 +33,7 @@ pub view JobCard(job: Job, rank: Int? = none, turn: Turn? = none) {
       <span class="due">"Due {dates.day(job.due)}"</span>
     </p>
     <ToolChips job={job} turn={turn}/>
+    <StaleWarning job={job.id}/>
     if turn is some(planned) {
       <Timing turn={planned}/>
     } else {

@@ -7,12 +7,20 @@ import ../rules/tooling { Swap }
 import ../state
 import ../words
 import ./carousel { Carousel }
+import ./stale_warning { StaleWarning }
 import ./tool_name { ToolName }
 
 pub view Sheets(plan: Plan) {
   var wanted: JobId? = none
   live turns = plan.turns()
   live only = @turns.first_where(turn => turn.job.id == @wanted)?.job.id
+  live shown = @turns.filter(turn => @only is none or @only == turn.job.id)
+
+  fn print() {
+    if not state.is_as_shown() { return }
+    state.note_printed(plan.machine.id, @shown)
+    Window.print()
+  }
 
   <header class="toolbar">
     <p class="muted">
@@ -22,10 +30,10 @@ pub view Sheets(plan: Plan) {
       <option value="">"All jobs"</option>
       for turn in @turns key turn.job.id { <option value={turn.job.id}>{turn.job.name}</option> }
     </select>
-    <button class="primary" on.click={Window.print()}><Icon name={icons.printer}/>"Print"</button>
+    <button class="primary" on.click={print()}><Icon name={icons.printer}/>"Print"</button>
   </header>
   for at, turn in @turns key turn.job.id {
-    if @only is none or @only == turn.job.id {
+    if @shown.any(it => it.job.id == turn.job.id) {
       <Sheet machine={plan.machine.name} turns={@turns} at={at}/>
     }
   }
@@ -40,6 +48,7 @@ view Sheet(machine: Str, turns: [Turn], at: Size) {
       <hgroup><h2>{turn.job.name}</h2><p>"{machine}, {place}"</p></hgroup>
       <Times turn={turn}/>
     </header>
+    <StaleWarning job={turn.job.id}/>
     <div class="steps">
       if turn.swaps.is_empty() { <p class="no-swaps">"Nothing to load or remove."</p> }
       <ol>
