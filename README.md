@@ -43,6 +43,9 @@ Print, or Ctrl+P, isn't remembered.
 - A stale job's card and sheet say "Sheet changed. Print it again.", though never on paper. That
   goes when you print the sheet again, or the plan matches the paper again. A running or waiting job
   has no warning.
+- Start on a stale job first asks, and lists every pocket as it must be for that job. **Start anyway**
+  records just that list. If another tab has meanwhile changed the job or the list, it does nothing,
+  and says so.
 - Printing isn't a step of Undo, and neither Undo nor Redo changes what was printed.
 - What was printed belongs to the shop. A backup has what had been printed when it was made, and an
   old backup, an empty shop or the example has nothing. Undoing a Replace brings back the earlier
@@ -122,6 +125,15 @@ These are proved of changing the shop:
 - Starting a job, saving or deleting a machine, and saving or deleting a tool never lose or double a
   job. A tool that a job needs can't be deleted.
 
+These are proved of printed sheets. Which sheets are remembered, what counts as a difference, and
+the warning and the question that the page draws, are only tested:
+
+- An idle machine's next job starts unasked exactly when its sheet isn't stale.
+- After the question, it starts exactly when the job and the pockets are still those that were
+  listed, and those are what's recorded. Otherwise no machine changes.
+- Going back or forward to another step of the same shop keeps each job's last printed sheet. That
+  Undo and Redo do it that way is only tested.
+
 These are proved of saving a job from its form:
 
 - Every tool that the Tools field shows, entered or only typed, is on the job, or the job is
@@ -152,6 +164,8 @@ The proofs stop at the views. These are only tested:
 - Which tool a name means, what a new tool is called and numbered, that a job gets each tool once
   and no others, that text left in Tools gives what Enter would, and when its tools are refused.
   That's compared with site/src/tool_model.tests.
+- That a queued job is warned of exactly when its printed sheet is stale. site/src/paper_model.tests
+  works two tabs at random, and keeps the paper by reading it off the screen.
 - That a tie between tools to take out goes to the lowest pocket.
 - That each button and drop passes the right job, machine and time to the rules.
 - Reading the clock, the guess at a job's machine, and that the board shows the best four savings.
@@ -193,4 +207,4 @@ of a second with 30 jobs on each of four machines, a second with 100 on one, and
 The page uses Stet's look, sortable, data_table, undo, uploads, icons, dialog, toasts, tabs, menus,
 tooltips, shortcuts and MultiSelect. It leaves out panes, since the columns are of equal width and
 scroll sideways. A setup sheet is a plain list and not a data_table, since it's steps to tick off on
-paper.
+paper. So is the list of pockets in Start's question, which mustn't be sorted or searched.

@@ -18,6 +18,7 @@ import ./views/per_machine { PerMachine }
 import ./views/pricing { Pricing }
 import ./views/sheets { Sheets }
 import ./views/shop_menu { ShopNotice }
+import ./views/start_question { StartQuestion }
 import ./views/tool_chart { ToolChart }
 
 table Screen | title: Str {
@@ -80,6 +81,7 @@ view OpenDialog() {
     :tool(tool) => <ToolForm initial={tool}/>
     :hours => <HoursForm/>
     :backup => <Backup/>
+    :start(listing) => <StartQuestion listing={listing}/>
     :price(id) => if state.shop.job(id) is some(job) { <Pricing job={job}/> }
   }
 }

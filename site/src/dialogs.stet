@@ -2,10 +2,18 @@
 import ./draft { JobDraft }
 import ./rules/job { JobId }
 import ./rules/machine { Machine }
+import ./rules/shop { Listing }
 import ./rules/tool { Tool }
 import ./state
 
-pub type Open = job(JobDraft) | price(JobId) | machine(Machine?) | tool(Tool?) | hours | backup
+pub type Open =
+  | job(JobDraft)
+  | price(JobId)
+  | machine(Machine?)
+  | tool(Tool?)
+  | hours
+  | backup
+  | start(Listing)
 
 pub var open: Open? = none
 

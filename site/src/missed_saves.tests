@@ -148,6 +148,15 @@ test "looking for missed saves costs neither Undo nor a change that there was no
   expect in_lane(tab, "Mill") == ["Arm", "Base", "Clamp"]
 }
 
+test "Start doesn't skip the question about a printing that it missed" {
+  tab = open_shop()
+  theirs = miss(tab, shop => shop.note_printed(2, shop.plans(0)[0].queued))
+  tab.click("Start Arm")
+  expect saved_in(tab) == theirs and tab.is_visible(warning)
+  tab.click("Start Arm")
+  expect saved_in(tab) == theirs and tab.is_visible("Start anyway")
+}
+
 test "Print doesn't remember sheets that weren't shown" {
   tab = open_shop()
   tab.click("Setup sheets")

@@ -22,14 +22,117 @@ fn warned(tab: BrowserTab) -> List<Text> {
 }
 
 test "a job is warned of while its sheet isn't the one that was printed" {
-  tab = open_shop(two_pocket_shop())
-  print(tab)
-  set_field(tab, "Clamp", "Machine", "Mill")
+  tab = open_stale()
   expect warned(tab) == ["Base"]
   tab.reload()
   expect warned(tab) == ["Base"] and warned(open_tab("/")) == ["Base"]
   set_field(tab, "Clamp", "Machine", "None yet")
   expect warned(tab).is_empty()
+}
+
+// Base's printed sheet swaps T1 out, and its current one T2.
+fn open_stale() -> BrowserTab {
+  tab = open_shop(two_pocket_shop())
+  print(tab)
+  set_field(tab, "Clamp", "Machine", "Mill")
+  tab
+}
+
+test "Start asks first, Cancel changes nothing, and Start anyway records what was listed" {
+  tab = open_stale()
+  before = saved_in(tab)
+  tab.click("Start Base")
+  expect tab.is_visible(
+    "Base's sheet has changed since it was printed. Start with the pockets like this?"
+  )
+  expect tab.texts(css("dialog li")) == ["Pocket 1 T1 Face mill", "Pocket 2 T3 Drill"]
+  if each(true, false) { tab.click("Cancel") } else { tab.press("escape") }
+  expect saved_in(tab) == before and not tab.is_visible("Start anyway")
+
+  for step in ["Start Base", "Start anyway"] { tab.click(step) }
+  expect tab.is_visible("Running Base") and warned(tab).is_empty()
+  expect saved_in(tab).machines[0].pockets == [51, 53]
+}
+
+test "Start asks nothing about a sheet that was never printed" {
+  tab = open_shop(two_pocket_shop())
+  set_field(tab, "Clamp", "Machine", "Mill")
+  tab.click("Start Base")
+  expect tab.is_visible("Running Base")
+}
+
+test "the question lists pockets that are idle or empty too" {
+  tab = open_stale()
+  set_field(tab, "Mill", "Pockets", "4")
+  tab.click("Start Base")
+  expect tab.texts(css("dialog li"))
+    == ["Pocket 1 T1 Face mill", "Pocket 2 T2 End mill", "Pocket 3 T3 Drill", "Pocket 4 Empty"]
+}
+
+test "Start anyway does nothing if another tab has changed what it would record" {
+  tab = open_stale()
+  tab.click("Start Base")
+  other = open_tab("/")
+  match each("pockets", "job", "number", "started") {
+    "pockets" => set_field(other, "Clamp", "Machine", "None yet")
+    "job" => set_field(other, "Base", "Machine", "None yet")
+    "number" => {
+      other.click("Tool crib")
+      set_field(other, "T3", "Number", "9")
+    }
+    else => for step in ["Start Base", "Start anyway", "Done with Base"] { other.click(step) }
+  }
+
+  theirs = saved_in(other)
+  tab.click("Start anyway")
+  expect saved_in(tab) == theirs and not tab.is_visible("Start anyway")
+  expect tab.is_visible(
+    "Another tab had changed the shop, so nothing was done. This is how it stands now."
+  )
+}
+
+test "Start anyway still starts the job after a change that leaves the list as it was" {
+  tab = open_stale()
+  tab.click("Start Base")
+  set_field(open_tab("/"), "Clamp", "Run hours", "2")
+  tab.click("Start anyway")
+  expect tab.is_visible("Running Base")
+}
+
+test "neither a second Enter nor the second click of a double click answers the question" {
+  tab = open_stale()
+  tab.resize(390, 600)
+  start = tab.bounding_box("Start Base")
+  tab.press_in("Start Base", "enter")
+  tab.press("enter")
+  anyway = tab.bounding_box("Start anyway")
+  tab.click("Cancel")
+
+  // On this phone, one button opens over the other.
+  (x, y) = (max(start.x, anyway.x) + 4.0, max(start.y, anyway.y) + 4.0)
+  expect x < anyway.x + anyway.width and y < anyway.y + anyway.height
+  tab.point_at("Start Base", x - start.x, y - start.y)
+  tab.double_click("Start Base")
+  expect tab.is_visible("Start anyway") and not saved_in(tab).is_running(11)
+}
+
+test "the largest machine's question opens at its top, and has every pocket" {
+  var shop = two_pocket_shop()
+  shop.save_machine(1, "Mill", 10, List.filled_by(400, at => if at == 399 {
+    some(51)
+  } else {
+    none
+  }))
+
+  tab = open_shop(shop)
+  print(tab)
+  tab.click("Tool crib")
+  set_field(tab, "T3", "Number", "9")
+  for step in ["Board", "Start Base"] { tab.click(step) }
+  expect tab.bounding_box(css("dialog h2")).y >= 0.0
+  expect tab.texts(css("dialog li"))[398..] == ["Pocket 399 Empty", "Pocket 400 T1 Face mill"]
+  tab.click("Start anyway")
+  expect tab.is_visible("Running Base")
 }
 
 // Both jobs are on the mill, and both sheets are printed.
@@ -187,9 +290,7 @@ test "an old save opens with nothing printed" {
 }
 
 test "an old backup has nothing printed, and Undo brings back the paper of the shop that it replaced" {
-  tab = open_shop(two_pocket_shop())
-  print(tab)
-  set_field(tab, "Clamp", "Machine", "Mill")
+  tab = open_stale()
   restore(tab, old_save)
   expect in_lane(tab, "Mill") == ["Base", "Clamp"] and warned(tab).is_empty()
   tab.click("Undo")

@@ -78,12 +78,15 @@ pub fn change_as_shown<E>(make_change: fn(edit Shop) fails E) {
 pub fn is_as_shown() -> Bool {
   shown = copy @shop
   catch_up()
-  if @shop == shown { return true }
+  if @shop != shown { say_overtaken() }
+  @shop == shown
+}
+
+pub fn say_overtaken() {
   toasts.show(
     "Another tab had changed the shop, so nothing was done. This is how it stands now.",
     kind: :warning,
   )
-  false
 }
 
 // A tab that was frozen hasn't heard what other tabs saved meanwhile.

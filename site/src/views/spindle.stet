@@ -2,6 +2,8 @@
 import icons { Icon }
 import ../clock
 import ../dates
+import ../dialogs
+import ../rules/machine { MachineId }
 import ../rules/plan { Plan, Turn }
 import ../state
 
@@ -9,13 +11,16 @@ pub view Spindle(plan: Plan) {
   if plan.running is some(turn) {
     <RunningJob plan={plan} turn={turn}/>
   } else if plan.queued.first() is some(next) {
-    <button
-      class="start"
-      on.click={state.change_as_shown(shop => shop.start_next(plan.machine.id, clock.read()))}
-    >
+    <button class="start" on.click={start(plan.machine.id, next)}>
       <Icon name={icons.play}/><span>"Start {next.job.name}"</span>
     </button>
   }
+}
+
+fn start(on: MachineId, next: Turn) {
+  state.change_as_shown(shop => {
+    if not shop.start_next(on, clock.read()) { dialogs.show(:start(shop.listing(on, next))) }
+  })
 }
 
 view RunningJob(plan: Plan, turn: Turn) {

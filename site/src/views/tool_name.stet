@@ -1,8 +1,11 @@
+import ../rules/tool { Tool }
 import ../rules/tooling { ToolId }
 import ../state
 
 pub view ToolName(id: ToolId) {
-  tool = state.shop.tool(id) else return
+  if state.shop.tool(id) is some(tool) { <ToolLabel tool={tool}/> }
+}
 
+pub view ToolLabel(tool: Tool) {
   <span class="tool-name"><b>{tool.code()}</b>" {tool.name}"</span>
 }
