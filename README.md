@@ -10,11 +10,9 @@ It's written in Stet, whose pages are experimental, and has only been tried in C
 
 ## Questions for the owner
 
-1. **Should Put back ask whether the swaps were made?** It takes them as made, so the job's sheet
-   then has nothing to load. After pressing Start by mistake, use Undo.
-2. **Should a waiting job that's past its date be marked Late?** Only jobs on a machine are marked
+1. **Should a waiting job that's past its date be marked Late?** Only jobs on a machine are marked
    and counted. A running job that overruns its due date isn't marked until the shop next opens.
-3. **Should Escape ask before it discards a half-filled form?** It acts as Cancel.
+2. **Should Escape ask before it discards a half-filled form?** It acts as Cancel.
 
 ## Using it
 
@@ -188,6 +186,8 @@ minutes, so the gate doesn't run it. Run it after changing a test or a claim.
 - The best place for a job gets it out on time, or as nearly as it can. After that it makes the
   fewest others late, and then takes the fewest swaps. If that's a tie, it's the latest place.
 - Each machine has its own copy of a tool, and any job may go on any machine with enough pockets.
+- **Put back** counts the job's swaps as made, and says so if it had any. After pressing Start by
+  mistake, use Undo.
 - **Done** takes a job off the board, and no record of it is kept.
 - A form won't save or delete what another tab has changed since it was opened, and says so. A job's
   rank and a machine's jobs aren't on their forms, so those may change meanwhile.

@@ -3,7 +3,7 @@ import json
 import test_tabs { BrowserTab, css, wait }
 import ./price_model { wall_time }
 import ./rules/shop { Shop }
-import ./trial { in_lane, open_shop, saved_in, small_shop }
+import ./trial { in_lane, open_shop, saved_in, small_shop, two_pocket_shop }
 
 with test_tabs
 
@@ -48,6 +48,14 @@ test "Put back doesn't bring back a job that's done" {
   theirs = miss(tab, shop => shop.remove_job(11))
   tab.click("Put back Arm")
   expect saved_in(tab) == theirs and tab.is_visible(warning)
+}
+
+test "a Put back that's ignored doesn't speak of its swaps" {
+  tab = open_shop(two_pocket_shop())
+  tab.click("Start Base")
+  _ = miss(tab, shop => shop.remove_job(12))
+  tab.click("Put back Base")
+  expect tab.is_visible(warning) and not tab.has_text(css("body"), "still count as loaded")
 }
 
 test "Put it there doesn't bring back a job that's been deleted" {

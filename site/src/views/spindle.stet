@@ -1,9 +1,10 @@
 // The top of a machine's column, where jobs are started and finished.
 import icons { Icon }
+import widgets/toasts
 import ../clock
 import ../dates
 import ../dialogs
-import ../rules/machine { MachineId }
+import ../rules/machine { Machine, MachineId }
 import ../rules/plan { Plan, Turn }
 import ../state
 
@@ -20,6 +21,18 @@ pub view Spindle(plan: Plan) {
 fn start(on: MachineId, next: Turn) {
   state.change_as_shown(shop => {
     if not shop.start_next(on, clock.read()) { dialogs.show(:start(shop.listing(on, next))) }
+  })
+}
+
+fn put_back(machine: Machine, turn: Turn) {
+  state.change_as_shown(shop => {
+    shop.place_job(turn.job, machine.id, 0)
+    if turn.swaps.is_empty() { return }
+    toasts.show(
+      "{turn.job.name}'s tools still count as loaded. If you didn't swap them, correct {machine.name}'s pockets.",
+      kind: :warning,
+      duration: 15s,
+    )
   })
 }
 
@@ -48,7 +61,7 @@ view RunningJob(plan: Plan, turn: Turn) {
       <button
         class="small ghost"
         aria-label="Put back {turn.job.name}"
-        on.click={state.change_as_shown(shop => shop.place_job(turn.job, plan.machine.id, 0))}
+        on.click={put_back(plan.machine, turn)}
       >
         "Put back"
       </button>

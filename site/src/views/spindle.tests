@@ -1,5 +1,5 @@
 import test_tabs { css, open_tab, wait }
-import ../trial { in_lane, open_shop }
+import ../trial { in_lane, open_shop, saved_in, two_pocket_shop }
 
 with test_tabs
 
@@ -28,6 +28,20 @@ test "a job that's put back goes first, with its tools still loaded" {
   for step in ["Start Arm", "Done with Arm", "Start Base", "Put back Base"] { tab.click(step) }
   expect in_lane(tab, "Mill") == ["Base", "Clamp"]
   expect in_lane(tab, "Mill", ".setup")[0] == "Setup 0m · 0 swaps"
+}
+
+test "Put back says that the swaps still count, if there were any" {
+  message = "Base's tools still count as loaded. If you didn't swap them, correct Mill's pockets."
+  tab = open_shop(two_pocket_shop())
+  for step in ["Start Base", "Put back Base"] { tab.click(step) }
+  expect tab.is_visible(message) and saved_in(tab).machines[0].pockets == [53, 52]
+  tab.set_printing(true)
+  expect not tab.is_visible(message)
+  tab.set_printing(false)
+
+  wait(20s)
+  for step in ["Start Base", "Put back Base"] { tab.click(step) }
+  expect in_lane(tab, "Mill") == ["Base"] and not tab.is_visible(message)
 }
 
 test "a dialog that's open in one tab can't stop a job that another has started" {
