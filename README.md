@@ -8,12 +8,6 @@ It's written in Stet, whose pages are experimental, and has only been tried in C
     stet prove && stet test
     stet release        # writes the site to site/dist
 
-## Questions for the owner
-
-1. **Should a waiting job that's past its date be marked Late?** Only jobs on a machine are marked
-   and counted. A running job that overruns its due date isn't marked until the shop next opens.
-2. **Should Escape ask before it discards a half-filled form?** It acts as Cancel.
-
 ## Using it
 
 The first visit shows an example shop. **Start my own shop** clears it.
@@ -182,6 +176,9 @@ minutes, so the gate doesn't run it. Run it after changing a test or a claim.
 - Machines only work while the shop is open. There's one stretch of hours a day, which ends by
   midnight. Holidays and clock changes aren't counted. A job is due at closing time.
 - Plans run from the present minute, so dates slip while a machine stands idle or a job runs over.
+- A waiting job is marked Late if its due date is before today. The totals count only jobs on
+  machines. A running job that overruns its due date isn't marked until the shop next opens.
+- Escape in a form acts as Cancel, and doesn't ask.
 - A suggestion may delay a job that's already late, and then says so.
 - The best place for a job gets it out on time, or as nearly as it can. After that it makes the
   fewest others late, and then takes the fewest swaps. If that's a tie, it's the latest place.

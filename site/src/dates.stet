@@ -5,7 +5,7 @@ import ./rules/shift { WorkMinute }
 import ./state
 import ./words
 
-live today = clock.now.date()
+pub live today = clock.now.date()
 
 pub fn day(date: Date) -> Text { words.day(date, @today) }
 

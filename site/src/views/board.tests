@@ -1,7 +1,7 @@
 import test_tabs { css, open_tab, wait }
 import ../rules/samples { job_with }
 import ../rules/shift { Shift }
-import ../trial { in_lane, open_shop, small_shop }
+import ../trial { in_lane, open_shop, set_field, small_shop, two_pocket_shop }
 
 with test_tabs
 
@@ -17,6 +17,20 @@ test "each card shows its swaps, its setup and when it finishes" {
   expect in_lane(tab, "Mill", ".finish strong")
     == ["Mon Mar 1, 10:15 AM", "Mon Mar 1, 12:45 PM", "Tue Mar 2, 8:05 AM"]
   expect in_lane(tab, "Mill", ".is-late h3") == ["Clamp"]
+}
+
+test "a waiting job is marked Late once its due date has passed, but isn't in the totals" {
+  set_time_limit(120s)
+  tab = open_shop(two_pocket_shop())
+  set_field(tab, "Clamp", "Due", "2027-02-26")
+  expect in_lane(tab, "Waiting", ".is-late .flag") == ["Late"]
+  expect tab.texts(css(".totals dd"))[2] == "0 of 1"
+
+  set_field(tab, "Clamp", "Due", "2027-03-01")
+  wait(7h + 10s)
+  expect in_lane(tab, "Waiting", ":is(.is-late, .flag)").is_empty()
+  wait(14h)
+  expect in_lane(tab, "Waiting", ".is-late .flag") == ["Late"]
 }
 
 test "finishes slip while a machine stands idle" {

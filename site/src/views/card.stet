@@ -14,14 +14,16 @@ import ./stale_warning { StaleWarning }
 
 // A job that has no machine yet has no `rank` and no `turn`.
 pub view JobCard(job: Job, rank: Int? = none, turn: Turn? = none) {
-  <article class="job" class.is-late={turn?.is_late() else false} class.is-rush={job.is_rush}>
+  live is_late = turn?.is_late() else (job.due < dates.today)
+
+  <article class="job" class.is-late={@is_late} class.is-rush={job.is_rush}>
     <header>
       if rank is some(ahead) { <span class="rank">"{ahead + 1}"</span> }
       <h3>{job.name}</h3>
       if job.is_rush {
         <span class="flag rush"><Icon name={icons.zap}/>"Rush"</span>
       }
-      if turn is some(planned) and planned.is_late() { <span class="flag late">"Late"</span> }
+      if @is_late { <span class="flag late">"Late"</span> }
       <IconButton
         label="Edit {job.name}"
         icon={icons.pencil}
