@@ -123,6 +123,7 @@ the warning and the question that the page draws, are only tested:
 - An idle machine's next job starts unasked exactly when its sheet isn't stale.
 - After the question, it starts exactly when the job and the pockets are still those that were
   listed, and those are what's recorded. Otherwise no machine changes.
+- No button calls a machine's own start, which would skip those two rules.
 - Going back or forward to another step of the same shop keeps each job's last printed sheet. That
   Undo and Redo do it that way is only tested.
 

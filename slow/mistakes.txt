@@ -327,3 +327,59 @@ A form's Delete doesn't look for another tab's change
   right: if is_up_to_date() { on.delete() }
   wrong: on.delete()
   check: test open_forms.tests --only "Delete is refused"
+
+# Printed sheets, and text with a digit.
+
+Enter takes a partial match for a size
+  in:    rules/tool_choice.stet
+  right: unicode.is_digit(c)
+  wrong: c == '0'
+  check: test views/tool_picker.tests --only "another size"
+
+Start never asks
+  in:    rules/shop.stet
+  right: not @is_stale(on, next)
+  wrong: true
+  check: test paper_model.tests
+
+Undo takes back a printing
+  in:    state.stet
+  right: changed.revert_to(restored)
+  wrong: changed = copy restored
+  check: test paper_model.tests
+
+A sheet may remove any tool
+  in:    rules/printout.stet
+  right: swap.removed.map(id => number_of(id, crib))
+  wrong: none
+  check: test printed_sheets.tests --only "removes or loads"
+
+A tool that's only left in the machine counts as already loaded
+  in:    rules/printout.stet
+  right: and turn.job.tools.has(id)
+  wrong:
+  check: test printed_sheets.tests --only "times and names"
+
+Print remembers sheets that aren't shown
+  in:    views/sheets.stet
+  right: plan.machine.id, @shown)
+  wrong: plan.machine.id, @turns)
+  check: test printed_sheets.tests --only "that are shown"
+
+Undo carries one shop's paper to another
+  in:    rules/shop.stet
+  right: edition: @edition + 1
+  wrong: edition: @edition
+  check: test printed_sheets.tests --only "an old backup"
+
+The second click of a double click starts a stale job
+  in:    views/start_question.stet
+  right: event.click_count <= 1
+  wrong: event.click_count <= 2
+  check: test printed_sheets.tests --only "second Enter"
+
+A waiting job is late on its due date
+  in:    views/card.stet
+  right: job.due < dates.today
+  wrong: job.due <= dates.today
+  check: test views/board.tests --only "waiting job is marked"

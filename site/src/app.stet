@@ -5,6 +5,8 @@ import widgets/tabs
 import widgets/toasts
 import widgets/tooltips
 import ./dialogs
+import ./rules/machine { Machine }
+import ./rules/shop { Shop }
 import ./state
 import ./views/actions { Actions }
 import ./views/backup { Backup }
@@ -20,6 +22,9 @@ import ./views/sheets { Sheets }
 import ./views/shop_menu { ShopNotice }
 import ./views/start_question { StartQuestion }
 import ./views/tool_chart { ToolChart }
+
+// No button can start a job without the shop's look at its printed sheet.
+claim never uses Machine.start_next except [Shop.start_next]
 
 table Screen | title: Str {
   board      | "Board"
