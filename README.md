@@ -8,6 +8,12 @@ It's written in Stet, whose pages are experimental, and has only been tried in C
     stet prove && stet test
     stet release        # writes the site to site/dist
 
+## Questions for the owner
+
+1. **Should restoring a backup keep what you've printed since it was made?** The page can't tell
+   whether a backup's jobs are the ones that it has now, so it goes by what the backup says was
+   printed. Paper that's newer than the backup isn't watched, so print again after restoring.
+
 ## Using it
 
 The first visit shows an example shop. **Start my own shop** clears it.
@@ -167,7 +173,7 @@ The proofs stop at the views. These are only tested:
   with the model too.
 
 `slow/plant_mistakes.py` tests the checks themselves. It plants each mistake in slow/mistakes.txt in
-a copy of the project, and sees that the test or proof named beside it fails. It takes about twelve
+a copy of the project, and sees that the test or proof named beside it fails. It takes about twenty
 minutes, so the gate doesn't run it. Run it after changing a test or a claim.
 
 ## Where the brief was silent
