@@ -372,12 +372,6 @@ Undo carries one shop's paper to another
   wrong: edition: @edition
   check: test printed_sheets.tests --only "an old backup"
 
-The second click of a double click starts a stale job
-  in:    views/start_question.stet
-  right: event.click_count <= 1
-  wrong: event.click_count <= 2
-  check: test printed_sheets.tests --only "second Enter"
-
 A waiting job is late on its due date
   in:    views/card.stet
   right: job.due < dates.today

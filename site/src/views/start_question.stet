@@ -36,10 +36,7 @@ pub view StartQuestion(listing: Listing) {
     </ol>
     <footer>
       <button on.click={dialogs.close()}>"Cancel"</button>
-      // This may open right under the pointer, in the middle of a double click on Start.
-      <button class="primary" on.click={if event.click_count <= 1 { start_anyway() }}>
-        "Start anyway"
-      </button>
+      <button class="primary" on.click={start_anyway()}>"Start anyway"</button>
     </footer>
   </dialog.AlertDialog>
 }
