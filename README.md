@@ -173,7 +173,7 @@ The proofs stop at the views. These are only tested:
   with the model too.
 
 `slow/plant_mistakes.py` tests the checks themselves. It plants each mistake in slow/mistakes.txt in
-a copy of the project, and sees that the test or proof named beside it fails. It takes about twenty
+a copy of the project, and sees that the test or proof named beside it fails. It takes about ten
 minutes, so the gate doesn't run it. Run it after changing a test or a claim.
 
 ## Where the brief was silent
