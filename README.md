@@ -41,9 +41,9 @@ Print, or Ctrl+P, isn't remembered.
 - A stale job's card and sheet say "Sheet changed. Print it again.", though never on paper. That
   goes when you print the sheet again, or the plan matches the paper again. A running or waiting job
   has no warning.
-- Start on a stale job first asks, and lists every pocket as it must be for that job. **Start anyway**
-  records just that list. If another tab has meanwhile changed the job or the list, it does nothing,
-  and says so.
+- Start on a stale job first asks, and lists every pocket as it must be for that job. **Cancel**
+  changes nothing, and **Start anyway** records just that list. If another tab has meanwhile changed
+  the job or the list, it does nothing, and says so.
 - Printing isn't a step of Undo, and neither Undo nor Redo changes what was printed.
 - What was printed belongs to the shop. A backup has what had been printed when it was made, and an
   old backup, an empty shop or the example has nothing. Undoing a Replace brings back the earlier
@@ -140,7 +140,8 @@ These are proved of saving a job from its form:
   numbers, names and lists from the text, and the field's passing on its text and what Enter took,
   are only tested.
 - For text with a digit, the list's first offer, which Enter takes, has a tool from the crib only if
-  the text gives its number or its whole name. That it does have that tool then is only tested.
+  the text gives its number or its whole name. That such text does find its tool, and that Save adds
+  no others, are only tested.
 - The job is in the shop once, with the form's machine, run time, fixture time, due date and rush
   mark. Every job with another id stays. That a new job's id is unused rests on the check below. Its
   name and customer, and that a form which is filled in properly is accepted, are only tested.
@@ -211,4 +212,4 @@ of a second with 30 jobs on each of four machines, a second with 100 on one, and
 The page uses Stet's look, sortable, data_table, undo, uploads, icons, dialog, toasts, tabs, menus,
 tooltips, shortcuts and MultiSelect. It leaves out panes, since the columns are of equal width and
 scroll sideways. A setup sheet is a plain list and not a data_table, since it's steps to tick off on
-paper. So is the list of pockets in Start's question, which mustn't be sorted or searched.
+paper. So is the list of pockets in Start's question, which is checked from top to bottom.
