@@ -8,12 +8,6 @@ It's written in Stet, whose pages are experimental, and has only been tried in C
     stet prove && stet test
     stet release        # writes the site to site/dist
 
-## Questions for the owner
-
-1. **Should restoring a backup keep what you've printed since it was made?** The page can't tell
-   whether a backup's jobs are the ones that it has now, so it goes by what the backup says was
-   printed. Paper that's newer than the backup isn't watched, so print again after restoring.
-
 ## Using it
 
 The first visit shows an example shop. **Start my own shop** clears it.
@@ -26,8 +20,41 @@ The first visit shows an example shop. **Start my own shop** clears it.
 - **Tool plan** draws when each tool goes in, sits idle and comes out.
 - **Setup sheets** prints each job's load-and-remove list, pocket by pocket.
 - **Tool crib** lists the tools. You can also type a new one into a job, as below.
-- The gear has the shop's hours, its hourly rate and backups. Ctrl+Z undoes, J adds a job and R a
-  rush job.
+- The gear has the shop's hours, its special days, its hourly rate and backups. Ctrl+Z undoes, J
+  adds a job and R a rush job.
+
+### Special days
+
+- A special day is a date that's closed, or has its own hours: one stretch of at least an hour,
+  which ends by midnight. It may open a weekend. Entering a date again replaces it.
+- It replaces that date's usual hours on every machine, in all plans, suggestions, prices and
+  sheets. Past ones stay in the list until you remove them, since they count for a running job.
+- Due dates never move, so a job that's due on a closed day has to finish before it.
+- The timeline leaves out closed days, and marks a day that has special hours with those hours.
+- Special days are saved, backed up and undone like other changes, and old saves and backups have
+  none. An empty shop keeps them, as it keeps your hours and rate. The example has none.
+
+### Get it out on time
+
+A late job on a machine has this button. It shows whichever of two offers exist, each with the
+job's new finish, or says that there's neither.
+
+- **Move** takes just that queued job to a place in its queue, however far, where it's on time. It
+  may add swaps, but never makes an on-time job late or delays a rush job. Of those places it takes
+  the one with the fewest swaps, and then the latest.
+- **Stay late** keeps the order, and works for a running job too. It pushes closing later by the
+  fewest whole quarter hours that get the job out on time. It uses open days whose closing time is
+  still ahead, up to the due date, and fills the earliest first. It costs half the hourly rate, to
+  the nearest dollar. Taking it saves those days as special days.
+- No day is pushed past **Latest I'll stay**, which is beside your hours. It's 6:00 PM at first and
+  in old saves. Quarter hours count from the day's own closing time, so a day that closes at 5:20
+  goes to 5:50. A day that closes less than a quarter hour before it, or after it, isn't pushed.
+- A price also shows a Stay late, if the chosen place leaves the job late or makes others late. It
+  gets all of those out on time, but needn't rescue other jobs that were late already. **Put it
+  there and stay late** does both. The table's costs, Best and the suggestions leave overtime out.
+- Taking an offer is one step of Undo, and does just what was shown. An open offer follows the clock
+  and other tabs. If it has changed before the page could show that, even by a minute of its finish,
+  nothing is done, and the page says so.
 
 ### Printed sheets
 
@@ -46,8 +73,9 @@ Print, or Ctrl+P, isn't remembered.
   the job or the list, it does nothing, and says so.
 - Printing isn't a step of Undo, and neither Undo nor Redo changes what was printed.
 - What was printed belongs to the shop. A backup has what had been printed when it was made, and an
-  old backup, an empty shop or the example has nothing. Undoing a Replace brings back the earlier
-  shop with what was printed for it.
+  old backup, an empty shop or the example has nothing. Paper that's newer than a backup isn't
+  watched, so print again after restoring. Undoing a Replace brings back the earlier shop with what
+  was printed for it.
 
 ### Typing a job's tools
 
@@ -182,7 +210,8 @@ minutes, so the gate doesn't run it. Run it after changing a test or a claim.
 - A swap is one tool going into a pocket, whether or not another comes out. Each machine has its own
   time for one. If several tools could equally come out, the lowest pocket's does.
 - Machines only work while the shop is open. There's one stretch of hours a day, which ends by
-  midnight. Holidays and clock changes aren't counted. A job is due at closing time.
+  midnight. Clock changes aren't counted, and a holiday only counts if it's entered as a special
+  day. A job is due at closing time.
 - Plans run from the present minute, so dates slip while a machine stands idle or a job runs over.
 - A waiting job is marked Late if its due date is before today. The totals count only jobs on
   machines. A running job that overruns its due date isn't marked until the shop next opens.
