@@ -50,6 +50,7 @@ table Change    | outdates: List<Form> {
   delete_tool   | [:ball_mill]
   close_later   | [:hours]
   raise_rate    | [:hours]
+  close_tuesday | []
 }
 
 fn Change.make(self, edit shop: Shop) {
@@ -71,6 +72,7 @@ fn Change.make(self, edit shop: Shop) {
     :delete_tool => shop.remove_tool(ball_mill)
     :close_later => shop.shift = Shift { ..shop.shift, closes: 17 * 60 }
     :raise_rate => shop.hourly_rate = 150
+    :close_tuesday => shop.shift.special_days[wall_time((1, 0)).day] = none
   }
 }
 

@@ -6,7 +6,7 @@ import random
 import time { Date }
 import ./rules/job { Job }
 import ./rules/machine { Machine }
-import ./rules/shift { Shift, WallTime, Week }
+import ./rules/shift { OpenHours, Shift, WallTime, Week }
 import ./rules/shop { Shop }
 import ./rules/tool { Tool }
 
@@ -29,8 +29,19 @@ pub table Hours | opens: Int | closes: Int | workdays: Int | week: Week {
   evenings      | 960        | 1440        | 7             | :every_day
 }
 
+pub table Special | stretch: (Int, Int)? {
+  closed          | none
+  brief           | (600, 660)
+  odd             | (425, 1040)
+  all_day         | (0, 1440)
+}
+
+// Of two for the same day, the later one counts.
+pub type SpecialDays = List<(SomeDay, Special)> where it.size <= 5
+
 pub data Scene {
   hours: Hours,
+  special_days: SpecialDays,
   rate: Rate,
   capacity: Capacity,
   swap_time: Tens,
@@ -54,6 +65,7 @@ pub fn busy_scene(seed: Int) -> Scene {
     started: if dice.below(3) == 0 { (0, 6 + dice.below(4)) } else { none },
     orders: List.filled_by(3 + dice.below(4), at => busy_order(edit dice, at / 3)),
     rush: busy_order(edit dice, dice.below(2)),
+    special_days: List.filled_by(dice.below(3), _ => (dice.below(4), Special.all[dice.below(4)])),
   }
 }
 
@@ -124,11 +136,17 @@ pub fn Scene.shop(self) -> Shop {
   var mill = Machine(10, "Mill", @swap_time * 10, @first_pockets())
   for rank, job in @jobs() { mill.insert(rank, job) }
   if @started is some((day, hour)) { mill.start_next(wall_time((day, hour * 60))) }
+  var shift = Shift { opens: @hours.opens, closes: @hours.closes, week: @hours.week }
+  for (day, special) in @special_days {
+    shift.special_days[wall_time((day, 0)).day] =
+      special.stretch.map(((opens, closes)) => OpenHours { opens, closes })
+  }
+
   Shop {
     tools: List.filled_by(6, at => Tool { id: at + 1, number: at + 1, name: "Drill" }),
     machines: [mill],
     waiting: [@rush_job()],
-    shift: Shift { opens: @hours.opens, closes: @hours.closes, week: @hours.week },
+    shift,
     hourly_rate: @rate,
     next_id: 100,
   }
@@ -157,23 +175,30 @@ fn furthest(pockets: [Int?], jobs: [Job]) -> Size {
   left[0]
 }
 
-fn Hours.minutes_between(self, from: Time, to: Time) -> Int {
+// When the shop opens and closes that day, if it does.
+pub fn Scene.stretch_on(self, day: Int) -> (Int, Int)? {
+  if @special_days.last_where(it => it.0 == day) is some((_, special)) { return special.stretch }
+  if day.floor_mod(7) < @hours.workdays { (@hours.opens, @hours.closes) } else { none }
+}
+
+fn Scene.minutes_between(self, from: Time, to: Time) -> Int {
   var total = 0
   for day in from.0..=to.0 {
-    if day.floor_mod(7) >= @workdays { continue }
-    first = if day == from.0 { max(from.1, @opens) } else { @opens }
-    last = if day == to.0 { min(to.1, @closes) } else { @closes }
+    (opens, closes) = @stretch_on(day) else continue
+    first = if day == from.0 { max(from.1, opens) } else { opens }
+    last = if day == to.0 { min(to.1, closes) } else { closes }
     total += max(0, last - first)
   }
 
   total
 }
 
-fn Hours.after_working(self, from: Time, minutes: Int) -> Time {
+fn Scene.after_working(self, from: Time, minutes: Int) -> Time {
   var day = from.0
   while @minutes_between(from, (day, 1440)) < minutes { day += 1 }
 
-  (day, @closes - (@minutes_between(from, (day, 1440)) - minutes))
+  (_, closes) = @stretch_on(day) else panic("the work ends on a day that has some")
+  (day, closes - (@minutes_between(from, (day, 1440)) - minutes))
 }
 
 // What becomes of each job if the machine runs `queue`, after any job that it has started.
@@ -185,7 +210,7 @@ pub fn Scene.plan(self, queue: [Job], now: Time) -> List<Planned> {
     since: Time = (day, hour * 60)
 
     // A clock that was put back leaves a start in the future.
-    spent = @hours.minutes_between(since, now) - @hours.minutes_between(now, since)
+    spent = @minutes_between(since, now) - @minutes_between(now, since)
     elapsed = max(0, takes - spent)
   }
 
@@ -193,7 +218,7 @@ pub fn Scene.plan(self, queue: [Job], now: Time) -> List<Planned> {
   for rank, job in queue {
     swaps = load(edit pockets, queue[rank..])
     elapsed += swaps * @swap_time * 10 + job.fixture_minutes + job.run_minutes
-    finish = @hours.after_working(now, elapsed)
+    finish = @after_working(now, elapsed)
     is_late = wall_time(finish).date() > job.due
     planned.push(Planned { name: job.name, swaps, elapsed, finish, is_late })
   }

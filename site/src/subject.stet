@@ -1,6 +1,7 @@
 // What a form was filled in from. Another tab may change that while the form is open.
 import ./rules/job { JobId }
 import ./rules/machine { MachineId }
+import ./rules/shift { Shift }
 import ./rules/shop { Shop }
 import ./rules/tooling { Pocket, ToolId }
 
@@ -27,7 +28,7 @@ pub fn Subject.conflict(self, then: Shop, now: Shop) -> Text? {
       if now.tool(id) != then.tool(id) { return has_changed("This tool") }
     }
     :hours => {
-      if now.shift != then.shift or now.hourly_rate != then.hourly_rate {
+      if usual_hours_of(now) != usual_hours_of(then) or now.hourly_rate != then.hourly_rate {
         return has_changed("One of these")
       }
     }
@@ -41,6 +42,9 @@ fn settings_of(id: MachineId, shop: Shop) -> (Text, Int, List<Pocket>)? {
   machine = try shop.machine(id)
   (machine.name, machine.swap_minutes, machine.pockets)
 }
+
+// The form for the hours doesn't show the special days, so those may change.
+fn usual_hours_of(shop: Shop) -> Shift { Shift { ..shop.shift, special_days: Map() } }
 
 fn has_changed(what: Str) -> Text {
   "{what} has changed in another tab. Cancel, and open it again."

@@ -2,7 +2,7 @@
 import locale
 import time { Date, TimeOfDay }
 import ./rules/machine { Refusal }
-import ./rules/shift { WallTime, minutes_a_day }
+import ./rules/shift { OpenHours, WallTime, minutes_a_day }
 import ./rules/shop { CribRefusal }
 
 pub fn duration(minutes: Int) -> Text {
@@ -35,6 +35,10 @@ pub fn day(date: Date, today: Date) -> Text {
 pub fn day_and_time(at: WallTime, today: Date) -> Text {
   if time.DayNumber.of(at.day) is none { return "after the year 9999" }
   "{day(at.date(), today)}, {time_of_day(at.minute)}"
+}
+
+pub fn open_hours(hours: OpenHours) -> Text {
+  "{time_of_day(hours.opens)} to {time_of_day(hours.closes)}"
 }
 
 fn time_of_day(minute: Int) -> Text {

@@ -2,7 +2,7 @@
 import time { Date }
 import ./job { Job }
 import ./machine { Machine }
-import ./shift { Shift, WallTime }
+import ./shift { OpenHours, Shift, WallTime }
 import ./tooling { Pocket, ToolId }
 
 // January 4, 2027 is a Monday.
@@ -13,6 +13,17 @@ pub fn on_january(day: Int, hour: Int, minute: Int = 0) -> WallTime {
 }
 
 pub const seven_to_three = Shift { opens: 7 * 60, closes: 15 * 60, week: :weekdays }
+
+pub fn hours(opens: Int, closes: Int) -> OpenHours? {
+  OpenHours { opens: opens * 60, closes: closes * 60 }
+}
+
+// Seven to three, but for these days in January.
+pub fn with_days(special: [(Int, OpenHours?)]) -> Shift {
+  var shift = seven_to_three
+  for (day, open) in special { shift.special_days[january(day).day_number()] = open }
+  shift
+}
 
 pub const monday_morning = seven_to_three.work_minute(on_january(4, 7))
 

@@ -1,7 +1,7 @@
 // The shop's working hours. Plans count in work minutes, which only pass while the shop is open,
 // and this file converts between those and the clock on the wall.
 import json { Json }
-import time { Date }
+import time { Date, DayNumber }
 
 pub const minutes_a_day = 24 * 60
 
@@ -42,19 +42,59 @@ fn Week.workday(self, count: Int) -> Int {
   first_monday + count.floor_div(@days) * 7 + count.floor_mod(@days)
 }
 
-pub data Shift { opens: Int, closes: Int, week: Week }
+pub const shortest_shift = 60
+
+// When the shop opens and closes on one day.
+pub data OpenHours { opens: Int, closes: Int }
   where 0 <= opens < closes <= minutes_a_day and closes - opens >= shortest_shift
+
+pub OpenHours is Json
+
+fn length_of(hours: OpenHours?) -> Int {
+  if hours is some(open) { open.closes - open.opens } else { 0 }
+}
+
+pub data Shift {
+  opens: Int,
+  closes: Int,
+  week: Week,
+  // The hours that replace the usual ones on some days. A day that has none is closed.
+  special_days: Map<DayNumber, OpenHours?> = Map(),
+} where 0 <= opens < closes <= minutes_a_day and closes - opens >= shortest_shift
 
 pub Shift is Json
 
-pub const shortest_shift = 60
+fn Shift.usual_length(self) -> Int { @closes - @opens }
 
-pub fn Shift.length(self) -> Int { @closes - @opens }
+fn Shift.usual_hours(self, day: Int) -> OpenHours? {
+  if @week.is_workday(day) { OpenHours { opens: @opens, closes: @closes } } else { none }
+}
+
+// Returns none if the shop is closed that day.
+pub fn Shift.hours_on(self, day: Int) -> OpenHours? {
+  if DayNumber.of(day) is some(number) and @special_days.get(number) is some(special) {
+    return special
+  }
+
+  @usual_hours(day)
+}
+
+// The work minute at the midnight that begins this day.
+fn Shift.minutes_before(self, day: Int) -> WorkMinute {
+  var minutes = @week.workdays_before(day) * @usual_length()
+  for special, hours in @special_days {
+    if special < day {
+      minutes += length_of(hours) - length_of(@usual_hours(special))
+    }
+  }
+
+  minutes
+}
 
 // A time when the shop is closed counts as the moment that it next opens.
 pub fn Shift.work_minute(self, at: WallTime) -> WorkMinute {
-  today = if @week.is_workday(at.day) { at.minute.clamp(@opens, @closes) - @opens } else { 0 }
-  @week.workdays_before(at.day) * @length() + today
+  hours = @hours_on(at.day) else return @minutes_before(at.day)
+  @minutes_before(at.day) + (at.minute.clamp(hours.opens, hours.closes) - hours.opens)
 }
 
 // A job is on time if it's finished by closing time on its due date.
@@ -65,16 +105,30 @@ pub fn Shift.deadline(self, due: Date) -> WorkMinute {
 // When work that begins at this minute begins. Between two shifts, that's the next morning.
 pub fn Shift.start_time(self, minute: WorkMinute) -> WallTime {
   claim @work_minute(result) == minute
-  claim @opens <= result.minute < @closes and @week.is_workday(result.day)
+  claim @hours_on(result.day) is some(hours) and hours.opens <= result.minute < hours.closes
 
-  day = @week.workday(minute.floor_div(@length()))
-  WallTime { day, minute: @opens + minute.floor_mod(@length()) }
+  // This is the day if none is special, and the loops go on from there to the right one.
+  var day = @week.workday(minute.floor_div(@usual_length()))
+  var morning = @minutes_before(day)
+  while morning > minute {
+    day -= 1
+    morning -= length_of(@hours_on(day))
+  }
+
+  loop {
+    if @hours_on(day) is some(hours) and minute - morning < length_of(hours) {
+      return WallTime { day, minute: hours.opens + (minute - morning) }
+    }
+
+    morning += length_of(@hours_on(day))
+    day += 1
+  }
 }
 
 // When work that ends at this minute ends. Between two shifts, that's the evening before.
 pub fn Shift.finish_time(self, minute: WorkMinute) -> WallTime {
   claim @work_minute(result) == minute
-  claim @opens < result.minute <= @closes and @week.is_workday(result.day)
+  claim @hours_on(result.day) is some(hours) and hours.opens < result.minute <= hours.closes
 
   last = @start_time(minute - 1)
   WallTime { day: last.day, minute: last.minute + 1 }
@@ -83,11 +137,6 @@ pub fn Shift.finish_time(self, minute: WorkMinute) -> WallTime {
 // A job is never called on time while showing a finish date after its due date, or the reverse.
 pub proof fn on_time_means_by_the_due_date(shift: Shift, finish: WorkMinute, due: Date) {
   claim (finish <= shift.deadline(due)) == (shift.finish_time(finish).day <= due.day_number())
-
-  workdays = shift.week.workdays_before(due.day_number() + 1)
-  last_workday = (finish - 1).floor_div(shift.length())
-  prove shift.deadline(due) == workdays * shift.length()
-  prove (finish <= workdays * shift.length()) == (last_workday < workdays)
 }
 
 // The plans' claims all count in work minutes, so these say what those are.
@@ -102,7 +151,12 @@ pub proof fn workdays_follow_the_calendar(week: Week, date: Date) {
 pub proof fn only_open_minutes_count(shift: Shift, at: WallTime, next: WallTime) {
   require next.day == at.day and next.minute == at.minute + 1
 
-  spec is_open = shift.week.is_workday(at.day) and shift.opens <= at.minute < shift.closes
+  spec is_open = if DayNumber.of(at.day) is some(day) and shift.special_days.has(day) {
+    shift.special_days[day] is some(hours) and hours.opens <= at.minute < hours.closes
+  } else {
+    shift.week.is_workday(at.day) and shift.opens <= at.minute < shift.closes
+  }
+
   claim shift.work_minute(next) == shift.work_minute(at) + (if is_open { 1 } else { 0 })
 }
 

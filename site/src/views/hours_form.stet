@@ -28,7 +28,7 @@ pub view HoursForm() {
 
     dollars = @rate else return "Say what an hour of machine time is worth."
     state.change(shop => {
-      shop.shift = Shift { opens: first, closes: last, week: @week }
+      shop.shift = Shift { ..shop.shift, opens: first, closes: last, week: @week }
       shop.hourly_rate = dollars
     })
 

@@ -42,13 +42,12 @@ dd.is-late { color: var(--late) }
 }
 
 .days { display: flex; color: var(--muted-foreground) }
-.days span { flex: 1; min-width: 7rem; padding-left: .4rem; border-left: 1px solid var(--rule) }
+.days span, .day { flex: none; border-left: 1px solid var(--rule) }
+.days span { padding-left: .4rem }
+.days small { display: block; color: var(--primary-text); font-size: .68rem; font-weight: 600 }
+.special { background: color-mix(in srgb, var(--steel) 14%, var(--paper)) }
 
-.track {
-  position: relative;
-  height: 1.75rem;
-  background-image: linear-gradient(to right, var(--rule) 1px, var(--floor) 0);
-}
+.track { position: relative; display: flex; height: 1.75rem; background: var(--floor) }
 
 .past {
   position: absolute;

@@ -24,6 +24,12 @@ view Totals() {
   </dl>
 }
 
+// A day's width goes by its length, and the shortest still has to hold its label.
+fn least_rems(axis: Axis) -> F64 {
+  narrowest = axis.days.map(day => axis.share_of(day)).min() else 100.0
+  max(7.0 * F64(axis.days.size), 3.5 * 100.0 / narrowest)
+}
+
 view Timeline() {
   live axis = Axis(state.shop.shift, state.now, state.turns)
 
@@ -33,8 +39,13 @@ view Timeline() {
       <span class="fixturing">"Fixture"</span>
       <span class="cutting">"Run"</span>
     </p>
-    <div class="days">
-      for day in @axis.days key day.day_number() { <span>{dates.day(day)}</span> }
+    <div class="days" style.min-width="{least_rems(@axis)}rem">
+      for day in @axis.days key day.start {
+        <span class.special={day.special_hours is not none} style.width="{@axis.share_of(day)}%">
+          {dates.day(day.date)}
+          if day.special_hours is some(hours) { " " <small>{words.open_hours(hours)}</small> }
+        </span>
+      }
     </div>
     for plan in state.plans key plan.machine.id { <Track plan={plan} axis={@axis}/> }
   </div>
@@ -42,7 +53,14 @@ view Timeline() {
 
 view Track(plan: Plan, axis: Axis) {
   <strong>{plan.machine.name}</strong>
-  <div class="track" style.background-size="{100.0 / F64(axis.days.size)}% 100%">
+  <div class="track">
+    for day in axis.days key day.start {
+      <div
+        class="day"
+        class.special={day.special_hours is not none}
+        style.width="{axis.share_of(day)}%"
+      ></div>
+    }
     <div class="past" style.width="{axis.percent(state.now)}%"></div>
     for turn in plan.turns() key turn.job.id { <Bar turn={turn} axis={axis}/> }
   </div>

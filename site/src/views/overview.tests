@@ -1,5 +1,7 @@
 import test_tabs { BrowserTab, css }
-import ../trial { open_shop }
+import ../price_model { wall_time }
+import ../rules/samples { hours }
+import ../trial { open_shop, small_shop }
 
 with test_tabs
 
@@ -10,7 +12,7 @@ test "the totals cover every machine's queue, and leave out the waiting jobs" {
   expect tab.texts(css(".totals dd")) == ["7", "1h 15m", "1 of 4", "$150"]
 }
 
-// Where each match begins and ends, in minutes along an axis of three eight-hour days.
+// Where each match begins and ends, in minutes along an axis of 24 working hours.
 fn drawn_minutes(tab: BrowserTab, selector: Str) -> List<(F64, F64)> {
   days = tab.bounding_box(css(".days"))
   scale = 1440.0 / days.width
@@ -42,4 +44,17 @@ test "the timeline reaches the last finish, and skips the weekend" {
   tab.type("Run hours", "35")
   tab.click("Save")
   expect tab.texts(css(".days span"))[4..] == ["Fri Mar 5", "Mon Mar 8"]
+}
+
+test "the timeline leaves out a closed day, and draws and marks a short one" {
+  var shop = small_shop()
+  shop.shift.special_days[wall_time((1, 0)).day] = none
+  shop.shift.special_days[wall_time((0, 0)).day] = hours(8, 12)
+  shop.shift.special_days[wall_time((2, 0)).day] = hours(6, 18)
+  tab = open_shop(shop)
+  expect tab.texts(css(".days span"))
+    == ["Mon Mar 1 8:00 AM to 12:00 PM", "Wed Mar 3 6:00 AM to 6:00 PM", "Thu Mar 4"]
+  expect drawn_minutes(tab, ".days span") == [(0.0, 240.0), (240.0, 960.0), (960.0, 1440.0)]
+  expect drawn_minutes(tab, ".day.special")[..2] == [(0.0, 240.0), (240.0, 960.0)]
+  expect drawn_minutes(tab, ".bar") == [(60.0, 135.0), (135.0, 285.0), (285.0, 485.0)]
 }
