@@ -20,6 +20,7 @@ import ./views/per_machine { PerMachine }
 import ./views/pricing { Pricing }
 import ./views/sheets { Sheets }
 import ./views/shop_menu { ShopNotice }
+import ./views/special_days { SpecialDays }
 import ./views/start_question { StartQuestion }
 import ./views/tool_chart { ToolChart }
 
@@ -85,6 +86,7 @@ view OpenDialog() {
     :machine(machine) => <MachineForm initial={machine}/>
     :tool(tool) => <ToolForm initial={tool}/>
     :hours => <HoursForm/>
+    :special_days => <SpecialDays/>
     :backup => <Backup/>
     :start(listing) => <StartQuestion listing={listing}/>
     :price(id) => if state.shop.job(id) is some(job) { <Pricing job={job}/> }

@@ -12,6 +12,7 @@ pub type Open =
   | machine(Machine?)
   | tool(Tool?)
   | hours
+  | special_days
   | backup
   | start(Listing)
 

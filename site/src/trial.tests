@@ -96,3 +96,37 @@ pub fn set_field(tab: BrowserTab, of: Str, field: Str, value: Str) {
   tab.type(field, value)
   tab.click("Save")
 }
+
+pub fn open_special_days(tab: BrowserTab) {
+  for step in ["Shop", "Special days…"] { tab.click(step) }
+}
+
+// Enters a day in March in the open dialog. With no times, it's closed.
+pub fn enter_day(tab: BrowserTab, day: Int, opens: Str = "", closes: Str = "") {
+  tab.type("Date", "2027-03-{day.zero_pad(2)}")
+  if tab.is_checked("Closed all day") != opens.is_empty() { tab.click("Closed all day") }
+  if not opens.is_empty() {
+    tab.type("Opens", opens)
+    tab.type("Closes", closes)
+  }
+
+  tab.click("Add day")
+}
+
+pub fn set_special_day(tab: BrowserTab, day: Int, opens: Str = "", closes: Str = "") {
+  open_special_days(tab)
+  enter_day(tab, day, opens: opens, closes: closes)
+  tab.click("Close")
+}
+
+// The special days as their dialog lists them.
+pub fn special_days_in(tab: BrowserTab) -> List<Text> {
+  open_special_days(tab)
+  rows = tab.texts(css(".special-days tbody tr:has(button)"))
+  tab.click("Close")
+  rows
+}
+
+pub fn finishes_on(tab: BrowserTab, lane: Str) -> List<Text> {
+  in_lane(tab, lane, ".finish strong")
+}

@@ -239,3 +239,23 @@ test "machine time is priced to the nearest dollar" {
   shop = Shop { ..small_shop(), hourly_rate: 100 }
   expect [1, 2, 60].map(minutes => shop.dollars_for(minutes)) == [2, 3, 100]
 }
+
+// This is how the page saved a shop before it had special days.
+const old_save = `{"tools":[],"machines":[],"shift":{"opens":420,"closes":900,"week":"weekdays"}}`
+
+test "an old save has no special days" {
+  expect Shop.read(old_save)?.shift == Shift { opens: 420, closes: 900, week: :weekdays }
+}
+
+test "a save is refused if a special day has no date, or hours that can't be entered" {
+  (day, is_read) = each(
+    (`[20879,null]`, true),
+    (`[20879,{"opens":600,"closes":660}]`, true),
+    (`[20879,{"opens":600,"closes":659}]`, false),
+    (`[20879,{"opens":600,"closes":1441}]`, false),
+    (`[9999999,null]`, false),
+  )
+
+  text = old_save.replace(`"week"`, `"special_days":[` + day + `],"week"`)
+  expect (Shop.read(text) is not none) == is_read
+}

@@ -1,15 +1,10 @@
 import time { TimeOfDay }
 import ../dialogs
-import ../rules/shift { Shift, Week, minutes_a_day, shortest_shift }
+import ../rules/shift { Shift, Week }
 import ../rules/shop { Dollars }
 import ../state
 import ./controls { FormDialog }
-
-fn time_at(minute: Int) -> TimeOfDay {
-  TimeOfDay.from_ms_since_midnight(minute % minutes_a_day * 60_000)
-}
-
-fn minute_of(at: TimeOfDay) -> Int { at.ms_since_midnight() / 60_000 }
+import ./hours_fields { read_hours, time_at }
 
 pub view HoursForm() {
   var opens: TimeOfDay? = time_at(state.shop.shift.opens)
@@ -19,16 +14,10 @@ pub view HoursForm() {
   var problem: Text? = none
 
   fn try_save() -> Text? {
-    first = minute_of(@opens else return "Say when the shop opens.")
-    var last = minute_of(@closes else return "Say when the shop closes.")
-    if last == 0 { last = minutes_a_day }
-    if last - first < shortest_shift {
-      return "The shop has to close by midnight, and at least an hour after it opens."
-    }
-
+    hours = read_hours(@opens, @closes) catch mistake { return mistake.message }
     dollars = @rate else return "Say what an hour of machine time is worth."
     state.change(shop => {
-      shop.shift = Shift { ..shop.shift, opens: first, closes: last, week: @week }
+      shop.shift = Shift { ..shop.shift, opens: hours.opens, closes: hours.closes, week: @week }
       shop.hourly_rate = dollars
     })
 

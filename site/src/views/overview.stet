@@ -27,7 +27,7 @@ view Totals() {
 // A day's width goes by its length, and the shortest still has to hold its label.
 fn least_rems(axis: Axis) -> F64 {
   narrowest = axis.days.map(day => axis.share_of(day)).min() else 100.0
-  max(7.0 * F64(axis.days.size), 3.5 * 100.0 / narrowest)
+  max(7.0 * F64(axis.days.size), 4.5 * 100.0 / narrowest)
 }
 
 view Timeline() {

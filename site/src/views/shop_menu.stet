@@ -13,6 +13,7 @@ pub view ShopMenu() {
   <menus.Menu aria-label="Shop" class="ghost icon">
     view label() { <Icon name={icons.settings}/> }
     <menus.MenuItem on.click={dialogs.show(:hours)}>"Hours and rate…"</menus.MenuItem>
+    <menus.MenuItem on.click={dialogs.show(:special_days)}>"Special days…"</menus.MenuItem>
     <menus.MenuItem on.click={dialogs.show(:backup)}>"Backups…"</menus.MenuItem>
     <menus.MenuItem on.click={start_empty()}>"Start an empty shop…"</menus.MenuItem>
     <menus.MenuItem on.click={load_example()}>"Load the example…"</menus.MenuItem>
