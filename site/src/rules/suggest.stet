@@ -100,7 +100,7 @@ spec fn is_worth_suggesting(
     and keeps_promises(before, after)
 }
 
-fn breaks_a_promise(before: [Turn], after: [Turn]) -> Bool {
+pub fn breaks_a_promise(before: [Turn], after: [Turn]) -> Bool {
   before.any(was => after.any(turn => turn.job.id == was.job.id and is_let_down(was, turn)))
 }
 
@@ -122,7 +122,7 @@ spec fn is_sound(it: Suggestion, machine: Machine, shift: Shift, now: WorkMinute
 
 // Every job is still planned, none that was on time is now late, and no rush job finishes any
 // later.
-spec fn keeps_promises(before: [Turn], after: [Turn]) -> Bool {
+pub spec fn keeps_promises(before: [Turn], after: [Turn]) -> Bool {
   is_permutation(after.map(turn => turn.job), before.map(turn => turn.job))
     and every was in before {
       every turn in after {

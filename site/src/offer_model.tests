@@ -1,0 +1,28 @@
+// A slow, plain model of the offers that get a late job out on time, written from the ticket. It
+// plans with price_model.tests, and works nothing out with the code in rules/.
+import ./price_model { Scene, Time }
+import ./rules/job { Job }
+
+// The place that's offered to the job at rank `from`.
+pub fn model_move(scene: Scene, queue: [Job], from: Int, now: Time) -> Int? {
+  before = scene.plan(queue, now)
+  if not before[from].is_late { return none }
+  var places = List<(Int, Int)>()
+  for to in 0..queue.size {
+    var moved = queue.list()
+    job = moved.remove(from)
+    moved.insert(to, job)
+    after = scene.plan(moved, now)
+    var is_allowed = not after[to].is_late
+    for rank, was in before {
+      it = after.first_where(other => other.name == was.name) else panic("it's the same jobs")
+      if it.is_late and not was.is_late { is_allowed = false }
+      if queue[rank].is_rush and it.finish > was.finish { is_allowed = false }
+    }
+
+    if is_allowed { places.push((to, after.sum(it => it.swaps))) }
+  }
+
+  fewest = places.map(place => place.1).min()
+  places.last_where(place => place.1 == fewest).map(place => place.0)
+}
