@@ -50,6 +50,7 @@ table Change    | outdates: List<Form> {
   delete_tool   | [:ball_mill]
   close_later   | [:hours]
   raise_rate    | [:hours]
+  stay_later    | [:hours]
   close_tuesday | []
 }
 
@@ -72,6 +73,7 @@ fn Change.make(self, edit shop: Shop) {
     :delete_tool => shop.remove_tool(ball_mill)
     :close_later => shop.shift = Shift { ..shop.shift, closes: 17 * 60 }
     :raise_rate => shop.hourly_rate = 150
+    :stay_later => shop.latest_stay = 20 * 60
     :close_tuesday => shop.shift.special_days[wall_time((1, 0)).day] = none
   }
 }

@@ -28,9 +28,7 @@ pub fn Subject.conflict(self, then: Shop, now: Shop) -> Text? {
       if now.tool(id) != then.tool(id) { return has_changed("This tool") }
     }
     :hours => {
-      if usual_hours_of(now) != usual_hours_of(then) or now.hourly_rate != then.hourly_rate {
-        return has_changed("One of these")
-      }
+      if hours_and_rate(now) != hours_and_rate(then) { return has_changed("One of these") }
     }
   }
 
@@ -44,7 +42,9 @@ fn settings_of(id: MachineId, shop: Shop) -> (Text, Int, List<Pocket>)? {
 }
 
 // The form for the hours doesn't show the special days, so those may change.
-fn usual_hours_of(shop: Shop) -> Shift { Shift { ..shop.shift, special_days: Map() } }
+fn hours_and_rate(shop: Shop) -> (Shift, Int, Int) {
+  (Shift { ..shop.shift, special_days: Map() }, shop.latest_stay, shop.hourly_rate)
+}
 
 fn has_changed(what: Str) -> Text {
   "{what} has changed in another tab. Cancel, and open it again."

@@ -44,6 +44,9 @@ fn Week.workday(self, count: Int) -> Int {
 
 pub const shortest_shift = 60
 
+// A closing time of midnight is the day's last minute, and not its first.
+pub type ClosingMinute = Int where 0 < it <= minutes_a_day
+
 // When the shop opens and closes on one day.
 pub data OpenHours { opens: Int, closes: Int }
   where 0 <= opens < closes <= minutes_a_day and closes - opens >= shortest_shift

@@ -4,7 +4,7 @@ import ./job { Job, JobId, Minutes }
 import ./machine { Machine, MachineId, all_but, inserted }
 import ./plan { Plan, Turn }
 import ./printout { Printout }
-import ./shift { Shift, WallTime, WorkMinute }
+import ./shift { ClosingMinute, Shift, WallTime, WorkMinute }
 import ./tool { Tool, ToolNumber }
 import ./tooling { Pocket, ToolId }
 
@@ -25,6 +25,8 @@ pub data Shop {
   waiting: List<Job> = [],
   shift: Shift = Shift { opens: 6 * 60, closes: 14 * 60 + 30, week: :weekdays },
   hourly_rate: Dollars = 95,
+  // Overtime is never offered past this.
+  latest_stay: ClosingMinute = 18 * 60,
   // Tools, machines and jobs all take their ids from this.
   next_id: Int = 1,
   is_example: Bool = false,

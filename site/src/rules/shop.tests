@@ -243,7 +243,8 @@ test "machine time is priced to the nearest dollar" {
 // This is how the page saved a shop before it had special days.
 const old_save = `{"tools":[],"machines":[],"shift":{"opens":420,"closes":900,"week":"weekdays"}}`
 
-test "an old save has no special days" {
+test "an old save has no special days, and stays until six at the latest" {
+  expect Shop.read(old_save)?.latest_stay == 18 * 60
   expect Shop.read(old_save)?.shift == Shift { opens: 420, closes: 900, week: :weekdays }
 }
 

@@ -4,20 +4,23 @@ import ../rules/shift { Shift, Week }
 import ../rules/shop { Dollars }
 import ../state
 import ./controls { FormDialog }
-import ./hours_fields { read_hours, time_at }
+import ./hours_fields { closing_minute, read_hours, time_at }
 
 pub view HoursForm() {
   var opens: TimeOfDay? = time_at(state.shop.shift.opens)
   var closes: TimeOfDay? = time_at(state.shop.shift.closes)
+  var latest: TimeOfDay? = time_at(state.shop.latest_stay)
   var week = state.shop.shift.week
   var rate: Dollars? = state.shop.hourly_rate
   var problem: Text? = none
 
   fn try_save() -> Text? {
     hours = read_hours(@opens, @closes) catch mistake { return mistake.message }
+    latest_stay = closing_minute(@latest else return "Say how late you'll stay.")
     dollars = @rate else return "Say what an hour of machine time is worth."
     state.change(shop => {
       shop.shift = Shift { ..shop.shift, opens: hours.opens, closes: hours.closes, week: @week }
+      shop.latest_stay = latest_stay
       shop.hourly_rate = dollars
     })
 
@@ -34,6 +37,7 @@ pub view HoursForm() {
     <div class="fields">
       <label>"Opens" <input type="time" value={edit @opens}/></label>
       <label>"Closes" <input type="time" value={edit @closes}/></label>
+      <label>"Latest I'll stay" <input type="time" value={edit @latest}/></label>
     </div>
     <div class="fields">
       <label>
