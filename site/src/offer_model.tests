@@ -26,3 +26,31 @@ pub fn model_move(scene: Scene, queue: [Job], from: Int, now: Time) -> Int? {
   fewest = places.map(place => place.1).min()
   places.last_where(place => place.1 == fewest).map(place => place.0)
 }
+
+// Each day's new closing time, the minutes that they add, and when each of the jobs then finishes.
+pub data Stay { closings: List<Time>, minutes: Int, finishes: List<(Text, Time)> }
+
+// Adds a quarter hour at a time, until the jobs with these names are all on time.
+pub fn model_stay(scene: Scene, queue: [Job], names: [Text], latest: Int, now: Time) -> Stay? {
+  var calendar = scene.calendar(), closings = List<Time>(), minutes = 0, day = now.0
+  loop {
+    wanted = scene.plan_by(calendar, queue, now).filter(it => names.has(it.name))
+    if wanted.all(it => not it.is_late) {
+      if minutes == 0 { return none }
+      return Stay { closings, minutes, finishes: wanted.map(it => (it.name, it.finish)) }
+    }
+
+    // No scene has a job that's due after day 7.
+    if day > 7 { return none }
+    if calendar.stretch_on(day) is some((opens, closes))
+      and (day, closes) > now
+      and closes + 15 <= latest {
+      calendar.special_days.push((day, (opens, closes + 15)))
+      closings.retain(closing => closing.0 != day)
+      closings.push((day, closes + 15))
+      minutes += 15
+    } else {
+      day += 1
+    }
+  }
+}

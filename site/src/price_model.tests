@@ -175,13 +175,19 @@ fn furthest(pockets: [Int?], jobs: [Job]) -> Size {
   left[0]
 }
 
+pub data Calendar { hours: Hours, special_days: List<(Int, (Int, Int)?)> }
+
+pub fn Scene.calendar(self) -> Calendar {
+  Calendar { hours: @hours, special_days: @special_days.map(it => (Int(it.0), it.1.stretch)) }
+}
+
 // When the shop opens and closes that day, if it does.
-pub fn Scene.stretch_on(self, day: Int) -> (Int, Int)? {
-  if @special_days.last_where(it => it.0 == day) is some((_, special)) { return special.stretch }
+pub fn Calendar.stretch_on(self, day: Int) -> (Int, Int)? {
+  if @special_days.last_where(it => it.0 == day) is some((_, stretch)) { return stretch }
   if day.floor_mod(7) < @hours.workdays { (@hours.opens, @hours.closes) } else { none }
 }
 
-fn Scene.minutes_between(self, from: Time, to: Time) -> Int {
+fn Calendar.minutes_between(self, from: Time, to: Time) -> Int {
   var total = 0
   for day in from.0..=to.0 {
     (opens, closes) = @stretch_on(day) else continue
@@ -193,7 +199,7 @@ fn Scene.minutes_between(self, from: Time, to: Time) -> Int {
   total
 }
 
-fn Scene.after_working(self, from: Time, minutes: Int) -> Time {
+fn Calendar.after_working(self, from: Time, minutes: Int) -> Time {
   var day = from.0
   while @minutes_between(from, (day, 1440)) < minutes { day += 1 }
 
@@ -203,22 +209,30 @@ fn Scene.after_working(self, from: Time, minutes: Int) -> Time {
 
 // What becomes of each job if the machine runs `queue`, after any job that it has started.
 pub fn Scene.plan(self, queue: [Job], now: Time) -> List<Planned> {
-  var pockets = @first_pockets(), elapsed = 0
+  @plan_by(@calendar(), queue, now)[if @has_started() { 1 } else { 0 }..].list()
+}
+
+// This has the running job too. One that's over its time finishes now.
+pub fn Scene.plan_by(self, calendar: Calendar, queue: [Job], now: Time) -> List<Planned> {
+  var pockets = @first_pockets(), elapsed = 0, planned = List<Planned>()
   if @has_started() and @started is some((day, hour)) {
     job = @jobs()[0]
-    takes = load(edit pockets, @jobs()) * @swap_time * 10 + job.fixture_minutes + job.run_minutes
+    swaps = load(edit pockets, @jobs())
+    takes = swaps * @swap_time * 10 + job.fixture_minutes + job.run_minutes
     since: Time = (day, hour * 60)
 
     // A clock that was put back leaves a start in the future.
-    spent = @minutes_between(since, now) - @minutes_between(now, since)
+    spent = calendar.minutes_between(since, now) - calendar.minutes_between(now, since)
     elapsed = max(0, takes - spent)
+    finish = if elapsed > 0 { calendar.after_working(now, elapsed) } else { now }
+    is_late = calendar.minutes_between((@orders[0].due, 1440), finish) > 0
+    planned.push(Planned { name: job.name, swaps, elapsed, finish, is_late })
   }
 
-  var planned = List<Planned>()
   for rank, job in queue {
     swaps = load(edit pockets, queue[rank..])
     elapsed += swaps * @swap_time * 10 + job.fixture_minutes + job.run_minutes
-    finish = @after_working(now, elapsed)
+    finish = calendar.after_working(now, elapsed)
     is_late = wall_time(finish).date() > job.due
     planned.push(Planned { name: job.name, swaps, elapsed, finish, is_late })
   }

@@ -95,6 +95,13 @@ pub fn Shop.dollars_for(self, minutes: Int) -> Int {
   (minutes * @hourly_rate + 30).floor_div(60)
 }
 
+// What this much overtime costs extra, which is half the hourly rate, to the nearest dollar.
+pub fn Shop.overtime_dollars(self, minutes: Int) -> Int {
+  claim -60 < result * 120 - minutes * @hourly_rate <= 60
+
+  (minutes * @hourly_rate + 60).floor_div(120)
+}
+
 // Puts a job behind `rank` others on a machine, or among the waiting jobs if there's no such
 // machine. It replaces any job with the same id.
 pub fn Shop.place_job(edit self, job: Job, on: MachineId?, rank: Size) {
