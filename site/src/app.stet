@@ -18,6 +18,7 @@ import ./views/machine_form { MachineForm }
 import ./views/overview { Overview }
 import ./views/per_machine { PerMachine }
 import ./views/pricing { Pricing }
+import ./views/rescue { Rescue }
 import ./views/sheets { Sheets }
 import ./views/shop_menu { ShopNotice }
 import ./views/special_days { SpecialDays }
@@ -89,6 +90,7 @@ view OpenDialog() {
     :special_days => <SpecialDays/>
     :backup => <Backup/>
     :start(listing) => <StartQuestion listing={listing}/>
+    :rescue(id) => <Rescue id={id}/>
     :price(id) => if state.shop.job(id) is some(job) { <Pricing job={job}/> }
   }
 }

@@ -11,9 +11,11 @@ pub fn read() -> WallTime {
   WallTime.of(time.date(local), time.time_of_day(local).ms_since_midnight() / 60_000)
 }
 
+pub fn catch_up() { @now = read() }
+
 task keep_time {
   loop {
     await sleep(5s)
-    @now = read()
+    catch_up()
   }
 }

@@ -9,6 +9,7 @@ import ./state
 pub type Open =
   | job(JobDraft)
   | price(JobId)
+  | rescue(JobId)
   | machine(Machine?)
   | tool(Tool?)
   | hours

@@ -11,7 +11,7 @@
 // The lathe has two empty pockets and no jobs, and a swap takes 5 minutes. Dowel is waiting. It
 // needs T5 and T6, runs for an hour and is due on Monday.
 import json
-import test_tabs { BrowserTab, css, open_tab }
+import test_tabs { BrowserTab, css, open_tab, wait }
 import time { Date }
 import ./rules/job { Job }
 import ./rules/machine { Machine }
@@ -20,9 +20,9 @@ import ./rules/shop { Shop }
 import ./rules/tool { Tool, ToolNumber }
 
 // A tool's id differs from its number, so that showing one for the other is noticed.
-fn tool_id(number: Int) -> Int { number + 50 }
+pub fn tool_id(number: Int) -> Int { number + 50 }
 
-fn part(id: Int, name: Str, tools: [Int], hours: Int, due: Int) -> Job {
+pub fn part(id: Int, name: Str, tools: [Int], hours: Int, due: Int) -> Job {
   date = Date.of(2027, 3, due) else panic("March has that day")
   Job { id, name, run_minutes: hours * 60, due: date, tools: tools.map(tool_id) }
 }
@@ -77,6 +77,14 @@ pub fn shop_with(crib: [(ToolNumber, Text)], loaded: [Int] = []) -> Shop {
 pub fn open_shop(shop: Shop = small_shop()) -> BrowserTab {
   tab = open_tab("/")
   tab.store(:unsent, "shop", json.encode(shop))
+  tab.reload()
+  tab
+}
+
+// The page reads the clock every five seconds, so this one notices each minute three seconds late.
+pub fn open_lagging(shop: Shop = small_shop()) -> BrowserTab {
+  tab = open_shop(shop)
+  wait(3s)
   tab.reload()
   tab
 }

@@ -1,6 +1,7 @@
 // How the page writes times, amounts and refusals.
 import locale
 import time { Date, TimeOfDay }
+import ./rules/job { Job }
 import ./rules/machine { Refusal }
 import ./rules/shift { OpenHours, WallTime, minutes_a_day }
 import ./rules/shop { CribRefusal }
@@ -24,6 +25,11 @@ fn sign(number: Int) -> Str {
 
 pub fn jobs(count: Int) -> Text { count.with_noun("job", "jobs") }
 
+// `others` is the queue without the job that goes behind `rank` of them.
+pub fn place(rank: Size, others: [Job]) -> Text {
+  if rank == 0 { "Next" } else { "After {others[rank - 1].name}" }
+}
+
 pub fn dollars(amount: Int) -> Text { "${amount.with_commas()}" }
 
 // The year is only given for a date that's far enough off to be mistaken.
@@ -41,7 +47,7 @@ pub fn open_hours(hours: OpenHours) -> Text {
   "{time_of_day(hours.opens)} to {time_of_day(hours.closes)}"
 }
 
-fn time_of_day(minute: Int) -> Text {
+pub fn time_of_day(minute: Int) -> Text {
   if minute == minutes_a_day { return "midnight" }
   locale.time(TimeOfDay.from_ms_since_midnight(minute * 60_000))
 }

@@ -48,7 +48,7 @@ fn least_overtime(shop: Shop, machine: Machine, ids: [JobId], now: WallTime) -> 
   while enough - too_few > 1 {
     middle = too_few + (enough - too_few) / 2
     fewer = first_quarters(spare, middle)
-    if are_on_time(ids, machine, pushed(shop.shift, fewer), now) {
+    if are_on_time(ids, machine, pushed(copy shop.shift, fewer), now) {
       (enough, evenings) = (middle, fewer)
     } else {
       too_few = middle

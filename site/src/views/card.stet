@@ -10,6 +10,7 @@ import ../rules/quote { quote_at }
 import ../state
 import ../words
 import ./controls { IconButton }
+import ./rescue { RescueButton }
 import ./stale_warning { StaleWarning }
 
 // A job that has no machine yet has no `rank` and no `turn`.
@@ -38,6 +39,7 @@ pub view JobCard(job: Job, rank: Int? = none, turn: Turn? = none) {
     <StaleWarning job={job.id}/>
     if turn is some(planned) {
       <Timing turn={planned}/>
+      if planned.is_late() { <RescueButton job={job}/> }
     } else {
       <p class="facts">"Run {words.duration(job.run_minutes)}"</p>
       <PriceButton job={job}>"See what it would cost"</PriceButton>

@@ -92,7 +92,7 @@ fn row_for(price: Quote, others: [Job]) -> PlaceRow {
   longest = delayed.map(slip => slip.minutes).max()
   PlaceRow {
     rank: price.rank,
-    place: if price.rank == 0 { "Next" } else { "After {others[price.rank - 1].name}" },
+    place: words.place(price.rank, others),
     finish: dates.finish(price.turn.finish),
     is_late: price.turn.is_late(),
     swaps: price.impact.extra_swaps,

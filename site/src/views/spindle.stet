@@ -7,6 +7,7 @@ import ../dialogs
 import ../rules/machine { Machine, MachineId }
 import ../rules/plan { Plan, Turn }
 import ../state
+import ./rescue { RescueButton }
 
 pub view Spindle(plan: Plan) {
   if plan.running is some(turn) {
@@ -57,6 +58,7 @@ view RunningJob(plan: Plan, turn: Turn) {
         "Finishes {dates.finish(turn.finish)}"
       }
     </p>
+    if turn.is_late() { <RescueButton job={turn.job}/> }
     <footer>
       <button
         class="small ghost"
