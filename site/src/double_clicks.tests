@@ -19,6 +19,9 @@ test "a double click on a button that changes the shop does just what one click 
     (["3 other ways"], other_way(2)),
     (["3 other ways"], other_way(3)),
     (["See what it would cost"], "Put it there"),
+    (["See what it would cost", "After Clamp"], "Put it there and stay late"),
+    (["Get it out on time: Clamp"], "Move it"),
+    (["Get it out on time: Clamp"], "Stay late"),
     (["Edit Job 21"], "Delete"),
   )
 

@@ -66,6 +66,14 @@ test "Put it there doesn't bring back a job that's been deleted" {
   expect saved_in(tab) == theirs and tab.is_visible(warning)
 }
 
+test "nor does Put it there and stay late" {
+  tab = open_shop()
+  for step in ["See what it would cost", "After Clamp"] { tab.click(step) }
+  theirs = miss(tab, shop => shop.remove_job(14))
+  tab.click("Put it there and stay late")
+  expect saved_in(tab) == theirs and tab.is_visible(warning)
+}
+
 test "Apply doesn't move another job than the one that it names" {
   // Arm and Clamp need the same tools, so the move still saves swaps once they've changed places.
   tab = open_shop()

@@ -43,8 +43,8 @@ pub fn model_stay(scene: Scene, queue: [Job], names: [Text], latest: Int, now: T
     // No scene has a job that's due after day 7.
     if day > 7 { return none }
     if calendar.stretch_on(day) is some((opens, closes))
-      and (day, closes) > now
-      and closes + 15 <= latest {
+        and (day, closes) > now
+        and closes + 15 <= latest {
       calendar.special_days.push((day, (opens, closes + 15)))
       closings.retain(closing => closing.0 != day)
       closings.push((day, closes + 15))

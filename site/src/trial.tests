@@ -138,3 +138,7 @@ pub fn special_days_in(tab: BrowserTab) -> List<Text> {
 pub fn finishes_on(tab: BrowserTab, lane: Str) -> List<Text> {
   in_lane(tab, lane, ".finish strong")
 }
+
+pub fn stay_shown(tab: BrowserTab) -> List<Text> {
+  tab.texts(css("[aria-label='Offer: Stay late'] :is(li, p)"))
+}

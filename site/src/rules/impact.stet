@@ -1,8 +1,9 @@
 // What a change does to the work that was planned.
+import ./job { JobId }
 import ./plan { Turn, count_swaps, setup_time, sheet_lines }
 
 // A job that finishes at another time. `minutes` is negative if that's sooner.
-pub data Slip { job: Text, minutes: Int, was_late: Bool, is_late: Bool }
+pub data Slip { id: JobId, job: Text, minutes: Int, was_late: Bool, is_late: Bool }
 
 // A saving is negative.
 pub data Impact { extra_swaps: Int, extra_setup_minutes: Int, slips: List<Slip> }
@@ -40,6 +41,7 @@ fn slip_of(turn: Turn, before: [Turn]) -> Slip? {
   was = try before.first_where(other => other.job.id == turn.job.id)
   if turn.finish == was.finish { return none }
   Slip {
+    id: turn.job.id,
     job: turn.job.name,
     minutes: turn.finish - was.finish,
     was_late: was.is_late(),
@@ -50,6 +52,10 @@ fn slip_of(turn: Turn, before: [Turn]) -> Slip? {
 pub fn Impact.delayed(self) -> List<Slip> { @slips.filter(slip => slip.minutes > 0) }
 
 pub fn Impact.made_late(self) -> List<Text> { names(@slips, it => it.is_late and not it.was_late) }
+
+pub fn Impact.ids_made_late(self) -> List<JobId> {
+  @slips.filter(it => it.is_late and not it.was_late).map(it => it.id)
+}
 
 pub fn Impact.made_later(self) -> List<Text> { names(@delayed(), it => it.was_late) }
 

@@ -1,8 +1,9 @@
 // Works out how late the shop has to stay open to get some jobs out on time.
 import time { DayNumber }
-import ./job { JobId }
-import ./machine { Machine }
+import ./job { Job, JobId }
+import ./machine { Machine, MachineId }
 import ./plan { Plan, Turn }
+import ./quote { quote_at }
 import ./shift { OpenHours, Shift, WallTime, minutes_a_day }
 import ./shop { Shop }
 
@@ -34,6 +35,35 @@ pub fn stay_late(edit shop: Shop, id: JobId, shown: Overtime, now: WallTime) -> 
   if for_job(shop, id, now) != shown { return false }
   shop.shift = pushed(shop.shift, shown.evenings)
   true
+}
+
+// The overtime that gets a job out on time from this place, and all the jobs that it makes late.
+// Returns none if none is needed, or none is enough.
+pub fn for_place(shop: Shop, job: Job, on: MachineId, rank: Size, now: WallTime) -> Overtime? {
+  price = try quote_at(try shop.machine(on), job, rank, shop.shift, shop.shift.work_minute(now))
+  placed = try with_job(shop, job, on, rank)
+  least_overtime(placed, try placed.machine(on), [job.id] + price.impact.ids_made_late(), now)
+}
+
+// Does both only if the overtime is still just what would be offered. Returns whether it did.
+pub fn place_and_stay_late(
+  edit shop: Shop,
+  job: Job,
+  on: MachineId,
+  rank: Size,
+  shown: Overtime,
+  now: WallTime,
+) -> Bool {
+  if for_place(shop, job, on, rank, now) != shown { return false }
+  shop = with_job(shop, job, on, rank) else panic("a job that has an offer fits")
+  shop.shift = pushed(shop.shift, shown.evenings)
+  true
+}
+
+fn with_job(shop: Shop, job: Job, on: MachineId, rank: Size) -> Shop? {
+  var placed = copy shop
+  placed.place_job(job, on, rank) catch _ { return none }
+  placed
 }
 
 fn least_overtime(shop: Shop, machine: Machine, ids: [JobId], now: WallTime) -> Overtime? {

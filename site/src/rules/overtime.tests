@@ -110,3 +110,52 @@ fn count_stays(scene: Scene, latest: Latest, now: Time) -> Int {
 
   offered
 }
+
+type Place = Int where 0 <= it <= 6
+
+test "each place's overtime is the model's, wherever the job is now" (
+  scene: Scene,
+  latest: Latest,
+  queued_at: Place?,
+  hour: Hour,
+) {
+  _ = count_priced_stays(scene, latest, queued_at, (0, hour * 60))
+}
+
+test "in busy shops, each place's overtime is the model's" {
+  set_time_limit(120s)
+  var offered = 0
+  for seed in 0..300 {
+    offered += count_priced_stays(busy_scene(seed), 1080, Place.of(seed % 14), (0, 540))
+  }
+
+  expect offered > 100
+}
+
+// Compares each with the model and takes it, and returns how many there are.
+fn count_priced_stays(scene: Scene, latest: Latest, queued_at: Place?, now: Time) -> Int {
+  var shop = Shop { ..scene.shop(), latest_stay: latest }
+  job = scene.rush_job()
+  if queued_at is some(rank) and shop.machines[0].fits(job) { shop.place_job(job, 10, rank) }
+  var offered = 0
+  for rank, price in scene.prices(now) {
+    queue = scene.queue()[..rank] + [job] + scene.queue()[rank..]
+    offer = for_place(shop, job, 10, rank, wall_time(now))
+    expected = model_stay(scene, queue, [job.name] + price.made_late, latest, now)
+    expect offer.map(it => as_stay(it)) == expected
+    shown = offer else continue
+    offered += 1
+
+    var changed = copy shop
+    expect place_and_stay_late(edit changed, job, 10, rank, shown, wall_time(now))
+    expect changed.machines[0].queue == queue and changed.waiting.is_empty()
+    after = outlook(changed, now)
+    for finish in shown.finishes {
+      at = changed.machines[0].jobs().find_where(it => it.name == finish.job)
+        else panic("it's there")
+      expect after[at] == (false, as_time(finish.at))
+    }
+  }
+
+  offered
+}

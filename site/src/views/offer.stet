@@ -18,14 +18,23 @@ pub fn take_offer(accept: fn(edit Shop, WallTime) -> Bool) {
     if accept(edit shop, clock.now) {
       dialogs.close()
     } else {
-      toasts.show("That offer has changed, so nothing was done. This is how it stands now.", kind: :warning)
+      toasts.show(
+        "That offer has changed, so nothing was done. This is how it stands now.",
+        kind: :warning,
+      )
     }
   })
 }
 
-// If the first click of two is refused, the second would take an offer that nobody has read.
-pub view OfferButton(on.accept, children: view()) {
-  <button class="primary" on.click={if event.click_count <= 1 { on.accept() }}>children()</button>
+// One way to get jobs out on time, and the button that takes it.
+pub view Way(title: Str, button: Str, on.accept, children: view()) {
+  <section class="way" aria-label="Offer: {title}">
+    <div><h3>{title}</h3>children()</div>
+    // If the first click of two is refused, the second would take an offer that nobody has read.
+    <button class="primary" on.click={if event.click_count <= 1 { on.accept() }}>
+      {button}
+    </button>
+  </section>
 }
 
 pub view OvertimeFacts(overtime: Overtime) {
@@ -39,8 +48,14 @@ pub view OvertimeFacts(overtime: Overtime) {
       </li>
     }
   </ul>
-  <p>"That's {words.duration(overtime.minutes())} of overtime, for " <strong>{@cost}</strong> " extra."</p>
+  <p>
+    "That's {words.duration(overtime.minutes())} of overtime, for "
+    <strong>{@cost}</strong>
+    " extra."
+  </p>
   for at, finish in overtime.finishes key at {
-    <p>"{finish.job} finishes " <strong>{words.day_and_time(finish.at, dates.today)}</strong> "."</p>
+    <p>
+      "{finish.job} finishes " <strong>{words.day_and_time(finish.at, dates.today)}</strong> "."
+    </p>
   }
 }

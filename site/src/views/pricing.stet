@@ -5,14 +5,17 @@ import extra/data_table
 import widgets/dialog
 import widgets/tabs
 import widgets/toasts
+import ../clock
 import ../dates
 import ../dialogs
 import ../rules/job { Job }
-import ../rules/machine { Machine }
+import ../rules/machine { Machine, MachineId }
+import ../rules/overtime { Overtime }
 import ../rules/quote { Quote, best, likeliest_machine, quotes }
 import ../state
 import ../words
 import ./breakdown { Breakdown }
+import ./offer { OvertimeFacts, Way, take_offer }
 import ./per_machine { MachineTabs }
 
 pub view Pricing(job: Job) {
@@ -62,6 +65,9 @@ view Places(job: Job, machine: Machine) {
       picked={shown.rank}
       on.pick={@picked = value}
     />
+    if shown.turn.is_late() or not shown.impact.made_late().is_empty() {
+      <StayLate job={job} on_machine={machine.id} price={shown}/>
+    }
     <footer>
       <button on.click={dialogs.close()}>"Close"</button>
       <button class="primary" on.click={place(shown.rank)}>"Put it there"</button>
@@ -70,6 +76,34 @@ view Places(job: Job, machine: Machine) {
     <NoPlace
       reason={words.refusal(:too_many_tools(job.name, job.tools.size, machine.pockets.size))}
     />
+  }
+}
+
+view StayLate(job: Job, on_machine: MachineId, price: Quote) {
+  live offer = overtime.for_place(state.shop, job, on_machine, price.rank, clock.now)
+  live late = (if price.turn.is_late() { [job.name] } else { [] }) + price.impact.made_late()
+
+  fn accept(shown: Overtime) {
+    take_offer(
+      (shop, now) => overtime.place_and_stay_late(
+        edit shop,
+        job,
+        on_machine,
+        price.rank,
+        shown,
+        now,
+      )
+    )
+  }
+
+  if @offer is some(shown) {
+    <Way title="Stay late" button="Put it there and stay late" on.accept={accept(shown)}>
+      <OvertimeFacts overtime={shown}/>
+    </Way>
+  } else {
+    <p class="alert warning no-overtime">
+      "Staying late can't get {locale.list(@late)} out on time."
+    </p>
   }
 }
 

@@ -4,7 +4,10 @@ import ../price_model { Price, Scene, Time, best_rank, busy_scene }
 import ../rules/job { Job }
 import ../rules/samples { job_with }
 import ../rules/shop { Shop }
-import ../trial { in_lane, open_shop, small_shop }
+import ../trial {
+  finishes_on, in_lane, open_lagging, open_shop, part, saved_in, small_shop, special_days_in,
+  stay_shown,
+}
 import ../words
 
 with test_tabs
@@ -128,6 +131,62 @@ test "the best place stays in sight when another tab moves it" {
   expect place_in_sight(tab) == "After Job 128"
   tab.store(:unsent, "shop", json.encode(shop_with_long_queue(40, 100)))
   expect place_in_sight(tab) == "After Job 101"
+}
+
+// The mill's queue is Arm, Clamp and Base, which are all on time. Dowel runs for two hours.
+fn shop_with_longer_dowel() -> Shop {
+  var shop = small_shop()
+  shop.place_job(shop.machines[0].queue[2], 1, 1)
+  shop.save_job(part(14, "Dowel", [5, 6], 2, 1), none)
+  shop
+}
+
+test "a price shows the overtime that keeps the promises, and takes it in one step of Undo" {
+  tab = open_shop(shop_with_longer_dowel())
+  for step in ["See what it would cost", "After Base"] { tab.click(step) }
+  expect tab.texts(css(".places tr:has(:checked)"))
+    == ["After Base Tue Mar 2, 9:55 AM Late 1 $260 No delays"]
+  expect stay_shown(tab) == [
+    "Mon Mar 1 until 6:00 PM",
+    "That's 3h of overtime, for $180 extra.",
+    "Dowel finishes Mon Mar 1, 5:55 PM.",
+  ]
+
+  tab.click("After Arm")
+  expect tab.texts(css(".places tr:has(:checked)"))
+    == ["After Arm Best Mon Mar 1, 12:35 PM 2 $280 Makes Clamp late. Delays 2 jobs up to 2h 30m"]
+  expect stay_shown(tab) == [
+    "Mon Mar 1 until 3:45 PM",
+    "That's 45m of overtime, for $45 extra.",
+    "Dowel finishes Mon Mar 1, 12:35 PM.",
+    "Clamp finishes Mon Mar 1, 3:45 PM.",
+  ]
+
+  tab.click("Put it there and stay late")
+  expect finishes_on(tab, "Mill")[1..]
+    == ["Mon Mar 1, 12:35 PM", "Mon Mar 1, 3:45 PM", "Tue Mar 2, 9:20 AM"]
+  expect special_days_in(tab) == ["Mon Mar 1 7:00 AM to 3:45 PM"]
+  tab.click("Undo")
+  expect in_lane(tab, "Waiting") == ["Dowel"] and special_days_in(tab).is_empty()
+}
+
+test "a price says if no overtime is enough, and offers none for a job that was late already" {
+  tab = open_shop(Shop { ..small_shop(), latest_stay: 17 * 60 })
+  for step in ["See what it would cost", "After Clamp"] { tab.click(step) }
+  expect tab.texts(css(".no-overtime")) == ["Staying late can't get Dowel out on time."]
+  expect not tab.is_visible("Put it there and stay late")
+  tab.click("After Base")
+  expect tab.count(css(".no-overtime, .way")) == 0
+}
+
+test "a job isn't placed if the clock has changed its overtime" {
+  tab = open_lagging(shop_with_longer_dowel())
+  tab.click("See what it would cost")
+  wait(1m - 3s)
+  tab.click("Put it there and stay late")
+  expect saved_in(tab) == shop_with_longer_dowel()
+  expect tab.is_visible("That offer has changed, so nothing was done. This is how it stands now.")
+  expect stay_shown(tab)[0] == "Mon Mar 1 until 4:00 PM"
 }
 
 const nine_on_monday: Time = (0, 540)

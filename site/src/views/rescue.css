@@ -15,16 +15,4 @@
 
 h2 { outline: none }
 .standing { margin-block: .25rem .75rem }
-
-.way {
-  display: grid;
-  gap: .25rem;
-  margin-block: .75rem;
-  padding: .75rem 1rem;
-  border: 1px solid var(--rule);
-  border-radius: 6px;
-  overflow-wrap: anywhere;
-}
-
-.way h3 { font-size: 1rem }
-.way :global(button) { justify-self: end }
+.ways { display: grid; gap: .75rem }

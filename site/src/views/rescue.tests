@@ -4,14 +4,13 @@ import ../rules/job { Job }
 import ../rules/shop { Shop }
 import ../trial {
   finishes_on, in_lane, open_lagging, open_shop, part, saved_in, set_special_day, small_shop,
-  special_days_in, tool_id,
+  special_days_in, stay_shown, tool_id,
 }
 
 with test_tabs
 
 const neither = "Neither a move nor staying late gets Clamp out on time."
 const changed = "That offer has changed, so nothing was done. This is how it stands now."
-const stay_late = css("[aria-label=Overtime] button")
 
 const clamps_stay: List<Text> = [
   "Mon Mar 1 until 4:15 PM",
@@ -19,9 +18,7 @@ const clamps_stay: List<Text> = [
   "Clamp finishes Mon Mar 1, 4:05 PM.",
 ]
 
-fn move_shown(tab: BrowserTab) -> List<Text> { tab.texts(css(".way[aria-label=Move] p")) }
-
-fn stay_shown(tab: BrowserTab) -> List<Text> { tab.texts(css("[aria-label=Overtime] :is(li, p)")) }
+fn move_shown(tab: BrowserTab) -> List<Text> { tab.texts(css("[aria-label='Offer: Move'] p")) }
 
 fn open_offers(tab: BrowserTab, job: Str = "Clamp") { tab.click("Get it out on time: {job}") }
 
@@ -33,7 +30,7 @@ test "a late job is offered a move and overtime, and either is one step of Undo"
     == ["Place: After Arm", "Saves 2 swaps. Delays Base.", "Clamp finishes Mon Mar 1, 1:15 PM."]
   expect stay_shown(tab) == clamps_stay
 
-  tab.click(stay_late)
+  tab.click("Stay late")
   expect in_lane(tab, "Mill") == ["Arm", "Base", "Clamp"] and tab.count(css(".rescue")) == 0
   expect finishes_on(tab, "Mill")[2] == "Mon Mar 1, 4:05 PM"
   expect special_days_in(tab) == ["Mon Mar 1 7:00 AM to 4:15 PM"]
@@ -113,7 +110,7 @@ test "a running job can stay late, which counts on every machine and still does 
     "Dowel finishes Tue Mar 2, 2:55 PM.",
   ]
 
-  tab.click(stay_late)
+  tab.click("Stay late")
   expect in_lane(tab, "Lathe", ".outlook") == ["Finishes Tue Mar 2, 2:55 PM"]
   expect tab.count(css(".flag.late")) == 0
   tab.close()
@@ -160,13 +157,13 @@ test "offers that are left open follow the clock" {
     "Clamp finishes Mon Mar 1, 4:35 PM.",
   ]
 
-  tab.click(stay_late)
+  tab.click("Stay late")
   expect special_days_in(tab) == ["Mon Mar 1 7:00 AM to 4:45 PM"]
 }
 
 test "an offer that the clock has changed since it was drawn isn't taken, even by a double click" {
   set_time_limit(120s)
-  button = each(stay_late, "Move it")
+  button = each("Stay late", "Move it")
   tab = open_lagging()
   open_offers(tab)
   wait(11m - 3s)
@@ -183,7 +180,7 @@ test "an offer that another tab has changed unseen isn't taken" {
   var theirs = Shop { ..small_shop(), hourly_rate: 200 }
   theirs.save_job(Job { ..theirs.machines[0].queue[0], fixture_minutes: 20 }, 1)
   tab.store(:unsent, "shop", json.encode(theirs), is_heard: false)
-  tab.click(each(stay_late, "Move it"))
+  tab.click(each("Stay late", "Move it"))
   expect saved_in(tab) == theirs and tab.has_text(css("body"), "so nothing was done")
   expect stay_shown(tab)[1] == "That's 1h 15m of overtime, for $125 extra."
 }

@@ -21,7 +21,13 @@ pub view ShopMenu() {
 }
 
 fn start_empty() {
-  empty = Shop { ..Shop.empty(), shift: state.shop.shift, hourly_rate: state.shop.hourly_rate, latest_stay: state.shop.latest_stay }
+  empty = Shop {
+    ..Shop.empty(),
+    shift: state.shop.shift,
+    hourly_rate: state.shop.hourly_rate,
+    latest_stay: state.shop.latest_stay,
+  }
+
   backup.replace_shop(empty, "Replace this shop with an empty one?")
 }
 
