@@ -86,9 +86,9 @@ pub fn Shift.hours_on(self, day: Int) -> OpenHours? {
 fn Shift.minutes_before(self, day: Int) -> WorkMinute {
   var minutes = @week.workdays_before(day) * @usual_length()
   for special, hours in @special_days {
-    if special < day {
-      minutes += length_of(hours) - length_of(@usual_hours(special))
-    }
+    if special >= day { continue }
+    minutes += length_of(hours)
+    if @week.is_workday(special) { minutes -= @usual_length() }
   }
 
   minutes
