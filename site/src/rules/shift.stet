@@ -75,6 +75,8 @@ fn Shift.usual_hours(self, day: Int) -> OpenHours? {
 
 // Returns none if the shop is closed that day.
 pub fn Shift.hours_on(self, day: Int) -> OpenHours? {
+  claim span(result) == @length_on(day)
+
   if DayNumber.of(day) is some(number) and @special_days.get(number) is some(special) {
     return special
   }
@@ -84,6 +86,8 @@ pub fn Shift.hours_on(self, day: Int) -> OpenHours? {
 
 // The work minute at the midnight that begins this day.
 fn Shift.minutes_before(self, day: Int) -> WorkMinute {
+  claim result == @morning_of(day)
+
   var minutes = @week.workdays_before(day) * @usual_length()
   for special, hours in @special_days {
     if special >= day { continue }
@@ -96,29 +100,39 @@ fn Shift.minutes_before(self, day: Int) -> WorkMinute {
 
 // A time when the shop is closed counts as the moment that it next opens.
 pub fn Shift.work_minute(self, at: WallTime) -> WorkMinute {
+  claim result == @minute_at(at)
+
   hours = @hours_on(at.day) else return @minutes_before(at.day)
   @minutes_before(at.day) + (at.minute.clamp(hours.opens, hours.closes) - hours.opens)
 }
 
 // A job is on time if it's finished by closing time on its due date.
 pub fn Shift.deadline(self, due: Date) -> WorkMinute {
+  claim result == @minute_at(end_of(due))
+
   @work_minute(WallTime.of(due, minutes_a_day))
 }
 
 // When work that begins at this minute begins. Between two shifts, that's the next morning.
 pub fn Shift.start_time(self, minute: WorkMinute) -> WallTime {
-  claim @work_minute(result) == minute
+  claim @work_minute(result) == minute and @minute_at(result) == minute
   claim @hours_on(result.day) is some(hours) and hours.opens <= result.minute < hours.closes
 
   // This is the day if none is special, and the loops go on from there to the right one.
   var day = @week.workday(minute.floor_div(@usual_length()))
   var morning = @minutes_before(day)
   while morning > minute {
+    invariant morning == @morning_of(day)
+
     day -= 1
+    proof each_day_adds_its_length(self, day)
     morning -= length_of(@hours_on(day))
   }
 
   loop {
+    invariant morning == @morning_of(day) and morning <= minute
+
+    proof each_day_adds_its_length(self, day)
     if @hours_on(day) is some(hours) and minute - morning < length_of(hours) {
       return WallTime { day, minute: hours.opens + (minute - morning) }
     }
@@ -130,8 +144,11 @@ pub fn Shift.start_time(self, minute: WorkMinute) -> WallTime {
 
 // When work that ends at this minute ends. Between two shifts, that's the evening before.
 pub fn Shift.finish_time(self, minute: WorkMinute) -> WallTime {
-  claim @work_minute(result) == minute
+  claim @work_minute(result) == minute and @minute_at(result) == minute
   claim @hours_on(result.day) is some(hours) and hours.opens < result.minute <= hours.closes
+  claim every other: WallTime { result.is_by(other) == (minute <= @minute_at(other)) } by {
+    work_ends_in_order(self, result, other)
+  }
 
   last = @start_time(minute - 1)
   WallTime { day: last.day, minute: last.minute + 1 }
@@ -139,7 +156,9 @@ pub fn Shift.finish_time(self, minute: WorkMinute) -> WallTime {
 
 // A job is never called on time while showing a finish date after its due date, or the reverse.
 pub proof fn on_time_means_by_the_due_date(shift: Shift, finish: WorkMinute, due: Date) {
-  claim (finish <= shift.deadline(due)) == (shift.finish_time(finish).day <= due.day_number())
+  claim if shift.deadline(due) returns deadline and shift.finish_time(finish) returns at {
+    (finish <= deadline) == (at.day <= due.day_number())
+  }
 }
 
 // The plans' claims all count in work minutes, so these say what those are.
@@ -166,4 +185,92 @@ pub proof fn only_open_minutes_count(shift: Shift, at: WallTime, next: WallTime)
 pub proof fn no_time_passes_at_midnight(shift: Shift, end: WallTime, start: WallTime) {
   require end.minute == minutes_a_day and start.minute == 0 and start.day == end.day + 1
   claim shift.work_minute(start) == shift.work_minute(end)
+
+  each_day_adds_its_length(shift, end.day)
+}
+
+pub spec fn end_of(date: Date) -> WallTime {
+  WallTime { day: date.day_number(), minute: minutes_a_day }
+}
+
+pub spec fn WallTime.is_by(self, other: WallTime) -> Bool {
+  @day < other.day or (@day == other.day and @minute <= other.minute)
+}
+
+spec fn span(hours: OpenHours?) -> Int {
+  if hours is some(open) { open.closes - open.opens } else { 0 }
+}
+
+spec fn Shift.usual_length_on(self, day: Int) -> Int {
+  if (day - first_monday).floor_mod(7) < @week.days { @closes - @opens } else { 0 }
+}
+
+// How many minutes the shop is open that day.
+pub spec fn Shift.length_on(self, day: Int) -> Int {
+  if DayNumber.of(day) is some(number) and @special_days.get(number) is some(special) {
+    return span(special)
+  }
+
+  @usual_length_on(day)
+}
+
+// This is work_minute, in numbers that can't overflow.
+pub spec fn Shift.minute_at(self, at: WallTime) -> Int { @morning_of(at.day) + @worked_by(at) }
+
+// How many minutes the shop has been open on that day, by that time.
+pub spec fn Shift.worked_by(self, at: WallTime) -> Int {
+  claim 0 <= result <= @length_on(at.day)
+
+  hours = @hours_on(at.day) else return 0
+  max(hours.opens, min(at.minute, hours.closes)) - hours.opens
+}
+
+// The work minute at the midnight that begins this day.
+pub spec fn Shift.morning_of(self, day: Int) -> Int {
+  opaque
+
+  since = day - first_monday
+  workdays = since.floor_div(7) * @week.days + min(since.floor_mod(7), @week.days)
+  workdays * (@closes - @opens) + @gained_before(day, @special_days.keys())
+}
+
+// How many more minutes than usual the shop is open, on those of `days` that are before `day`.
+spec fn Shift.gained_before(self, day: Int, days: [DayNumber]) -> Int {
+  days.sum(other => if other < day { @length_on(other) - @usual_length_on(other) } else { 0 })
+}
+
+pub proof fn each_day_adds_its_length(shift: Shift, day: Int) {
+  claim shift.morning_of(day + 1) == shift.morning_of(day) + shift.length_on(day)
+
+  gains_once(shift, day, shift.special_days.keys())
+}
+
+proof fn gains_once(shift: Shift, day: Int, days: [DayNumber]) {
+  require days.all_distinct(it => it)
+  claim shift.gained_before(day + 1, days) - shift.gained_before(day, days)
+    == if days.any(it => it == day) { shift.length_on(day) - shift.usual_length_on(day) } else { 0 }
+
+  if days.size > 0 { gains_once(shift, day, days[..days.size - 1]) }
+}
+
+pub proof fn mornings_ascend(shift: Shift, first: Int, last: Int) {
+  require first <= last
+  claim shift.morning_of(first) <= shift.morning_of(last)
+  decreases last - first
+
+  if first < last {
+    mornings_ascend(shift, first, last - 1)
+    each_day_adds_its_length(shift, last - 1)
+  }
+}
+
+// Work that ends at a time when the shop is open takes more minutes than any that ends sooner.
+pub proof fn work_ends_in_order(shift: Shift, end: WallTime, other: WallTime) {
+  require shift.hours_on(end.day) is some(hours) and hours.opens < end.minute <= hours.closes
+  claim (shift.minute_at(end) <= shift.minute_at(other)) == end.is_by(other)
+
+  each_day_adds_its_length(shift, end.day)
+  each_day_adds_its_length(shift, other.day)
+  if end.day < other.day { mornings_ascend(shift, end.day + 1, other.day) }
+  if other.day < end.day { mornings_ascend(shift, other.day + 1, end.day) }
 }
