@@ -18,20 +18,44 @@ pub fn Evening.until(self) -> Int { @hours.closes + @quarters * quarter_hour }
 pub data Finish { job: Text, at: WallTime }
 
 // `finishes` says when the jobs that it's for would then be finished.
-pub data Overtime { evenings: List<Evening>, finishes: List<Finish> }
+pub data Overtime { evenings: List<Evening>, quarters: Int, finishes: List<Finish> }
 
-pub fn Overtime.minutes(self) -> Int { count_quarters(@evenings) * quarter_hour }
+pub fn Overtime.minutes(self) -> Int { @quarters * quarter_hour }
 
-fn count_quarters(evenings: [Evening]) -> Int { evenings.sum(evening => evening.quarters) }
+fn count_quarters(evenings: [Evening]) -> Int {
+  claim result == quarters_in(evenings)
+
+  evenings.sum(evening => evening.quarters)
+}
 
 // Returns none if the job isn't on a machine, isn't late, or can't be got out by staying late.
 pub fn for_job(shop: Shop, id: JobId, now: WallTime) -> Overtime? {
+  claim if result is some(offer) {
+    any machine in shop.machines {
+      machine.jobs().any(job => job.id == id) and offer.is_just_enough(shop, machine, [id], now)
+    }
+  }
+
+  claim if result is some(offer) { offer.is_allowed(shop, now) }
+
   machine = try shop.machines.first_where(it => it.jobs().any(job => job.id == id))
   least_overtime(shop, machine, [id], now)
 }
 
 // Saves the overtime only if it's still just what would be offered. Returns whether it did.
 pub fn stay_late(edit shop: Shop, id: JobId, shown: Overtime, now: WallTime) -> Bool {
+  claim result == (for_job(old shop, id, now) == shown)
+  claim if not result { identical(shop, old shop) }
+  claim if result {
+    identical(shop, Shop { ..old shop, shift: pushed((old shop).shift, shown.evenings) })
+  }
+
+  claim if result {
+    any machine in shop.machines {
+      machine.jobs().any(job => job.id == id) and are_on_time([id], machine, shop.shift, now)
+    }
+  }
+
   if for_job(shop, id, now) != shown { return false }
   shop.shift = pushed(shop.shift, shown.evenings)
   true
@@ -40,9 +64,17 @@ pub fn stay_late(edit shop: Shop, id: JobId, shown: Overtime, now: WallTime) -> 
 // The overtime that gets a job out on time from this place, and all the jobs that it makes late.
 // Returns none if none is needed, or none is enough.
 pub fn for_place(shop: Shop, job: Job, on: MachineId, rank: Size, now: WallTime) -> Overtime? {
-  price = try quote_at(try shop.machine(on), job, rank, shop.shift, shop.shift.work_minute(now))
+  claim if result is some(offer) { offer.is_allowed(shop, now) }
+  claim if result is some(offer) {
+    with_job(shop, job, on, rank) is some(placed)
+      and placed.machine(on) is some(machine)
+      and at_stake(shop, job, on, rank, now) is some(ids)
+      and offer.is_just_enough(placed, machine, ids, now)
+  }
+
+  ids = try at_stake(shop, job, on, rank, now)
   placed = try with_job(shop, job, on, rank)
-  least_overtime(placed, try placed.machine(on), [job.id] + price.impact.ids_made_late(), now)
+  least_overtime(placed, try placed.machine(on), ids, now)
 }
 
 // Does both only if the overtime is still just what would be offered. Returns whether it did.
@@ -54,41 +86,107 @@ pub fn place_and_stay_late(
   shown: Overtime,
   now: WallTime,
 ) -> Bool {
+  claim result == (for_place(old shop, job, on, rank, now) == shown)
+  claim if not result { identical(shop, old shop) }
+  claim if result {
+    with_job(old shop, job, on, rank) is some(placed)
+      and identical(shop, Shop { ..placed, shift: pushed(placed.shift, shown.evenings) })
+  }
+
+  claim if result {
+    shop.machine(on) is some(machine)
+      and at_stake(old shop, job, on, rank, now) is some(ids)
+      and are_on_time(ids, machine, shop.shift, now)
+  }
+
   if for_place(shop, job, on, rank, now) != shown { return false }
   shop = with_job(shop, job, on, rank) else panic("a job that has an offer fits")
   shop.shift = pushed(shop.shift, shown.evenings)
   true
 }
 
+// The job, and those that its price says it makes late.
+fn at_stake(shop: Shop, job: Job, on: MachineId, rank: Size, now: WallTime) -> List<JobId>? {
+  price = try quote_at(try shop.machine(on), job, rank, shop.shift, shop.shift.work_minute(now))
+  [job.id] + price.impact.ids_made_late()
+}
+
 fn with_job(shop: Shop, job: Job, on: MachineId, rank: Size) -> Shop? {
+  claim if result is some(placed) { placed.has_placed(job, on, rank, shop) }
+
   var placed = copy shop
   placed.place_job(job, on, rank) catch _ { return none }
   placed
 }
 
 fn least_overtime(shop: Shop, machine: Machine, ids: [JobId], now: WallTime) -> Overtime? {
-  late = turns_of(ids, machine, shop.shift, now).filter(turn => turn.is_late())
-  last_day = try late.map(turn => turn.job.due.day_number()).max()
-  spare = spare_evenings(shop, now, last_day)
+  claim if result is some(offer) { offer.is_just_enough(shop, machine, ids, now) }
+  claim if result is some(offer) { offer.is_allowed(shop, now) }
 
-  // Each try is planned afresh, since the hours also decide when a running job's time began.
+  spare = spare_evenings(shop, now, try last_missed_day(ids, machine, shop.shift, now))
+  quarters = try fewest_quarters(spare, ids, machine, shop.shift, now)
+  evenings = first_quarters(spare, quarters)
+  shift = pushed(shop.shift, evenings)
+  finishes = turns_of(ids, machine, shift, now)
+    .map(turn => Finish { job: turn.job.name, at: shift.finish_time(turn.finish) })
+  Overtime { evenings, quarters, finishes }
+}
+
+// How many of the spare quarter hours it takes. Each try is planned afresh, since the hours also
+// decide when a running job's time began.
+fn fewest_quarters(
+  spare: [Evening],
+  ids: [JobId],
+  machine: Machine,
+  shift: Shift,
+  now: WallTime,
+) -> Int? {
+  claim if result is some(count) {
+    0 < count <= quarters_in(spare)
+      and is_enough(count, spare, ids, machine, shift, now)
+      and not is_enough(count - 1, spare, ids, machine, shift, now)
+  } else {
+    is_enough(0, spare, ids, machine, shift, now)
+      or not is_enough(count_quarters(spare), spare, ids, machine, shift, now)
+  }
+
   var too_few = 0, enough = count_quarters(spare)
-  var evenings = first_quarters(spare, enough)
-  if not are_on_time(ids, machine, pushed(shop.shift, evenings), now) { return none }
+  if is_enough(too_few, spare, ids, machine, shift, now) { return none }
+  if not is_enough(enough, spare, ids, machine, shift, now) { return none }
   while enough - too_few > 1 {
     middle = too_few + (enough - too_few) / 2
-    fewer = first_quarters(spare, middle)
-    if are_on_time(ids, machine, pushed(copy shop.shift, fewer), now) {
-      (enough, evenings) = (middle, fewer)
+    if is_enough(middle, spare, ids, machine, shift, now) {
+      enough = middle
     } else {
       too_few = middle
     }
   }
 
-  shift = pushed(shop.shift, evenings)
-  finishes = turns_of(ids, machine, shift, now)
-    .map(turn => Finish { job: turn.job.name, at: shift.finish_time(turn.finish) })
-  Overtime { evenings, finishes }
+  enough
+}
+
+fn is_enough(
+  count: Int,
+  spare: [Evening],
+  ids: [JobId],
+  machine: Machine,
+  shift: Shift,
+  now: WallTime,
+) -> Bool {
+  are_on_time(ids, machine, pushed(copy shift, first_quarters(spare, count)), now)
+}
+
+// The latest due date of those jobs that are late, or none if they're all on time.
+fn last_missed_day(ids: [JobId], machine: Machine, shift: Shift, now: WallTime) -> DayNumber? {
+  claim (result is none) == are_on_time(ids, machine, shift, now)
+  claim if result is some(day) {
+    late = turns_of(ids, machine, shift, now).filter(turn => turn.finish > turn.deadline)
+    (any turn in late { turn.job.due.day_number() == day })
+      and every turn in late { turn.job.due.day_number() <= day }
+  }
+
+  late = turns_of(ids, machine, shift, now).filter(turn => turn.is_late())
+  late.map(turn => turn.job.due.day_number()).max()
 }
 
 fn turns_of(ids: [JobId], machine: Machine, shift: Shift, now: WallTime) -> List<Turn> {
@@ -96,11 +194,28 @@ fn turns_of(ids: [JobId], machine: Machine, shift: Shift, now: WallTime) -> List
 }
 
 fn are_on_time(ids: [JobId], machine: Machine, shift: Shift, now: WallTime) -> Bool {
+  claim result == every turn in Plan(machine, shift, shift.work_minute(now)).turns() {
+    not ids.has(turn.job.id) or turn.finish <= turn.deadline
+  }
+
   turns_of(ids, machine, shift, now).all(turn => not turn.is_late())
 }
 
 // All the overtime that could be worked from now until the end of `last_day`.
 fn spare_evenings(shop: Shop, now: WallTime, last_day: DayNumber) -> List<Evening> {
+  claim are_in_order(result)
+  claim every evening in result {
+    evening.is_allowed(shop, now)
+      and evening.day <= last_day
+      and evening.until() + 15 > shop.latest_stay
+  }
+
+  claim every day in now.day..=last_day {
+    if has_room(day, shop, now) {
+      any evening in result { evening.day == day }
+    }
+  }
+
   var spare = List<Evening>()
   for day in now.day..=last_day {
     hours = shop.shift.hours_on(day) else continue
@@ -114,8 +229,14 @@ fn spare_evenings(shop: Shop, now: WallTime, last_day: DayNumber) -> List<Evenin
 
 // That many of the spare quarter hours, from the earliest on.
 fn first_quarters(spare: [Evening], count: Int) -> List<Evening> {
+  claim is_start_of(result, spare)
+  claim if 0 <= count <= quarters_in(spare) { quarters_in(result) == count }
+
   var taken = List<Evening>(), left = count
-  for evening in spare {
+  for at, evening in spare {
+    invariant taken.size == at and is_start_of(taken, spare) and (left <= 0 or taken == spare[..at])
+    invariant quarters_in(taken) + left == count and (left >= 0 or at == 0)
+
     if left <= 0 { break }
     quarters = min(left, evening.quarters)
     taken.push(Evening { ..evening, quarters })
@@ -127,9 +248,72 @@ fn first_quarters(spare: [Evening], count: Int) -> List<Evening> {
 
 // The shop's hours, with these evenings as special days.
 fn pushed(take shift: Shift, evenings: [Evening]) -> Shift {
+  claim result == Shift { ..old shift, special_days: result.special_days }
+  claim every day: DayNumber {
+    if evenings.last_where(it => it.day == day) is some(evening) {
+      result.special_days.get(day) is some(some(hours))
+        and hours.opens == evening.hours.opens
+        and hours.closes == evening.until()
+    } else {
+      result.special_days.get(day) == (old shift).special_days.get(day)
+    }
+  }
+
   for evening in evenings {
     shift.special_days[evening.day] = OpenHours { ..evening.hours, closes: evening.until() }
   }
 
   shift
 }
+
+// It's the earliest of the spare quarter hours, they're enough, and one fewer isn't.
+spec fn Overtime.is_just_enough(
+  self,
+  shop: Shop,
+  machine: Machine,
+  ids: [JobId],
+  now: WallTime,
+) -> Bool {
+  last_day = last_missed_day(ids, machine, shop.shift, now) else return false
+  spare = spare_evenings(shop, now, last_day)
+  @quarters > 0
+    and quarters_in(@evenings) == @quarters
+    and @evenings == first_quarters(spare, @quarters)
+    and are_on_time(ids, machine, pushed(shop.shift, @evenings), now)
+    and not is_enough(@quarters - 1, spare, ids, machine, shop.shift, now)
+}
+
+spec fn Overtime.is_allowed(self, shop: Shop, now: WallTime) -> Bool {
+  are_in_order(@evenings) and every evening in @evenings { evening.is_allowed(shop, now) }
+}
+
+// The shop is open that day, hasn't closed yet, and isn't kept past the latest stay.
+spec fn Evening.is_allowed(self, shop: Shop, now: WallTime) -> Bool {
+  shop.shift.hours_on(@day) == @hours
+    and (@day > now.day or (@day == now.day and @hours.closes > now.minute))
+    and @hours.closes + @quarters * 15 <= shop.latest_stay
+}
+
+spec fn has_room(day: Int, shop: Shop, now: WallTime) -> Bool {
+  shop.shift.hours_on(day) is some(hours)
+    and (day > now.day or (day == now.day and hours.closes > now.minute))
+    and hours.closes + 15 <= shop.latest_stay
+}
+
+// Each evening is the spare one in full, except that the last may be cut short.
+spec fn is_start_of(taken: [Evening], spare: [Evening]) -> Bool {
+  taken.size <= spare.size and every at, evening in taken {
+    evening.day == spare[at].day
+      and evening.hours == spare[at].hours
+      and evening.quarters <= spare[at].quarters
+      and (at == taken.size - 1 or evening.quarters == spare[at].quarters)
+  }
+}
+
+spec fn are_in_order(evenings: [Evening]) -> Bool {
+  every later in 0..evenings.size {
+    every earlier in 0..later { evenings[earlier].day < evenings[later].day }
+  }
+}
+
+spec fn quarters_in(evenings: [Evening]) -> Int { evenings.sum(evening => evening.quarters) }
