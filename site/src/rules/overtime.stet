@@ -1,6 +1,7 @@
 // Works out how late the shop has to stay open to get some jobs out on time.
 import time { DayNumber }
 import ./job { Job, JobId }
+import ./later_hours { only_closes_later }
 import ./machine { Machine, MachineId }
 import ./plan { Plan, Turn }
 import ./quote { quote_at }
@@ -56,6 +57,8 @@ pub fn stay_late(edit shop: Shop, id: JobId, shown: Overtime, now: WallTime) -> 
     }
   }
 
+  claim only_closes_later((old shop).shift, shop.shift, now)
+
   if for_job(shop, id, now) != shown { return false }
   shop.shift = pushed(shop.shift, shown.evenings)
   true
@@ -69,12 +72,12 @@ pub fn for_place(shop: Shop, job: Job, on: MachineId, rank: Size, now: WallTime)
     with_job(shop, job, on, rank) is some(placed)
       and placed.machine(on) is some(machine)
       and at_stake(shop, job, on, rank, now) is some(ids)
-      and offer.is_just_enough(placed, machine, ids, now)
+      and offer.is_just_enough(shop, machine, ids, now)
   }
 
   ids = try at_stake(shop, job, on, rank, now)
   placed = try with_job(shop, job, on, rank)
-  least_overtime(placed, try placed.machine(on), ids, now)
+  least_overtime(shop, try placed.machine(on), ids, now)
 }
 
 // Does both only if the overtime is still just what would be offered. Returns whether it did.
@@ -90,7 +93,7 @@ pub fn place_and_stay_late(
   claim if not result { identical(shop, old shop) }
   claim if result {
     with_job(old shop, job, on, rank) is some(placed)
-      and identical(shop, Shop { ..placed, shift: pushed(placed.shift, shown.evenings) })
+      and identical(shop, Shop { ..placed, shift: pushed((old shop).shift, shown.evenings) })
   }
 
   claim if result {
@@ -99,9 +102,11 @@ pub fn place_and_stay_late(
       and are_on_time(ids, machine, shop.shift, now)
   }
 
+  claim only_closes_later((old shop).shift, shop.shift, now)
+
   if for_place(shop, job, on, rank, now) != shown { return false }
-  shop = with_job(shop, job, on, rank) else panic("a job that has an offer fits")
-  shop.shift = pushed(shop.shift, shown.evenings)
+  placed = with_job(shop, job, on, rank) else panic("a job that has an offer fits")
+  shop = Shop { ..placed, shift: pushed(shop.shift, shown.evenings) }
   true
 }
 
@@ -289,13 +294,13 @@ spec fn Overtime.is_allowed(self, shop: Shop, now: WallTime) -> Bool {
 
 // The shop is open that day, hasn't closed yet, and isn't kept past the latest stay.
 spec fn Evening.is_allowed(self, shop: Shop, now: WallTime) -> Bool {
-  shop.shift.hours_on(@day) == @hours
+  shop.shift.hours_of(@day) == @hours
     and (@day > now.day or (@day == now.day and @hours.closes > now.minute))
     and @hours.closes + @quarters * 15 <= shop.latest_stay
 }
 
 spec fn has_room(day: Int, shop: Shop, now: WallTime) -> Bool {
-  shop.shift.hours_on(day) is some(hours)
+  shop.shift.hours_of(day) is some(hours)
     and (day > now.day or (day == now.day and hours.closes > now.minute))
     and hours.closes + 15 <= shop.latest_stay
 }

@@ -1,7 +1,7 @@
 // Works out the swaps, the setup time and the finish of each job in a machine's queue.
 import ./job { Job }
 import ./machine { Machine }
-import ./shift { Shift, WorkMinute }
+import ./shift { Shift, WorkMinute, end_of }
 import ./tooling { Pocket, Swap, ToolId }
 
 // One job's turn on a machine. `pockets` is what the machine holds while the job runs.
@@ -73,7 +73,7 @@ fn free_from(machine: Machine, shift: Shift, now: WorkMinute) -> WorkMinute {
 }
 
 // When the machine can begin its queue: now, or once the running job has had all its time.
-spec fn ready_at(machine: Machine, shift: Shift, now: WorkMinute) -> Int {
+pub spec fn ready_at(machine: Machine, shift: Shift, now: WorkMinute) -> Int {
   running = machine.running else return now
   job = running.job
   minutes = running.swaps.size * machine.swap_minutes + job.fixture_minutes + job.run_minutes
@@ -91,6 +91,7 @@ spec fn is_running_turn(planned: Turn?, machine: Machine, shift: Shift, now: Wor
       == running.swaps.size * machine.swap_minutes + running.job.fixture_minutes
     and turn.finish == ready_at(machine, shift, now)
     and turn.deadline == shift.deadline(running.job.due)
+    and turn.deadline == shift.minute_at(end_of(running.job.due))
 }
 
 pub fn plan_queue(machine: Machine, shift: Shift, now: WorkMinute) -> List<Turn> {
@@ -98,6 +99,11 @@ pub fn plan_queue(machine: Machine, shift: Shift, now: WorkMinute) -> List<Turn>
   claim result.map(turn => turn.job) == machine.queue
   claim every at in 0..result.size { is_set_up_right(machine, result, at) }
   claim every at in 0..result.size { is_timed_right(machine, shift, now, result, at) }
+
+  // The hours and the time have no say in which tools are loaded.
+  claim every at in 1..result.size {
+    result[at].pockets == tooling.set_up(result[at - 1].pockets, machine.needs()[at..])
+  }
 
   // Where several tools could equally come out, the first sheet chooses as Shop.start_next does.
   claim if result.size > 0 {
@@ -124,6 +130,10 @@ pub fn plan_queue(machine: Machine, shift: Shift, now: WorkMinute) -> List<Turn>
     }
 
     invariant if rank > 0 { turns[0].pockets == tooling.set_up(machine.pockets, needs) }
+    invariant every at in 1..rank {
+      turns[at].pockets == tooling.set_up(turns[at - 1].pockets, needs[at..])
+    }
+
     invariant every at in 0..rank { is_set_up_right(machine, turns, at) }
     invariant every at in 0..rank { is_timed_right(machine, shift, now, turns, at) }
     invariant (if rank == 0 { first_start } else { turns[rank - 1].finish })
@@ -186,4 +196,5 @@ spec fn is_timed_right(
     and turn.setup_minutes == turn.swaps.size * machine.swap_minutes + turn.job.fixture_minutes
     and turn.finish == turn.start + turn.setup_minutes + turn.job.run_minutes
     and turn.deadline == shift.deadline(turn.job.due)
+    and turn.deadline == shift.minute_at(end_of(turn.job.due))
 }

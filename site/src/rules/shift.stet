@@ -69,19 +69,15 @@ pub Shift is Json
 
 fn Shift.usual_length(self) -> Int { @closes - @opens }
 
-fn Shift.usual_hours(self, day: Int) -> OpenHours? {
-  if @week.is_workday(day) { OpenHours { opens: @opens, closes: @closes } } else { none }
-}
-
 // Returns none if the shop is closed that day.
 pub fn Shift.hours_on(self, day: Int) -> OpenHours? {
-  claim span(result) == @length_on(day)
+  claim result == @hours_of(day)
 
   if DayNumber.of(day) is some(number) and @special_days.get(number) is some(special) {
     return special
   }
 
-  @usual_hours(day)
+  if @week.is_workday(day) { OpenHours { opens: @opens, closes: @closes } } else { none }
 }
 
 // The work minute at the midnight that begins this day.
@@ -116,7 +112,7 @@ pub fn Shift.deadline(self, due: Date) -> WorkMinute {
 // When work that begins at this minute begins. Between two shifts, that's the next morning.
 pub fn Shift.start_time(self, minute: WorkMinute) -> WallTime {
   claim @work_minute(result) == minute and @minute_at(result) == minute
-  claim @hours_on(result.day) is some(hours) and hours.opens <= result.minute < hours.closes
+  claim @hours_of(result.day) is some(hours) and hours.opens <= result.minute < hours.closes
 
   // This is the day if none is special, and the loops go on from there to the right one.
   var day = @week.workday(minute.floor_div(@usual_length()))
@@ -145,7 +141,7 @@ pub fn Shift.start_time(self, minute: WorkMinute) -> WallTime {
 // When work that ends at this minute ends. Between two shifts, that's the evening before.
 pub fn Shift.finish_time(self, minute: WorkMinute) -> WallTime {
   claim @work_minute(result) == minute and @minute_at(result) == minute
-  claim @hours_on(result.day) is some(hours) and hours.opens < result.minute <= hours.closes
+  claim @hours_of(result.day) is some(hours) and hours.opens < result.minute <= hours.closes
   claim every other: WallTime { result.is_by(other) == (minute <= @minute_at(other)) } by {
     work_ends_in_order(self, result, other)
   }
@@ -201,18 +197,24 @@ spec fn span(hours: OpenHours?) -> Int {
   if hours is some(open) { open.closes - open.opens } else { 0 }
 }
 
-spec fn Shift.usual_length_on(self, day: Int) -> Int {
-  if (day - first_monday).floor_mod(7) < @week.days { @closes - @opens } else { 0 }
+spec fn Shift.usual_hours_of(self, day: Int) -> OpenHours? {
+  is_workday = (day - first_monday).floor_mod(7) < @week.days
+  if is_workday { OpenHours { opens: @opens, closes: @closes } } else { none }
 }
+
+// This is hours_on, in numbers that can't overflow.
+pub spec fn Shift.hours_of(self, day: Int) -> OpenHours? {
+  if DayNumber.of(day) is some(number) and @special_days.has(number) {
+    @special_days[number]
+  } else {
+    @usual_hours_of(day)
+  }
+}
+
+spec fn Shift.usual_length_on(self, day: Int) -> Int { span(@usual_hours_of(day)) }
 
 // How many minutes the shop is open that day.
-pub spec fn Shift.length_on(self, day: Int) -> Int {
-  if DayNumber.of(day) is some(number) and @special_days.get(number) is some(special) {
-    return span(special)
-  }
-
-  @usual_length_on(day)
-}
+pub spec fn Shift.length_on(self, day: Int) -> Int { span(@hours_of(day)) }
 
 // This is work_minute, in numbers that can't overflow.
 pub spec fn Shift.minute_at(self, at: WallTime) -> Int { @morning_of(at.day) + @worked_by(at) }
@@ -221,7 +223,7 @@ pub spec fn Shift.minute_at(self, at: WallTime) -> Int { @morning_of(at.day) + @
 pub spec fn Shift.worked_by(self, at: WallTime) -> Int {
   claim 0 <= result <= @length_on(at.day)
 
-  hours = @hours_on(at.day) else return 0
+  hours = @hours_of(at.day) else return 0
   max(hours.opens, min(at.minute, hours.closes)) - hours.opens
 }
 
@@ -266,7 +268,7 @@ pub proof fn mornings_ascend(shift: Shift, first: Int, last: Int) {
 
 // Work that ends at a time when the shop is open takes more minutes than any that ends sooner.
 pub proof fn work_ends_in_order(shift: Shift, end: WallTime, other: WallTime) {
-  require shift.hours_on(end.day) is some(hours) and hours.opens < end.minute <= hours.closes
+  require shift.hours_of(end.day) is some(hours) and hours.opens < end.minute <= hours.closes
   claim (shift.minute_at(end) <= shift.minute_at(other)) == end.is_by(other)
 
   each_day_adds_its_length(shift, end.day)
