@@ -131,6 +131,7 @@ proof fn only_gains(was: Shift, later: Shift, now: WallTime, from: WallTime, to:
   if from.day == to.day {
     gains_within_a_day(was, later, now, from, to)
   } else {
+    // Go to the end of the day before, across midnight, and then through the last day.
     only_gains(was, later, now, from, WallTime { day: to.day - 1, minute: minutes_a_day })
     passes_midnight(was, to.day)
     passes_midnight(later, to.day)

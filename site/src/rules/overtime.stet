@@ -21,7 +21,11 @@ pub data Finish { job: Text, at: WallTime }
 // `finishes` says when the jobs that it's for would then be finished.
 pub data Overtime { evenings: List<Evening>, quarters: Int, finishes: List<Finish> }
 
-pub fn Overtime.minutes(self) -> Int { @quarters * quarter_hour }
+pub fn Overtime.minutes(self) -> Int {
+  claim result == @quarters * 15
+
+  @quarters * quarter_hour
+}
 
 fn count_quarters(evenings: [Evening]) -> Int {
   claim result == quarters_in(evenings)

@@ -272,7 +272,6 @@ pub proof fn work_ends_in_order(shift: Shift, end: WallTime, other: WallTime) {
   claim (shift.minute_at(end) <= shift.minute_at(other)) == end.is_by(other)
 
   each_day_adds_its_length(shift, end.day)
-  each_day_adds_its_length(shift, other.day)
   if end.day < other.day { mornings_ascend(shift, end.day + 1, other.day) }
   if other.day < end.day { mornings_ascend(shift, other.day + 1, end.day) }
 }
