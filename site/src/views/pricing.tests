@@ -1,5 +1,6 @@
 import json
 import test_tabs { BrowserTab, css, role, wait }
+import ../offer_model { Stay, model_stay }
 import ../price_model { Price, Scene, Time, best_rank, busy_scene }
 import ../rules/job { Job }
 import ../rules/samples { job_with }
@@ -220,6 +221,13 @@ fn row_of(price: Price, place: Str, is_best: Bool) -> Text {
   "{row} Delays {words.jobs(price.delays.size)} up to {words.duration(longest)}"
 }
 
+fn lines_of(stay: Stay, rate: Int) -> List<Text> {
+  dollars = words.dollars((stay.minutes * rate + 60) / 120)
+  stay.closings.map(closing => written(closing).replace(", ", " until "))
+    + ["That's {words.duration(stay.minutes)} of overtime, for {dollars} extra."]
+    + stay.finishes.map(((name, at)) => "{name} finishes {written(at)}.")
+}
+
 test "the page shows the model's prices, and the best place turns out as it was priced" (
   scene: Scene,
 ) {
@@ -246,13 +254,24 @@ fn compare_with_model(scene: Scene) {
     return
   }
 
+  price = prices[rank]
+  stay = model_stay(
+    scene,
+    scene.queue()[..rank] + [scene.rush_job()] + scene.queue()[rank..],
+    ["Rush"] + price.made_late,
+    18 * 60,
+    nine_on_monday,
+  )
+  expect stay_shown(tab) == if stay is some(offer) { lines_of(offer, scene.rate) } else { [] }
+  needs_overtime = price.is_late or not price.made_late.is_empty()
+  expect (tab.count(css(".no-overtime")) == 1) == (needs_overtime and stay is none)
+
   tab.click("Put it there")
   planned = scene.plan_with_rush(rank, nine_on_monday)
   expect in_lane(tab, "Mill") == planned.map(it => it.name)
   expect in_lane(tab, "Mill", ".finish strong") == planned.map(it => written(it.finish))
   expect in_lane(tab, "Mill", ".is-late h3") == planned.filter(it => it.is_late).map(it => it.name)
 
-  price = prices[rank]
   expect in_lane(tab, "Mill", ".price") == [
     "Costs {words.swaps(price.extra_swaps)} and {words.dollars(price.dollars)} in all.{harm_of(price)}",
   ]
