@@ -60,14 +60,14 @@ The totals leave a running job out of the jobs
 
 The timeline stops a day short
   in:    rules/axis.stet
-  right: .ceil_div(
-  wrong: .floor_div(
+  right: (end < last_finish and
+  wrong: (end + 480 < last_finish and
   check: test views/overview.tests --only "reaches the last finish"
 
 The timeline shows the weekend
   in:    rules/axis.stet
-  right: start + day * shift.length()).date()
-  wrong: start).date().plus_days(day) else panic("no date")
+  right: date = shift.start_time(end).date()
+  wrong: date = shift.start_time(now).date().plus_days(days.size) else panic("no date")
   check: test views/overview.tests --only "reaches the last finish"
 
 A suggestion doesn't say that it delays a late job
@@ -116,8 +116,8 @@ The week starts on Sunday
 
 Work goes on after closing
   in:    rules/shift.stet
-  right: at.minute.clamp(@opens, @closes)
-  wrong: max(at.minute, @opens)
+  right: at.minute.clamp(hours.opens, hours.closes)
+  wrong: max(at.minute, hours.opens)
   check: prove rules/shift.stet
 
 Inserting ignores the rank
@@ -318,8 +318,8 @@ A job's form doesn't notice that the job has changed machines
 
 The hours' form doesn't notice a new rate
   in:    subject.stet
-  right:  or now.hourly_rate != then.hourly_rate
-  wrong:
+  right: shop.latest_stay, shop.hourly_rate)
+  wrong: shop.latest_stay, 0)
   check: test open_forms.tests --only "Save loses none"
 
 A form's Delete doesn't look for another tab's change
@@ -377,3 +377,83 @@ A waiting job is late on its due date
   right: job.due < dates.today
   wrong: job.due <= dates.today
   check: test views/board.tests --only "waiting job is marked"
+
+# Special days, moves and overtime.
+
+A special day's usual hours count as well
+  in:    rules/shift.stet
+  right: minutes -= @usual_length()
+  wrong: minutes -= 0
+  check: prove rules/shift.stet
+
+A special day counts before it has begun
+  in:    rules/shift.stet
+  right: if special >= day {
+  wrong: if special > day {
+  check: prove rules/shift.stet
+
+Saving the hours loses the special days
+  in:    views/hours_form.stet
+  right: ..shop.shift, opens
+  wrong: opens
+  check: test open_forms.tests --only "Save loses none"
+
+A move may break a promise
+  in:    rules/move.stet
+  right: or breaks_a_promise(before, turns) {
+  wrong: {
+  check: prove rules/move.stet
+
+A move takes the earliest of equal places
+  in:    rules/move.stet
+  right: count_swaps(earlier.turns) < count
+  wrong: count_swaps(earlier.turns) <= count
+  check: test rules/move.tests
+
+Overtime is offered on a day that has just closed
+  in:    rules/overtime.stet
+  right: now.minute >= hours.closes
+  wrong: now.minute > hours.closes
+  check: prove rules/overtime.stet
+
+Overtime goes past the latest stay
+  in:    rules/overtime.stet
+  right: hours.closes).floor_div(
+  wrong: hours.closes).ceil_div(
+  check: test rules/overtime.tests
+
+Overtime may have a quarter hour to spare
+  in:    rules/overtime.stet
+  right: while enough - too_few > 1
+  wrong: while enough - too_few > 2
+  check: prove rules/overtime.stet
+
+Overtime may be added to a day that's over, and still be called harmless
+  in:    rules/later_hours.stet
+  right: and is_ahead))
+  wrong: and (is_ahead or true)))
+  check: prove rules/later_hours.stet
+
+Overtime stops at the first due date that's missed
+  in:    rules/overtime.stet
+  right: day_number()).max()
+  wrong: day_number()).min()
+  check: test rules/overtime.tests
+
+A price's overtime rescues jobs that were late already
+  in:    rules/impact.stet
+  right: it.is_late and not it.was_late).map(it => it.id)
+  wrong: it.is_late).map(it => it.id)
+  check: test rules/overtime.tests
+
+An offer goes by the last tick of the clock
+  in:    views/offer.stet
+  right: clock.catch_up()
+  wrong:
+  check: test views/rescue.tests --only "since it was drawn"
+
+A double click takes an offer that has just changed
+  in:    views/offer.stet
+  right: event.click_count <= 1
+  wrong: event.click_count <= 2
+  check: test views/rescue.tests --only "since it was drawn"

@@ -44,6 +44,13 @@ test "overtime from before a start that's in the future doesn't count for the jo
   expect pushes(shop, on_january(4, 14)) == [(4, 120)]
 }
 
+test "a price's overtime goes on past the first due date, if a later job needs that" {
+  queue = [job_with(1, [], hours: 5, due: 4), job_with(2, [], hours: 11, due: 5)]
+  shop = Shop { tools: [], machines: [mill_with([none], queue)], shift: seven_to_three }
+  offer = for_place(shop, job_with(3, [], hours: 4), 100, 0, on_january(4, 7))
+  expect offer?.evenings.map(it => it.until()) == [18 * 60, 16 * 60]
+}
+
 test "overtime costs half the rate, to the nearest dollar" {
   cost = [95, 94, 93, 92, 91]
     .map(rate => Shop { ..Shop.empty(), hourly_rate: rate })
