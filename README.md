@@ -120,7 +120,8 @@ the page has them recorded, which Start changes and a machine's form corrects.
   swaps is the number of those lines. Start records the swaps that are on the job's sheet just then.
 - Setup is the swaps plus the fixture time, and each queued job starts when the one before finishes.
   The first starts now, or once the running job has had all its time, whichever is later.
-- Only the minutes when the shop is open count, and its workdays are those of the calendar.
+- Only the minutes when the shop is open count, and all of them do. Those are a special day's own,
+  and on other days the usual hours, on the calendar's workdays.
 - A job counts as on time exactly when its finish date is no later than its due date.
 - A suggestion moves one job by at most three places, keeps the same jobs, and saves the swaps that
   it says. It never makes an on-time job late, and never delays a rush job.
@@ -140,6 +141,19 @@ These are proved of a job's prices:
 - No place beats the best one by the order under "Where the brief was silent". So the best place is
   never late if any place is on time.
 - Minutes are turned into the nearest dollar.
+
+These are proved of the offers that get jobs out on time:
+
+- A move moves just that job, to a place where it's on time. It makes no on-time job late, and
+  delays no rush job. If a late job has such places, it's offered the one with the fewest swaps, and
+  then the latest.
+- Overtime is whole quarter hours, on open days whose closing is still ahead, up to the due date and
+  not past Latest I'll stay. It fills the earliest day first. It gets its jobs out on time, and
+  wouldn't without its last quarter hour. Its cost is half the rate, to the nearest dollar.
+- Taking it changes only those days' closing times, and for a price the job's place too. On no
+  machine do the later hours make an on-time job late, or any job finish later.
+- An offer is taken exactly when it's the same as the one that would be made at that moment.
+  Otherwise nothing changes.
 
 These are proved of changing the shop:
 
@@ -189,6 +203,9 @@ The proofs stop at the views. These are only tested:
   fixture time.
 - Which jobs a price or a move delays, by how much, and which it gets out on time. Those and the
   prices are compared with site/src/price_model.tests, on queues of up to six jobs.
+- That overtime is offered whenever some would do, that no smaller amount would, the finishes that
+  it shows, and which jobs a price's overtime is for. Those and the moves are compared with
+  site/src/offer_model.tests, which adds a quarter hour at a time.
 - Which tool a name means, what a new tool is called and numbered, that a job gets each tool once
   and no others, that text left in Tools gives what Enter would, and when its tools are refused.
   That's compared with site/src/tool_model.tests.
@@ -202,7 +219,7 @@ The proofs stop at the views. These are only tested:
   with the model too.
 
 `slow/plant_mistakes.py` tests the checks themselves. It plants each mistake in slow/mistakes.txt in
-a copy of the project, and sees that the test or proof named beside it fails. It takes about ten
+a copy of the project, and sees that the test or proof named beside it fails. It takes about fifteen
 minutes, so the gate doesn't run it. Run it after changing a test or a claim.
 
 ## Where the brief was silent
@@ -226,8 +243,8 @@ minutes, so the gate doesn't run it. Run it after changing a test or a claim.
 - A form won't save or delete what another tab has changed since it was opened, and says so. A job's
   rank and a machine's jobs aren't on their forms, so those may change meanwhile.
 - A tab that has missed another's save, as a frozen one may, catches up within five seconds. If
-  Start, Done, Put back, Apply, Put it there, Print or a drop comes first, that only brings the board
-  up to date, and the page says so.
+  Start, Done, Put back, Apply, Put it there, Print, an offer, a special day or a drop comes first,
+  that only brings the board up to date, and the page says so.
 - A double click on Apply makes one move, since the second suggestion hasn't been read.
 
 ## The code
@@ -237,8 +254,10 @@ site/src/state.stet saves the shop, and site/src/views draws it.
 
 Each change plans every nearby move again, so a very long queue is slow. A press takes about a tenth
 of a second with 30 jobs on each of four machines, a second with 100 on one, and seven with 200.
+Each plan also goes through the special days, and 2,000 of them about double that first figure.
 
 The page uses Stet's look, sortable, data_table, undo, uploads, icons, dialog, toasts, tabs, menus,
 tooltips, shortcuts and MultiSelect. It leaves out panes, since the columns are of equal width and
 scroll sideways. A setup sheet is a plain list and not a data_table, since it's steps to tick off on
-paper. So is the list of pockets in Start's question, which is checked from top to bottom.
+paper. So is the list of pockets in Start's question, which is checked from top to bottom, and so
+are an offer's few closing times.
