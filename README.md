@@ -152,8 +152,8 @@ These are proved of the offers that get jobs out on time:
   wouldn't without its last quarter hour. Its cost is half the rate, to the nearest dollar.
 - Taking it changes only those days' closing times, and for a price the job's place too. On no
   machine do the later hours make an on-time job late, or any job finish later.
-- An offer is taken exactly when it's the same as the one that would be made at that moment.
-  Otherwise nothing changes.
+- The rules take an offer exactly when it's the one that they'd make at that moment, and otherwise
+  change nothing. That the page gives them the offer that it drew is only tested.
 
 These are proved of changing the shop:
 
