@@ -23,6 +23,25 @@ The first visit shows an example shop. **Start my own shop** clears it.
 - The gear has the shop's hours, its special days, its hourly rate and backups. Ctrl+Z undoes, J
   adds a job and R a rush job.
 
+### Locked tools
+
+In a machine's form, a pocket that holds a tool can be ticked **Locked**, and several may be.
+
+- A locked tool stays in its pocket, as if every job on that machine needed it. That goes for all
+  plans, suggestions, prices, offers and sheets, and for Start. The usual rule chooses which of the
+  other tools comes out. Other machines' copies of the tool are swapped as before.
+- So a job fits a machine only if its tools and the locked ones fit together. One that doesn't can't
+  be queued or priced there, and a lock that would leave a queued job too few pockets is refused.
+- A job that lists a locked tool finds it already loaded. Other jobs don't show it on their cards or
+  under Already loaded, so a lock makes a printed sheet stale only if that sheet changes.
+- Unticking the box frees the tool. Choosing another tool or Empty for the pocket unticks it, and a
+  pocket that's taken off the machine takes its lock with it.
+- If you put a tool back and lock it while a job is running, that job's sheet drops any line that
+  would take the tool out, or load another into its pocket. The job's times stay as they were.
+- The machine's column names its locked tools, in order of T number, and Tool plan marks their rows.
+- Locks are saved, backed up and undone with the rest of the form. Old saves, old backups and the
+  example have none.
+
 ### Special days
 
 - A special day is a date that's closed, or has its own hours: one stretch of at least an hour,
@@ -30,7 +49,8 @@ The first visit shows an example shop. **Start my own shop** clears it.
 - It replaces that date's usual hours on every machine, in all plans, suggestions, prices and
   sheets. Past ones stay in the list until you remove them, since they count for a running job.
 - Due dates never move, so a job that's due on a closed day has to finish before it.
-- The timeline leaves out closed days, and marks a day that has special hours with those hours.
+- The timeline leaves out closed days, and marks a day that has special hours with those hours. A
+  short day doesn't widen the others, so its label may be cut short. Point at it to read it all.
 - Special days are saved, backed up and undone like other changes, and old saves and backups have
   none. An empty shop keeps them, as it keeps your hours and rate. The example has none.
 
