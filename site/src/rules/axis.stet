@@ -9,6 +9,8 @@ const most_days = 60
 // A day when the shop is open, and the work minutes at which it opens and closes.
 pub data AxisDay { date: Date, start: WorkMinute, end: WorkMinute, special_hours: OpenHours? }
 
+pub fn AxisDay.minutes(self) -> Int { @end - @start }
+
 pub data Axis { start: WorkMinute, end: WorkMinute, days: List<AxisDay> }
 
 // Whole working days, from the present one until the work is done.

@@ -67,7 +67,7 @@ pub data Shift {
 
 pub Shift is Json
 
-fn Shift.usual_length(self) -> Int { @closes - @opens }
+pub fn Shift.usual_length(self) -> Int { @closes - @opens }
 
 // Returns none if the shop is closed that day.
 pub fn Shift.hours_on(self, day: Int) -> OpenHours? {

@@ -45,6 +45,9 @@ dd.is-late { color: var(--late) }
 .days span, .day { flex: none; border-left: 1px solid var(--rule) }
 .days span { padding-left: .4rem }
 .days small { display: block; color: var(--primary-text); font-size: .68rem; font-weight: 600 }
+
+/* Padding would keep a very short day from being as narrow as its hours. */
+.days .short { overflow: hidden; padding-left: 0; text-indent: .4rem; white-space: nowrap }
 .special { background: color-mix(in srgb, var(--steel) 14%, var(--paper)) }
 
 .track { position: relative; display: flex; height: 1.75rem; background: var(--floor) }

@@ -24,14 +24,17 @@ view Totals() {
   </dl>
 }
 
-// A day's width goes by its length, and the shortest still has to hold its label.
-fn least_rems(axis: Axis) -> F64 {
-  narrowest = axis.days.map(day => axis.share_of(day)).min() else 100.0
-  max(7.0 * F64(axis.days.size), 4.5 * 100.0 / narrowest)
+// A day's width goes by its length, and a full day has to hold its label. One that's shorter than
+// usual only asks for its part of that room, so that it doesn't widen the others.
+fn least_rems(axis: Axis, usual_minutes: Int) -> F64 {
+  full_days = F64(axis.days.sum(day => min(day.minutes(), usual_minutes))) / F64(usual_minutes)
+  shortest_full = axis.days.map(day => max(day.minutes(), usual_minutes)).min() else usual_minutes
+  max(7.0 * full_days, 4.5 * F64(axis.end - axis.start) / F64(shortest_full))
 }
 
 view Timeline() {
   live axis = Axis(state.shop.shift, state.now, state.turns)
+  live usual_minutes = state.shop.shift.usual_length()
 
   <div class="timeline">
     <p class="key">
@@ -39,9 +42,14 @@ view Timeline() {
       <span class="fixturing">"Fixture"</span>
       <span class="cutting">"Run"</span>
     </p>
-    <div class="days" style.min-width="{least_rems(@axis)}rem">
+    <div class="days" style.min-width="{least_rems(@axis, @usual_minutes)}rem">
       for day in @axis.days key day.start {
-        <span class.special={day.special_hours is not none} style.width="{@axis.share_of(day)}%">
+        <span
+          class.special={day.special_hours is not none}
+          class.short={day.minutes() < @usual_minutes}
+          style.width="{@axis.share_of(day)}%"
+          data-tip={day.special_hours.map(it => "{dates.day(day.date)}, {words.open_hours(it)}")}
+        >
           {dates.day(day.date)}
           if day.special_hours is some(hours) { " " <small>{words.open_hours(hours)}</small> }
         </span>

@@ -1,7 +1,7 @@
-import test_tabs { BrowserTab, css }
+import test_tabs { BrowserTab, css, open_tab }
 import ../price_model { wall_time }
 import ../rules/samples { hours }
-import ../trial { open_shop, small_shop }
+import ../trial { open_shop, part, set_special_day, small_shop }
 
 with test_tabs
 
@@ -57,4 +57,35 @@ test "the timeline leaves out a closed day, and draws and marks a short one" {
   expect drawn_minutes(tab, ".days span") == [(0.0, 240.0), (240.0, 960.0), (960.0, 1440.0)]
   expect drawn_minutes(tab, ".day.special")[..2] == [(0.0, 240.0), (240.0, 960.0)]
   expect drawn_minutes(tab, ".bar") == [(60.0, 135.0), (135.0, 285.0), (285.0, 485.0)]
+}
+
+test "with a one-hour day, the example's whole timeline still fits the window" {
+  tab = open_tab("/")
+  tab.resize(1280, 800)
+  set_special_day(tab, 2, opens: "10:00", closes: "11:00")
+  expect tab.texts(css(".days .special")) == ["Tue Mar 2 10:00 AM to 11:00 AM"]
+  expect tab.attribute(css(".days .special"), "data-tip") == "Tue Mar 2, 10:00 AM to 11:00 AM"
+
+  frame = tab.bounding_box(css(".timeline"))
+  bars = tab.bounding_boxes(css(".bar"))
+  expect bars.size == 13 and frame.x + frame.width <= 1280.0
+  expect bars.all(bar => bar.x >= frame.x and bar.x + bar.width <= frame.x + frame.width)
+}
+
+fn day_widths(tab: BrowserTab) -> List<F64> {
+  tab.bounding_boxes(css(".days span")).map(box => box.width.round())
+}
+
+test "on a timeline that scrolls, a short day leaves the others as wide as they were" {
+  var shop = small_shop()
+  shop.save_job(part(13, "Clamp", [1, 2], 100, 1), 1)
+  tab = open_shop(shop)
+  usual = day_widths(tab)[0]
+  set_special_day(tab, 2, opens: "10:00", closes: "14:00")
+  expect day_widths(tab)[..3] == [usual, usual / 2.0, usual]
+
+  height = tab.bounding_box(css(".days")).height
+  set_special_day(tab, 2, opens: "10:00", closes: "11:00")
+  expect day_widths(tab)[..3] == [usual, usual / 8.0, usual]
+  expect tab.bounding_box(css(".days")).height == height
 }
