@@ -8,6 +8,7 @@ pub type MachineId = Int
 
 pub type Refusal =
   | too_many_tools(job: Text, tools: Int, pockets: Int)
+  | too_few_unlocked(job: Text, other_tools: Int, unlocked_pockets: Int)
   | tool_in_two_pockets
   | tool_is_cutting(job: Text)
 
@@ -26,36 +27,62 @@ pub type Machine {
   // How long it takes to put one tool in a pocket and touch it off.
   pub swap_minutes: Minutes,
   pub readonly pockets: List<Pocket> = [],
+  // These tools stay in their pockets, as if every job needed them.
+  pub readonly locked: List<ToolId> = [],
   pub readonly running: Running? = none,
   pub readonly queue: List<Job> = [],
 }
   claim tooling.has_no_repeats(@pockets)
-  claim every job in @queue { job.tools.size <= @pockets.size }
+  // allow(slow-guard): a machine's form has at most 400 pockets to lock.
+  claim every tool in @locked { @pockets.has(tool) }
+  // allow(slow-guard): planning the queue goes through the same jobs and locks.
+  claim every job in @queue { pockets_needed(job, @locked) <= @pockets.size }
   claim if @running is some(running) {
     every tool in running.job.tools { @pockets.has(tool) }
   }
 
 pub Machine is Json
 
-pub fn Machine.new(id: MachineId, name: Str, swap_minutes: Minutes, pockets: [Pocket]) -> Machine {
+pub fn Machine.new(
+  id: MachineId,
+  name: Str,
+  swap_minutes: Minutes,
+  pockets: [Pocket],
+  locked: [ToolId] = [],
+) -> Machine {
+  require locked.all(tool => pockets.has(tool))
   claim if succeeds {
     result.id == id
       and result.name == name
       and result.swap_minutes == swap_minutes
       and result.pockets == pockets
+      and result.locked == locked
       and result.running is none
       and result.queue.is_empty()
   }
 
   var machine = Machine { id, name, swap_minutes }
-  machine.set_pockets(pockets)
+  machine.set_pockets(pockets, locked: locked)
   machine
 }
 
-pub fn Machine.fits(self, job: Job) -> Bool { job.tools.size <= @pockets.size }
+// A locked tool takes up its pocket whether or not the job lists it.
+pub fn pockets_needed(job: Job, locked: [ToolId]) -> Int {
+  job.tools.size + locked.count(tool => not job.tools.has(tool))
+}
 
-// The tools of each job in the queue.
-pub fn Machine.needs(self) -> List<List<ToolId>> { @queue.map(job => job.tools) }
+pub fn Machine.fits(self, job: Job) -> Bool { pockets_needed(job, @locked) <= @pockets.size }
+
+// Why a job doesn't fit that many pockets. The locks are only blamed if it would fit without them.
+pub fn no_room_for(job: Job, pockets: Size, locked: [ToolId]) -> Refusal {
+  if job.tools.size > pockets { return :too_many_tools(job.name, job.tools.size, pockets) }
+  :too_few_unlocked(job.name, job.tools.count(tool => not locked.has(tool)), pockets - locked.size)
+}
+
+// What has to be in the machine for each job in the queue: its own tools, and the locked ones.
+pub fn Machine.needs(self) -> List<List<ToolId>> {
+  @queue.map(job => job.tools + @locked.filter(tool => not job.tools.has(tool)))
+}
 
 // The running job, if there is one, and then the queue.
 pub fn Machine.jobs(self) -> List<Job> {
@@ -68,20 +95,21 @@ pub spec fn Machine.all_jobs(self) -> [Job] {
   (if @running is some(running) { [running.job] } else { [] }) + @queue
 }
 
-// Records what's really in the machine, and with that how many pockets it has.
-pub fn Machine.set_pockets(edit self, pockets: [Pocket]) {
-  claim if fails { identical(self, old self) } else { @pockets == pockets }
-  claim identical(self, Machine { ..old self, pockets: @pockets })
+// Records what's really in the machine, how many pockets it has, and which tools are locked.
+pub fn Machine.set_pockets(edit self, pockets: [Pocket], locked: [ToolId] = []) {
+  require locked.all(tool => pockets.has(tool))
+  claim if fails { identical(self, old self) } else { @pockets == pockets and @locked == locked }
+  claim identical(self, Machine { ..old self, pockets: @pockets, locked: @locked })
   claim succeeds
     == (tooling.are_distinct(pockets)
-      and (every job in @queue { job.tools.size <= pockets.size })
+      and (every job in @queue { pockets_needed(job, locked) <= pockets.size })
       and if @running is some(running) {
         every tool in running.job.tools { pockets.has(tool) }
       })
 
   if not tooling.has_no_repeats(pockets) { fail Refusal.tool_in_two_pockets }
-  if @queue.first_where(job => job.tools.size > pockets.size) is some(job) {
-    fail Refusal.too_many_tools(job.name, job.tools.size, pockets.size)
+  if @queue.first_where(job => pockets_needed(job, locked) > pockets.size) is some(job) {
+    fail no_room_for(job, pockets.size, locked)
   }
 
   if @running is some(running) and not running.job.tools.all(tool => pockets.has(tool)) {
@@ -89,18 +117,16 @@ pub fn Machine.set_pockets(edit self, pockets: [Pocket]) {
   }
 
   @pockets = pockets.list()
+  @locked = locked.list()
 }
 
 // Puts a job in the queue behind `rank` others, or last if there aren't that many.
 pub fn Machine.insert(edit self, rank: Size, job: Job) {
-  claim succeeds == (job.tools.size <= @pockets.size)
+  claim succeeds == (pockets_needed(job, @locked) <= @pockets.size)
   claim if fails { identical(self, old self) } else { @is_with(job, rank, old self) }
   claim if succeeds { is_permutation(@all_jobs(), old @all_jobs() + [job]) }
 
-  if not @fits(job) {
-    fail Refusal.too_many_tools(job.name, job.tools.size, @pockets.size)
-  }
-
+  if not @fits(job) { fail no_room_for(job, @pockets.size, @locked) }
   @queue.insert(min(rank, @queue.size), job)
 }
 
@@ -130,6 +156,7 @@ pub spec fn Machine.is_set_up_as(self, other: Machine) -> Bool {
     and @name == other.name
     and @swap_minutes == other.swap_minutes
     and @pockets == other.pockets
+    and @locked == other.locked
 }
 
 // Takes a job off the machine, whether it's queued or running. Its tools stay where they are.

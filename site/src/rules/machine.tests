@@ -33,3 +33,31 @@ test "a saved job that was started on an impossible day isn't loaded" {
   expect json.try_decode<Machine>(json.encode(mill)) == mill
   expect json.try_decode<Machine>(json.encode(mill).replace("20822", "20822000")) is none
 }
+
+test "a locked tool takes up a pocket, and only one if the job lists it too" {
+  var mill = mill_with([1, 2, 9], [job_with(1, [3, 4, 9])], locked: [9])
+  expect mill.insert(0, job_with(2, [3, 4, 5])) fails :too_few_unlocked("Job 2", 3, 2)
+  expect mill.insert(0, job_with(2, [3, 4, 5, 9])) fails :too_many_tools("Job 2", 4, 3)
+  expect mill.set_pockets([1, 2, 9], locked: [2, 9]) fails :too_few_unlocked("Job 1", 2, 1)
+  expect mill.locked == [9]
+}
+
+test "with every pocket locked, only jobs that need no other tools fit" {
+  mill = mill_with([1, 2], [], locked: [1, 2])
+  expect mill.fits(job_with(1, [])) and mill.fits(job_with(1, [2, 1]))
+  expect not mill.fits(job_with(1, [3]))
+}
+
+test "starting a job leaves a locked tool in its pocket, though nothing will ever need it" {
+  var mill =
+    mill_with([9, 1, 2], [job_with(1, [3]), job_with(2, [1]), job_with(3, [2])], locked: [9])
+  mill.start_next(on_january(4, 7))
+  expect mill.pockets == [9, 1, 3] and mill.locked == [9]
+}
+
+test "an old save has no locks, and one whose locks can't hold isn't loaded" {
+  saved = json.encode(mill_with([1, 2], [job_with(1, [3])], locked: [2]))
+  expect json.try_decode<Machine>(saved)?.locked == [2]
+  expect json.try_decode<Machine>(saved.replace(`"locked":[2],`, ""))?.locked == []
+  expect json.try_decode<Machine>(saved.replace("[2]", each("[3]", "[1,2]"))) is none
+}

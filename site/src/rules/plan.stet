@@ -177,7 +177,7 @@ spec fn is_set_up_right(machine: Machine, turns: [Turn], at: Int) -> Bool {
 
   before = if at == 0 { machine.pockets } else { turns[at - 1].pockets }
   turns[at].job == machine.queue[at]
-    and tooling.is_right_setup(before, turns[at].pockets, machine.queue.map(job => job.tools)[at..])
+    and tooling.is_right_setup(before, turns[at].pockets, machine.needs()[at..])
     and tooling.lists_the_changes(turns[at].swaps, before, turns[at].pockets)
     and turns[at].swaps.size == tooling.tools_put_in(before, turns[at].pockets)
 }

@@ -29,3 +29,10 @@ test "the queue waits for the running job, and slips only once that runs over" {
 }
 
 test "an empty queue has an empty plan" { expect finishes(mill_with([1], [])).is_empty() }
+
+test "the usual rule chooses among the tools that aren't locked" {
+  queue = [job_with(1, [1, 4]), job_with(2, [2, 3]), job_with(3, [1, 5]), job_with(4, [5, 9])]
+  turns = plan_queue(mill_with([1, 2, 3, 9], queue, locked: [9]), seven_to_three, monday_morning)
+  expect turns.map(turn => turn.pockets) == [[1, 4, 3, 9], [1, 2, 3, 9], [1, 5, 3, 9], [1, 5, 3, 9]]
+  expect turns.map(turn => turn.job) == queue and count_swaps(turns) == 3
+}

@@ -45,7 +45,7 @@ pub fn quote_at(machine: Machine, job: Job, rank: Size, shift: Shift, now: WorkM
 
 // The job can go in front of any other job or last, if it fits the machine at all.
 spec fn count_places(machine: Machine, job: Job) -> Int {
-  if job.tools.size <= machine.pockets.size { all_but(job.id, machine.queue).size + 1 } else { 0 }
+  if machine.fits(job) { all_but(job.id, machine.queue).size + 1 } else { 0 }
 }
 
 // Whether the quote's figures are the differences between the two machines' plans. Jobs are

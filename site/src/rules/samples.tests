@@ -32,8 +32,8 @@ pub fn job_with(id: Int, tools: [ToolId], hours: Int = 1, due: Int = 29) -> Job 
 }
 
 // A machine on which a swap takes ten minutes.
-pub fn mill_with(pockets: [Pocket], queue: [Job]) -> Machine {
-  var mill = Machine(100, "Mill", 10, pockets)
+pub fn mill_with(pockets: [Pocket], queue: [Job], locked: [ToolId] = []) -> Machine {
+  var mill = Machine(100, "Mill", 10, pockets, locked: locked)
   for rank, job in queue { mill.insert(rank, job) }
   mill
 }

@@ -107,8 +107,7 @@ pub fn Shop.overtime_dollars(self, minutes: Int) -> Int {
 pub fn Shop.place_job(edit self, job: Job, on: MachineId?, rank: Size) {
   claim if fails { identical(self, old self) } else { @jobs_to_run().has(job) }
   claim @tools == old @tools
-  claim fails
-    == (old @place_of(on) is some(at) and job.tools.size > (old @machines)[at].pockets.size)
+  claim fails == (old @place_of(on) is some(at) and not (old @machines)[at].fits(job))
   claim if succeeds { @has_placed(job, on, rank, old self) }
   claim if succeeds { @has_gained(job, old @all_jobs()) }
 
@@ -295,7 +294,9 @@ pub fn Shop.save_machine(
   name: Str,
   swap_minutes: Minutes,
   pockets: [Pocket],
+  locked: [ToolId] = [],
 ) {
+  require locked.all(tool => pockets.has(tool))
   claim @all_jobs() == old @all_jobs()
   claim if fails { self == old self }
   claim if succeeds {
@@ -304,15 +305,16 @@ pub fn Shop.save_machine(
         and saved.name == name
         and saved.swap_minutes == swap_minutes
         and saved.pockets == pockets
+        and saved.locked == locked
     }
   }
 
   if edit @machine(id) is some(machine) {
-    machine.set_pockets(pockets)
+    machine.set_pockets(pockets, locked: locked)
     machine.name = name
     machine.swap_minutes = swap_minutes
   } else {
-    @machines.push(Machine(id, name, swap_minutes, pockets))
+    @machines.push(Machine(id, name, swap_minutes, pockets, locked: locked))
   }
 }
 
@@ -404,6 +406,7 @@ pub fn Shop.is_consistent(self) -> Bool {
     and ids.all(id => id < @next_id)
     and are_unique(@tools.map(tool => Int(tool.number)))
     and jobs.all(job => are_unique(job.tools))
+    and @machines.all(machine => are_unique(machine.locked))
     and @tools_in_use().all(id => @tool(id) is not none)
 }
 

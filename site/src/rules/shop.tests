@@ -68,6 +68,7 @@ test "a saved shop with any one fault is refused" {
     (`"tools":[1,2]`, `"tools":[1,1]`),
     (`"tools":[2]`, `"tools":[5]`),
     (`"pockets":[1,3]`, `"pockets":[1,5]`),
+    (`[1,3],"locked":[]`, `[1,3],"locked":[1,1]`),
     (`"run_minutes":60`, `"run_minutes":0`),
     (`"swap_minutes":10`, `"swap_minutes":-1`),
     (`"closes":870`, `"closes":419`),

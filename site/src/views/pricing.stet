@@ -9,7 +9,7 @@ import ../clock
 import ../dates
 import ../dialogs
 import ../rules/job { Job }
-import ../rules/machine { Machine, MachineId }
+import ../rules/machine { Machine, MachineId, no_room_for }
 import ../rules/overtime { Overtime }
 import ../rules/quote { Quote, best, likeliest_machine, quotes }
 import ../state
@@ -74,7 +74,7 @@ view Places(job: Job, machine: Machine) {
     </footer>
   } else {
     <NoPlace
-      reason={words.refusal(:too_many_tools(job.name, job.tools.size, machine.pockets.size))}
+      reason={words.refusal(no_room_for(job, machine.pockets.size, machine.locked))}
     />
   }
 }
