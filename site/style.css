@@ -64,6 +64,7 @@ main > [role=tabpanel] { margin: 0; padding: 0 }
 .flag.late { background: var(--late) }
 .flag.rush { background: var(--rush) }
 .flag.best { background: var(--good) }
+.flag.locked { background: var(--muted-foreground) }
 
 /* The board's cards are the rows of extra/sortable. */
 .sortable-row {

@@ -44,6 +44,7 @@ table Change    | outdates: List<Form> {
   rename_mill   | [:mill]
   slow_mill     | [:mill]
   load_mill     | [:mill]
+  lock_mill     | [:mill]
   delete_mill   | [:arm, :mill]
   rename_tool   | [:ball_mill]
   renumber_tool | [:ball_mill]
@@ -67,6 +68,11 @@ fn Change.make(self, edit shop: Shop) {
     :rename_mill => shop.save_machine(1, "Haas", 10, [51, 52, none])
     :slow_mill => shop.save_machine(1, "Mill", 25, [51, 52, none])
     :load_mill => shop.save_machine(1, "Mill", 10, [51, 52, 53])
+    :lock_mill => {
+      // Base needs all three pockets.
+      shop.remove_job(12)
+      shop.save_machine(1, "Mill", 10, [51, 52, none], locked: [51])
+    }
     :delete_mill => shop.remove_machine(1)
     :rename_tool => shop.save_tool(Tool { ..ball_mill, name: "Probe" })
     :renumber_tool => shop.save_tool(Tool { ..ball_mill, number: 70 })

@@ -36,9 +36,9 @@ pub fn Subject.conflict(self, then: Shop, now: Shop) -> Text? {
 }
 
 // A machine's form doesn't show its jobs, so those may change.
-fn settings_of(id: MachineId, shop: Shop) -> (Text, Int, List<Pocket>)? {
+fn settings_of(id: MachineId, shop: Shop) -> (Text, Int, List<Pocket>, List<ToolId>)? {
   machine = try shop.machine(id)
-  (machine.name, machine.swap_minutes, machine.pockets)
+  (machine.name, machine.swap_minutes, machine.pockets, machine.locked)
 }
 
 // The form for the hours doesn't show the special days, so those may change.

@@ -66,6 +66,11 @@ pub fn Machine.new(
   machine
 }
 
+// Where the locked tools are, counting from 0.
+pub fn Machine.locked_pockets(self) -> List<Int> {
+  @locked.map(tool => Int(@pockets.find(tool) else panic("a locked tool is in the machine")))
+}
+
 // A locked tool takes up its pocket whether or not the job lists it.
 pub fn pockets_needed(job: Job, locked: [ToolId]) -> Int {
   job.tools.size + locked.count(tool => not job.tools.has(tool))

@@ -50,6 +50,7 @@ pub view Board() {
 
 view MachineColumn(plan: Plan, index: Size) {
   machine = plan.machine
+  locked = state.shop.tools.filter(tool => machine.locked.has(tool.id)).map(tool => tool.code())
 
   <section class="lane" aria-label={machine.name}>
     <header>
@@ -59,6 +60,7 @@ view MachineColumn(plan: Plan, index: Size) {
         <p>
           "{machine.pockets.size.with_noun("pocket", "pockets")} · {words.swaps(count_swaps(plan.queued))}"
         </p>
+        if not locked.is_empty() { <p class="locks">"Locked: {locked.join(", ")}"</p> }
       </hgroup>
       <IconButton
         label="Edit {machine.name}"

@@ -2,7 +2,7 @@ import unicode
 import ../dialogs
 import ../rules/job { Minutes }
 import ../rules/machine { Machine }
-import ../rules/tooling { Pocket }
+import ../rules/tooling { Pocket, ToolId }
 import ../state
 import ../subject { Subject }
 import ../words
@@ -17,6 +17,7 @@ pub view MachineForm(initial: Machine?) {
 
   // This never shrinks, so typing 1 on the way to 12 doesn't empty any pockets.
   var pockets: List<Pocket> = initial?.pockets else []
+  var locked_pockets = Set.of(initial?.locked_pockets() else [])
   var problem: Text? = none
   live shown =
     List.filled_by(@capacity else 0, at => if at < @pockets.size { @pockets[at] } else { none })
@@ -24,6 +25,11 @@ pub view MachineForm(initial: Machine?) {
   fn fill(at: Int, tool: Pocket) {
     @pockets.grow_to(at + 1, none)
     @pockets[at] = tool
+    set_lock(at, false)
+  }
+
+  fn set_lock(at: Int, is_locked: Bool) {
+    if is_locked { _ = @locked_pockets.add(at) } else { _ = @locked_pockets.swap_remove(at) }
   }
 
   fn try_save() -> Text? {
@@ -35,9 +41,14 @@ pub view MachineForm(initial: Machine?) {
       return words.crib_refusal(:tool_is_gone)
     }
 
+    var locked = List<ToolId>()
+    for at, pocket in @shown {
+      if pocket is some(tool) and @locked_pockets.has(at) { locked.push(tool) }
+    }
+
     state.change(shop => {
       id = initial?.id else shop.new_id()
-      shop.save_machine(id, trimmed, minutes, @shown)
+      shop.save_machine(id, trimmed, minutes, @shown, locked: locked)
     }) catch refusal {
       return words.refusal(refusal)
     }
@@ -68,18 +79,36 @@ pub view MachineForm(initial: Machine?) {
     <fieldset class="pockets">
       <legend>"What's in it right now"</legend>
       for at, pocket in @shown key at {
-        <PocketField number={at + 1} pocket={pocket} on.pick={fill(at, value)}/>
+        <PocketField
+          number={at + 1}
+          pocket={pocket}
+          is_locked={@locked_pockets.has(at)}
+          on.pick={fill(at, value)}
+          on.lock={set_lock(at, value)}
+        />
       }
     </fieldset>
   </FormDialog>
 }
 
-view PocketField(number: Int, pocket: Pocket, on.pick: Pocket) {
-  <label>
-    <span>{number}</span>
-    <select aria-label="Pocket {number}" value={pocket} on.change={on.pick(value)}>
-      <option value="">"Empty"</option>
-      for tool in state.shop.tools key tool.id { <option value={tool.id}>{tool.label()}</option> }
-    </select>
-  </label>
+view PocketField(number: Int, pocket: Pocket, is_locked: Bool, on.pick: Pocket, on.lock: Bool) {
+  <div class="pocket">
+    <label class="holds">
+      <span>{number}</span>
+      <select aria-label="Pocket {number}" value={pocket} on.change={on.pick(value)}>
+        <option value="">"Empty"</option>
+        for tool in state.shop.tools key tool.id { <option value={tool.id}>{tool.label()}</option> }
+      </select>
+    </label>
+    <label>
+      <input
+        type="checkbox"
+        aria-label="Pocket {number} Locked"
+        checked={is_locked}
+        disabled={pocket is none}
+        on.change={on.lock(checked)}
+      />
+      "Locked"
+    </label>
+  </div>
 }

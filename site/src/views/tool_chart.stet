@@ -40,6 +40,7 @@ pub view ToolChart(plan: Plan) {
           ></span>
         } else {
           <ToolName id={tool.id}/>
+          if plan.machine.locked.has(tool.id) { " " <span class="flag locked">"Locked"</span> }
         }
       }
     </data_table.Table>

@@ -1,0 +1,138 @@
+// The shop for these tests is trial.tests', with another mill. Its four pockets hold T1, T2, T3 and
+// T9, the probe. With no locks, its queue is:
+//
+//     Job      Tools   Fixture   Run   Due   Swaps               Finishes
+//     Arm      1 4     none      1h    Tue   pocket 4, 9 to 4    Mon 10:10
+//     Base     2 3     none      2h    Tue   none                Mon 12:10
+//     Clamp    1 5     40m       2h    Mon   pocket 2, 2 to 5    Mon 3:00
+//
+// Dowel is waiting. It needs T5 and T9, runs for an hour and is due on Tuesday.
+import test_tabs { BrowserTab, css, open_tab, role }
+import ./rules/job { Job }
+import ./rules/machine { Machine }
+import ./rules/shop { Shop }
+import ./rules/tool { Tool }
+import ./trial { finishes_on, in_lane, open_shop, part, saved_in, small_shop, stay_shown, tool_id }
+
+with test_tabs
+
+fn probe_shop() -> Shop {
+  var mill = Machine(1, "Mill", 10, [tool_id(1), tool_id(2), tool_id(3), tool_id(9)])
+  mill.insert(0, part(11, "Arm", [1, 4], 1, 2))
+  mill.insert(1, part(12, "Base", [2, 3], 2, 2))
+  mill.insert(2, Job { ..part(13, "Clamp", [1, 5], 2, 1), fixture_minutes: 40 })
+  Shop {
+    ..small_shop(),
+    tools: small_shop().tools + [Tool { id: tool_id(9), number: 9, name: "Probe" }],
+    machines: [mill],
+    waiting: [part(14, "Dowel", [5, 9], 1, 2)],
+  }
+}
+
+fn box(pocket: Int) -> Text { "Pocket {pocket} Locked" }
+
+// Ticks or unticks these pockets' boxes in the mill's form, and saves it.
+fn toggle(tab: BrowserTab, pockets: [Int]) {
+  tab.click("Edit Mill")
+  for pocket in pockets { tab.click(box(pocket)) }
+  tab.click("Save")
+}
+
+fn open_locked(pockets: [Int] = [4]) -> BrowserTab {
+  tab = open_shop(probe_shop())
+  toggle(tab, pockets)
+  tab
+}
+
+fn locks_on(tab: BrowserTab, lane: Str) -> List<Text> { in_lane(tab, lane, ".locks") }
+
+// Each of a machine's sheets, as its job and then each line's pocket, tool out and tool in.
+fn sheets_of(tab: BrowserTab, machine: Str = "Mill") -> List<Text> {
+  tab.click("Setup sheets")
+  tab.click(role(:tab, machine))
+  sheets = tab.texts(css(".setup-sheet h2")).map(job => {
+    words = tab.texts(css("[aria-label={job}] li :is(.pocket, .muted, .tool-name b)"))
+    ([job] + words).join(" ")
+  })
+
+  tab.click("Board")
+  sheets
+}
+
+const with_probe_locked: List<Text> = [
+  "Arm Pocket 2 T2 T4",
+  "Base Pocket 2 T4 T2",
+  "Clamp Pocket 2 T2 T5",
+]
+
+test "a locked probe is named, marked and never removed, and one Undo frees it" {
+  tab = open_locked()
+  expect locks_on(tab, "Mill") == ["Locked: T9"] and sheets_of(tab) == with_probe_locked
+  expect finishes_on(tab, "Mill")[1..] == ["Mon Mar 1, 12:20 PM", "Tue Mar 2, 7:10 AM"]
+  expect in_lane(tab, "Mill", ".is-late h3") == ["Clamp"]
+  expect in_lane(tab, "Mill", ".tool") == ["T1", "+T4", "+T2", "T3", "T1", "+T5"]
+
+  tab.click("Tool plan")
+  expect tab.texts(css(".chart tr:has(.locked)")) == ["T9 Probe Locked"]
+  expect tab.count(css(".chart tr:has(.locked) [data-stop=idle]")) == 3
+
+  tab.click("Undo")
+  expect tab.count(css(".locked")) == 0 and saved_in(tab) == probe_shop()
+  expect sheets_of(tab) == ["Arm Pocket 4 T9 T4", "Base", "Clamp Pocket 2 T2 T5"]
+  expect locks_on(tab, "Mill").is_empty()
+  expect finishes_on(tab, "Mill")
+    == ["Mon Mar 1, 10:10 AM", "Mon Mar 1, 12:10 PM", "Mon Mar 1, 3:00 PM"]
+}
+
+test "choosing another tool or Empty unticks a pocket's box, and an empty one can't be ticked" {
+  (choice, sheet) = each(("T6 · Reamer", "Arm Pocket 4 T6 T4"), ("Empty", "Arm Pocket 4 Empty T4"))
+  tab = open_locked()
+  tab.click("Edit Mill")
+  expect [1, 2, 3, 4].filter(pocket => tab.is_checked(box(pocket))) == [4]
+  tab.type("Pocket 4", choice)
+  expect not tab.is_checked(box(4)) and tab.is_disabled(box(4)) == (choice == "Empty")
+  tab.click("Save")
+  expect locks_on(tab, "Mill").is_empty() and sheets_of(tab)[0] == sheet
+}
+
+test "a lock goes with its pocket, but outlasts a count of pockets that's only half typed" {
+  tab = open_locked()
+  tab.click("Edit Mill")
+  for count in ["1", "12"] { tab.type("Pockets", count) }
+  tab.click("Save")
+  expect locks_on(tab, "Mill") == ["Locked: T9"]
+
+  tab.click("Edit Mill")
+  tab.type("Pockets", "3")
+  tab.click("Save")
+  expect locks_on(tab, "Mill").is_empty() and saved_in(tab).machines[0].pockets.size == 3
+}
+
+test "a new machine may have locks, which its column lists by T number" {
+  tab = open_shop(probe_shop())
+  tab.click("Add machine")
+  tab.type("Name", "Router")
+  for (pocket, tool) in [(1, "T9 · Probe"), (3, "T2 · End mill"), (4, "T9 · Probe")] {
+    tab.type("Pocket {pocket}", tool)
+    tab.click(box(pocket))
+  }
+
+  tab.click("Save")
+  expect tab.is_visible("A tool can only be in one pocket.")
+  tab.type("Pocket 4", "Empty")
+  tab.click("Save")
+  expect locks_on(tab, "Router") == ["Locked: T2, T9"]
+}
+
+test "locks that leave a queued job too few pockets are refused" {
+  tab = open_locked([2, 3, 4])
+  expect tab.is_visible("Arm needs 2 pockets besides the locked ones, and the locks leave 1.")
+  expect saved_in(tab) == probe_shop() and tab.is_checked(box(3))
+}
+
+test "saving the form as it was opened changes nothing, whatever order the boxes were ticked in" {
+  tab = open_locked([4, 2])
+  toggle(tab, [2, 4, 2, 4])
+  tab.click("Undo")
+  expect saved_in(tab) == probe_shop()
+}
