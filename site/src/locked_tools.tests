@@ -12,7 +12,9 @@ import ./rules/job { Job }
 import ./rules/machine { Machine }
 import ./rules/shop { Shop }
 import ./rules/tool { Tool }
-import ./trial { finishes_on, in_lane, open_shop, part, saved_in, small_shop, stay_shown, tool_id }
+import ./trial {
+  finishes_on, in_lane, open_shop, part, saved_in, set_field, small_shop, stay_shown, tool_id,
+}
 
 with test_tabs
 
@@ -135,4 +137,95 @@ test "saving the form as it was opened changes nothing, whatever order the boxes
   toggle(tab, [2, 4, 2, 4])
   tab.click("Undo")
   expect saved_in(tab) == probe_shop()
+}
+
+test "suggestions and offers go by the lock" {
+  tab = open_shop(probe_shop())
+  expect tab.count(css(".suggestions")) == 0
+  toggle(tab, [4])
+  expect in_lane(tab, "Mill", ".suggestions .offer")[0]
+    == "Save 1 swap, 10m Apply Run Base before Arm. Gets Clamp out on time."
+
+  tab.click("Get it out on time: Clamp")
+  expect tab.texts(css("[aria-label='Offer: Move'] p"))
+    == ["Place: After Arm", "Adds no swaps. Delays Base.", "Clamp finishes Mon Mar 1, 1:00 PM."]
+  expect stay_shown(tab)[..2]
+    == ["Mon Mar 1 until 3:15 PM", "That's 15m of overtime, for $15 extra."]
+
+  for step in ["Close", "Apply: Run Base before Arm"] { tab.click(step) }
+  expect in_lane(tab, "Mill") == ["Base", "Arm", "Clamp"]
+  expect finishes_on(tab, "Mill")[2] == "Mon Mar 1, 3:00 PM"
+}
+
+// Dowel's row for the place after Clamp. It leaves the prices open.
+fn last_price(tab: BrowserTab) -> Text {
+  for step in ["See what it would cost", "After Clamp"] { tab.click(step) }
+  tab.texts(css(".places tbody tr"))[3]
+}
+
+test "a job that lists a locked tool finds it loaded, in its price and on its sheet" {
+  tab = open_shop(probe_shop())
+  expect last_price(tab) == "After Clamp Best Tue Mar 2, 8:10 AM 1 $140 No delays"
+  tab.click("Close")
+  toggle(tab, [4])
+  expect last_price(tab) == "After Clamp Best Tue Mar 2, 8:10 AM 0 $120 No delays"
+
+  for step in ["Put it there", "Setup sheets"] { tab.click(step) }
+  expect tab.texts(css("[aria-label=Dowel] .steps"))
+    == ["Nothing to load or remove. Already loaded: T5 in pocket 2, T9 in pocket 4."]
+  expect tab.texts(css("[aria-label=Arm] .kept")) == ["Already loaded: T1 in pocket 1."]
+}
+
+test "a lock makes a printed sheet stale only if that sheet changes" {
+  tab = open_shop(probe_shop())
+  for step in ["Setup sheets", "Print", "Board"] { tab.click(step) }
+  toggle(tab, [4])
+  expect tab.texts(css(".job:has(.stale) h3")) == ["Arm", "Base"]
+  toggle(tab, [4, 1])
+  expect locks_on(tab, "Mill") == ["Locked: T1"] and tab.count(css(".stale")) == 0
+}
+
+test "two locks outlast every Start, a reload and a backup" {
+  tab = open_locked([2, 4])
+  expect locks_on(tab, "Mill") == ["Locked: T2, T9"]
+  expect sheets_of(tab) == ["Arm Pocket 3 T3 T4", "Base Pocket 3 T4 T3", "Clamp Pocket 3 T3 T5"]
+  for job in ["Arm", "Base", "Clamp"] {
+    for step in ["Start {job}", "Done with {job}"] { tab.click(step) }
+  }
+
+  tab.reload()
+  expect saved_in(tab).machines[0].pockets == [1, 2, 5, 9].map(number => some(tool_id(number)))
+  expect locks_on(tab, "Mill") == ["Locked: T2, T9"]
+
+  for step in ["Shop", "Backups…", "Download"] { tab.click(step) }
+  other = open_tab("/", browser: "office")
+  expect other.count(css(".locks")) == 0
+  other.add_file("shop.json", "application/json", tab.downloads()[0].body)
+  for step in ["Shop", "Backups…"] { other.click(step) }
+  other.type("Restore…", "shop.json")
+  other.click("Replace")
+  expect locks_on(other, "Mill") == ["Locked: T2, T9"]
+}
+
+test "another machine swaps its own copy of a locked tool" {
+  var shop = probe_shop()
+  shop.save_machine(2, "Lathe", 5, [tool_id(9), tool_id(2)])
+  shop.save_job(part(15, "Pin", [2, 6], 1, 2), 2)
+  tab = open_shop(shop)
+  toggle(tab, [4])
+  expect sheets_of(tab, machine: "Lathe") == ["Pin Pocket 1 T9 T6"]
+  expect locks_on(tab, "Lathe").is_empty() and sheets_of(tab) == with_probe_locked
+}
+
+test "a job that only fits without the lock is neither priced nor queued, and is told why" {
+  var shop = probe_shop()
+  shop.save_job(part(14, "Dowel", [1, 2, 3, 4], 1, 2), none)
+  tab = open_shop(shop)
+  toggle(tab, [4])
+  reason = "Dowel needs 4 pockets besides the locked ones, and the locks leave 3."
+  tab.click("See what it would cost")
+  expect tab.is_visible(reason) and not tab.is_visible("Put it there")
+  tab.click("Close")
+  set_field(tab, "Dowel", "Machine", "Mill")
+  expect tab.is_visible(reason) and in_lane(tab, "Waiting") == ["Dowel"]
 }
