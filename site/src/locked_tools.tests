@@ -229,3 +229,21 @@ test "a job that only fits without the lock is neither priced nor queued, and is
   set_field(tab, "Dowel", "Machine", "Mill")
   expect tab.is_visible(reason) and in_lane(tab, "Waiting") == ["Dowel"]
 }
+
+test "the running job's sheet doesn't remove a probe that has since been put back and locked" {
+  tab = open_shop(probe_shop())
+  tab.click("Start Arm")
+  expect sheets_of(tab)[0] == "Arm Pocket 4 T9 T4"
+  tab.click("Edit Mill")
+  tab.type("Pocket 2", "T4 · Drill")
+  tab.type("Pocket 4", "T9 · Probe")
+  for step in [box(4), "Save"] { tab.click(step) }
+  expect sheets_of(tab) == ["Arm"] + with_probe_locked[1..]
+  expect in_lane(tab, "Mill", ".outlook") == ["Finishes Mon Mar 1, 10:10 AM"]
+
+  tab.click("Setup sheets")
+  expect tab.texts(css("[aria-label=Arm] .kept"))
+    == ["Already loaded: T1 in pocket 1, T4 in pocket 2."]
+  for step in ["Board", "Put back Arm"] { tab.click(step) }
+  expect tab.has_text(css("body"), "Arm's tools still count as loaded.")
+}

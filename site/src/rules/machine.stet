@@ -71,6 +71,12 @@ pub fn Machine.locked_pockets(self) -> List<Int> {
   @locked.map(tool => Int(@pockets.find(tool) else panic("a locked tool is in the machine")))
 }
 
+// Whether a line of a sheet would take out a locked tool, move it, or put another in its pocket.
+pub fn Machine.is_against_a_lock(self, swap: Swap) -> Bool {
+  held = @pockets.get(swap.pocket) else none
+  @locked.any(tool => swap.removed == tool or (held == tool) != (swap.loaded == tool))
+}
+
 // A locked tool takes up its pocket whether or not the job lists it.
 pub fn pockets_needed(job: Job, locked: [ToolId]) -> Int {
   job.tools.size + locked.count(tool => not job.tools.has(tool))

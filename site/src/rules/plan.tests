@@ -36,3 +36,21 @@ test "the usual rule chooses among the tools that aren't locked" {
   expect turns.map(turn => turn.pockets) == [[1, 4, 3, 9], [1, 2, 3, 9], [1, 5, 3, 9], [1, 5, 3, 9]]
   expect turns.map(turn => turn.job) == queue and count_swaps(turns) == 3
 }
+
+// The job began by changing 9 for 4 and 2 for 5, and loading 6 into the empty third pocket.
+fn lines_left(pockets: [Pocket], locked: [ToolId]) -> List<ToolId> {
+  var mill = mill_with([9, 2, none], [job_with(1, [6, 4, 5])])
+  mill.start_next(on_january(4, 7))
+  mill.set_pockets(pockets, locked: locked)
+  turn = Plan(mill, seven_to_three, monday_morning).running else panic("it was started")
+  expect turn.finish == monday_morning + 90
+  turn.swaps.map(swap => swap.loaded)
+}
+
+test "a running job's sheet drops just the lines that would disturb a locked tool" {
+  expect lines_left([7, 5, 6, 4, 9], []) == [4, 5, 6]
+  expect lines_left([4, 5, 6, 9], [4, 5, 6]) == [4, 5, 6]
+  expect lines_left([4, 5, 6, 9], [9]) == [5, 6]
+  expect lines_left([4, 5, 7, 6], [7]) == [4, 5]
+  expect lines_left([4, none, 6, 5], [5]) == [4, 6]
+}

@@ -28,7 +28,7 @@ fn start(on: MachineId, next: Turn) {
 fn put_back(machine: Machine, turn: Turn) {
   state.change_as_shown(shop => {
     shop.place_job(turn.job, machine.id, 0)
-    if turn.swaps.is_empty() { return }
+    if machine.running is some(running) and running.swaps.is_empty() { return }
     toasts.show(
       "{turn.job.name}'s tools still count as loaded. If you didn't swap them, correct {machine.name}'s pockets.",
       kind: :warning,
