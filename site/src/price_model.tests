@@ -46,6 +46,8 @@ pub data Scene {
   capacity: Capacity,
   swap_time: Tens,
   loaded: Tools,
+  // Those of these that start in a pocket are locked there.
+  to_lock: Tools = [],
   // If this is given, the first of `orders` was started then.
   started: (SomeDay, Hour)?,
   orders: Orders,
@@ -66,6 +68,18 @@ pub fn busy_scene(seed: Int) -> Scene {
     orders: List.filled_by(3 + dice.below(4), at => busy_order(edit dice, at / 3)),
     rush: busy_order(edit dice, dice.below(2)),
     special_days: List.filled_by(dice.below(3), _ => (dice.below(4), Special.all[dice.below(4)])),
+  }
+}
+
+// A busy scene with one or two locked tools, and three or four pockets.
+pub fn locked_scene(seed: Int) -> Scene {
+  scene = busy_scene(seed)
+  to_lock: Tools = [1 + seed % 6, 1 + seed / 6 % 6]
+  Scene {
+    ..scene,
+    capacity: max(3, scene.capacity),
+    loaded: scene.loaded.first_items(1) + to_lock + scene.loaded.last_items(1),
+    to_lock,
   }
 }
 
@@ -102,22 +116,32 @@ pub fn wall_time(at: Time) -> WallTime {
 
 fn distinct(tools: Tools) -> List<Int> { Set.of(tools).keys().map(tool => Int(tool)) }
 
-fn Order.job(self, id: Int, name: Str, most_tools: Int) -> Job {
+fn Order.job(self, id: Int, name: Str) -> Job {
   Job {
     id,
     name,
     run_minutes: @run * 30,
     fixture_minutes: @fixture * 10,
     due: wall_time((@due, 0)).date(),
-    tools: distinct(@tools).first_items(most_tools).list(),
+    tools: distinct(@tools),
   }
 }
 
 // This one may need more pockets than the machine has.
-pub fn Scene.rush_job(self) -> Job { Job { ..@rush.job(50, "Rush", 4), is_rush: true } }
+pub fn Scene.rush_job(self) -> Job { Job { ..@rush.job(50, "Rush"), is_rush: true } }
 
+fn Scene.locked(self) -> List<Int> { distinct(@to_lock).filter(tool => @first_pockets().has(tool)) }
+
+fn Scene.has_room_for(self, job: Job) -> Bool { Set.of(job.tools + @locked()).size <= @capacity }
+
+// Each has as many of its order's tools as fit.
 fn Scene.jobs(self) -> List<Job> {
-  List.filled_by(@orders.size, at => @orders[at].job(20 + at, "Part {at}", @capacity))
+  List.filled_by(@orders.size, at => {
+    var job = @orders[at].job(20 + at, "Part {at}")
+    while not @has_room_for(job) { _ = job.tools.pop() }
+
+    job
+  })
 }
 
 fn Scene.has_started(self) -> Bool { @started is not none and not @orders.is_empty() }
@@ -133,7 +157,7 @@ fn Scene.first_pockets(self) -> List<Int?> {
 
 // The real shop for this scene, in which the rush job is waiting.
 pub fn Scene.shop(self) -> Shop {
-  var mill = Machine(10, "Mill", @swap_time * 10, @first_pockets())
+  var mill = Machine(10, "Mill", @swap_time * 10, @first_pockets(), locked: @locked())
   for rank, job in @jobs() { mill.insert(rank, job) }
   if @started is some((day, hour)) { mill.start_next(wall_time((day, hour * 60))) }
   var shift = Shift { opens: @hours.opens, closes: @hours.closes, week: @hours.week }
@@ -153,19 +177,21 @@ pub fn Scene.shop(self) -> Shop {
 }
 
 // Loads the first job's tools, and returns how many went in.
-fn load(edit pockets: List<Int?>, jobs: [Job]) -> Int {
+fn load(edit pockets: List<Int?>, locked: [Int], jobs: [Job]) -> Int {
   missing = jobs[0].tools.filter(tool => not pockets.has(tool))
   for tool in missing {
-    spare = pockets.find(none) else furthest(pockets, jobs)
+    spare = pockets.find(none) else furthest(pockets, locked, jobs)
     pockets[spare] = tool
   }
 
   missing.size
 }
 
-// Crosses off each coming job's tools until that would leave none, and takes the lowest pocket.
-fn furthest(pockets: [Int?], jobs: [Job]) -> Size {
+// Crosses off the locked tools, and then each coming job's until that would leave none. It takes the
+// lowest pocket that's left.
+fn furthest(pockets: [Int?], locked: [Int], jobs: [Job]) -> Size {
   var left = List.filled_by(pockets.size, at => Size(at))
+  left.retain(at => not locked.any(tool => pockets[at] == tool))
   for job in jobs {
     unused = left.filter(at => not job.tools.any(tool => pockets[at] == tool))
     if unused.is_empty() { break }
@@ -214,10 +240,11 @@ pub fn Scene.plan(self, queue: [Job], now: Time) -> List<Planned> {
 
 // This has the running job too. One that's over its time finishes now.
 pub fn Scene.plan_by(self, calendar: Calendar, queue: [Job], now: Time) -> List<Planned> {
+  locked = @locked()
   var pockets = @first_pockets(), elapsed = 0, planned = List<Planned>()
   if @has_started() and @started is some((day, hour)) {
     job = @jobs()[0]
-    swaps = load(edit pockets, @jobs())
+    swaps = load(edit pockets, locked, @jobs())
     takes = swaps * @swap_time * 10 + job.fixture_minutes + job.run_minutes
     since: Time = (day, hour * 60)
 
@@ -230,7 +257,7 @@ pub fn Scene.plan_by(self, calendar: Calendar, queue: [Job], now: Time) -> List<
   }
 
   for rank, job in queue {
-    swaps = load(edit pockets, queue[rank..])
+    swaps = load(edit pockets, locked, queue[rank..])
     elapsed += swaps * @swap_time * 10 + job.fixture_minutes + job.run_minutes
     finish = calendar.after_working(now, elapsed)
     is_late = wall_time(finish).date() > job.due
@@ -246,7 +273,7 @@ pub fn Scene.plan_with_rush(self, rank: Int, now: Time) -> List<Planned> {
 
 pub fn Scene.prices(self, now: Time) -> List<Price> {
   job = @rush_job()
-  if job.tools.size > @capacity { return [] }
+  if not @has_room_for(job) { return [] }
   before = @plan(@queue(), now)
   List.filled_by(before.size + 1, rank => {
     var others = @plan_with_rush(rank, now)

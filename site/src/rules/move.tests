@@ -1,4 +1,4 @@
-import ../price_model { Hour, Scene, SomeDay, Time, busy_scene, wall_time }
+import ../price_model { Hour, Scene, SomeDay, Time, busy_scene, locked_scene, wall_time }
 import ../offer_model { model_move }
 import ./job { Job }
 import ./samples { job_with, mill_with, monday_morning, seven_to_three }
@@ -56,6 +56,15 @@ test "in busy shops, each job's move is the model's" {
   var offered = 0
   for seed in 0..1000 {
     offered += count_moves(busy_scene(seed), Place.of(seed % 10), (0, 540))
+  }
+
+  expect offered > 100
+}
+
+test "with locked tools, each job's move is the model's" {
+  var offered = 0
+  for seed in 0..1000 {
+    offered += count_moves(locked_scene(seed), Place.of(seed % 10), (0, 540))
   }
 
   expect offered > 100

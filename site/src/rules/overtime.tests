@@ -1,5 +1,5 @@
 import ../offer_model { Stay, model_stay }
-import ../price_model { Hour, Scene, SomeDay, Time, busy_scene, wall_time }
+import ../price_model { Hour, Scene, SomeDay, Time, busy_scene, locked_scene, wall_time }
 import ./job { Job }
 import ./samples { hours, job_with, mill_with, on_january, seven_to_three, with_days }
 
@@ -77,6 +77,17 @@ test "in busy shops, each job's overtime is the model's, and does no harm" {
   }
 
   expect offered > 100
+}
+
+test "with locked tools, each job's and each place's overtime is the model's" {
+  set_time_limit(120s)
+  var for_jobs = 0, for_places = 0
+  for seed in 0..200 {
+    for_jobs += count_stays(locked_scene(seed), 1080, (0, 540))
+    for_places += count_priced_stays(locked_scene(seed), 1080, none, (0, 540))
+  }
+
+  expect for_jobs > 50 and for_places > 50
 }
 
 fn as_time(at: WallTime) -> Time { (at.day - wall_time((0, 0)).day, at.minute) }

@@ -1,5 +1,7 @@
 import time { Date }
-import ../price_model { Hour, Price, Scene, SomeDay, best_rank, busy_scene, wall_time }
+import ../price_model {
+  Hour, Price, Scene, SomeDay, best_rank, busy_scene, locked_scene, wall_time,
+}
 import ./samples { job_with, mill_with, monday_morning, seven_to_three }
 
 // Both of the mill's jobs use the tools that are in it, and they fill Monday.
@@ -50,6 +52,10 @@ test "every price and the best place are the model's, wherever the job is now" (
 
 test "in busy shops, every price and the best place are the model's" {
   for seed in 0..1000 { compare_with_model(busy_scene(seed), 0, 9, none) }
+}
+
+test "with locked tools, every price and the best place are the model's" {
+  for seed in 0..1000 { compare_with_model(locked_scene(seed), 0, 9, none) }
 }
 
 fn compare_with_model(scene: Scene, day: SomeDay, hour: Hour, queued_at: Place?) {
