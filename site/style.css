@@ -93,6 +93,7 @@ main > [role=tabpanel] { margin: 0; padding: 0 }
 .job button.icon { width: 1.5rem; min-width: 0; height: 1.5rem; min-height: 0; padding: .3rem }
 
 .form-dialog { width: min(36rem, 100vw - 1rem); max-width: none }
+.form-dialog:has(.pockets) { width: min(44rem, 100vw - 1rem) }
 .form-dialog .delete { margin-inline-end: auto; color: var(--late) }
 
 .fields {

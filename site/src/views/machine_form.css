@@ -1,7 +1,7 @@
 .pockets {
   display: grid;
   grid-template-columns: repeat(auto-fill, minmax(min(18rem, 100%), 1fr));
-  gap: .4rem .75rem;
+  gap: .4rem 1.75rem;
 }
 
 .pocket, .pockets label { display: flex; align-items: center }
