@@ -130,7 +130,9 @@ fn Order.job(self, id: Int, name: Str) -> Job {
 // This one may need more pockets than the machine has.
 pub fn Scene.rush_job(self) -> Job { Job { ..@rush.job(50, "Rush"), is_rush: true } }
 
-fn Scene.locked(self) -> List<Int> { distinct(@to_lock).filter(tool => @first_pockets().has(tool)) }
+fn Scene.locked(self) -> List<Int> {
+  distinct(@to_lock).filter(tool => @first_pockets().has(tool))
+}
 
 fn Scene.has_room_for(self, job: Job) -> Bool { Set.of(job.tools + @locked()).size <= @capacity }
 
@@ -187,8 +189,8 @@ fn load(edit pockets: List<Int?>, locked: [Int], jobs: [Job]) -> Int {
   missing.size
 }
 
-// Crosses off the locked tools, and then each coming job's until that would leave none. It takes the
-// lowest pocket that's left.
+// Crosses off the locked tools, and then each coming job's until that would leave none. It takes
+// the lowest pocket that's left.
 fn furthest(pockets: [Int?], locked: [Int], jobs: [Job]) -> Size {
   var left = List.filled_by(pockets.size, at => Size(at))
   left.retain(at => not locked.any(tool => pockets[at] == tool))

@@ -56,8 +56,7 @@ pub fn refusal(reason: Refusal) -> Text {
   match reason {
     :too_many_tools(job, tools, pockets) =>
       "{job} needs {tools} tools at once, and this machine holds only {pockets}."
-    :too_few_unlocked(job, tools, pockets) =>
-      "{job} needs {tools.with_noun("pocket", "pockets")} besides the locked ones, and the locks leave {pockets}."
+    :too_few_unlocked(job, tools, pockets) => "{job} needs {tools.with_noun("pocket", "pockets")} besides the locked ones, and the locks leave {pockets}."
     :tool_in_two_pockets => "A tool can only be in one pocket."
     :tool_is_cutting(job) => "{job} is running, so its tools have to stay in."
   }

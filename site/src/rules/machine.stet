@@ -71,6 +71,13 @@ pub fn Machine.locked_pockets(self) -> List<Int> {
   @locked.map(tool => Int(@pockets.find(tool) else panic("a locked tool is in the machine")))
 }
 
+// Whether each locked tool is in the same pocket of `pockets` as it is now.
+pub spec fn Machine.keeps_locks_in(self, pockets: [Pocket]) -> Bool {
+  pockets.size == @pockets.size and every at, pocket in @pockets {
+    if pocket is some(tool) and @locked.has(tool) { pockets[at] == pocket }
+  }
+}
+
 // Whether a line of a sheet would take out a locked tool, move it, or put another in its pocket.
 pub fn Machine.is_against_a_lock(self, swap: Swap) -> Bool {
   held = @pockets.get(swap.pocket) else none
@@ -92,6 +99,16 @@ pub fn no_room_for(job: Job, pockets: Size, locked: [ToolId]) -> Refusal {
 
 // What has to be in the machine for each job in the queue: its own tools, and the locked ones.
 pub fn Machine.needs(self) -> List<List<ToolId>> {
+  claim result.size == @queue.size
+  claim every at, job in @queue {
+    result[at].size == pockets_needed(job, @locked) and every tool: ToolId {
+      result[at].has(tool) == (job.tools.has(tool) or @locked.has(tool))
+    }
+  }
+
+  // With no locks, a machine is planned by its jobs' tools alone.
+  claim if @locked.is_empty() { result == @queue.map(job => job.tools) }
+
   @queue.map(job => job.tools + @locked.filter(tool => not job.tools.has(tool)))
 }
 
@@ -213,6 +230,7 @@ pub fn Machine.start_next(edit self, now: WallTime) {
 
   claim identical(self, Machine { ..old self, pockets: @pockets, running: @running, queue: @queue })
   claim @all_jobs() == old @all_jobs()
+  claim (old self).keeps_locks_in(@pockets)
 
   if @running is not none or @queue.is_empty() { return }
   pockets = tooling.set_up(@pockets, @needs())

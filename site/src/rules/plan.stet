@@ -40,6 +40,13 @@ pub fn Plan.new(machine: Machine, shift: Shift, now: WorkMinute) -> Plan {
   claim result.machine == machine and result.queued == plan_queue(machine, shift, now)
   claim is_running_turn(result.running, machine, shift, now)
 
+  // No sheet says to remove a locked tool, even that of a job which began before it was locked.
+  claim every turn in result.turns() {
+    every swap in turn.swaps {
+      every tool in machine.locked { swap.removed != tool }
+    }
+  }
+
   Plan {
     machine,
     running: running_turn(machine, shift, now),
@@ -120,6 +127,9 @@ pub fn plan_queue(machine: Machine, shift: Shift, now: WorkMinute) -> List<Turn>
 
   claim every turn in result { turn.pockets.size == machine.pockets.size }
 
+  // A locked tool is in its own pocket for every job, and is never removed or loaded.
+  claim every turn in result { leaves_locks_alone(turn, machine) }
+
   // The machine is never idle, and no minute is counted twice.
   claim done_at(result, machine, shift, now)
     == free_from(machine, shift, now) + setup_time(result) + run_time(machine.queue)
@@ -137,6 +147,7 @@ pub fn plan_queue(machine: Machine, shift: Shift, now: WorkMinute) -> List<Turn>
       turns[at].pockets == tooling.set_up(turns[at - 1].pockets, needs[at..])
     }
 
+    invariant every turn in turns { leaves_locks_alone(turn, machine) }
     invariant every at in 0..rank { is_set_up_right(machine, turns, at) }
     invariant every at in 0..rank { is_timed_right(machine, shift, now, turns, at) }
     invariant (if rank == 0 { first_start } else { turns[rank - 1].finish })
@@ -173,6 +184,12 @@ fn timed_turn(
   setup_minutes = swaps.size * machine.swap_minutes + job.fixture_minutes
   finish = start + setup_minutes + job.run_minutes
   Turn { job, swaps, pockets, start, setup_minutes, finish, deadline: shift.deadline(job.due) }
+}
+
+spec fn leaves_locks_alone(turn: Turn, machine: Machine) -> Bool {
+  machine.keeps_locks_in(turn.pockets) and every swap in turn.swaps {
+    every tool in machine.locked { swap.removed != tool and swap.loaded != tool }
+  }
 }
 
 spec fn is_set_up_right(machine: Machine, turns: [Turn], at: Int) -> Bool {

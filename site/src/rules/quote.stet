@@ -1,7 +1,7 @@
 // What it costs to fit a job into a queue, compared with the same queue without it.
 import ./impact { Impact, has_turned_late }
 import ./job { Job }
-import ./machine { Machine, all_but }
+import ./machine { Machine, all_but, inserted }
 import ./plan { Turn, done_at, plan_queue, sheet_lines }
 import ./shift { Shift, WorkMinute }
 
@@ -37,8 +37,14 @@ pub fn quote_at(machine: Machine, job: Job, rank: Size, shift: Shift, now: WorkM
   prove price.machine_minutes()
     == done_at(after, trial, shift, now) - done_at(before, lacking, shift, now)
   prove price.knock_on_swaps()
-    == sheet_lines(after[..rank] + after[rank + 1..]) - sheet_lines(before)
-  prove if lacking.queue.all_distinct(it => it.id) { impact.have_same_deadlines(before, after) }
+      == sheet_lines(after[..rank] + after[rank + 1..]) - sheet_lines(before) by {
+    lines_around(rank, after)
+  }
+
+  proof if lacking.queue.all_distinct(it => it.id) {
+    keeps_deadlines(job, rank, before, after, shift)
+  }
+
   prove price.compares(lacking, trial, shift, now)
   price
 }
@@ -126,4 +132,22 @@ pub fn likeliest_machine(machines: [Machine], job: Job) -> read Machine? {
     needed = machine.needs().flatten()
     (machine.fits(job), job.tools.count(tool => machine.pockets.has(tool) or needed.has(tool)))
   })
+}
+
+proof fn lines_around(rank: Size, turns: [Turn]) {
+  require rank < turns.size
+  claim sheet_lines(turns)
+    == sheet_lines(turns[..rank] + turns[rank + 1..]) + turns[rank].swaps.size
+}
+
+// Putting a job into a queue changes no other job's deadline.
+proof fn keeps_deadlines(job: Job, rank: Size, before: [Turn], after: [Turn], shift: Shift) {
+  spec jobs = before.map(turn => turn.job)
+
+  require jobs.all_distinct(it => it.id) and every other in jobs { other.id != job.id }
+  require after.map(turn => turn.job) == inserted(job, rank, jobs)
+  require every turn in before { turn.deadline == shift.deadline(turn.job.due) }
+  require every turn in after { turn.deadline == shift.deadline(turn.job.due) }
+
+  claim impact.have_same_deadlines(before, after)
 }

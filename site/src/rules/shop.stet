@@ -265,6 +265,11 @@ pub fn Shop.start_next(
     }
   }
 
+  // No locked tool is taken out, moved or freed.
+  claim every at, was in old @machines {
+    was.keeps_locks_in(@machines[at].pockets) and @machines[at].locked == was.locked
+  }
+
   // The page never records another job or other pockets than those that the person agreed to.
   claim if result and agreed is some(listed) {
     any machine in @machines {
@@ -308,6 +313,9 @@ pub fn Shop.save_machine(
         and saved.locked == locked
     }
   }
+
+  // Every other machine stays as it was, locks and all.
+  claim every at, was in old @machines { was.id == id or @machines.get(at) == was }
 
   if edit @machine(id) is some(machine) {
     machine.set_pockets(pockets, locked: locked)

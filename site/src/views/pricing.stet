@@ -73,9 +73,7 @@ view Places(job: Job, machine: Machine) {
       <button class="primary" on.click={place(shown.rank)}>"Put it there"</button>
     </footer>
   } else {
-    <NoPlace
-      reason={words.refusal(no_room_for(job, machine.pockets.size, machine.locked))}
-    />
+    <NoPlace reason={words.refusal(no_room_for(job, machine.pockets.size, machine.locked))}/>
   }
 }
 
