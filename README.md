@@ -133,11 +133,16 @@ say nothing about a call that panics, as one would if a time overflowed. They go
 the page has them recorded, which Start changes and a machine's form corrects.
 
 - Every job starts with all its tools loaded, and a machine never holds more tools than it has
-  pockets. No queue can hold a job that needs more than that.
+  pockets. No queue can hold a job that needs more than that, counting the locked tools.
 - A tool only comes out if the job doesn't need it, no pocket is left empty, and no tool that stays
   has its next use further away. Only tools that the job is missing go in.
-- A job's list of swaps has one line for each pocket that changes, and no others. A queue's count of
-  swaps is the number of those lines. Start records the swaps that are on the job's sheet just then.
+- Every job counts as needing the machine's locked tools, and with no locks it needs just its own.
+- No job's list of swaps removes a locked tool, not even the running job's. For every queued job, a
+  locked tool is in its own pocket and isn't loaded. Start never takes one out, moves it or frees
+  it.
+- A queued job's list of swaps has one line for each pocket that changes, and no others. A queue's
+  count of swaps is the number of those lines. Start records the swaps that are on the job's sheet
+  just then.
 - Setup is the swaps plus the fixture time, and each queued job starts when the one before finishes.
   The first starts now, or once the running job has had all its time, whichever is later.
 - Only the minutes when the shop is open count, and all of them do. Those are a special day's own,
@@ -179,7 +184,9 @@ These are proved of changing the shop:
 
 - A job that's placed is on the machine and at the rank that were asked for, and nowhere else. The
   other jobs stay where they were, in order. It's refused exactly when that machine has too few
-  pockets, and then nothing changes. If the machine is gone, the job waits.
+  pockets for its tools and the locked ones, and then nothing changes. If the machine is gone, the
+  job waits.
+- A machine that's saved has the pockets and locks that it was given, and no other machine changes.
 - An edited job keeps its rank unless it changes machines. Deleting a job, or marking it done, takes
   out that job alone.
 - Starting a job, saving or deleting a machine, and saving or deleting a tool never lose or double a
@@ -212,9 +219,9 @@ These are proved of saving a job from its form:
 This is checked at run time, whenever a shop is loaded, restored or changed:
 
 - Ids and T numbers are unique, every id is below the next one to be given out, no job lists a tool
-  twice, and every tool that's mentioned is in the crib. A save or backup that fails is refused, and
-  a change that fails panics and isn't saved. It's proved that a shop which passes has no two jobs
-  with one id. The rest of the check is only tested.
+  twice, no machine locks one twice, and every tool that's mentioned is in the crib. A save or
+  backup that fails is refused, and a change that fails panics and isn't saved. It's proved that a
+  shop which passes has no two jobs with one id. The rest of the check is only tested.
 
 The proofs stop at the views. These are only tested:
 
@@ -222,7 +229,8 @@ The proofs stop at the views. These are only tested:
   every choice, on small machines. It's also tested that no price is below the job's own run and
   fixture time.
 - Which jobs a price or a move delays, by how much, and which it gets out on time. Those and the
-  prices are compared with site/src/price_model.tests, on queues of up to six jobs.
+  prices are compared with site/src/price_model.tests, on queues of up to six jobs, with and
+  without locks.
 - That overtime is offered whenever some would do, that no smaller amount would, the finishes that
   it shows, and which jobs a price's overtime is for. Those and the moves are compared with
   site/src/offer_model.tests, which adds a quarter hour at a time.
@@ -231,6 +239,8 @@ The proofs stop at the views. These are only tested:
   That's compared with site/src/tool_model.tests.
 - That a queued job is warned of exactly when its printed sheet is stale. site/src/paper_model.tests
   works two tabs at random, and keeps the paper by reading it off the screen.
+- That the form's boxes give the rules the right locks, and which other lines a lock takes off the
+  running job's sheet. The cases for locks are in site/src/locked_tools.tests.
 - That a tie between tools to take out goes to the lowest pocket.
 - That each button and drop passes the right job, machine and time to the rules.
 - Reading the clock, the guess at a job's machine, and that the board shows the best four savings.
@@ -257,6 +267,7 @@ minutes, so the gate doesn't run it. Run it after changing a test or a claim.
 - The best place for a job gets it out on time, or as nearly as it can. After that it makes the
   fewest others late, and then takes the fewest swaps. If that's a tie, it's the latest place.
 - Each machine has its own copy of a tool, and any job may go on any machine with enough pockets.
+- Tool plan's count for loading each job from scratch is of every tool that it lists, locked or not.
 - **Put back** counts the job's swaps as made, and says so if it had any. After pressing Start by
   mistake, use Undo.
 - **Done** takes a job off the board, and no record of it is kept.
@@ -274,7 +285,9 @@ site/src/state.stet saves the shop, and site/src/views draws it.
 
 Each change plans every nearby move again, so a very long queue is slow. A press takes about a tenth
 of a second with 30 jobs on each of four machines, a second with 100 on one, and seven with 200.
-Each plan also goes through the special days, and 2,000 of them about double that first figure.
+Each plan also goes through the special days, and 2,000 of them about double that first figure. A
+few locks cost little, but 200 on a machine with 400 pockets and 30 jobs make a press take about
+seven seconds.
 
 The page uses Stet's look, sortable, data_table, undo, uploads, icons, dialog, toasts, tabs, menus,
 tooltips, shortcuts and MultiSelect. It leaves out panes, since the columns are of equal width and
