@@ -457,3 +457,59 @@ A double click takes an offer that has just changed
   right: event.click_count <= 1
   wrong: event.click_count <= 2
   check: test views/rescue.tests --only "since it was drawn"
+
+# Locked tools, and short days on the timeline.
+
+A lock only holds for jobs that list the tool
+  in:    rules/machine.stet
+  right: @locked.filter(tool => not job.tools.has(tool))
+  wrong: @locked.filter(tool => job.tools.has(tool))
+  check: test rules/quote.tests --only "with locked tools"
+
+A lock after the first takes no pocket
+  in:    rules/machine.stet
+  right: locked.count(tool => not job.tools.has(tool))
+  wrong: min(1, locked.count(tool => not job.tools.has(tool)))
+  check: prove rules/machine.stet
+
+A lock isn't heeded by the running job's sheet
+  in:    rules/machine.stet
+  right: swap.removed == tool or (held
+  wrong: (held
+  check: prove rules/plan.stet
+
+A lock's pocket may be loaded by the running job's sheet
+  in:    rules/machine.stet
+  right: or (held == tool) != (swap.loaded == tool)
+  wrong: or (held == tool and swap.removed == tool)
+  check: test rules/plan.tests
+
+A lock passes to the next tool in its pocket
+  in:    views/machine_form.stet
+  right: set_lock(at, false)
+  wrong:
+  check: test locked_tools.tests --only "unticks"
+
+A lock is lost when the machine's form is opened again
+  in:    views/machine_form.stet
+  right: @locked_pockets.has(at) { locked
+  wrong: @locked_pockets.has(at) and initial?.locked.size != 1 { locked
+  check: test locked_tools.tests --only "half typed"
+
+A lock from another tab isn't noticed by the machine's form
+  in:    subject.stet
+  right: machine.pockets, machine.locked)
+  wrong: machine.pockets, [])
+  check: test open_forms.tests --only "Save loses none"
+
+A short day widens the others
+  in:    views/overview.stet
+  right: max(day.minutes(), usual_minutes)
+  wrong: day.minutes()
+  check: test views/overview.tests --only "one-hour day"
+
+A short day asks for a full day's room
+  in:    views/overview.stet
+  right: min(day.minutes(), usual_minutes)
+  wrong: max(day.minutes(), usual_minutes)
+  check: test views/overview.tests --only "that scrolls"
