@@ -130,12 +130,13 @@ shows then.
 
 These are proved for every queue that the code in site/src/rules plans. Like any Stet claim, they
 say nothing about a call that panics, as one would if a time overflowed. They go by the pockets as
-the page has them recorded, which Start changes and a machine's form corrects.
+the page has them recorded, which Start changes and a machine's form corrects. They go by the hours
+as they're set now, even for days gone by.
 
 - Every job starts with all its tools loaded, and a machine never holds more tools than it has
   pockets. No queue can hold a job that needs more than that, counting the locked tools.
-- A tool only comes out if the job doesn't need it, no pocket is left empty, and no tool that stays
-  has its next use further away. Only tools that the job is missing go in.
+- Only tools that the job is missing go in, and empty pockets are filled first. A tool that comes
+  out is one that the job doesn't need, and no tool that stays has its next use further away.
 - Every job counts as needing the machine's locked tools, and with no locks it needs just its own.
 - No job's list of swaps removes a locked tool, not even the running job's. For every queued job, a
   locked tool is in its own pocket and isn't loaded. Start never takes one out, moves it or frees
@@ -143,6 +144,8 @@ the page has them recorded, which Start changes and a machine's form corrects.
 - A queued job's list of swaps has one line for each pocket that changes, and no others. A queue's
   count of swaps is the number of those lines. Start records the swaps that are on the job's sheet
   just then.
+- The running job's list stays as Start recorded it, less the lines that a lock takes off. **So if
+  you correct the pockets while it runs, the list may not match them** (see REVIEWS.md).
 - Setup is the swaps plus the fixture time, and each queued job starts when the one before finishes.
   The first starts now, or once the running job has had all its time, whichever is later.
 - Only the minutes when the shop is open count, and all of them do. Those are a special day's own,
@@ -172,45 +175,48 @@ These are proved of the offers that get jobs out on time:
 - A move moves just that job, to a place where it's on time. It makes no on-time job late, and
   delays no rush job. If a late job has such places, it's offered the one with the fewest swaps, and
   then the latest.
-- Overtime is whole quarter hours, on open days whose closing is still ahead, up to the due date and
-  not past Latest I'll stay. It fills the earliest day first. It gets its jobs out on time, and
-  wouldn't without its last quarter hour. Its cost is half the rate, to the nearest dollar.
+- Any overtime that's offered is whole quarter hours, on open days whose closing is still ahead, up
+  to the due date and not past Latest I'll stay. It fills the earliest day first. Its cost is half
+  the rate, to the nearest dollar.
+- It gets the jobs that it's for out on time, and wouldn't without its last quarter hour. That a
+  price's overtime is for the priced job and all those that it makes late is only tested.
 - Taking it changes only those days' closing times, and for a price the job's place too. On no
   machine do the later hours make an on-time job late, or any job finish later.
-- The rules take an offer exactly when it's the one that they'd make at that moment, and otherwise
-  change nothing. That the page gives them the offer that it drew is only tested.
+- An offer goes through exactly when it's still the one that you'd be offered, and otherwise nothing
+  changes. That its button passes on the offer that you saw is only tested.
 
-These are proved of changing the shop:
+These are proved of changing the shop. That a machine's form is accepted when it should be, and that
+an unused tool can be deleted, are only tested:
 
 - A job that's placed is on the machine and at the rank that were asked for, and nowhere else. The
   other jobs stay where they were, in order. It's refused exactly when that machine has too few
   pockets for its tools and the locked ones, and then nothing changes. If the machine is gone, the
   job waits.
 - A machine that's saved has the pockets and locks that it was given, and no other machine changes.
-- An edited job keeps its rank unless it changes machines. Deleting a job, or marking it done, takes
-  out that job alone.
+- An edited job keeps its rank unless it changes machines. That its form saves it by this rule is
+  only tested.
+- Deleting a job, or marking it done, takes out that job alone.
 - Starting a job, saving or deleting a machine, and saving or deleting a tool never lose or double a
   job. A tool that a job needs can't be deleted.
 
-These are proved of printed sheets. Which sheets are remembered, what counts as a difference, and
-the warning and the question that the page draws, are only tested:
+These are proved of printed sheets. Remembering a sheet, telling whether it's stale, showing the
+warning, and naming each pocket's tool in Start's question are only tested:
 
-- An idle machine's next job starts unasked exactly when its sheet isn't stale.
+- An idle machine's next job starts unasked exactly when its sheet isn't found to be stale.
 - After the question, it starts exactly when the job and the pockets are still those that were
   listed, and those are what's recorded. Otherwise no machine changes.
-- No button calls a machine's own start, which would skip those two rules.
-- Going back or forward to another step of the same shop keeps each job's last printed sheet. That
-  Undo and Redo do it that way is only tested.
+- No button can start a job without those two checks.
+- Stepping back or forward through your changes keeps each job's last printed sheet, unless the step
+  replaces the whole shop. That the Undo and Redo buttons use this rule is only tested.
 
-These are proved of saving a job from its form:
+These are proved of saving a job from its form. Reading numbers, names, lists and digits from the
+text, and that the Tools field passes on what you typed and entered, are only tested:
 
 - Every tool that the Tools field shows, entered or only typed, is on the job, or the job is
-  refused. One that's given by its T number, alone or in a list, is there under that number. Reading
-  numbers, names and lists from the text, and the field's passing on its text and what Enter took,
-  are only tested.
-- For text with a digit, the list's first offer, which Enter takes, has a tool from the crib only if
-  the text gives its number or its whole name. That such text does find its tool, and that Save adds
-  no others, are only tested.
+  refused. One that's given by its T number, alone or in a list, is there under that number.
+- For text with a digit, Enter takes a tool from the crib only if the text gives its number or its
+  whole name. That it does find that tool, and that Save adds no others, are only tested. A sign
+  such as ½ isn't a digit, so `½ end mill` can take your `1½ end mill`.
 - The job is in the shop once, with the form's machine, run time, fixture time, due date and rush
   mark. Every job with another id stays. That a new job's id is unused rests on the check below. Its
   name and customer, and that a form which is filled in properly is accepted, are only tested.
@@ -231,9 +237,9 @@ The proofs stop at the views. These are only tested:
 - Which jobs a price or a move delays, by how much, and which it gets out on time. Those and the
   prices are compared with site/src/price_model.tests, on queues of up to six jobs, with and
   without locks.
-- That overtime is offered whenever some would do, that no smaller amount would, the finishes that
-  it shows, and which jobs a price's overtime is for. Those and the moves are compared with
-  site/src/offer_model.tests, which adds a quarter hour at a time.
+- That overtime is offered whenever some would do, that no smaller amount would, and the finishes
+  that it shows. Overtime and moves are compared with site/src/offer_model.tests, which adds a
+  quarter hour at a time.
 - Which tool a name means, what a new tool is called and numbered, that a job gets each tool once
   and no others, that text left in Tools gives what Enter would, and when its tools are refused.
   That's compared with site/src/tool_model.tests.
