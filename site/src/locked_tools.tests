@@ -1,35 +1,10 @@
-// The shop for these tests is trial.tests', with another mill. Its four pockets hold T1, T2, T3 and
-// T9, the probe. With no locks, its queue is:
-//
-//     Job      Tools   Fixture   Run   Due   Swaps               Finishes
-//     Arm      1 4     none      1h    Tue   pocket 4, 9 to 4    Mon 10:10
-//     Base     2 3     none      2h    Tue   none                Mon 12:10
-//     Clamp    1 5     40m       2h    Mon   pocket 2, 2 to 5    Mon 3:00
-//
-// Dowel is waiting. It needs T5 and T9, runs for an hour and is due on Tuesday.
+// The shop for these tests is trial.tests' probe_shop.
 import test_tabs { BrowserTab, css, open_tab, role }
-import ./rules/job { Job }
-import ./rules/machine { Machine }
-import ./rules/shop { Shop }
-import ./rules/tool { Tool }
 import ./trial {
-  finishes_on, in_lane, open_shop, part, saved_in, set_field, small_shop, stay_shown, tool_id,
+  finishes_on, in_lane, open_shop, part, probe_shop, saved_in, set_field, stay_shown, tool_id,
 }
 
 with test_tabs
-
-fn probe_shop() -> Shop {
-  var mill = Machine(1, "Mill", 10, [tool_id(1), tool_id(2), tool_id(3), tool_id(9)])
-  mill.insert(0, part(11, "Arm", [1, 4], 1, 2))
-  mill.insert(1, part(12, "Base", [2, 3], 2, 2))
-  mill.insert(2, Job { ..part(13, "Clamp", [1, 5], 2, 1), fixture_minutes: 40 })
-  Shop {
-    ..small_shop(),
-    tools: small_shop().tools + [Tool { id: tool_id(9), number: 9, name: "Probe" }],
-    machines: [mill],
-    waiting: [part(14, "Dowel", [5, 9], 1, 2)],
-  }
-}
 
 fn box(pocket: Int) -> Text { "Pocket {pocket} Locked" }
 

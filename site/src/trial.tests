@@ -64,6 +64,28 @@ pub fn two_pocket_shop() -> Shop {
   }
 }
 
+// The small shop with another mill, whose four pockets hold T1, T2, T3 and T9, the probe. With no
+// locks, its queue is:
+//
+//     Job      Tools   Fixture   Run   Due   Swaps               Finishes
+//     Arm      1 4     none      1h    Tue   pocket 4, 9 to 4    Mon 10:10
+//     Base     2 3     none      2h    Tue   none                Mon 12:10
+//     Clamp    1 5     40m       2h    Mon   pocket 2, 2 to 5    Mon 3:00
+//
+// Dowel is waiting. It needs T5 and T9, runs for an hour and is due on Tuesday.
+pub fn probe_shop() -> Shop {
+  var mill = Machine(1, "Mill", 10, [tool_id(1), tool_id(2), tool_id(3), tool_id(9)])
+  mill.insert(0, part(11, "Arm", [1, 4], 1, 2))
+  mill.insert(1, part(12, "Base", [2, 3], 2, 2))
+  mill.insert(2, Job { ..part(13, "Clamp", [1, 5], 2, 1), fixture_minutes: 40 })
+  Shop {
+    ..small_shop(),
+    tools: small_shop().tools + [Tool { id: tool_id(9), number: 9, name: "Probe" }],
+    machines: [mill],
+    waiting: [part(14, "Dowel", [5, 9], 1, 2)],
+  }
+}
+
 // A shop with just these tools, and an idle mill whose ten pockets hold those in `loaded`.
 pub fn shop_with(crib: [(ToolNumber, Text)], loaded: [Int] = []) -> Shop {
   pockets = List.filled_by(10, at => loaded.get(at).map(number => tool_id(number)))
