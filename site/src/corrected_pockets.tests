@@ -1,0 +1,66 @@
+// A machine's pockets may be corrected while a job runs, and its sheet has to follow.
+import test_tabs { BrowserTab, css }
+import ./trial { in_lane, open_shop, part, probe_shop, saved_in, tool_id }
+
+with test_tabs
+
+// Gives the mill these T numbers in its form, and leaves that open.
+fn enter_pockets(tab: BrowserTab, numbers: [Int]) {
+  crib = saved_in(tab).tools
+  tab.click("Edit Mill")
+  tab.type("Pockets", "{numbers.size}")
+  for at, number in numbers {
+    tool = crib.first_where(it => it.number == number) else panic("it's in the crib")
+    tab.type("Pocket {at + 1}", tool.label())
+  }
+}
+
+// Arm's steps, with each line as its pocket, tool out and tool in, and then its finish.
+fn arms_sheet(tab: BrowserTab) -> Text {
+  tab.click("Setup sheets")
+  steps = tab.texts(css("[aria-label=Arm] .steps :is(.pocket, .tool-name b, p)"))
+  tab.click("Board")
+  (steps + in_lane(tab, "Mill", ".outlook")).join(" ")
+}
+
+test "the running job's sheet keeps just the lines that the corrected pockets bear out" {
+  var shop = probe_shop()
+  shop.save_job(part(11, "Arm", [4, 5], 1, 2), 1)
+  shop.save_job(part(12, "Base", [1, 3, 5], 2, 2), 1)
+  shop.remove_job(13)
+  finish = "Finishes Mon Mar 1, 10:20 AM"
+  as_started = "Pocket 2 T2 T4 Pocket 4 T9 T5 {finish}"
+  tab = open_shop(shop)
+  tab.click("Start Arm")
+  expect arms_sheet(tab) == as_started
+
+  enter_pockets(tab, [1, 5, 4, 9])
+  for step in ["Pocket 4 Locked", "Save"] { tab.click(step) }
+  expect arms_sheet(tab)
+    == "Nothing to load or remove. Already loaded: T4 in pocket 3, T5 in pocket 2. {finish}"
+  tab.click("Undo")
+  expect arms_sheet(tab) == as_started
+
+  enter_pockets(tab, [1, 4, 5, 9])
+  tab.click("Save")
+  expect arms_sheet(tab) == "Pocket 2 T2 T4 Already loaded: T5 in pocket 3. {finish}"
+}
+
+test "a line goes if its tool has moved, its pocket has gone, or what it removes is back in" {
+  (pockets, loaded): (List<Int>, Str) = each(
+    ([4, 2, 3, 1], "T1 in pocket 4, T4 in pocket 1"),
+    ([1, 2, 4], "T1 in pocket 1, T4 in pocket 3"),
+    ([1, 9, 3, 4], "T1 in pocket 1, T4 in pocket 4"),
+  )
+
+  finish = "Finishes Mon Mar 1, 10:10 AM"
+  tab = open_shop(probe_shop())
+  tab.click("Start Arm")
+  expect arms_sheet(tab) == "Pocket 4 T9 T4 Already loaded: T1 in pocket 1. {finish}"
+  enter_pockets(tab, pockets)
+  tab.click("Save")
+  corrected = "Nothing to load or remove. Already loaded: {loaded}. {finish}"
+  expect arms_sheet(tab) == corrected
+  tab.reload()
+  expect arms_sheet(tab) == corrected
+}
