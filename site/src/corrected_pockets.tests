@@ -1,5 +1,9 @@
 // A machine's pockets may be corrected while a job runs, and its sheet has to follow.
+import json
+import random
 import test_tabs { BrowserTab, css }
+import ./rules/shift { WallTime }
+import ./rules/tooling { Pocket }
 import ./trial { in_lane, open_shop, part, probe_shop, saved_in, tool_id }
 
 with test_tabs
@@ -63,4 +67,55 @@ test "a line goes if its tool has moved, its pocket has gone, or what it removes
   expect arms_sheet(tab) == corrected
   tab.reload()
   expect arms_sheet(tab) == corrected
+}
+
+// Where a job's sheet says that each tool is, by a line or under Already loaded.
+fn places_on_sheet(tab: BrowserTab, job: Str) -> List<Text> {
+  pockets = tab.texts(css("[aria-label={job}] li .pocket"))
+  loaded = tab.texts(css("[aria-label={job}] .load .tool-name b"))
+  var places = List.filled_by(pockets.size, at => "{loaded[at]} in {pockets[at].lower_ascii()}")
+  for kept in tab.texts(css("[aria-label={job}] .kept")) {
+    for place in kept.replace("Already loaded: ", "").replace(".", "").split_text(", ") {
+      places.push(place)
+    }
+  }
+
+  places
+}
+
+test "every sheet shows each of its job's tools once, in its pocket, however those are corrected" {
+  set_time_limit(120s)
+  var dice = random.new(1)
+  tab = open_shop(probe_shop())
+  tab.click("Setup sheets")
+  for _ in 0..60 {
+    var shop = probe_shop(), numbers: List<Int> = [1, 2, 3, 4, 5, 6, 7, 9]
+    for (id, name) in [(12, "Base"), (13, "Clamp"), (11, "Arm")] {
+      dice.shuffle(edit numbers)
+      shop.save_job(part(id, name, numbers[..1 + dice.below(3)], 1, 2), 1)
+    }
+
+    shop.start_next(1, WallTime.of(shop.waiting[0].due, 0))
+
+    // Arm's own tools have to stay in, and they're the first of `numbers`.
+    needed = copy shop.machines[0].jobs()[0].tools.size
+    var pockets: List<Pocket> = List.filled_by(3 + dice.below(3), at => {
+      if at < needed or dice.below(4) > 0 { some(tool_id(numbers[at])) } else { none }
+    })
+
+    dice.shuffle(edit pockets)
+    shop.save_machine(1, "Mill", 10, pockets)
+    tab.store(:unsent, "shop", json.encode(shop))
+    for turn in shop.plans(0)[0].turns() {
+      places = turn.job.tools.map(id => {
+        at = turn.pockets.find(id) else panic("a job's tools are loaded")
+        "{shop.tool(id)?.code() else "?"} in pocket {at + 1}"
+      })
+
+      expect places_on_sheet(tab, turn.job.name).sorted() == places.sorted()
+      held = tab.texts(css("[aria-label={turn.job.name}] .code"))
+      removed = tab.texts(css("[aria-label={turn.job.name}] .remove .tool-name b"))
+      expect not removed.any(code => held.has(code))
+    }
+  }
 }

@@ -47,6 +47,9 @@ pub fn Plan.new(machine: Machine, shift: Shift, now: WorkMinute) -> Plan {
     }
   }
 
+  // Following a sheet never leaves a tool anywhere but where the page has it for that job.
+  claim every turn in result.turns() { agrees_with_its_pockets(turn) }
+
   Plan {
     machine,
     running: running_turn(machine, shift, now),
@@ -126,6 +129,7 @@ pub fn plan_queue(machine: Machine, shift: Shift, now: WorkMinute) -> List<Turn>
   }
 
   claim every turn in result { turn.pockets.size == machine.pockets.size }
+  claim every turn in result { agrees_with_its_pockets(turn) }
 
   // A locked tool is in its own pocket for every job, and is never removed or loaded.
   claim every turn in result { leaves_locks_alone(turn, machine) }
@@ -147,6 +151,7 @@ pub fn plan_queue(machine: Machine, shift: Shift, now: WorkMinute) -> List<Turn>
       turns[at].pockets == tooling.set_up(turns[at - 1].pockets, needs[at..])
     }
 
+    invariant every turn in turns { agrees_with_its_pockets(turn) }
     invariant every turn in turns { leaves_locks_alone(turn, machine) }
     invariant every at in 0..rank { is_set_up_right(machine, turns, at) }
     invariant every at in 0..rank { is_timed_right(machine, shift, now, turns, at) }
@@ -184,6 +189,18 @@ fn timed_turn(
   setup_minutes = swaps.size * machine.swap_minutes + job.fixture_minutes
   finish = start + setup_minutes + job.run_minutes
   Turn { job, swaps, pockets, start, setup_minutes, finish, deadline: shift.deadline(job.due) }
+}
+
+// Each of the job's tools has one pocket, and no line puts a tool elsewhere or takes out one that
+// should be in.
+spec fn agrees_with_its_pockets(turn: Turn) -> Bool {
+  tooling.are_distinct(turn.pockets)
+    and (every tool in turn.job.tools { turn.pockets.has(tool) })
+    and every swap in turn.swaps {
+      swap.pocket < turn.pockets.size
+        and turn.pockets[swap.pocket] == swap.loaded
+        and (swap.removed is none or not turn.pockets.has(swap.removed))
+    }
 }
 
 spec fn leaves_locks_alone(turn: Turn, machine: Machine) -> Bool {
