@@ -23,6 +23,12 @@ The first visit shows an example shop. **Start my own shop** clears it.
 - The gear has the shop's hours, its special days, its hourly rate and backups. Ctrl+Z undoes, J
   adds a job and R a rush job.
 
+### Correcting pockets while a job runs
+
+A line stays on the running job's sheet only while its pocket holds the tool that it loads, and the
+tool that it removes is nowhere in the machine. The job's other tools are under Already loaded, in
+the pockets that they're in now. Tool plan follows the sheet. The job's times stay as they were.
+
 ### Locked tools
 
 In a machine's form, a pocket that holds a tool can be ticked **Locked**, and several may be.
@@ -36,8 +42,6 @@ In a machine's form, a pocket that holds a tool can be ticked **Locked**, and se
   under Already loaded, so a lock makes a printed sheet stale only if that sheet changes.
 - Unticking the box frees the tool. Choosing another tool or Empty for the pocket unticks it, and a
   pocket that's taken off the machine takes its lock with it.
-- If you put a tool back and lock it while a job is running, that job's sheet drops any line that
-  would take the tool out, or load another into its pocket. The job's times stay as they were.
 - The machine's column names its locked tools, in order of T number, and Tool plan marks their rows.
 - Locks are saved, backed up and undone with the rest of the form. Old saves, old backups and the
   example have none.
@@ -144,8 +148,10 @@ as they're set now, even for days gone by.
 - A queued job's list of swaps has one line for each pocket that changes, and no others. A queue's
   count of swaps is the number of those lines. Start records the swaps that are on the job's sheet
   just then.
-- The running job's list stays as Start recorded it, less the lines that a lock takes off. **So if
-  you correct the pockets while it runs, the list may not match them** (see REVIEWS.md).
+- The running job's list has just those of Start's lines that its pockets still bear out.
+- For every job, even the running one, each of its tools is in one pocket. No line of its list loads
+  a tool into another, or removes one that's in the machine for that job. That the sheet then shows
+  each tool exactly once, in a line or under Already loaded, is only tested.
 - Setup is the swaps plus the fixture time, and each queued job starts when the one before finishes.
   The first starts now, or once the running job has had all its time, whichever is later.
 - Only the minutes when the shop is open count, and all of them do. Those are a special day's own,
@@ -245,8 +251,8 @@ The proofs stop at the views. These are only tested:
   That's compared with site/src/tool_model.tests.
 - That a queued job is warned of exactly when its printed sheet is stale. site/src/paper_model.tests
   works two tabs at random, and keeps the paper by reading it off the screen.
-- That the form's boxes give the rules the right locks, and which other lines a lock takes off the
-  running job's sheet. The cases for locks are in site/src/locked_tools.tests.
+- That the form's boxes give the rules the right locks. The cases for locks are in
+  site/src/locked_tools.tests.
 - That a tie between tools to take out goes to the lowest pocket.
 - That each button and drop passes the right job, machine and time to the rules.
 - Reading the clock, the guess at a job's machine, and that the board shows the best four savings.

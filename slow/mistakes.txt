@@ -474,14 +474,14 @@ A lock after the first takes no pocket
 
 A lock isn't heeded by the running job's sheet
   in:    rules/machine.stet
-  right: swap.removed == tool or (held
-  wrong: (held
+  right: and (swap.removed is none or not @pockets.has(swap.removed))
+  wrong:
   check: prove rules/plan.stet
 
 A lock's pocket may be loaded by the running job's sheet
   in:    rules/machine.stet
-  right: or (held == tool) != (swap.loaded == tool)
-  wrong: or (held == tool and swap.removed == tool)
+  right: held == swap.loaded and
+  wrong: held is not none and
   check: test rules/plan.tests
 
 A lock passes to the next tool in its pocket

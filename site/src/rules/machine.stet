@@ -78,10 +78,10 @@ pub spec fn Machine.keeps_locks_in(self, pockets: [Pocket]) -> Bool {
   }
 }
 
-// Whether a line of a sheet would take out a locked tool, move it, or put another in its pocket.
-pub fn Machine.is_against_a_lock(self, swap: Swap) -> Bool {
+// Whether the line's pocket holds the tool that it loads, and the tool that it removes is out.
+pub fn Machine.bears_out(self, swap: Swap) -> Bool {
   held = @pockets.get(swap.pocket) else none
-  @locked.any(tool => swap.removed == tool or (held == tool) != (swap.loaded == tool))
+  held == swap.loaded and (swap.removed is none or not @pockets.has(swap.removed))
 }
 
 // A locked tool takes up its pocket whether or not the job lists it.

@@ -71,8 +71,8 @@ fn running_turn(machine: Machine, shift: Shift, now: WorkMinute) -> Turn? {
   start = shift.work_minute(running.since)
   turn = timed_turn(machine, shift, running.job, running.swaps, machine.pockets, start)
 
-  // A tool may have been put back and locked since the job began. Its swap still took its time.
-  swaps = running.swaps.filter(swap => not machine.is_against_a_lock(swap))
+  // The pockets may have been corrected since the job began. Every swap still took its time.
+  swaps = running.swaps.filter(swap => machine.bears_out(swap))
   Turn { ..turn, swaps, finish: max(turn.finish, now) }
 }
 
@@ -97,7 +97,7 @@ spec fn is_running_turn(planned: Turn?, machine: Machine, shift: Shift, now: Wor
   running = machine.running else return planned is none
   planned is some(turn)
     and turn.job == running.job
-    and turn.swaps == running.swaps.filter(swap => not machine.is_against_a_lock(swap))
+    and turn.swaps == running.swaps.filter(swap => machine.bears_out(swap))
     and turn.pockets == machine.pockets
     and turn.start == shift.work_minute(running.since)
     and turn.setup_minutes

@@ -47,9 +47,11 @@ fn lines_left(pockets: [Pocket], locked: [ToolId]) -> List<ToolId> {
   turn.swaps.map(swap => swap.loaded)
 }
 
-test "a running job's sheet drops just the lines that would disturb a locked tool" {
-  expect lines_left([7, 5, 6, 4, 9], []) == [4, 5, 6]
-  expect lines_left([4, 5, 6, 9], [4, 5, 6]) == [4, 5, 6]
+test "a running job's sheet drops just the lines that the pockets contradict, locked or not" {
+  expect lines_left([4, 5, 6, 7, none], []) == [4, 5, 6]
+  expect lines_left([4, 5, 6, 7], [4, 5, 6]) == [4, 5, 6]
+  expect lines_left([7, 5, 6, 4, 9], []) == [5, 6]
+  expect lines_left([4, 5, 6, 9], [4, 5, 6]) == [5, 6]
   expect lines_left([4, 5, 6, 9], [9]) == [5, 6]
   expect lines_left([4, 5, 7, 6], [7]) == [4, 5]
   expect lines_left([4, none, 6, 5], [5]) == [4, 6]
