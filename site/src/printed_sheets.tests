@@ -1,6 +1,7 @@
 // A sheet that's been printed stays as it is, while the plan that it came from may change.
+import json
 import test_tabs { BrowserTab, css, open_tab, wait }
-import ./trial { in_lane, open_shop, saved_in, set_field, two_pocket_shop }
+import ./trial { in_lane, open_shop, probe_shop, saved_in, set_field, two_pocket_shop }
 
 with test_tabs
 
@@ -306,4 +307,70 @@ test "a backup carries what was printed to another browser" {
   restore(other, tab.downloads()[0].text())
   set_field(other, "Clamp", "Machine", "None yet")
   expect warned(other) == ["Base"]
+}
+
+fn add_to_arm(tab: BrowserTab, tool: Str) {
+  for step in ["Board", "Edit Arm"] { tab.click(step) }
+  tab.type("Tools", tool)
+  tab.press("enter")
+  tab.click("Save")
+}
+
+test "a sheet is stale if its T number has gone to another cutter, but not if that's renamed" {
+  tab = open_shop(probe_shop())
+  add_to_arm(tab, "3/8 reamer")
+  print(tab)
+  tab.click("Undo")
+  add_to_arm(tab, each("5/8 reamer", "3/8 reamer"))
+  expect warned(tab) == ["Arm", "Base"]
+  tab.reload()
+  expect warned(tab) == ["Arm", "Base"]
+  for step in ["Start Arm", "Cancel"] { tab.click(step) }
+  expect not saved_in(tab).is_running(11)
+
+  print(tab)
+  tab.click("Tool crib")
+  set_field(tab, "T8", "Name", ".625 reamer")
+  expect warned(tab).is_empty()
+}
+
+fn make_t4_a_saw(tab: BrowserTab) {
+  for step in ["Edit Arm", "Remove: T4 · Drill", "Save", "Tool crib", "Edit T4", "Delete"] {
+    tab.click(step)
+  }
+
+  add_to_arm(tab, "T4 Saw")
+}
+
+test "a tool that's deleted and made anew is another, until Undo brings back the first" {
+  tab = open_shop(probe_shop())
+  print(tab)
+  make_t4_a_saw(tab)
+  expect warned(tab) == ["Arm"]
+  for _ in 0..3 { tab.click("Undo") }
+  expect warned(tab).is_empty()
+}
+
+// The probe shop's three sheets, as they were saved when only their numbers were remembered.
+const old_printouts =
+  `"printed":[[11,{"machine":1,"swaps":[{"pocket":3,"removed":9,"loaded":4}],"already_loaded":`
+    + `[{"pocket":0,"tool":1}]}],[12,{"machine":1,"swaps":[],"already_loaded":[{"pocket":1,`
+    + `"tool":2},{"pocket":2,"tool":3}]}],[13,{"machine":1,"swaps":[{"pocket":1,"removed":2,`
+    + `"loaded":5}],"already_loaded":[{"pocket":0,"tool":1}]}]]`
+
+test "the sheets of an old save or backup go by numbers alone until they're printed again" {
+  saved = json.encode(probe_shop()).replace(`"printed":[]`, old_printouts)
+  tab = open_tab("/")
+  if each(true, false) { restore(tab, saved) } else { tab.store(:unsent, "shop", saved) }
+  tab.reload()
+  expect saved_in(tab).printed.size == 3 and warned(tab).is_empty()
+  set_field(tab, "Mill", "Pocket 4", "Empty")
+  expect warned(tab) == ["Arm"]
+  tab.click("Undo")
+
+  make_t4_a_saw(tab)
+  expect warned(tab).is_empty()
+  print(tab)
+  for _ in 0..3 { tab.click("Undo") }
+  expect warned(tab) == ["Arm"]
 }
