@@ -199,6 +199,26 @@ pub fn Shop.is_stale(self, on: MachineId, turn: Turn) -> Bool {
   @printed.get(turn.job.id) is some(paper) and paper != Printout(on, turn, @tools)
 }
 
+// Paper that isn't stale puts the very tools in each pocket that it did when it was printed,
+// whatever has happened to the crib since.
+pub proof fn fresh_paper_means_the_same_tools(
+  shop: Shop,
+  on: MachineId,
+  turn: Turn,
+  was_on: MachineId,
+  printed: Turn,
+  crib: [Tool],
+) {
+  require shop.printed.get(turn.job.id) == Printout(was_on, printed, crib)
+  require not shop.is_stale(on, turn)
+  claim on == was_on and turn.swaps == printed.swaps
+  claim every at, pocket in printed.pockets {
+    if pocket is some(tool) and printed.job.tools.has(tool) and not printed.loads(tool) {
+      at < turn.pockets.size and turn.pockets[at] == tool and turn.job.tools.has(tool)
+    }
+  }
+}
+
 pub fn Shop.replace_with(edit self, other: Shop) { self = Shop { ..other, edition: @edition + 1 } }
 
 // Undo and Redo can't take back a sheet of paper, or the ids of the job and machine that it's for.
