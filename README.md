@@ -89,6 +89,9 @@ Print, or Ctrl+P, isn't remembered.
 - A queued job's printed sheet is stale while its current sheet names another machine, or differs in
   which T number is removed, loaded or already loaded in which pocket. Times, names and where a
   removed tool is kept don't count. A sheet that was never printed isn't stale.
+- It's also stale while one of those T numbers belongs to another tool than when it was printed. A
+  tool that's made anew is another tool, whatever its name, and one that's renamed isn't. Sheets in
+  old saves and backups go by numbers alone, until they're printed again.
 - A stale job's card and sheet say "Sheet changed. Print it again.", though never on paper. That
   goes when you print the sheet again, or the plan matches the paper again. A running or waiting job
   has no warning.
@@ -205,9 +208,13 @@ an unused tool can be deleted, are only tested:
 - Starting a job, saving or deleting a machine, and saving or deleting a tool never lose or double a
   job. A tool that a job needs can't be deleted.
 
-These are proved of printed sheets. Remembering a sheet, telling whether it's stale, showing the
-warning, and naming each pocket's tool in Start's question are only tested:
+These are proved of printed sheets. That Print remembers a sheet, comparing its T numbers, that an
+unchanged one isn't stale, showing the warning, and naming each pocket's tool in Start's question
+are only tested:
 
+- A remembered sheet that isn't stale is for the same machine, and removes, loads and keeps the very
+  tools that it did when it was printed, in the same pockets. That leaves out sheets from old saves.
+  That a new tool never gets the id of one that was undone or deleted is only tested.
 - An idle machine's next job starts unasked exactly when its sheet isn't found to be stale.
 - After the question, it starts exactly when the job and the pockets are still those that were
   listed, and those are what's recorded. Otherwise no machine changes.

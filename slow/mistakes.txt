@@ -360,6 +360,18 @@ A tool that's only left in the machine counts as already loaded
   wrong:
   check: test printed_sheets.tests --only "times and names"
 
+A T number may go to another tool unnoticed
+  in:    rules/printout.stet
+  right: self == current or self ==
+  wrong: Printout { ..self, meant: none } ==
+  check: prove rules/shop.stet
+
+A sheet from an old save is always stale
+  in:    rules/printout.stet
+  right: or self == Printout { ..current, meant: none }
+  wrong:
+  check: test printed_sheets.tests --only "numbers alone"
+
 Print remembers sheets that aren't shown
   in:    views/sheets.stet
   right: plan.machine.id, @shown)

@@ -196,7 +196,7 @@ pub fn Shop.note_printed(edit self, on: MachineId, turns: [Turn]) {
 
 // Whether a queued job's sheet has been printed, and would now be printed differently.
 pub fn Shop.is_stale(self, on: MachineId, turn: Turn) -> Bool {
-  @printed.get(turn.job.id) is some(paper) and paper != Printout(on, turn, @tools)
+  @printed.get(turn.job.id) is some(paper) and not paper.matches(Printout(on, turn, @tools))
 }
 
 // Paper that isn't stale puts the very tools in each pocket that it did when it was printed,
@@ -209,6 +209,7 @@ pub proof fn fresh_paper_means_the_same_tools(
   printed: Turn,
   crib: [Tool],
 ) {
+  require Printout(was_on, printed, crib) returns _ and shop.is_stale(on, turn) returns _
   require shop.printed.get(turn.job.id) == Printout(was_on, printed, crib)
   require not shop.is_stale(on, turn)
   claim on == was_on and turn.swaps == printed.swaps
