@@ -1,7 +1,8 @@
 // A sheet that's been printed stays as it is, while the plan that it came from may change.
 import json
 import test_tabs { BrowserTab, css, open_tab, wait }
-import ./trial { in_lane, open_shop, probe_shop, saved_in, set_field, two_pocket_shop }
+import ./rules/samples { on_january }
+import ./trial { in_lane, open_shop, probe_shop, saved_in, set_field, tool_id, two_pocket_shop }
 
 with test_tabs
 
@@ -373,4 +374,53 @@ test "the sheets of an old save or backup go by numbers alone until they're prin
   print(tab)
   for _ in 0..3 { tab.click("Undo") }
   expect warned(tab) == ["Arm"]
+}
+
+const refusal = "Arm's sheet has changed since it was printed. Print it again, or press Start."
+
+test "Redo doesn't start a job whose sheet is stale, until that's printed again" {
+  tab = open_shop(probe_shop())
+  for step in ["Edit Mill", "Pocket 4 Locked", "Save", "Start Arm", "Undo", "Undo"] {
+    tab.click(step)
+  }
+
+  print(tab)
+  tab.click("Redo")
+  expect warned(tab) == ["Arm", "Base"] and not tab.is_visible(refusal)
+  before = saved_in(tab)
+  if each(true, false) { tab.click("Redo") } else { tab.press("ctrl+shift+z") }
+  expect saved_in(tab) == before and not before.is_running(11)
+  expect tab.is_visible(refusal) and warned(tab) == ["Arm", "Base"]
+  expect before.machines[0].pockets == [1, 2, 3, 9].map(number => some(tool_id(number)))
+  expect before.machines[0].locked == [tool_id(9)]
+
+  print(tab)
+  tab.click("Redo")
+  expect tab.is_visible("Running Arm") and saved_in(tab).machines[0].pockets[1] == tool_id(4)
+  for step in ["Put back Arm", "Undo"] { tab.click(step) }
+  expect tab.is_visible("Running Arm") and not tab.is_visible("Start anyway")
+}
+
+test "a Redo that's refused loses no step, ahead or behind, and an earlier yes doesn't count" {
+  tab = open_stale()
+  for step in ["Start Base", "Start anyway", "Done with Base", "Undo", "Undo", "Redo", "Redo"] {
+    tab.click(step)
+  }
+
+  expect warned(tab) == ["Base"]
+  tab.click("Undo")
+  expect in_lane(tab, "Waiting") == ["Clamp"] and tab.is_disabled("Undo")
+  tab.click("Redo")
+  print(open_tab("/"))
+  for _ in 0..2 { tab.click("Redo") }
+  expect saved_in(tab).job(11) is none and tab.is_disabled("Redo")
+}
+
+test "Redo still brings back a backup in which a job with that id is running" {
+  var backup = two_pocket_shop()
+  backup.start_next(1, on_january(4, 7))
+  tab = open_stale()
+  restore(tab, json.encode(backup))
+  for step in ["Undo", "Redo"] { tab.click(step) }
+  expect tab.is_visible("Running Base")
 }
