@@ -175,6 +175,11 @@ fn walk(take shop: Shop, steps: [Step], seed: Int) {
       :redo => if not board.is_disabled("Redo") { board.click("Redo") }
     }
 
+    // Start has its question, and Undo may bring a job back. Nothing else may start a stale one.
+    if step != :start and step != :undo {
+      expect stale.filter(job => board.is_visible("Running {job}")).is_empty()
+    }
+
     stale = check_warnings(board, desk, papers, read_crib(crib_tab))
     times_stale += stale.size
   }
