@@ -98,6 +98,9 @@ Print, or Ctrl+P, isn't remembered.
 - Start on a stale job first asks, and lists every pocket as it must be for that job. **Cancel**
   changes nothing, and **Start anyway** records just that list. If another tab has meanwhile changed
   the job or the list, it does nothing, and says so.
+- A Redo that would start a stale job does nothing, and says so, even if you once chose Start anyway.
+  That step can be redone once the sheet isn't stale. Undo never asks, even where it brings a job
+  back to running. Nor does redoing a Replace, since that shop has its own jobs and paper.
 - Printing isn't a step of Undo, and neither Undo nor Redo changes what was printed.
 - What was printed belongs to the shop. A backup has what had been printed when it was made, and an
   old backup, an empty shop or the example has nothing. Paper that's newer than a backup isn't
@@ -218,7 +221,10 @@ are only tested:
 - An idle machine's next job starts unasked exactly when its sheet isn't found to be stale.
 - After the question, it starts exactly when the job and the pockets are still those that were
   listed, and those are what's recorded. Otherwise no machine changes.
-- No button can start a job without those two checks.
+- A step forward is refused exactly when it would start a job whose sheet is found to be stale, and
+  then the shop doesn't change. That Redo keeps the step for later is only tested.
+- No button reaches the rules for starting a job or for changing steps without those checks, except
+  Undo. That no other way starts a stale job is only tested. Replacing the shop isn't checked.
 - Stepping back or forward through your changes keeps each job's last printed sheet, unless the step
   replaces the whole shop. That the Undo and Redo buttons use this rule is only tested.
 

@@ -344,9 +344,21 @@ Start never asks
 
 Undo takes back a printing
   in:    state.stet
-  right: changed.revert_to(restored)
-  wrong: changed = copy restored
+  right: changed.revert_to(earlier)
+  wrong: changed = copy earlier
   check: test paper_model.tests
+
+Redo starts a stale job
+  in:    rules/shop.stet
+  right: and @is_stale(machine.id, turn) {
+  wrong: and @is_stale(machine.id, turn) and turn.job.is_rush {
+  check: test paper_model.tests
+
+A Redo that's refused loses its step
+  in:    state.stet
+  right: @history.undo(edit next)
+  wrong:
+  check: test printed_sheets.tests --only "loses no step"
 
 A sheet may remove any tool
   in:    rules/printout.stet

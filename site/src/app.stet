@@ -25,8 +25,9 @@ import ./views/special_days { SpecialDays }
 import ./views/start_question { StartQuestion }
 import ./views/tool_chart { ToolChart }
 
-// No button can start a job without the shop's look at its printed sheet.
+// No button but Undo can start one of this shop's jobs without a look at its printed sheet.
 claim never uses Machine.start_next except [Shop.start_next]
+claim never uses Shop.revert_to except [Shop.redo, state.undo_change]
 
 table Screen | title: Str {
   board      | "Board"

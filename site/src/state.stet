@@ -101,18 +101,25 @@ task keep_up {
 
 pub fn undo_change() {
   catch_up()
-  var restored = copy @shop
-  if @history.undo(edit restored) { revert_to(restored) }
+  var earlier = copy @shop, changed = copy @shop
+  if not @history.undo(edit earlier) { return }
+  changed.revert_to(earlier)
+  save(changed)
 }
 
 pub fn redo_change() {
   catch_up()
-  var restored = copy @shop
-  if @history.redo(edit restored) { revert_to(restored) }
-}
+  var next = copy @shop, changed = copy @shop
+  if not @history.redo(edit next) { return }
+  changed.redo(next, clock.read()) catch stale {
+    // The step goes back, to be redone once the sheet isn't stale.
+    @history.undo(edit next)
+    toasts.show(
+      "{stale.job}'s sheet has changed since it was printed. Print it again, or press Start.",
+      kind: :warning,
+    )
+    return
+  }
 
-fn revert_to(restored: Shop) {
-  var changed = copy @shop
-  changed.revert_to(restored)
   save(changed)
 }

@@ -18,6 +18,8 @@ pub type CribRefusal =
   | tool_was_renumbered(from: Int, now: Tool)
   | search_was_left(Text)
 
+pub data StaleSheet { job: Text }
+
 pub data Shop {
   tools: List<Tool>,
   machines: List<Machine>,
@@ -240,6 +242,30 @@ pub fn Shop.revert_to(edit self, other: Shop) {
   }
 
   self = reverted
+}
+
+// Steps forward to `next`, unless that would start a job whose printed sheet is stale.
+pub fn Shop.redo(edit self, next: Shop, now: WallTime) {
+  claim fails
+    == (next.edition == old @edition and any machine in old @machines {
+      any turn in plan.plan_queue(machine, old @shift, (old @shift).work_minute(now)) {
+        next.is_running(turn.job.id) and (old self).is_stale(machine.id, turn)
+      }
+    })
+
+  claim if fails { identical(self, old self) } else { @machines == next.machines }
+
+  if next.edition == @edition {
+    for machine in @machines {
+      for turn in plan.plan_queue(machine, @shift, @shift.work_minute(now)) {
+        if next.is_running(turn.job.id) and @is_stale(machine.id, turn) {
+          fail StaleSheet { job: turn.job.name }
+        }
+      }
+    }
+  }
+
+  @revert_to(next)
 }
 
 pub fn Shop.listing(self, on: MachineId, turn: Turn) -> Listing {
