@@ -1,5 +1,8 @@
-import test_tabs { css }
-import ../trial { in_lane, open_shop, saved_in }
+import test_tabs { BrowserTab, css, open_tab, wait }
+import ../trial {
+  in_lane, open_shop, open_special_days, part, probe_shop, saved_in, set_special_day,
+  special_days_in,
+}
 
 with test_tabs
 
@@ -39,4 +42,69 @@ test "the latest stay is six at first, and an empty shop keeps a new one" {
   tab.type("Latest I'll stay", "00:00")
   for step in ["Save", "Shop", "Start an empty shop…", "Replace"] { tab.click(step) }
   expect saved_in(tab).latest_stay == 24 * 60
+}
+
+// The mill's only job needs 50 hours, and is due on Monday, March 8.
+fn open_long_job() -> BrowserTab {
+  var shop = probe_shop()
+  for id in [12, 13] { shop.remove_job(id) }
+  shop.save_job(part(11, "Arm", [1], 50, 8), 1)
+  open_shop(shop)
+}
+
+// The page is closed for the wait, so that it needn't look at the clock every five seconds.
+fn start_and_wait_a_week() -> BrowserTab {
+  first = open_long_job()
+  first.click("Start Arm")
+  first.close()
+  wait(24h * 7)
+  open_tab("/")
+}
+
+fn set_hours(tab: BrowserTab, field: Str, value: Str) {
+  for step in ["Shop", "Hours and rate…"] { tab.click(step) }
+  tab.type(field, value)
+  tab.click("Save")
+}
+
+fn outlook(tab: BrowserTab) -> Text {
+  in_lane(tab, "Mill", ".running :is(.flag, .outlook)").join(". ")
+}
+
+test "adding Saturdays doesn't give a running job last Saturday" {
+  tab = start_and_wait_a_week()
+  expect outlook(tab) == "Late. Finishes Tue Mar 9, 11:00 AM"
+  set_hours(tab, "Days", "Monday to Saturday")
+  expect outlook(tab) == "Late. Finishes Tue Mar 9, 11:00 AM"
+  expect special_days_in(tab) == ["Sat Mar 6 Closed"]
+
+  open_special_days(tab)
+  for step in ["Remove Sat Mar 6", "Close"] { tab.click(step) }
+  expect outlook(tab) == "Finishes Mon Mar 8, 11:00 AM"
+}
+
+test "closing later keeps the days that a running job has had, in one step of Undo" {
+  tab = start_and_wait_a_week()
+  before = saved_in(tab)
+  kept = ["Fri Mar 5", "Thu Mar 4", "Wed Mar 3", "Tue Mar 2", "Mon Mar 1"].map(
+    date => "{date} 7:00 AM to 3:00 PM"
+  )
+  set_hours(tab, "Closes", "17:00")
+  expect special_days_in(tab) == kept and outlook(tab) == "Late. Finishes Tue Mar 9, 9:00 AM"
+  tab.click("Undo")
+  expect saved_in(tab) == before
+
+  set_special_day(tab, 5)
+  set_hours(tab, "Closes", "17:00")
+  expect special_days_in(tab) == [Text("Fri Mar 5 Closed")] + kept[1..]
+  expect outlook(tab) == "Late. Finishes Tue Mar 9, 5:00 PM"
+}
+
+test "new hours add no special days if nothing is running, or only a job that began today" {
+  open_long_job().close()
+  wait(24h * 7)
+  tab = open_tab("/")
+  if each(true, false) { tab.click("Start Arm") }
+  set_hours(tab, "Closes", "17:00")
+  expect special_days_in(tab).is_empty() and saved_in(tab).shift.closes == 17 * 60
 }
