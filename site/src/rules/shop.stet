@@ -4,7 +4,7 @@ import ./job { Job, JobId, Minutes }
 import ./machine { Machine, MachineId, all_but, inserted }
 import ./plan { Plan, Turn }
 import ./printout { Printout }
-import ./shift { ClosingMinute, Shift, WallTime, WorkMinute }
+import ./shift { ClosingMinute, OpenHours, Shift, WallTime, Week, WorkMinute }
 import ./tool { Tool, ToolNumber }
 import ./tooling { Pocket, ToolId }
 
@@ -102,6 +102,24 @@ pub fn Shop.overtime_dollars(self, minutes: Int) -> Int {
   claim -60 < result * 120 - minutes * @hourly_rate <= 60
 
   (minutes * @hourly_rate + 60).floor_div(120)
+}
+
+pub fn Shop.set_usual_hours(edit self, hours: OpenHours, week: Week, now: WallTime) {
+  claim self == Shop { ..old self, shift: @shift }
+  claim @shift.opens == hours.opens and @shift.closes == hours.closes and @shift.week == week
+  claim @has_had_the_time_of(old @shift, now)
+
+  @shift = Shift { ..@shift, opens: hours.opens, closes: hours.closes, week }
+}
+
+// Whether each running job has had just as much time before today as it had by the hours `was`.
+spec fn Shop.has_had_the_time_of(self, was: Shift, now: WallTime) -> Bool {
+  every machine in @machines {
+    if machine.running is some(running) and running.since.day < now.day {
+      @shift.morning_of(now.day) - @shift.minute_at(running.since)
+        == was.morning_of(now.day) - was.minute_at(running.since)
+    }
+  }
 }
 
 // Puts a job behind `rank` others on a machine, or among the waiting jobs if there's no such

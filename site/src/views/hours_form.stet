@@ -1,6 +1,7 @@
 import time { TimeOfDay }
+import ../clock
 import ../dialogs
-import ../rules/shift { Shift, Week }
+import ../rules/shift { Week }
 import ../rules/shop { Dollars }
 import ../state
 import ./controls { FormDialog }
@@ -19,7 +20,7 @@ pub view HoursForm() {
     latest_stay = closing_minute(@latest else return "Say how late you'll stay.")
     dollars = @rate else return "Say what an hour of machine time is worth."
     state.change(shop => {
-      shop.shift = Shift { ..shop.shift, opens: hours.opens, closes: hours.closes, week: @week }
+      shop.set_usual_hours(hours, @week, clock.read())
       shop.latest_stay = latest_stay
       shop.hourly_rate = dollars
     })
