@@ -46,6 +46,15 @@ In a machine's form, a pocket that holds a tool can be ticked **Locked**, and se
 - Locks are saved, backed up and undone with the rest of the form. Old saves, old backups and the
   example have none.
 
+### Changing the usual hours
+
+- **New usual hours count from the start of today,** so they also count for what has passed of it.
+- If jobs are running when you save them, the dates from the day that the earliest began through
+  yesterday keep their hours. Each one whose hours would change becomes a special day with the hours
+  that it had, or closed. Other dates, and existing special days, are left alone.
+- Those are ordinary special days, which you can remove if the old hours were a mistake. The whole
+  change is one step of Undo.
+
 ### Special days
 
 - A special day is a date that's closed, or has its own hours: one stretch of at least an hour,
@@ -140,8 +149,8 @@ shows then.
 
 These are proved for every queue that the code in site/src/rules plans. Like any Stet claim, they
 say nothing about a call that panics, as one would if a time overflowed. They go by the pockets as
-the page has them recorded, which Start changes and a machine's form corrects. They go by the hours
-as they're set now, even for days gone by.
+the page has them recorded, which Start changes and a machine's form corrects. They go by the usual
+hours and special days as they're set now.
 
 - Every job starts with all its tools loaded, and a machine never holds more tools than it has
   pockets. No queue can hold a job that needs more than that, counting the locked tools.
@@ -207,6 +216,9 @@ an unused tool can be deleted, are only tested:
 - A machine that's saved has the pockets and locks that it was given, and no other machine changes.
 - An edited job keeps its rank unless it changes machines. That its form saves it by this rule is
   only tested.
+- Saving new usual hours never changes how much time a running job had before today. It makes just
+  the special days that are described above, and changes no others. That the form saves them by this
+  rule is only tested.
 - Deleting a job, or marking it done, takes out that job alone.
 - Starting a job, saving or deleting a machine, and saving or deleting a tool never lose or double a
   job. A tool that a job needs can't be deleted.

@@ -417,10 +417,16 @@ A special day counts before it has begun
   check: prove rules/shift.stet
 
 Saving the hours loses the special days
-  in:    views/hours_form.stet
-  right: ..shop.shift, opens
+  in:    rules/shop.stet
+  right: ..earlier, opens
   wrong: opens
   check: test open_forms.tests --only "Save loses none"
+
+New hours only spare the days of the latest running job
+  in:    rules/shop.stet
+  right: .since.day).min()
+  wrong: .since.day).max()
+  check: prove rules/shop.stet
 
 A move may break a promise
   in:    rules/move.stet

@@ -80,6 +80,31 @@ pub fn Shift.hours_on(self, day: Int) -> OpenHours? {
   if @week.is_workday(day) { OpenHours { opens: @opens, closes: @closes } } else { none }
 }
 
+// Gives the days in `first..end` the hours that they have in `was`, as special days where they
+// differ.
+pub fn Shift.keep_days(edit self, was: Shift, first: Int, end: Int) {
+  claim self == Shift { ..old self, special_days: @special_days }
+  claim every day: DayNumber {
+    if first <= day < end and (old self).hours_of(day) != was.hours_of(day) {
+      @special_days.get(day) == some(was.hours_of(day))
+    } else {
+      @special_days.get(day) == (old @special_days).get(day)
+    }
+  }
+
+  claim every day in first..end { @hours_of(day) == was.hours_of(day) }
+  claim every day in first..end {
+    @morning_of(end) - @morning_of(day) == was.morning_of(end) - was.morning_of(day)
+  } by {
+    same_hours_take_as_long(self, was, day, end)
+  }
+
+  for day in first..end {
+    hours = was.hours_on(day)
+    if @hours_on(day) != hours { @special_days[day] = hours }
+  }
+}
+
 // The work minute at the midnight that begins this day.
 fn Shift.minutes_before(self, day: Int) -> WorkMinute {
   claim result == @morning_of(day)
@@ -263,6 +288,20 @@ pub proof fn mornings_ascend(shift: Shift, first: Int, last: Int) {
   if first < last {
     mornings_ascend(shift, first, last - 1)
     each_day_adds_its_length(shift, last - 1)
+  }
+}
+
+proof fn same_hours_take_as_long(shift: Shift, other: Shift, first: Int, end: Int) {
+  require first <= end
+  require every day in first..end { shift.hours_of(day) == other.hours_of(day) }
+  claim shift.morning_of(end) - shift.morning_of(first)
+    == other.morning_of(end) - other.morning_of(first)
+  decreases end - first
+
+  if first < end {
+    same_hours_take_as_long(shift, other, first, end - 1)
+    each_day_adds_its_length(shift, end - 1)
+    each_day_adds_its_length(other, end - 1)
   }
 }
 

@@ -1,5 +1,6 @@
 // Everything that the page saves, and the changes that can be made to it.
 import json { Json }
+import time { DayNumber }
 import ./job { Job, JobId, Minutes }
 import ./machine { Machine, MachineId, all_but, inserted }
 import ./plan { Plan, Turn }
@@ -104,12 +105,39 @@ pub fn Shop.overtime_dollars(self, minutes: Int) -> Int {
   (minutes * @hourly_rate + 60).floor_div(120)
 }
 
+// New usual hours count from the start of today.
 pub fn Shop.set_usual_hours(edit self, hours: OpenHours, week: Week, now: WallTime) {
   claim self == Shop { ..old self, shift: @shift }
   claim @shift.opens == hours.opens and @shift.closes == hours.closes and @shift.week == week
   claim @has_had_the_time_of(old @shift, now)
 
-  @shift = Shift { ..@shift, opens: hours.opens, closes: hours.closes, week }
+  // A date becomes special just when a running job has had it, and its hours would change.
+  spec was = old @shift
+  spec fresh = Shift { ..was, opens: hours.opens, closes: hours.closes, week }
+  claim every day: DayNumber {
+    if day < now.day and @has_run_since(day) and fresh.hours_of(day) != was.hours_of(day) {
+      @shift.special_days.get(day) == some(was.hours_of(day))
+    } else {
+      @shift.special_days.get(day) == was.special_days.get(day)
+    }
+  }
+
+  earlier = copy @shift
+  @shift = Shift { ..earlier, opens: hours.opens, closes: hours.closes, week }
+  @keep_days_worked(earlier, now)
+}
+
+// The days that running jobs have had before today go back to the hours of `was`.
+fn Shop.keep_days_worked(edit self, was: Shift, now: WallTime) {
+  first = @machines.filter_map(machine => machine.running?.since.day).min() else return
+  @shift.keep_days(was, first, now.day)
+}
+
+// Whether a job that's still running began on that day or before.
+spec fn Shop.has_run_since(self, day: Int) -> Bool {
+  any machine in @machines {
+    machine.running is some(running) and running.since.day <= day
+  }
 }
 
 // Whether each running job has had just as much time before today as it had by the hours `was`.
