@@ -53,11 +53,11 @@ fn open_long_job() -> BrowserTab {
 }
 
 // The page is closed for the wait, so that it needn't look at the clock every five seconds.
-fn start_and_wait_a_week() -> BrowserTab {
+fn start_and_wait_a_week(and_then: Duration = 0s) -> BrowserTab {
   first = open_long_job()
   first.click("Start Arm")
   first.close()
-  wait(24h * 7)
+  wait(24h * 7 + and_then)
   open_tab("/")
 }
 
@@ -107,4 +107,32 @@ test "new hours add no special days if nothing is running, or only a job that be
   if each(true, false) { tab.click("Start Arm") }
   set_hours(tab, "Closes", "17:00")
   expect special_days_in(tab).is_empty() and saved_in(tab).shift.closes == 17 * 60
+}
+
+// It's a minute to midnight on March 8. Closing at five, and then another change, have been undone.
+fn open_undone() -> BrowserTab {
+  tab = start_and_wait_a_week(and_then: 14h + 59m)
+  set_hours(tab, "Closes", "17:00")
+  set_hours(tab, "Dollars per machine hour", "100")
+  for _ in 0..2 { tab.click("Undo") }
+  tab
+}
+
+test "new hours that are redone on the same day are just as they were saved" {
+  tab = open_undone()
+  for _ in 0..2 { tab.click("Redo") }
+  expect special_days_in(tab).size == 5 and saved_in(tab).hourly_rate == 100
+  expect outlook(tab) == "Late. Finishes Tue Mar 9, 9:00 AM"
+}
+
+test "new hours that are redone on a later day count from the start of that day" {
+  tab = open_undone()
+  before = saved_in(tab)
+  wait(2m)
+  tab.click("Redo")
+  expect special_days_in(tab)[0] == "Mon Mar 8 7:00 AM to 3:00 PM"
+  expect outlook(tab) == "Late. Finishes Tue Mar 9, 11:00 AM"
+  expect saved_in(tab).shift.closes == 17 * 60 and tab.is_disabled("Redo")
+  tab.click("Undo")
+  expect saved_in(tab) == before and tab.is_disabled("Undo")
 }
