@@ -69,6 +69,10 @@ pub Shift is Json
 
 pub fn Shift.usual_length(self) -> Int { @closes - @opens }
 
+pub fn Shift.has_usual_hours_of(self, other: Shift) -> Bool {
+  @opens == other.opens and @closes == other.closes and @week == other.week
+}
+
 // Returns none if the shop is closed that day.
 pub fn Shift.hours_on(self, day: Int) -> OpenHours? {
   claim result == @hours_of(day)

@@ -300,6 +300,13 @@ pub fn Shop.redo(edit self, next: Shop, now: WallTime) {
     })
 
   claim if fails { identical(self, old self) } else { @machines == next.machines }
+  claim if succeeds {
+    if next.edition == old @edition and not next.shift.has_usual_hours_of(old @shift) {
+      @shift.has_usual_hours_of(next.shift) and @has_had_the_time_of(old @shift, now)
+    } else {
+      @shift == next.shift
+    }
+  }
 
   if next.edition == @edition {
     for machine in @machines {
