@@ -54,6 +54,10 @@ In a machine's form, a pocket that holds a tool can be ticked **Locked**, and se
   that it had, or closed. Other dates, and existing special days, are left alone.
 - Those are ordinary special days, which you can remove if the old hours were a mistake. The whole
   change is one step of Undo.
+- New hours that are redone on a later day count from the start of that day. If that adds special
+  days, it's a new change, and there's nothing further to redo.
+- **Undo takes new hours back as if they had never been saved,** even on a later day. If you did work
+  them in between, enter the old hours again instead.
 
 ### Special days
 
@@ -216,9 +220,9 @@ an unused tool can be deleted, are only tested:
 - A machine that's saved has the pockets and locks that it was given, and no other machine changes.
 - An edited job keeps its rank unless it changes machines. That its form saves it by this rule is
   only tested.
-- Saving new usual hours never changes how much time a running job had before today. It makes just
-  the special days that are described above, and changes no others. That the form saves them by this
-  rule is only tested.
+- Saving or redoing new usual hours never changes how much time a running job had before today.
+  Saving them makes just the special days that are described above, and changes no others. That the
+  form and the Redo button use these rules, with today's date, is only tested.
 - Deleting a job, or marking it done, takes out that job alone.
 - Starting a job, saving or deleting a machine, and saving or deleting a tool never lose or double a
   job. A tool that a job needs can't be deleted.

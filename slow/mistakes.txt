@@ -356,8 +356,8 @@ Redo starts a stale job
 
 A Redo that's refused loses its step
   in:    state.stet
-  right: @history.undo(edit next)
-  wrong:
+  right: // The step goes back, to be redone once the sheet isn't stale.
+  wrong: @history.redo(edit next)
   check: test printed_sheets.tests --only "loses no step"
 
 A sheet may remove any tool
@@ -427,6 +427,12 @@ New hours only spare the days of the latest running job
   right: .since.day).min()
   wrong: .since.day).max()
   check: prove rules/shop.stet
+
+Redo gives a running job hours that nobody worked
+  in:    rules/shop.stet
+  right: if not @shift.has_usual_hours_of(earlier) {
+  wrong: if @shift.has_usual_hours_of(earlier) {
+  check: test views/hours_form.tests --only "later day"
 
 A move may break a promise
   in:    rules/move.stet

@@ -121,5 +121,11 @@ pub fn redo_change() {
     return
   }
 
+  // A step that had to add special days is a new change, since the steps ahead would drop them.
+  if changed.shift != next.shift {
+    @history.undo(edit next)
+    @history.record(@shop)
+  }
+
   save(changed)
 }

@@ -308,17 +308,19 @@ pub fn Shop.redo(edit self, next: Shop, now: WallTime) {
     }
   }
 
-  if next.edition == @edition {
-    for machine in @machines {
-      for turn in plan.plan_queue(machine, @shift, @shift.work_minute(now)) {
-        if next.is_running(turn.job.id) and @is_stale(machine.id, turn) {
-          fail StaleSheet { job: turn.job.name }
-        }
+  if next.edition != @edition { return @revert_to(next) }
+  for machine in @machines {
+    for turn in plan.plan_queue(machine, @shift, @shift.work_minute(now)) {
+      if next.is_running(turn.job.id) and @is_stale(machine.id, turn) {
+        fail StaleSheet { job: turn.job.name }
       }
     }
   }
 
+  // New hours may be redone on a later day than they were saved.
+  earlier = copy @shift
   @revert_to(next)
+  if not @shift.has_usual_hours_of(earlier) { @keep_days_worked(earlier, now) }
 }
 
 pub fn Shop.listing(self, on: MachineId, turn: Turn) -> Listing {
