@@ -2,7 +2,7 @@
 import test_tabs { BrowserTab, css, open_tab, role }
 import ../rules/shop { Shop }
 import ../tool_model { Session, outcome }
-import ../trial { in_lane, open_shop, shop_with }
+import ../trial { in_lane, open_shop, probe_shop, saved_in, shop_with, tool_id }
 
 with test_tabs
 
@@ -390,6 +390,48 @@ test "tools that another tab has just made aren't made again" {
 test "a saved tool whose name looks like a number keeps both, and isn't taken for that number" {
   tab = save_job(shop_with([(1, "T12"), (2, "T5")]), ["T12", "T2"])
   expect crib(tab) == ["T1 T12 0", "T2 T5 1", "T12 Unnamed 1"]
+}
+
+fn edit_base() -> BrowserTab {
+  tab = open_shop(probe_shop())
+  for step in ["Edit Base", "Tools"] { tab.click(step) }
+  tab
+}
+
+// Base's tools, once its form has been saved by Enter or by its button.
+fn save_base(tab: BrowserTab) -> List<Int> {
+  if tab.is_visible("Save") { tab.click("Save") }
+  expect not tab.is_visible("Save")
+  saved_in(tab).job(12)?.tools else panic("Base is still there")
+}
+
+test "Enter adds no tool while Tools has no text, or only spaces" {
+  keys: List<Text> = each(
+    [],
+    ["space"],
+    ["x", "backspace"],
+    ["l", "down", "backspace"],
+    ["escape", "space", "space"],
+  )
+  tab = edit_base()
+  for key in keys { tab.press(key) }
+  for _ in 0..2 {
+    if tab.is_visible("Save") { tab.press("enter") }
+  }
+
+  expect save_base(tab) == [2, 3].map(tool_id)
+}
+
+test "with no text, a tool can still be chosen by the arrow keys or by a click" {
+  tab = edit_base()
+  if each(true, false) {
+    for key in ["down", "down", "enter"] { tab.press(key) }
+  } else {
+    tab.click(role(:option, "T4 · Drill"))
+  }
+
+  tab.press("enter")
+  expect save_base(tab) == [2, 3, 4].map(tool_id)
 }
 
 test "whatever is typed, the page gives the job the tools that the model does" (
