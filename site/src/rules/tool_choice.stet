@@ -66,6 +66,11 @@ pub fn offers(text: Str, chosen: [ToolChoice], crib: [Tool]) -> List<List<ToolCh
     }
   }
 
+  // Enter never adds a tool that wasn't asked for, by its number, its name or a part of those.
+  claim if result.first() is some(taken) {
+    every choice in taken { not text.is_empty() and is_asked_for(choice, text, crib) }
+  }
+
   found = crib.filter(tool => text_search.contains(tool.label(), text))
   partial = found.map(tool => ToolChoice.from_crib(tool.id, none))
   unchosen = partial.filter(choice => not choice.is_among(chosen))
@@ -96,6 +101,14 @@ spec fn is_just(entry: Str, choice: ToolChoice, crib: [Tool]) -> Bool {
       and tool.id == id
       and (fits(tool, :typed(entry)) or entry.bytes.parse_size_clamped() == tool.number)
   }
+}
+
+spec fn is_asked_for(choice: ToolChoice, text: Str, crib: [Tool]) -> Bool {
+  (any entry in entries_in(text) { is_just(entry, choice, crib) })
+    or choice == :typed(text)
+    or any tool in crib {
+      choice == :from_crib(tool.id, none) and text_search.contains(tool.label(), text)
+    }
 }
 
 fn has_digit(text: Str) -> Bool { text.chars.any(c => unicode.is_digit(c)) }
