@@ -125,6 +125,8 @@ Print, or Ctrl+P, isn't remembered.
 Press Enter after each tool or list. New tools join the crib when the job is saved, and a refusal
 shows then.
 
+- While Tools has no text, or only spaces, Enter adds no tool unless you've moved to one with the
+  arrow keys. It closes the list if that's open, and otherwise saves the form. A click adds a tool.
 - A T number is T or t and then digits, alone or followed by a space and a name. Leading zeros don't
   count, and one outside 1 to 99999 is refused.
 - `T12` is the crib's tool with that number, or else a new T12 called Unnamed.
@@ -249,6 +251,8 @@ text, and that the Tools field passes on what you typed and entered, are only te
 
 - Every tool that the Tools field shows, entered or only typed, is on the job, or the job is
   refused. One that's given by its T number, alone or in a list, is there under that number.
+- The list's first offer, which Enter takes, has only tools that the text names or partly matches,
+  and none if there's no text. That the list opens on that offer is only tested.
 - For text with a digit, Enter takes a tool from the crib only if the text gives its number or its
   whole name. That it does find that tool, and that Save adds no others, are only tested. A sign
   such as ½ isn't a digit, so `½ end mill` can take your `1½ end mill`.

@@ -336,6 +336,12 @@ Enter takes a partial match for a size
   wrong: c == '0'
   check: test views/tool_picker.tests --only "another size"
 
+Enter in an empty Tools field takes the first tool
+  in:    rules/tool_choice.stet
+  right: [List<ToolChoice>()] + singly
+  wrong: singly
+  check: test views/tool_picker.tests --only "no text"
+
 Start never asks
   in:    rules/shop.stet
   right: not @is_stale(on, next)

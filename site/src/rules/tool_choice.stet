@@ -74,7 +74,11 @@ pub fn offers(text: Str, chosen: [ToolChoice], crib: [Tool]) -> List<List<ToolCh
   found = crib.filter(tool => text_search.contains(tool.label(), text))
   partial = found.map(tool => ToolChoice.from_crib(tool.id, none))
   unchosen = partial.filter(choice => not choice.is_among(chosen))
-  if text.is_empty() { return singly(unchosen) }
+  if text.is_empty() {
+    // The first offer is of nothing, so that Enter adds a tool only after an arrow key.
+    return if unchosen.is_empty() { [] } else { [List<ToolChoice>()] + singly(unchosen) }
+  }
+
   if meant_by(text, chosen, crib) is some(meant) {
     return [meant] + singly(unchosen.filter(choice => not choice.is_among(meant)))
   }

@@ -82,7 +82,12 @@ view ToolPicker(edit chosen: List<ToolChoice>, edit text: Text) {
       options={@offered.map(offer => option_for(offer, @chosen))}
       on.search={@text = value}
       on.change={@chosen = tool_choice.without_repeats(value.flat_map(choices_for))}
-    />
+    >
+      view row(option) {
+        // MultiSelect always has an active option, so the offer of nothing is there, but hidden.
+        if choices_for(option).is_empty() { <span class="no-tool"></span> } else { {option.label} }
+      }
+    </MultiSelect>
   </div>
 }
 
@@ -106,7 +111,9 @@ fn option_for(offer: List<ToolChoice>, chosen: [ToolChoice]) -> Option {
     label_for(choice) + if choice.is_among(chosen) { " (already on the job)" } else { "" }
   })
 
-  Option { value: offer_mark + json.encode(offer), label: labels.join(", ") }
+  // A screen reader says the label of whatever Enter took.
+  label: Text = if offer.is_empty() { "nothing" } else { labels.join(", ") }
+  Option { value: offer_mark + json.encode(offer), label }
 }
 
 fn choices_for(option: Option) -> List<ToolChoice> {
