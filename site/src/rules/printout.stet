@@ -56,8 +56,8 @@ fn kept_for(turn: Turn) -> List<KeptTool> {
   }
 
   claim every at, pocket in turn.pockets {
-    if pocket is some(id) and turn.job.tools.has(id) and not turn.loads(id) {
-      any it in result { it.pocket == at and it.id == id }
+    if pocket is some(tool) and turn.job.tools.has(tool) and not turn.loads(tool) {
+      any it in result { it.pocket == at and it.id == tool }
     }
   }
 
