@@ -56,7 +56,7 @@ In a machine's form, a pocket that holds a tool can be ticked **Locked**, and se
   change is one step of Undo.
 - New hours that are redone on a later day count from the start of that day. If that adds special
   days, it's a new change, and there's nothing further to redo.
-- **Undo takes new hours back as if they had never been saved,** even on a later day. If you did work
+- **Undo takes new hours back as if they had never been saved,** even on a later day. If you worked
   them in between, enter the old hours again instead.
 
 ### Special days
@@ -111,9 +111,9 @@ Print, or Ctrl+P, isn't remembered.
 - Start on a stale job first asks, and lists every pocket as it must be for that job. **Cancel**
   changes nothing, and **Start anyway** records just that list. If another tab has meanwhile changed
   the job or the list, it does nothing, and says so.
-- A Redo that would start a stale job does nothing, and says so, even if you once chose Start anyway.
-  That step can be redone once the sheet isn't stale. Undo never asks, even where it brings a job
-  back to running. Nor does redoing a Replace, since that shop has its own jobs and paper.
+- A Redo that would start a stale job does nothing, and says so, even if you had chosen Start
+  anyway. That step can be redone once the sheet isn't stale. Undo never asks, even where it brings
+  a job back to running. Nor does redoing a Replace, since that shop has its own jobs and paper.
 - Printing isn't a step of Undo, and neither Undo nor Redo changes what was printed.
 - What was printed belongs to the shop. A backup has what had been printed when it was made, and an
   old backup, an empty shop or the example has nothing. Paper that's newer than a backup isn't
@@ -169,7 +169,8 @@ hours and special days as they're set now.
 - A queued job's list of swaps has one line for each pocket that changes, and no others. A queue's
   count of swaps is the number of those lines. Start records the swaps that are on the job's sheet
   just then.
-- The running job's list has just those of Start's lines that its pockets still bear out.
+- The running job's list has just those of Start's lines that its pockets still bear out. That no
+  line is dropped needlessly is only tested.
 - For every job, even the running one, each of its tools is in one pocket. No line of its list loads
   a tool into another, or removes one that's in the machine for that job. That the sheet then shows
   each tool exactly once, in a line or under Already loaded, is only tested.
@@ -241,8 +242,8 @@ are only tested:
   listed, and those are what's recorded. Otherwise no machine changes.
 - A step forward is refused exactly when it would start a job whose sheet is found to be stale, and
   then the shop doesn't change. That Redo keeps the step for later is only tested.
-- No button reaches the rules for starting a job or for changing steps without those checks, except
-  Undo. That no other way starts a stale job is only tested. Replacing the shop isn't checked.
+- No button but Undo can make a start, or step through your changes, without those checks. Replacing
+  the whole shop isn't checked. That nothing else sets a stale job running is only tested.
 - Stepping back or forward through your changes keeps each job's last printed sheet, unless the step
   replaces the whole shop. That the Undo and Redo buttons use this rule is only tested.
 
@@ -283,7 +284,7 @@ The proofs stop at the views. These are only tested:
   and no others, that text left in Tools gives what Enter would, and when its tools are refused.
   That's compared with site/src/tool_model.tests.
 - That a queued job is warned of exactly when its printed sheet is stale. site/src/paper_model.tests
-  works two tabs at random, and keeps the paper by reading it off the screen.
+  works several tabs at random, and keeps the paper by reading it off the screen.
 - That the form's boxes give the rules the right locks. The cases for locks are in
   site/src/locked_tools.tests.
 - That a tie between tools to take out goes to the lowest pocket.

@@ -299,7 +299,17 @@ pub fn Shop.redo(edit self, next: Shop, now: WallTime) {
       }
     })
 
-  claim if fails { identical(self, old self) } else { @machines == next.machines }
+  claim if fails { identical(self, old self) }
+  claim if succeeds {
+    self == Shop { ..next, shift: @shift, printed: @printed, next_id: @next_id }
+  }
+
+  claim if succeeds and next.edition == old @edition {
+    every id: JobId {
+      @printed.get(id) == ((old @printed).get(id) else next.printed.get(id))
+    }
+  }
+
   claim if succeeds {
     if next.edition == old @edition and not next.shift.has_usual_hours_of(old @shift) {
       @shift.has_usual_hours_of(next.shift) and @has_had_the_time_of(old @shift, now)
