@@ -1,9 +1,8 @@
 // A tab that's frozen, or in the back/forward cache, doesn't hear what other tabs save.
 import json
 import test_tabs { BrowserTab, css, wait }
-import ./price_model { wall_time }
 import ./rules/shop { Shop }
-import ./trial { in_lane, open_shop, saved_in, small_shop, two_pocket_shop }
+import ./trial { in_lane, monday_at_nine, open_shop, saved_in, small_shop, two_pocket_shop }
 
 with test_tabs
 
@@ -89,7 +88,7 @@ test "Apply doesn't move another job than the one that it names" {
 
 test "a drop doesn't stop a job that's been started" {
   tab = open_shop()
-  theirs = miss(tab, shop => shop.start_next(1, wall_time((0, 540))))
+  theirs = miss(tab, shop => shop.start_next(1, monday_at_nine))
   tab.press_in("Move Arm", "space")
   for key in ["down", "space"] { tab.press(key) }
   expect saved_in(tab) == theirs and tab.is_visible(warning)
@@ -99,7 +98,7 @@ test "a machine's form doesn't undo the swaps that the other tab made" {
   tab = open_shop()
   theirs = miss(tab, shop => {
     shop.remove_job(11)
-    shop.start_next(1, wall_time((0, 540)))
+    shop.start_next(1, monday_at_nine)
     shop.remove_job(12)
   })
 

@@ -1,18 +1,20 @@
 // A slow, plain model of the offers that get a late job out on time, written from the ticket. It
-// plans with price_model.tests, and works nothing out with the code in rules/.
-import ./price_model { Scene, Time }
+// plans with plan_model.tests, and works nothing out with the code in rules/.
+import ./calendar_model { Time }
+import ./plan_model { model_plan, model_plan_by }
 import ./rules/job { Job }
+import ./scenes { Scene }
 
 // The place that's offered to the job at rank `from`.
 pub fn model_move(scene: Scene, queue: [Job], from: Int, now: Time) -> Int? {
-  before = scene.plan(queue, now)
+  before = model_plan(scene, queue, now)
   if not before[from].is_late { return none }
   var places = List<(Int, Int)>()
   for to in 0..queue.size {
     var moved = queue.list()
     job = moved.remove(from)
     moved.insert(to, job)
-    after = scene.plan(moved, now)
+    after = model_plan(scene, moved, now)
     var is_allowed = not after[to].is_late
     for rank, was in before {
       it = after.first_where(other => other.name == was.name) else panic("it's the same jobs")
@@ -34,7 +36,7 @@ pub data Stay { closings: List<Time>, minutes: Int, finishes: List<(Text, Time)>
 pub fn model_stay(scene: Scene, queue: [Job], names: [Text], latest: Int, now: Time) -> Stay? {
   var calendar = scene.calendar(), closings = List<Time>(), minutes = 0, day = now.0
   loop {
-    wanted = scene.plan_by(calendar, queue, now).filter(it => names.has(it.name))
+    wanted = model_plan_by(scene, calendar, queue, now).filter(it => names.has(it.name))
     if wanted.all(it => not it.is_late) {
       if minutes == 0 { return none }
       return Stay { closings, minutes, finishes: wanted.map(it => (it.name, it.finish)) }

@@ -1,12 +1,11 @@
 // A form may be left open in one tab while the shop is changed in another.
 import json
 import test_tabs { BrowserTab, css, open_tab }
-import ./price_model { wall_time }
 import ./rules/job { Job }
 import ./rules/shift { Shift }
 import ./rules/shop { Shop }
 import ./rules/tool { Tool }
-import ./trial { in_lane, open_shop, saved_in, small_shop }
+import ./trial { in_lane, march, monday_at_nine, open_shop, saved_in, small_shop }
 
 with test_tabs
 
@@ -61,7 +60,7 @@ fn Change.make(self, edit shop: Shop) {
   match self {
     :edit_arm => shop.save_job(Job { ..arm, tools: [51] }, 1)
     :move_arm => shop.place_job(arm, 2, 0)
-    :start_arm => shop.start_next(1, wall_time((0, 540)))
+    :start_arm => shop.start_next(1, monday_at_nine)
     :delete_arm => shop.remove_job(11)
     :rerank_arm => shop.place_job(arm, 1, 2)
     :delete_clamp => shop.remove_job(13)
@@ -80,7 +79,7 @@ fn Change.make(self, edit shop: Shop) {
     :close_later => shop.shift = Shift { ..shop.shift, closes: 17 * 60 }
     :raise_rate => shop.hourly_rate = 150
     :stay_later => shop.latest_stay = 20 * 60
-    :close_tuesday => shop.shift.special_days[wall_time((1, 0)).day] = none
+    :close_tuesday => shop.shift.special_days[march(2).day_number()] = none
   }
 }
 

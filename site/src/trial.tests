@@ -16,15 +16,19 @@ import time { Date }
 import ./rules/job { Job }
 import ./rules/machine { Machine }
 import ./rules/samples { job_with, seven_to_three }
+import ./rules/shift { WallTime }
 import ./rules/shop { Shop }
 import ./rules/tool { Tool, ToolNumber }
 
 // A tool's id differs from its number, so that showing one for the other is noticed.
 pub fn tool_id(number: Int) -> Int { number + 50 }
 
+pub fn march(day: Int) -> Date { Date.of(2027, 3, day) else panic("March has that day") }
+
+pub const monday_at_nine = WallTime.of(march(1), 9 * 60)
+
 pub fn part(id: Int, name: Str, tools: [Int], hours: Int, due: Int) -> Job {
-  date = Date.of(2027, 3, due) else panic("March has that day")
-  Job { id, name, run_minutes: hours * 60, due: date, tools: tools.map(tool_id) }
+  Job { id, name, run_minutes: hours * 60, due: march(due), tools: tools.map(tool_id) }
 }
 
 pub fn small_shop() -> Shop {

@@ -1,4 +1,5 @@
-import ../price_model { Scene, wall_time }
+import ../plan_model { model_plan }
+import ../scenes { Scene, wall_time }
 import ./job { Job }
 import ./plan { plan_queue }
 import ./samples { job_with, mill_with, monday_morning, seven_to_three }
@@ -33,13 +34,13 @@ test "a move makes late, delays and rescues the jobs that the model says" (
 ) {
   var queue = scene.queue()
   if queue.is_empty() { return }
-  before = scene.plan(queue, (0, 540))
+  before = model_plan(scene, queue, (0, 540))
   rank = to % queue.size
   job = queue.remove(from % queue.size)
   queue.insert(rank, job)
 
   var made_late = List<Text>(), made_later = List<Text>(), rescued = List<Text>()
-  for it in scene.plan(queue, (0, 540)) {
+  for it in model_plan(scene, queue, (0, 540)) {
     was = before.first_where(other => other.name == it.name) else panic("it's the same jobs")
     if it.is_late and not was.is_late { made_late.push(it.name) }
     if was.is_late and it.finish > was.finish { made_later.push(it.name) }

@@ -1,5 +1,6 @@
-import ../price_model { Hour, Scene, SomeDay, Time, busy_scene, locked_scene, wall_time }
+import ../calendar_model { Time }
 import ../offer_model { model_move }
+import ../scenes { Hour, Scene, SomeDay, busy_scene, locked_scene, wall_time }
 import ./job { Job }
 import ./samples { job_with, mill_with, monday_morning, seven_to_three }
 

@@ -1,5 +1,7 @@
+import ../calendar_model { Time }
 import ../offer_model { Stay, model_stay }
-import ../price_model { Hour, Scene, SomeDay, Time, busy_scene, locked_scene, wall_time }
+import ../price_model { model_prices }
+import ../scenes { Hour, Scene, SomeDay, busy_scene, locked_scene, wall_time }
 import ./job { Job }
 import ./samples { hours, job_with, mill_with, on_january, seven_to_three, with_days }
 
@@ -156,7 +158,7 @@ fn count_priced_stays(scene: Scene, latest: Latest, queued_at: Place?, now: Time
   job = scene.rush_job()
   if queued_at is some(rank) and shop.machines[0].fits(job) { shop.place_job(job, 10, rank) }
   var offered = 0
-  for rank, price in scene.prices(now) {
+  for rank, price in model_prices(scene, now) {
     queue = scene.queue()[..rank] + [job] + scene.queue()[rank..]
     offer = for_place(shop, job, 10, rank, wall_time(now))
     expected = model_stay(scene, queue, [job.name] + price.made_late, latest, now)

@@ -1,7 +1,6 @@
 import time { Date }
-import ../price_model {
-  Hour, Price, Scene, SomeDay, best_rank, busy_scene, locked_scene, wall_time,
-}
+import ../price_model { Price, best_rank, model_prices }
+import ../scenes { Hour, Scene, SomeDay, busy_scene, locked_scene, wall_time }
 import ./samples { job_with, mill_with, monday_morning, seven_to_three }
 
 // Both of the mill's jobs use the tools that are in it, and they fill Monday.
@@ -64,7 +63,7 @@ fn compare_with_model(scene: Scene, day: SomeDay, hour: Hour, queued_at: Place?)
   if queued_at is some(rank) and shop.machines[0].fits(job) { shop.place_job(job, 10, rank) }
   now = shop.shift.work_minute(wall_time((day, hour * 60)))
   offered = quotes(shop.machines[0], job, shop.shift, now)
-  expected = scene.prices((day, hour * 60))
+  expected = model_prices(scene, (day, hour * 60))
   expect offered.size == expected.size
   for rank, quote in offered {
     finish = shop.shift.finish_time(quote.turn.finish)

@@ -1,7 +1,7 @@
 import ./samples { job_with, mill_with, on_january }
 
 // Machine 100 has two pockets and machine 101 has one.
-fn small_shop() -> Shop {
+fn mill_and_lathe() -> Shop {
   Shop {
     tools: [1, 2, 3, 4].map(id => Tool { id, number: id, name: "Drill" }),
     machines: [
@@ -18,7 +18,7 @@ fn layout(shop: Shop) -> List<List<JobId>> {
 }
 
 test "a job moves between queues, but stays put if it doesn't fit" {
-  var shop = small_shop()
+  var shop = mill_and_lathe()
   shop.place_job(job_with(13, [2]), 100, 1)
   shop.place_job(job_with(11, [1]), 101, 0)
   expect shop.place_job(job_with(12, [1, 2]), 101, 0) fails :too_many_tools("Job 12", 2, 1)
@@ -26,7 +26,7 @@ test "a job moves between queues, but stays put if it doesn't fit" {
 }
 
 test "an edited job keeps its rank, and a new one goes last" {
-  var shop = small_shop()
+  var shop = mill_and_lathe()
   shop.save_job(job_with(11, [2]), 100)
   shop.save_job(job_with(14, [2]), 100)
   expect layout(shop) == [[11, 12, 14], [], [13]]
@@ -34,15 +34,15 @@ test "an edited job keeps its rank, and a new one goes last" {
 }
 
 test "removing a machine keeps its jobs, even the one that's running" {
-  var shop = small_shop()
+  var shop = mill_and_lathe()
   shop.start_next(100, on_january(4, 7))
   shop.remove_machine(100)
   expect layout(shop) == [[], [13, 11, 12]]
 }
 
 test "a tool stays in the crib while a job needs it or a machine holds it" {
-  var shop = small_shop()
-  [_, needed, loaded, spare] = small_shop().tools else panic("there are four")
+  var shop = mill_and_lathe()
+  [_, needed, loaded, spare] = mill_and_lathe().tools else panic("there are four")
   expect shop.remove_tool(needed) fails :tool_is_in_use(_)
   expect shop.remove_tool(loaded) fails :tool_is_in_use(_)
   expect shop.save_tool(Tool { ..spare, number: 2 }) fails :number_is_taken(_)
@@ -51,7 +51,7 @@ test "a tool stays in the crib while a job needs it or a machine holds it" {
 }
 
 test "a saved shop reads back, unless it contradicts itself" {
-  shop = small_shop()
+  shop = mill_and_lathe()
   expect Shop.read(json.encode(shop)) == shop
   expect Shop.read(json.encode(Shop { ..shop, tools: [] })) is none
   expect Shop.read(json.encode(Shop { ..shop, next_id: 101 })) is none
@@ -76,23 +76,23 @@ test "a saved shop with any one fault is refused" {
     (`"hourly_rate":95`, `"hourly_rate":-1`),
   )
 
-  saved = json.encode(small_shop())
+  saved = json.encode(mill_and_lathe())
   expect saved.contains(sound) and Shop.read(saved) is not none
   expect Shop.read(saved.replace(sound, damaged)) is none
 }
 
 test "a tool stays in the crib while the running job's sheet says to remove it" {
-  var shop = small_shop()
+  var shop = mill_and_lathe()
   shop.remove_job(11)
   shop.start_next(100, on_january(4, 7))
   expect shop.machines[0].pockets == [1, 2]
-  expect shop.remove_tool(small_shop().tools[2]) fails :tool_is_in_use(_)
+  expect shop.remove_tool(mill_and_lathe().tools[2]) fails :tool_is_in_use(_)
   shop.remove_job(12)
-  expect shop.remove_tool(small_shop().tools[2]) succeeds
+  expect shop.remove_tool(mill_and_lathe().tools[2]) succeeds
 }
 
 test "the crib stays in order of T number, as cards and sheets list it" {
-  var shop = small_shop()
+  var shop = mill_and_lathe()
   shop.save_tool(Tool { id: 1, number: 9, name: "Tap" })
   expect shop.tools.map(tool => tool.code()) == ["T2", "T3", "T4", "T9"]
   _ = shop.add_tool(1, "Die")
@@ -104,7 +104,7 @@ type SomeMachine = Int where 100 <= it <= 101
 type Step = place(SomeJob, SomeMachine?, u8) | start(SomeMachine) | scrap(SomeMachine)
 
 test "no job is ever lost or doubled" (steps: List<Step>) {
-  var shop = small_shop()
+  var shop = mill_and_lathe()
   for step in steps {
     match step {
       :place(id, on, rank) => {
@@ -209,7 +209,7 @@ test "every job is where plain lists put it, after any changes" (changes: List<C
     Lane { machine: none, pockets: 99, queue: [18, 19, 20] },
   ]
 
-  var shop = Shop { ..small_shop(), machines: [], waiting: [] }
+  var shop = Shop { ..mill_and_lathe(), machines: [], waiting: [] }
   for lane in lanes {
     if lane.machine is some(id) {
       shop.save_machine(id, "Mill", 10, List.filled(lane.pockets, none))
@@ -237,7 +237,7 @@ test "every job is where plain lists put it, after any changes" (changes: List<C
 }
 
 test "machine time is priced to the nearest dollar" {
-  shop = Shop { ..small_shop(), hourly_rate: 100 }
+  shop = Shop { ..mill_and_lathe(), hourly_rate: 100 }
   expect [1, 2, 60].map(minutes => shop.dollars_for(minutes)) == [2, 3, 100]
 }
 

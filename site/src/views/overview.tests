@@ -1,7 +1,6 @@
 import test_tabs { BrowserTab, css, open_tab }
-import ../price_model { wall_time }
 import ../rules/samples { hours }
-import ../trial { open_shop, part, set_special_day, small_shop }
+import ../trial { march, open_shop, part, set_special_day, small_shop }
 
 with test_tabs
 
@@ -48,9 +47,9 @@ test "the timeline reaches the last finish, and skips the weekend" {
 
 test "the timeline leaves out a closed day, and draws and marks a short one" {
   var shop = small_shop()
-  shop.shift.special_days[wall_time((1, 0)).day] = none
-  shop.shift.special_days[wall_time((0, 0)).day] = hours(8, 12)
-  shop.shift.special_days[wall_time((2, 0)).day] = hours(6, 18)
+  shop.shift.special_days[march(2).day_number()] = none
+  shop.shift.special_days[march(1).day_number()] = hours(8, 12)
+  shop.shift.special_days[march(3).day_number()] = hours(6, 18)
   tab = open_shop(shop)
   expect tab.texts(css(".days span"))
     == ["Mon Mar 1 8:00 AM to 12:00 PM", "Wed Mar 3 6:00 AM to 6:00 PM", "Thu Mar 4"]

@@ -1,10 +1,13 @@
 import json
 import test_tabs { BrowserTab, css, role, wait }
+import ../calendar_model { Time }
 import ../offer_model { Stay, model_stay }
-import ../price_model { Price, Scene, Time, best_rank, busy_scene }
+import ../plan_model { model_plan_with_rush }
+import ../price_model { Price, best_rank, model_prices }
 import ../rules/job { Job }
 import ../rules/samples { job_with }
 import ../rules/shop { Shop }
+import ../scenes { Scene, busy_scene }
 import ../trial {
   finishes_on, in_lane, open_lagging, open_shop, part, saved_in, small_shop, special_days_in,
   stay_shown,
@@ -241,7 +244,7 @@ test "in busy shops, the page shows the model's prices" {
 }
 
 fn compare_with_model(scene: Scene) {
-  prices = scene.prices(nine_on_monday)
+  prices = model_prices(scene, nine_on_monday)
   places = ["Next"] + scene.queue().map(job => "After {job.name}")
   chosen = best_rank(prices)
   tab = open_shop(scene.shop())
@@ -267,7 +270,7 @@ fn compare_with_model(scene: Scene) {
   expect (tab.count(css(".no-overtime")) == 1) == (needs_overtime and stay is none)
 
   tab.click("Put it there")
-  planned = scene.plan_with_rush(rank, nine_on_monday)
+  planned = model_plan_with_rush(scene, rank, nine_on_monday)
   expect in_lane(tab, "Mill") == planned.map(it => it.name)
   expect in_lane(tab, "Mill", ".finish strong") == planned.map(it => written(it.finish))
   expect in_lane(tab, "Mill", ".is-late h3") == planned.filter(it => it.is_late).map(it => it.name)

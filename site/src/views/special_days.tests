@@ -1,8 +1,9 @@
 import json
 import test_tabs { css, open_tab }
-import ../price_model { wall_time }
+import time { Date }
+import ../rules/shift { WallTime }
 import ../trial {
-  enter_day, finishes_on, in_lane, open_shop, open_special_days, saved_in, set_special_day,
+  enter_day, finishes_on, in_lane, march, open_shop, open_special_days, saved_in, set_special_day,
   small_shop, special_days_in,
 }
 
@@ -52,11 +53,13 @@ test "a special day may open a weekend, and adding or removing one is a step of 
   expect finishes_on(tab, "Mill")[2] == "Fri Mar 5, 8:05 AM"
 }
 
+fn february(day: Int) -> Date { Date.of(2027, 2, day) else panic("February has that day") }
+
 test "a past day still counts for a running job, and is listed after the coming ones" {
   var shop = small_shop()
-  shop.start_next(1, wall_time((-3, 14 * 60 + 30)))
-  shop.shift.special_days[wall_time((-9, 0)).day] = none
-  shop.shift.special_days[wall_time((-3, 0)).day] = none
+  shop.start_next(1, WallTime.of(february(26), 14 * 60 + 30))
+  shop.shift.special_days[february(20).day_number()] = none
+  shop.shift.special_days[february(26).day_number()] = none
   tab = open_shop(shop)
   set_special_day(tab, 9)
   set_special_day(tab, 1, opens: "08:30", closes: "00:00")
@@ -92,7 +95,7 @@ test "a day isn't replaced or removed unseen, if another tab has changed it" {
   open_special_days(tab)
   enter_day(tab, 2, opens: "10:00", closes: "14:00")
   var theirs = saved_in(tab)
-  theirs.shift.special_days[wall_time((1, 0)).day] = none
+  theirs.shift.special_days[march(2).day_number()] = none
   tab.store(:unsent, "shop", json.encode(theirs), is_heard: false)
   tab.click(each("Add day", "Remove Tue Mar 2"))
   expect saved_in(tab) == theirs and tab.has_text(css("body"), "so nothing was done")
