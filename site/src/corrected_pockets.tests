@@ -2,9 +2,10 @@
 import json
 import random
 import test_tabs { BrowserTab, css }
+import ./page_steps { in_lane, open_shop, saved_in }
 import ./rules/shift { WallTime }
 import ./rules/tooling { Pocket }
-import ./trial { in_lane, open_shop, part, probe_shop, saved_in, tool_id }
+import ./trial { part, probe_shop, tool_id }
 
 with test_tabs
 

@@ -1,6 +1,7 @@
 // Nobody can read what the first click of two has brought up, so the second must change nothing.
 import test_tabs { css }
-import ./trial { open_shop, saved_in, shop_with_many_savings }
+import ./page_steps { open_shop, saved_in }
+import ./trial { shop_with_many_savings }
 
 with test_tabs
 

@@ -1,8 +1,7 @@
 // The shop for these tests is trial.tests' probe_shop.
 import test_tabs { BrowserTab, css, open_tab, role }
-import ./trial {
-  finishes_on, in_lane, open_shop, part, probe_shop, saved_in, set_field, stay_shown, tool_id,
-}
+import ./page_steps { finishes_on, in_lane, open_shop, saved_in, set_field, stay_shown }
+import ./trial { part, probe_shop, tool_id }
 
 with test_tabs
 

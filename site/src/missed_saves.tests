@@ -1,8 +1,9 @@
 // A tab that's frozen, or in the back/forward cache, doesn't hear what other tabs save.
 import json
 import test_tabs { BrowserTab, css, wait }
+import ./page_steps { in_lane, open_shop, saved_in }
 import ./rules/shop { Shop }
-import ./trial { in_lane, monday_at_nine, open_shop, saved_in, small_shop, two_pocket_shop }
+import ./trial { monday_at_nine, small_shop, two_pocket_shop }
 
 with test_tabs
 

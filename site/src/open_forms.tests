@@ -1,11 +1,12 @@
 // A form may be left open in one tab while the shop is changed in another.
 import json
 import test_tabs { BrowserTab, css, open_tab }
+import ./page_steps { in_lane, open_shop, saved_in }
 import ./rules/job { Job }
 import ./rules/shift { Shift }
 import ./rules/shop { Shop }
 import ./rules/tool { Tool }
-import ./trial { in_lane, march, monday_at_nine, open_shop, saved_in, small_shop }
+import ./trial { march, monday_at_nine, small_shop }
 
 with test_tabs
 

@@ -2,10 +2,11 @@
 // the screen. It knows nothing of how the page plans, or of what the page saves.
 import random
 import test_tabs { BrowserTab, css, open_tab, role }
+import ./page_steps { in_lane, open_shop, set_field }
 import ./rules/job { Job }
 import ./rules/machine { Machine }
 import ./rules/shop { Shop }
-import ./trial { in_lane, open_shop, set_field, two_pocket_shop }
+import ./trial { two_pocket_shop }
 
 with test_tabs
 

@@ -1,8 +1,9 @@
 // A sheet that's been printed stays as it is, while the plan that it came from may change.
 import json
 import test_tabs { BrowserTab, css, open_tab, wait }
+import ./page_steps { in_lane, open_shop, saved_in, set_field }
 import ./rules/samples { on_january }
-import ./trial { in_lane, open_shop, probe_shop, saved_in, set_field, tool_id, two_pocket_shop }
+import ./trial { probe_shop, tool_id, two_pocket_shop }
 
 with test_tabs
 

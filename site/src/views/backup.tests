@@ -1,5 +1,5 @@
-import test_tabs { css, open_tab }
-import ../trial { in_lane, open_shop }
+import test_tabs { open_tab }
+import ../page_steps { in_lane, open_shop }
 
 with test_tabs
 

@@ -1,7 +1,8 @@
 import test_tabs { css, open_tab, wait }
+import ../page_steps { in_lane, open_shop, set_field }
 import ../rules/samples { job_with }
 import ../rules/shift { Shift }
-import ../trial { in_lane, open_shop, set_field, small_shop, two_pocket_shop }
+import ../trial { small_shop, two_pocket_shop }
 
 with test_tabs
 

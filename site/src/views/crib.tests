@@ -1,5 +1,5 @@
 import test_tabs { css, open_tab, wait }
-import ../trial { in_lane, open_shop }
+import ../page_steps { in_lane, open_shop }
 
 with test_tabs
 

@@ -1,8 +1,8 @@
 import test_tabs { BrowserTab, css, open_tab, wait }
-import ../trial {
-  in_lane, open_shop, open_special_days, part, probe_shop, saved_in, set_special_day,
-  special_days_in,
+import ../page_steps {
+  in_lane, open_shop, open_special_days, saved_in, set_special_day, special_days_in,
 }
+import ../trial { part, probe_shop }
 
 with test_tabs
 

@@ -1,6 +1,7 @@
 import test_tabs { BrowserTab, css, open_tab }
+import ../page_steps { open_shop, set_special_day }
 import ../rules/samples { hours }
-import ../trial { march, open_shop, part, set_special_day, small_shop }
+import ../trial { march, part, small_shop }
 
 with test_tabs
 

@@ -2,16 +2,16 @@ import json
 import test_tabs { BrowserTab, css, role, wait }
 import ../calendar_model { Time }
 import ../offer_model { Stay, model_stay }
+import ../page_steps {
+  finishes_on, in_lane, open_lagging, open_shop, saved_in, special_days_in, stay_shown,
+}
 import ../plan_model { model_plan_with_rush }
 import ../price_model { Price, best_rank, model_prices }
 import ../rules/job { Job }
 import ../rules/samples { job_with }
 import ../rules/shop { Shop }
 import ../scenes { Scene, busy_scene }
-import ../trial {
-  finishes_on, in_lane, open_lagging, open_shop, part, saved_in, small_shop, special_days_in,
-  stay_shown,
-}
+import ../trial { part, small_shop }
 import ../words
 
 with test_tabs

@@ -1,11 +1,12 @@
 import json
 import test_tabs { BrowserTab, css, open_tab, role, wait }
+import ../page_steps {
+  finishes_on, in_lane, open_lagging, open_shop, saved_in, set_special_day, special_days_in,
+  stay_shown,
+}
 import ../rules/job { Job }
 import ../rules/shop { Shop }
-import ../trial {
-  finishes_on, in_lane, open_lagging, open_shop, part, saved_in, set_special_day, small_shop,
-  special_days_in, stay_shown, tool_id,
-}
+import ../trial { part, small_shop, tool_id }
 
 with test_tabs
 

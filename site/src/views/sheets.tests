@@ -1,5 +1,5 @@
 import test_tabs { css, role }
-import ../trial { open_shop }
+import ../page_steps { open_shop }
 
 with test_tabs
 

@@ -1,11 +1,12 @@
 import json
 import test_tabs { css, open_tab }
 import time { Date }
-import ../rules/shift { WallTime }
-import ../trial {
-  enter_day, finishes_on, in_lane, march, open_shop, open_special_days, saved_in, set_special_day,
-  small_shop, special_days_in,
+import ../page_steps {
+  enter_day, finishes_on, in_lane, open_shop, open_special_days, saved_in, set_special_day,
+  special_days_in,
 }
+import ../rules/shift { WallTime }
+import ../trial { march, small_shop }
 
 with test_tabs
 

@@ -1,5 +1,6 @@
-import test_tabs { css, open_tab, wait }
-import ../trial { in_lane, open_shop, saved_in, two_pocket_shop }
+import test_tabs { open_tab, wait }
+import ../page_steps { in_lane, open_shop, saved_in }
+import ../trial { two_pocket_shop }
 
 with test_tabs
 

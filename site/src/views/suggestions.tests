@@ -1,5 +1,6 @@
 import test_tabs { css, wait }
-import ../trial { in_lane, open_shop, shop_with_many_savings }
+import ../page_steps { in_lane, open_shop }
+import ../trial { shop_with_many_savings }
 
 with test_tabs
 

@@ -1,8 +1,9 @@
 // Typing a job's tools into its form, with Enter after each or with text left in the field.
 import test_tabs { BrowserTab, css, open_tab, role }
+import ../page_steps { in_lane, open_shop, saved_in }
 import ../rules/shop { Shop }
 import ../tool_model { Session, outcome }
-import ../trial { in_lane, open_shop, probe_shop, saved_in, shop_with, tool_id }
+import ../trial { probe_shop, shop_with, tool_id }
 
 with test_tabs
 
