@@ -1,8 +1,7 @@
 // A machine's pockets may be corrected while a job runs, and its sheet has to follow.
-import json
 import random
 import test_tabs { BrowserTab, css }
-import ./page_steps { in_lane, open_shop, saved_in }
+import ./page_steps { in_lane, open_shop, save_elsewhere, saved_in }
 import ./rules/shift { WallTime }
 import ./rules/tooling { Pocket }
 import ./trial { part, probe_shop, tool_id }
@@ -106,7 +105,7 @@ test "every sheet shows each of its job's tools once, in its pocket, however tho
 
     dice.shuffle(edit pockets)
     shop.save_machine(1, "Mill", 10, pockets)
-    tab.store(:unsent, "shop", json.encode(shop))
+    save_elsewhere(tab, shop)
     for turn in shop.plans(0)[0].turns() {
       places = turn.job.tools.map(id => {
         at = turn.pockets.find(id) else panic("a job's tools are loaded")

@@ -1,6 +1,8 @@
 // The shop for these tests is trial.tests' probe_shop.
 import test_tabs { BrowserTab, css, open_tab, role }
-import ./page_steps { finishes_on, in_lane, open_shop, saved_in, set_field, stay_shown }
+import ./page_steps {
+  back_up, finishes_on, in_lane, open_shop, restore, saved_in, set_field, stay_shown,
+}
 import ./trial { part, probe_shop, tool_id }
 
 with test_tabs
@@ -78,9 +80,7 @@ test "a lock goes with its pocket, but outlasts a count of pockets that's only h
   tab.click("Save")
   expect locks_on(tab, "Mill") == ["Locked: T9"]
 
-  tab.click("Edit Mill")
-  tab.type("Pockets", "3")
-  tab.click("Save")
+  set_field(tab, "Mill", "Pockets", "3")
   expect locks_on(tab, "Mill").is_empty() and saved_in(tab).machines[0].pockets.size == 3
 }
 
@@ -171,13 +171,9 @@ test "two locks outlast every Start, a reload and a backup" {
   expect saved_in(tab).machines[0].pockets == [1, 2, 5, 9].map(number => some(tool_id(number)))
   expect locks_on(tab, "Mill") == ["Locked: T2, T9"]
 
-  for step in ["Shop", "Backups…", "Download"] { tab.click(step) }
   other = open_tab("/", browser: "office")
   expect other.count(css(".locks")) == 0
-  other.add_file("shop.json", "application/json", tab.downloads()[0].body)
-  for step in ["Shop", "Backups…"] { other.click(step) }
-  other.type("Restore…", "shop.json")
-  other.click("Replace")
+  restore(other, back_up(tab))
   expect locks_on(other, "Mill") == ["Locked: T2, T9"]
 }
 

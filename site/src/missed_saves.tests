@@ -1,21 +1,12 @@
 // A tab that's frozen, or in the back/forward cache, doesn't hear what other tabs save.
-import json
-import test_tabs { BrowserTab, css, wait }
-import ./page_steps { in_lane, open_shop, saved_in }
+import test_tabs { css, wait }
+import ./page_steps { in_lane, miss, open_backups, open_shop, saved_in }
 import ./rules/shop { Shop }
 import ./trial { monday_at_nine, small_shop, two_pocket_shop }
 
 with test_tabs
 
 const warning = "Another tab had changed the shop, so nothing was done. This is how it stands now."
-
-// Returns the shop as the other tab saved it.
-fn miss(tab: BrowserTab, change: fn(edit Shop)) -> Shop {
-  var shop = saved_in(tab)
-  change(edit shop)
-  tab.store(:unsent, "shop", json.encode(shop), is_heard: false)
-  shop
-}
 
 test "a change keeps what the other tab saved" {
   tab = open_shop()
@@ -79,8 +70,8 @@ test "Apply doesn't move another job than the one that it names" {
   tab = open_shop()
   [arm, _, clamp] = small_shop().machines[0].queue else panic("the mill has three jobs")
   theirs = miss(tab, shop => {
-    shop.place_job(clamp, 1, 0) catch _ { panic("it fits") }
-    shop.place_job(arm, 1, 2) catch _ { panic("it fits") }
+    shop.place_job(clamp, 1, 0)
+    shop.place_job(arm, 1, 2)
   })
 
   tab.click("Apply: Run Clamp before Base")
@@ -118,7 +109,7 @@ test "a tool's form doesn't bring back a tool that's been deleted" {
 
 test "a backup has what the other tab saved" {
   tab = open_shop()
-  for step in ["Shop", "Backups…"] { tab.click(step) }
+  open_backups(tab)
   theirs = miss(tab, shop => shop.hourly_rate = 150)
   tab.click("Download")
   expect Shop.read(tab.downloads()[0].text()) == theirs
@@ -136,7 +127,7 @@ test "Done doesn't take away a job that's been put back" {
   tab = open_shop()
   tab.click("Start Arm")
   arm = small_shop().machines[0].queue[0]
-  theirs = miss(tab, shop => shop.place_job(arm, 2, 0) catch _ { panic("it fits") })
+  theirs = miss(tab, shop => shop.place_job(arm, 2, 0))
   tab.click("Done with Arm")
   expect saved_in(tab) == theirs and tab.is_visible(warning)
 }

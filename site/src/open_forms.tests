@@ -1,7 +1,6 @@
 // A form may be left open in one tab while the shop is changed in another.
-import json
 import test_tabs { BrowserTab, css, open_tab }
-import ./page_steps { in_lane, open_shop, saved_in }
+import ./page_steps { in_lane, open_shop, save_elsewhere, saved_in }
 import ./rules/job { Job }
 import ./rules/shift { Shift }
 import ./rules/shop { Shop }
@@ -86,11 +85,11 @@ fn Change.make(self, edit shop: Shop) {
 
 // Nothing is typed in the form, so whatever Save changed would be the other tab's work.
 fn try_form(tab: BrowserTab, form: Form, button: Str, change: Change, is_heard: Bool) {
-  tab.store(:unsent, "shop", json.encode(small_shop()))
+  save_elsewhere(tab, small_shop())
   for step in form.steps { tab.click(step) }
   var expected = small_shop()
   change.make(edit expected)
-  tab.store(:unsent, "shop", json.encode(expected), is_heard: is_heard)
+  save_elsewhere(tab, expected, is_heard: is_heard)
   tab.click(button)
 
   is_outdated = change.outdates.has(form)

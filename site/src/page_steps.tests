@@ -5,9 +5,12 @@ import test_tabs { BrowserTab, css, open_tab, wait }
 import ./rules/shop { Shop }
 import ./trial { small_shop }
 
-pub fn open_shop(shop: Shop = small_shop()) -> BrowserTab {
+pub fn open_shop(shop: Shop = small_shop()) -> BrowserTab { open_save(json.encode(shop)) }
+
+// Opens the page in a browser that has this text as its saved shop.
+pub fn open_save(text: Str) -> BrowserTab {
   tab = open_tab("/")
-  tab.store(:unsent, "shop", json.encode(shop))
+  tab.store(:unsent, "shop", text)
   tab.reload()
   tab
 }
@@ -24,6 +27,42 @@ pub fn saved_in(tab: BrowserTab) -> Shop {
   Shop.read(tab.stored(:unsent, "shop") else "") else panic("the shop was saved")
 }
 
+// Saves a shop as another tab would.
+pub fn save_elsewhere(tab: BrowserTab, shop: Shop, is_heard: Bool = true) {
+  tab.store(:unsent, "shop", json.encode(shop), is_heard: is_heard)
+}
+
+// Another tab makes a change that this one doesn't hear of. Returns the shop as that tab saved it.
+pub fn miss<E>(tab: BrowserTab, change: fn(edit Shop) fails E) -> Shop {
+  var shop = saved_in(tab)
+  change(edit shop)
+  save_elsewhere(tab, shop, is_heard: false)
+  shop
+}
+
+pub fn open_backups(tab: BrowserTab) {
+  for step in ["Shop", "Backups…"] { tab.click(step) }
+}
+
+// Downloads a backup, and returns its text.
+pub fn back_up(tab: BrowserTab) -> Text {
+  open_backups(tab)
+  for step in ["Download", "Close"] { tab.click(step) }
+  tab.downloads()[0].text()
+}
+
+// Gives the open dialog a file to restore.
+pub fn choose_backup(tab: BrowserTab, text: Str, name: Str = "backup.json") {
+  tab.add_file(name, "application/json", text.bytes)
+  tab.type("Restore…", name)
+}
+
+pub fn restore(tab: BrowserTab, backup: Str) {
+  open_backups(tab)
+  choose_backup(tab, backup)
+  tab.click("Replace")
+}
+
 // The text of whatever matches `selector` in one of the board's columns.
 pub fn in_lane(tab: BrowserTab, lane: Str, selector: Str = "h3") -> List<Text> {
   tab.texts(css(".lane[aria-label='{lane}'] {selector}"))
@@ -32,6 +71,17 @@ pub fn in_lane(tab: BrowserTab, lane: Str, selector: Str = "h3") -> List<Text> {
 // Changes one field of a form, from the screen that has its button.
 pub fn set_field(tab: BrowserTab, of: Str, field: Str, value: Str) {
   tab.click("Edit {of}")
+  tab.type(field, value)
+  tab.click("Save")
+}
+
+pub fn open_hours(tab: BrowserTab) {
+  for step in ["Shop", "Hours and rate…"] { tab.click(step) }
+}
+
+// Changes one field of Hours and rate.
+pub fn set_hours(tab: BrowserTab, field: Str, value: Str) {
+  open_hours(tab)
   tab.type(field, value)
   tab.click("Save")
 }

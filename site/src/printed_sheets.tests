@@ -1,7 +1,7 @@
 // A sheet that's been printed stays as it is, while the plan that it came from may change.
 import json
 import test_tabs { BrowserTab, css, open_tab, wait }
-import ./page_steps { in_lane, open_shop, saved_in, set_field }
+import ./page_steps { back_up, in_lane, open_save, open_shop, restore, saved_in, set_field }
 import ./rules/samples { on_january }
 import ./trial { probe_shop, tool_id, two_pocket_shop }
 
@@ -270,13 +270,6 @@ test "a new machine isn't taken for one that was undone, though its sheet is the
   expect tab.texts(css(".job:has(.stale) h3")) == ["Base"]
 }
 
-fn restore(tab: BrowserTab, backup: Str) {
-  tab.add_file("backup.json", "application/json", backup.bytes)
-  for step in ["Shop", "Backups…"] { tab.click(step) }
-  tab.type("Restore…", "backup.json")
-  tab.click("Replace")
-}
-
 // The two-pocket shop with both jobs queued, as it was saved before printing was remembered.
 const old_save =
   `{"tools":[{"id":51,"number":1,"name":"Face mill"},{"id":52,"number":2,"name":"End mill"},`
@@ -286,9 +279,7 @@ const old_save =
     + `"waiting":[],"next_id":100,"is_example":false}`
 
 test "an old save opens with nothing printed" {
-  tab = open_tab("/")
-  tab.store(:unsent, "shop", old_save)
-  tab.reload()
+  tab = open_save(old_save)
   expect in_lane(tab, "Mill") == ["Base", "Clamp"] and warned(tab).is_empty()
 }
 
@@ -303,10 +294,9 @@ test "an old backup has nothing printed, and Undo brings back the paper of the s
 }
 
 test "a backup carries what was printed to another browser" {
-  tab = open_printed()
-  for step in ["Shop", "Backups…", "Download"] { tab.click(step) }
+  backup = back_up(open_printed())
   other = open_tab("/", browser: "office")
-  restore(other, tab.downloads()[0].text())
+  restore(other, backup)
   set_field(other, "Clamp", "Machine", "None yet")
   expect warned(other) == ["Base"]
 }
@@ -362,8 +352,9 @@ const old_printouts =
 
 test "the sheets of an old save or backup go by numbers alone until they're printed again" {
   saved = json.encode(probe_shop()).replace(`"printed":[]`, old_printouts)
-  tab = open_tab("/")
-  if each(true, false) { restore(tab, saved) } else { tab.store(:unsent, "shop", saved) }
+  is_backup = each(true, false)
+  tab = if is_backup { open_tab("/") } else { open_save(saved) }
+  if is_backup { restore(tab, saved) }
   tab.reload()
   expect saved_in(tab).printed.size == 3 and warned(tab).is_empty()
   set_field(tab, "Mill", "Pocket 4", "Empty")

@@ -1,5 +1,5 @@
 import test_tabs { css, open_tab, wait }
-import ../page_steps { in_lane, open_shop, set_field }
+import ../page_steps { finishes_on, in_lane, open_shop, set_field }
 import ../rules/samples { job_with }
 import ../rules/shift { Shift }
 import ../trial { small_shop, two_pocket_shop }
@@ -15,7 +15,7 @@ test "each card shows its swaps, its setup and when it finishes" {
     == ["Setup 15m · 0 swaps", "Setup 30m · 3 swaps", "Setup 20m · 2 swaps"]
   expect in_lane(tab, "Mill", ".run") == ["Run 1h", "Run 2h", "Run 3h"]
   expect in_lane(tab, "Mill", ".due") == ["Due Mon Mar 1", "Due Tue Mar 2", "Due Mon Mar 1"]
-  expect in_lane(tab, "Mill", ".finish strong")
+  expect finishes_on(tab, "Mill")
     == ["Mon Mar 1, 10:15 AM", "Mon Mar 1, 12:45 PM", "Tue Mar 2, 8:05 AM"]
   expect in_lane(tab, "Mill", ".is-late h3") == ["Clamp"]
 }
@@ -37,7 +37,7 @@ test "a waiting job is marked Late once its due date has passed, but isn't in th
 test "finishes slip while a machine stands idle" {
   tab = open_shop()
   wait(20m + 10s)
-  expect in_lane(tab, "Mill", ".finish strong")[0] == "Mon Mar 1, 10:35 AM"
+  expect finishes_on(tab, "Mill")[0] == "Mon Mar 1, 10:35 AM"
 }
 
 test "a dragged card is planned on its new machine, and is there after a reload" {
@@ -45,7 +45,7 @@ test "a dragged card is planned on its new machine, and is there after a reload"
   tab.drag(css(".job", showing: "Dowel"), css("[aria-label='Lathe queue']"))
   wait(1s)
   tab.reload()
-  expect in_lane(tab, "Lathe", ".finish strong") == ["Mon Mar 1, 10:10 AM"]
+  expect finishes_on(tab, "Lathe") == ["Mon Mar 1, 10:10 AM"]
   expect tab.is_visible("No jobs are waiting for a machine.")
 }
 

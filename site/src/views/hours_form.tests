@@ -1,6 +1,7 @@
 import test_tabs { BrowserTab, css, open_tab, wait }
 import ../page_steps {
-  in_lane, open_shop, open_special_days, saved_in, set_special_day, special_days_in,
+  finishes_on, in_lane, open_hours, open_shop, open_special_days, saved_in, set_hours,
+  set_special_day, special_days_in,
 }
 import ../trial { part, probe_shop }
 
@@ -8,32 +9,28 @@ with test_tabs
 
 test "staying open until midnight gets the late job out, at the new rate" {
   tab = open_shop()
-  for step in ["Shop", "Hours and rate…"] { tab.click(step) }
-  tab.type("Closes", "07:30")
-  tab.click("Save")
+  set_hours(tab, "Closes", "07:30")
   expect tab.is_visible("The shop has to close by midnight, and at least an hour after it opens.")
 
   tab.type("Closes", "00:00")
   tab.type("Dollars per machine hour", "100")
   tab.click("Save")
-  expect in_lane(tab, "Mill", ".finish strong")[2] == "Mon Mar 1, 4:05 PM"
+  expect finishes_on(tab, "Mill")[2] == "Mon Mar 1, 4:05 PM"
   expect tab.texts(css(".totals dd")) == ["5", "1h 5m", "0 of 3", "$108"]
 }
 
 test "the shortest day is an hour" {
   tab = open_shop()
-  for step in ["Shop", "Hours and rate…"] { tab.click(step) }
-  tab.type("Closes", "07:59")
-  tab.click("Save")
+  set_hours(tab, "Closes", "07:59")
   expect tab.is_visible("The shop has to close by midnight, and at least an hour after it opens.")
   tab.type("Closes", "08:00")
   tab.click("Save")
-  expect in_lane(tab, "Mill", ".finish strong")[0] == "Wed Mar 3, 7:15 AM"
+  expect finishes_on(tab, "Mill")[0] == "Wed Mar 3, 7:15 AM"
 }
 
 test "the latest stay is six at first, and an empty shop keeps a new one" {
   tab = open_shop()
-  for step in ["Shop", "Hours and rate…"] { tab.click(step) }
+  open_hours(tab)
   expect tab.value("Latest I'll stay") == "18:00"
   tab.type("Latest I'll stay", "")
   tab.click("Save")
@@ -59,12 +56,6 @@ fn start_and_wait_a_week(and_then: Duration = 0s) -> BrowserTab {
   first.close()
   wait(24h * 7 + and_then)
   open_tab("/")
-}
-
-fn set_hours(tab: BrowserTab, field: Str, value: Str) {
-  for step in ["Shop", "Hours and rate…"] { tab.click(step) }
-  tab.type(field, value)
-  tab.click("Save")
 }
 
 fn outlook(tab: BrowserTab) -> Text {

@@ -1,5 +1,5 @@
 import test_tabs { BrowserTab, open_tab }
-import ../page_steps { in_lane, open_shop }
+import ../page_steps { finishes_on, in_lane, open_shop, set_field }
 
 with test_tabs
 
@@ -48,10 +48,8 @@ test "a half-filled form says what's missing, and canceling it leaves no trace" 
 
 test "an edited job keeps its rank, and the jobs behind it move" {
   tab = open_shop()
-  tab.click("Edit Arm")
-  tab.type("Run hours", "2")
-  tab.click("Save")
-  expect in_lane(tab, "Mill", ".finish strong")
+  set_field(tab, "Arm", "Run hours", "2")
+  expect finishes_on(tab, "Mill")
     == ["Mon Mar 1, 11:15 AM", "Mon Mar 1, 1:45 PM", "Tue Mar 2, 9:05 AM"]
 }
 

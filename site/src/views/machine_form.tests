@@ -1,5 +1,5 @@
 import test_tabs { css, open_tab, role }
-import ../page_steps { in_lane, open_shop }
+import ../page_steps { in_lane, open_shop, set_field }
 
 with test_tabs
 
@@ -17,9 +17,7 @@ test "more pockets and quicker swaps change the plan" {
 
 test "a machine can't be made too small for its queue, or hold a tool twice" {
   tab = open_shop()
-  tab.click("Edit Mill")
-  tab.type("Pockets", "2")
-  tab.click("Save")
+  set_field(tab, "Mill", "Pockets", "2")
   expect tab.is_visible("Base needs 3 tools at once, and this machine holds only 2.")
   tab.type("Pockets", "")
   tab.click("Save")
@@ -33,9 +31,7 @@ test "a machine can't be made too small for its queue, or hold a tool twice" {
 test "a running job's tools can't be taken out" {
   tab = open_shop()
   tab.click("Start Arm")
-  tab.click("Edit Mill")
-  tab.type("Pocket 1", "Empty")
-  tab.click("Save")
+  set_field(tab, "Mill", "Pocket 1", "Empty")
   expect tab.is_visible("Arm is running, so its tools have to stay in.")
 }
 

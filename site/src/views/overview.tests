@@ -1,5 +1,5 @@
 import test_tabs { BrowserTab, css, open_tab }
-import ../page_steps { open_shop, set_special_day }
+import ../page_steps { open_shop, set_field, set_special_day }
 import ../rules/samples { hours }
 import ../trial { march, part, small_shop }
 
@@ -40,9 +40,7 @@ test "a running job's setup is no longer ahead, but it still counts as a job" {
 
 test "the timeline reaches the last finish, and skips the weekend" {
   tab = open_shop()
-  tab.click("Edit Clamp")
-  tab.type("Run hours", "35")
-  tab.click("Save")
+  set_field(tab, "Clamp", "Run hours", "35")
   expect tab.texts(css(".days span"))[4..] == ["Fri Mar 5", "Mon Mar 8"]
 }
 

@@ -1,9 +1,9 @@
-import json
 import test_tabs { BrowserTab, css, role, wait }
 import ../calendar_model { Time }
 import ../offer_model { Stay, model_stay }
 import ../page_steps {
-  finishes_on, in_lane, open_lagging, open_shop, saved_in, special_days_in, stay_shown,
+  finishes_on, in_lane, open_lagging, open_shop, save_elsewhere, saved_in, special_days_in,
+  stay_shown,
 }
 import ../plan_model { model_plan_with_rush }
 import ../price_model { Price, best_rank, model_prices }
@@ -35,7 +35,7 @@ test "each place in the queue is priced" {
 
   tab.click("Put it there")
   expect in_lane(tab, "Mill") == ["Arm", "Dowel", "Base", "Clamp"]
-  expect in_lane(tab, "Mill", ".finish strong")[1] == "Mon Mar 1, 11:35 AM"
+  expect finishes_on(tab, "Mill")[1] == "Mon Mar 1, 11:35 AM"
 }
 
 test "a place that was picked on one machine isn't carried to another" {
@@ -133,7 +133,7 @@ test "the best place stays in sight when another tab moves it" {
   tab.click("See what it would cost")
   tab.click(role(:tab, "Lathe"))
   expect place_in_sight(tab) == "After Job 128"
-  tab.store(:unsent, "shop", json.encode(shop_with_long_queue(40, 100)))
+  save_elsewhere(tab, shop_with_long_queue(40, 100))
   expect place_in_sight(tab) == "After Job 101"
 }
 
@@ -272,7 +272,7 @@ fn compare_with_model(scene: Scene) {
   tab.click("Put it there")
   planned = model_plan_with_rush(scene, rank, nine_on_monday)
   expect in_lane(tab, "Mill") == planned.map(it => it.name)
-  expect in_lane(tab, "Mill", ".finish strong") == planned.map(it => written(it.finish))
+  expect finishes_on(tab, "Mill") == planned.map(it => written(it.finish))
   expect in_lane(tab, "Mill", ".is-late h3") == planned.filter(it => it.is_late).map(it => it.name)
 
   expect in_lane(tab, "Mill", ".price") == [

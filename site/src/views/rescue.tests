@@ -1,11 +1,9 @@
-import json
 import test_tabs { BrowserTab, css, open_tab, role, wait }
 import ../page_steps {
-  finishes_on, in_lane, open_lagging, open_shop, saved_in, set_special_day, special_days_in,
-  stay_shown,
+  finishes_on, in_lane, miss, open_lagging, open_shop, saved_in, set_hours, set_special_day,
+  special_days_in, stay_shown,
 }
 import ../rules/job { Job }
-import ../rules/shop { Shop }
 import ../trial { part, small_shop, tool_id }
 
 with test_tabs
@@ -55,9 +53,8 @@ test "no move delays a rush job or makes one late, and no day goes past the late
   expect move_shown(tab).is_empty() and stay_shown(tab) == clamps_stay
   expect not tab.is_visible(neither)
 
-  for step in ["Close", "Shop", "Hours and rate…"] { tab.click(step) }
-  tab.type("Latest I'll stay", "16:10")
-  tab.click("Save")
+  tab.click("Close")
+  set_hours(tab, "Latest I'll stay", "16:10")
   open_offers(tab)
   expect tab.is_visible(neither) and tab.count(css(".way")) == 0
 }
@@ -178,9 +175,11 @@ test "an offer that the clock has changed since it was drawn isn't taken, even b
 test "an offer that another tab has changed unseen isn't taken" {
   tab = open_shop()
   open_offers(tab)
-  var theirs = Shop { ..small_shop(), hourly_rate: 200 }
-  theirs.save_job(Job { ..theirs.machines[0].queue[0], fixture_minutes: 20 }, 1)
-  tab.store(:unsent, "shop", json.encode(theirs), is_heard: false)
+  theirs = miss(tab, shop => {
+    shop.hourly_rate = 200
+    shop.save_job(Job { ..small_shop().machines[0].queue[0], fixture_minutes: 20 }, 1)
+  })
+
   tab.click(each("Stay late", "Move it"))
   expect saved_in(tab) == theirs and tab.has_text(css("body"), "so nothing was done")
   expect stay_shown(tab)[1] == "That's 1h 15m of overtime, for $125 extra."

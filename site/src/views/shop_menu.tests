@@ -1,4 +1,5 @@
-import test_tabs { css, open_tab, role }
+import test_tabs { css, open_tab }
+import ../page_steps { open_save }
 
 with test_tabs
 
@@ -19,8 +20,6 @@ test "a first visit shows the example, which is only cleared once that's confirm
 }
 
 test "the page says so if what's saved can't be read" {
-  tab = open_tab("/")
-  tab.store(:unsent, "shop", "scribbles")
-  tab.reload()
+  tab = open_save("scribbles")
   expect tab.has_text(css(".notice"), "The saved shop couldn't be read")
 }

@@ -1,9 +1,8 @@
-import json
 import test_tabs { css, open_tab }
 import time { Date }
 import ../page_steps {
-  enter_day, finishes_on, in_lane, open_shop, open_special_days, saved_in, set_special_day,
-  special_days_in,
+  back_up, enter_day, finishes_on, in_lane, miss, open_shop, open_special_days, restore, saved_in,
+  set_special_day, special_days_in,
 }
 import ../rules/shift { WallTime }
 import ../trial { march, small_shop }
@@ -79,13 +78,8 @@ test "a backup has the special days, and an empty shop keeps them" {
   tab = open_shop()
   set_special_day(tab, 2)
   set_special_day(tab, 6, opens: "08:00", closes: "12:00")
-  for step in ["Shop", "Backups…", "Download"] { tab.click(step) }
-
   other = open_tab("/", browser: "office")
-  other.add_file("shop.json", "application/json", tab.downloads()[0].body)
-  for step in ["Shop", "Backups…"] { other.click(step) }
-  other.type("Restore…", "shop.json")
-  other.click("Replace")
+  restore(other, back_up(tab))
   expect saved_in(other).shift == saved_in(tab).shift
   for step in ["Shop", "Start an empty shop…", "Replace"] { other.click(step) }
   expect special_days_in(other) == ["Tue Mar 2 Closed", "Sat Mar 6 8:00 AM to 12:00 PM"]
@@ -95,9 +89,7 @@ test "a day isn't replaced or removed unseen, if another tab has changed it" {
   tab = open_shop()
   open_special_days(tab)
   enter_day(tab, 2, opens: "10:00", closes: "14:00")
-  var theirs = saved_in(tab)
-  theirs.shift.special_days[march(2).day_number()] = none
-  tab.store(:unsent, "shop", json.encode(theirs), is_heard: false)
+  theirs = miss(tab, shop => shop.shift.special_days[march(2).day_number()] = none)
   tab.click(each("Add day", "Remove Tue Mar 2"))
   expect saved_in(tab) == theirs and tab.has_text(css("body"), "so nothing was done")
 }

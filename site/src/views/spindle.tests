@@ -1,5 +1,5 @@
 import test_tabs { open_tab, wait }
-import ../page_steps { in_lane, open_shop, saved_in }
+import ../page_steps { finishes_on, in_lane, open_shop, saved_in, set_field }
 import ../trial { two_pocket_shop }
 
 with test_tabs
@@ -9,11 +9,11 @@ test "a started job holds the queue's times still, until it runs over" {
   tab.click("Start Arm")
   wait(30m + 10s)
   expect in_lane(tab, "Mill", ".outlook") == ["Finishes Mon Mar 1, 10:15 AM"]
-  expect in_lane(tab, "Mill", ".finish strong")[0] == "Mon Mar 1, 12:45 PM"
+  expect finishes_on(tab, "Mill")[0] == "Mon Mar 1, 12:45 PM"
 
   wait(1h)
   expect in_lane(tab, "Mill", ".outlook") == ["Over its time. The queue waits until it's done."]
-  expect in_lane(tab, "Mill", ".finish strong")[0] == "Mon Mar 1, 1:00 PM"
+  expect finishes_on(tab, "Mill")[0] == "Mon Mar 1, 1:00 PM"
 }
 
 test "a finished job leaves its tools in the machine, and the next is planned from those" {
@@ -21,7 +21,7 @@ test "a finished job leaves its tools in the machine, and the next is planned fr
   for step in ["Start Arm", "Done with Arm", "Start Base", "Done with Base"] { tab.click(step) }
   tab.reload()
   expect in_lane(tab, "Mill", ".tool") == ["+T1", "+T2"]
-  expect in_lane(tab, "Mill", ".finish strong") == ["Mon Mar 1, 12:20 PM"]
+  expect finishes_on(tab, "Mill") == ["Mon Mar 1, 12:20 PM"]
 }
 
 test "a job that's put back goes first, with its tools still loaded" {
@@ -58,9 +58,7 @@ test "a dialog that's open in one tab can't stop a job that another has started"
 
   tab.click("Cancel")
   tab.click("See what it would cost")
-  other.click("Edit Dowel")
-  other.type("Machine", "Lathe")
-  other.click("Save")
+  set_field(other, "Dowel", "Machine", "Lathe")
   expect tab.is_visible("Put it there")
   other.click("Start Dowel")
   expect not tab.is_visible("Put it there")

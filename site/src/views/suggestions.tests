@@ -1,5 +1,5 @@
 import test_tabs { css, wait }
-import ../page_steps { in_lane, open_shop }
+import ../page_steps { in_lane, open_lagging, open_shop, set_field }
 import ../trial { shop_with_many_savings }
 
 with test_tabs
@@ -27,9 +27,7 @@ test "a suggestion is withdrawn once it would make a job late" {
 
 test "a suggestion owns up to delaying a job that's already late" {
   tab = open_shop()
-  tab.click("Edit Base")
-  tab.type("Due", "2027-02-26")
-  tab.click("Save")
+  set_field(tab, "Base", "Due", "2027-02-26")
   tab.press_in("Move Base", "space")
   tab.press("up")
   tab.press("space")
@@ -38,10 +36,8 @@ test "a suggestion owns up to delaying a job that's already late" {
 }
 
 test "Apply goes by the clock, though the board is a few seconds behind it" {
-  // The board reads the clock every five seconds, so this has it notice 10:46 three seconds late.
-  tab = open_shop()
-  wait(3s)
-  tab.reload()
+  // The board notices 10:46 three seconds late.
+  tab = open_lagging()
   tab.click("1 other way")
   wait(106m - 3s)
   tab.click("Apply: Run Clamp before Arm")

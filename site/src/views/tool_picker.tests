@@ -1,6 +1,6 @@
 // Typing a job's tools into its form, with Enter after each or with text left in the field.
 import test_tabs { BrowserTab, css, open_tab, role }
-import ../page_steps { in_lane, open_shop, saved_in }
+import ../page_steps { in_lane, open_shop, saved_in, set_field }
 import ../rules/shop { Shop }
 import ../tool_model { Session, outcome }
 import ../trial { probe_shop, shop_with, tool_id }
@@ -262,7 +262,7 @@ test "a search that's left in the field is refused, and spaces aren't" {
   tab = save_leaving(stocked_shop(), ["Saw"], "mill")
   expect tab.texts(css("form .alert"))
     == [`"mill" is still in Tools. Choose a tool for it, or clear it.`]
-  expect Shop.read(tab.stored(:unsent, "shop") else "") == stocked_shop()
+  expect saved_in(tab) == stocked_shop()
   expect chips(tab) == ["New: Saw ×"] and tab.value("Tools") == "mill"
 
   tab.type("Tools", "  ")
@@ -289,7 +289,7 @@ test "text that's left in the field gets the usual refusals, and stays there" {
   )
   tab = save_leaving(stocked_shop(), [], text)
   expect tab.texts(css("form .alert")) == [reason]
-  expect Shop.read(tab.stored(:unsent, "shop") else "") == stocked_shop()
+  expect saved_in(tab) == stocked_shop()
   expect chips(tab).is_empty() and tab.value("Tools") == text
 }
 
@@ -351,9 +351,8 @@ test "a rush job is priced with the tools that are left in the field" {
 
 fn renumber_in_another_tab(from: Int, to: Int) {
   other = open_tab("/")
-  for step in ["Tool crib", "Edit T{from}"] { other.click(step) }
-  other.type("Number", "{to}")
-  other.click("Save")
+  other.click("Tool crib")
+  set_field(other, "T{from}", "Number", "{to}")
 }
 
 test "a tool that was entered by its number isn't saved under one that another tab gave it" {
@@ -451,7 +450,7 @@ test "whatever is typed, the page gives the job the tools that the model does" (
   tab.click("Save")
   search = if is_last_entered { none } else { session.last_search() }
   if search is none and session.searched().expected() is some(expected) {
-    saved = Shop.read(tab.stored(:unsent, "shop") else "") else panic("the shop was saved")
+    saved = saved_in(tab)
     found = outcome(saved, saved.jobs()[0].id) else panic("it has that job")
     expect found.crib == expected.crib and found.job.sorted() == expected.job.sorted()
   } else {
