@@ -1,7 +1,7 @@
 // A machine's pockets may be corrected while a job runs, and its sheet has to follow.
 import random
 import test_tabs { BrowserTab, css }
-import ./page_steps { in_lane, open_shop, save_elsewhere, saved_in }
+import ./page_steps { in_lane, open_shop, save_elsewhere, saved_in, sheets_of }
 import ./rules/shift { WallTime }
 import ./rules/tooling { Pocket }
 import ./trial { part, probe_shop, tool_id }
@@ -19,13 +19,8 @@ fn enter_pockets(tab: BrowserTab, numbers: [Int]) {
   }
 }
 
-// Arm's steps, with each line as its pocket, tool out and tool in, and then its finish.
-fn arms_sheet(tab: BrowserTab) -> Text {
-  tab.click("Setup sheets")
-  steps = tab.texts(css("[aria-label=Arm] .steps :is(.pocket, .tool-name b, p)"))
-  tab.click("Board")
-  (steps + in_lane(tab, "Mill", ".outlook")).join(" ")
-}
+// The running job's sheet, and then its finish.
+fn running(tab: BrowserTab) -> Text { "{sheets_of(tab)[0]} {in_lane(tab, "Mill", ".outlook")[0]}" }
 
 test "the running job's sheet keeps just the lines that the corrected pockets bear out" {
   var shop = probe_shop()
@@ -33,21 +28,21 @@ test "the running job's sheet keeps just the lines that the corrected pockets be
   shop.save_job(part(12, "Base", [1, 3, 5], 2, 2), 1)
   shop.remove_job(13)
   finish = "Finishes Mon Mar 1, 10:20 AM"
-  as_started = "Pocket 2 T2 T4 Pocket 4 T9 T5 {finish}"
+  as_started = "Arm: Pocket 2 T2 T4 Pocket 4 T9 T5 {finish}"
   tab = open_shop(shop)
   tab.click("Start Arm")
-  expect arms_sheet(tab) == as_started
+  expect running(tab) == as_started
 
   enter_pockets(tab, [1, 5, 4, 9])
   for step in ["Pocket 4 Locked", "Save"] { tab.click(step) }
-  expect arms_sheet(tab)
-    == "Nothing to load or remove. Already loaded: T4 in pocket 3, T5 in pocket 2. {finish}"
+  expect running(tab)
+    == "Arm: Nothing to load or remove. Already loaded: T4 in pocket 3, T5 in pocket 2. {finish}"
   tab.click("Undo")
-  expect arms_sheet(tab) == as_started
+  expect running(tab) == as_started
 
   enter_pockets(tab, [1, 4, 5, 9])
   tab.click("Save")
-  expect arms_sheet(tab) == "Pocket 2 T2 T4 Already loaded: T5 in pocket 3. {finish}"
+  expect running(tab) == "Arm: Pocket 2 T2 T4 Already loaded: T5 in pocket 3. {finish}"
 }
 
 test "a line goes if its tool has moved, its pocket has gone, or what it removes is back in" {
@@ -60,13 +55,13 @@ test "a line goes if its tool has moved, its pocket has gone, or what it removes
   finish = "Finishes Mon Mar 1, 10:10 AM"
   tab = open_shop(probe_shop())
   tab.click("Start Arm")
-  expect arms_sheet(tab) == "Pocket 4 T9 T4 Already loaded: T1 in pocket 1. {finish}"
+  expect running(tab) == "Arm: Pocket 4 T9 T4 Already loaded: T1 in pocket 1. {finish}"
   enter_pockets(tab, pockets)
   tab.click("Save")
-  corrected = "Nothing to load or remove. Already loaded: {loaded}. {finish}"
-  expect arms_sheet(tab) == corrected
+  corrected = "Arm: Nothing to load or remove. Already loaded: {loaded}. {finish}"
+  expect running(tab) == corrected
   tab.reload()
-  expect arms_sheet(tab) == corrected
+  expect running(tab) == corrected
 }
 
 // Where a job's sheet says that each tool is, by a line or under Already loaded.

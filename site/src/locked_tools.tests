@@ -1,7 +1,8 @@
 // The shop for these tests is trial.tests' probe_shop.
-import test_tabs { BrowserTab, css, open_tab, role }
+import test_tabs { BrowserTab, css, open_tab }
 import ./page_steps {
-  back_up, finishes_on, in_lane, open_shop, restore, saved_in, set_field, stay_shown,
+  back_up, finishes_on, in_lane, move_shown, open_shop, print_sheets, restore, saved_in, set_field,
+  sheets_of, stale_cards, stay_shown,
 }
 import ./trial { part, probe_shop, tool_id }
 
@@ -24,23 +25,10 @@ fn open_locked(pockets: [Int] = [4]) -> BrowserTab {
 
 fn locks_on(tab: BrowserTab, lane: Str) -> List<Text> { in_lane(tab, lane, ".locks") }
 
-// Each of a machine's sheets, as its job and then each line's pocket, tool out and tool in.
-fn sheets_of(tab: BrowserTab, machine: Str = "Mill") -> List<Text> {
-  tab.click("Setup sheets")
-  tab.click(role(:tab, machine))
-  sheets = tab.texts(css(".setup-sheet h2")).map(job => {
-    words = tab.texts(css("[aria-label={job}] li :is(.pocket, .muted, .tool-name b)"))
-    ([job] + words).join(" ")
-  })
-
-  tab.click("Board")
-  sheets
-}
-
 const with_probe_locked: List<Text> = [
-  "Arm Pocket 2 T2 T4",
-  "Base Pocket 2 T4 T2",
-  "Clamp Pocket 2 T2 T5",
+  "Arm: Pocket 2 T2 T4 Already loaded: T1 in pocket 1.",
+  "Base: Pocket 2 T4 T2 Already loaded: T3 in pocket 3.",
+  "Clamp: Pocket 2 T2 T5 Already loaded: T1 in pocket 1.",
 ]
 
 test "a locked probe is named, marked and never removed, and one Undo frees it" {
@@ -56,21 +44,26 @@ test "a locked probe is named, marked and never removed, and one Undo frees it" 
 
   tab.click("Undo")
   expect tab.count(css(".locked")) == 0 and saved_in(tab) == probe_shop()
-  expect sheets_of(tab) == ["Arm Pocket 4 T9 T4", "Base", "Clamp Pocket 2 T2 T5"]
+  expect sheets_of(tab) == [
+    "Arm: Pocket 4 T9 T4 Already loaded: T1 in pocket 1.",
+    "Base: Nothing to load or remove. Already loaded: T2 in pocket 2, T3 in pocket 3.",
+    "Clamp: Pocket 2 T2 T5 Already loaded: T1 in pocket 1.",
+  ]
   expect locks_on(tab, "Mill").is_empty()
   expect finishes_on(tab, "Mill")
     == ["Mon Mar 1, 10:10 AM", "Mon Mar 1, 12:10 PM", "Mon Mar 1, 3:00 PM"]
 }
 
 test "choosing another tool or Empty unticks a pocket's box, and an empty one can't be ticked" {
-  (choice, sheet) = each(("T6 · Reamer", "Arm Pocket 4 T6 T4"), ("Empty", "Arm Pocket 4 Empty T4"))
+  (choice, removed) = each(("T6 · Reamer", "T6"), ("Empty", "Empty"))
   tab = open_locked()
   tab.click("Edit Mill")
   expect [1, 2, 3, 4].filter(pocket => tab.is_checked(box(pocket))) == [4]
   tab.type("Pocket 4", choice)
   expect not tab.is_checked(box(4)) and tab.is_disabled(box(4)) == (choice == "Empty")
   tab.click("Save")
-  expect locks_on(tab, "Mill").is_empty() and sheets_of(tab)[0] == sheet
+  expect locks_on(tab, "Mill").is_empty()
+  expect sheets_of(tab)[0] == "Arm: Pocket 4 {removed} T4 Already loaded: T1 in pocket 1."
 }
 
 test "a lock goes with its pocket, but outlasts a count of pockets that's only half typed" {
@@ -121,7 +114,7 @@ test "suggestions and offers go by the lock" {
     == "Save 1 swap, 10m Apply Run Base before Arm. Gets Clamp out on time."
 
   tab.click("Get it out on time: Clamp")
-  expect tab.texts(css("[aria-label='Offer: Move'] p"))
+  expect move_shown(tab)
     == ["Place: After Arm", "Adds no swaps. Delays Base.", "Clamp finishes Mon Mar 1, 1:00 PM."]
   expect stay_shown(tab)[..2]
     == ["Mon Mar 1 until 3:15 PM", "That's 15m of overtime, for $15 extra."]
@@ -152,9 +145,9 @@ test "a job that lists a locked tool finds it loaded, in its price and on its sh
 
 test "a lock makes a printed sheet stale only if that sheet changes" {
   tab = open_shop(probe_shop())
-  for step in ["Setup sheets", "Print", "Board"] { tab.click(step) }
+  print_sheets(tab)
   toggle(tab, [4])
-  expect tab.texts(css(".job:has(.stale) h3")) == ["Arm", "Base"]
+  expect stale_cards(tab) == ["Arm", "Base"]
   toggle(tab, [4, 1])
   expect locks_on(tab, "Mill") == ["Locked: T1"] and tab.count(css(".stale")) == 0
 }
@@ -162,7 +155,12 @@ test "a lock makes a printed sheet stale only if that sheet changes" {
 test "two locks outlast every Start, a reload and a backup" {
   tab = open_locked([2, 4])
   expect locks_on(tab, "Mill") == ["Locked: T2, T9"]
-  expect sheets_of(tab) == ["Arm Pocket 3 T3 T4", "Base Pocket 3 T4 T3", "Clamp Pocket 3 T3 T5"]
+  expect sheets_of(tab) == [
+    "Arm: Pocket 3 T3 T4 Already loaded: T1 in pocket 1.",
+    "Base: Pocket 3 T4 T3 Already loaded: T2 in pocket 2.",
+    "Clamp: Pocket 3 T3 T5 Already loaded: T1 in pocket 1.",
+  ]
+
   for job in ["Arm", "Base", "Clamp"] {
     for step in ["Start {job}", "Done with {job}"] { tab.click(step) }
   }
@@ -183,7 +181,7 @@ test "another machine swaps its own copy of a locked tool" {
   shop.save_job(part(15, "Pin", [2, 6], 1, 2), 2)
   tab = open_shop(shop)
   toggle(tab, [4])
-  expect sheets_of(tab, machine: "Lathe") == ["Pin Pocket 1 T9 T6"]
+  expect sheets_of(tab, machine: "Lathe") == ["Pin: Pocket 1 T9 T6 Already loaded: T2 in pocket 2."]
   expect locks_on(tab, "Lathe").is_empty() and sheets_of(tab) == with_probe_locked
 }
 
@@ -203,17 +201,15 @@ test "a job that only fits without the lock is neither priced nor queued, and is
 test "the running job's sheet doesn't remove a probe that has since been put back and locked" {
   tab = open_shop(probe_shop())
   tab.click("Start Arm")
-  expect sheets_of(tab)[0] == "Arm Pocket 4 T9 T4"
+  expect sheets_of(tab)[0] == "Arm: Pocket 4 T9 T4 Already loaded: T1 in pocket 1."
   tab.click("Edit Mill")
   tab.type("Pocket 2", "T4 · Drill")
   tab.type("Pocket 4", "T9 · Probe")
   for step in [box(4), "Save"] { tab.click(step) }
-  expect sheets_of(tab) == ["Arm"] + with_probe_locked[1..]
+  arm = "Arm: Nothing to load or remove. Already loaded: T1 in pocket 1, T4 in pocket 2."
+  expect sheets_of(tab) == [Text(arm)] + with_probe_locked[1..]
   expect in_lane(tab, "Mill", ".outlook") == ["Finishes Mon Mar 1, 10:10 AM"]
 
-  tab.click("Setup sheets")
-  expect tab.texts(css("[aria-label=Arm] .kept"))
-    == ["Already loaded: T1 in pocket 1, T4 in pocket 2."]
-  for step in ["Board", "Put back Arm"] { tab.click(step) }
+  tab.click("Put back Arm")
   expect tab.has_text(css("body"), "Arm's tools still count as loaded.")
 }

@@ -1,7 +1,7 @@
 // What the page tests do and read, where more than one file needs it. Their shops are in
 // trial.tests.
 import json
-import test_tabs { BrowserTab, css, open_tab, wait }
+import test_tabs { BrowserTab, css, open_tab, role, wait }
 import ./rules/shop { Shop }
 import ./trial { small_shop }
 
@@ -75,6 +75,54 @@ pub fn set_field(tab: BrowserTab, of: Str, field: Str, value: Str) {
   tab.click("Save")
 }
 
+// Types this in the open form's Tools field, and presses Enter.
+pub fn enter_tool(tab: BrowserTab, text: Str) {
+  tab.type("Tools", text)
+  tab.press("enter")
+}
+
+// Fills in a new job for the mill, which runs for an hour and is due on Tuesday. It isn't saved.
+pub fn fill_in_job(tab: BrowserTab, name: Str, tools: [Text]) {
+  tab.click("Add job")
+  tab.type("Part", name)
+  tab.type("Run hours", "1")
+  tab.type("Due", "2027-03-02")
+  tab.type("Machine", "Mill")
+  for text in tools { enter_tool(tab, text) }
+}
+
+pub fn add_job(tab: BrowserTab, name: Str, tools: [Text]) {
+  fill_in_job(tab, name, tools)
+  tab.click("Save")
+}
+
+pub fn add_tool_to(tab: BrowserTab, job: Str, tool: Str) {
+  for step in ["Board", "Edit {job}"] { tab.click(step) }
+  enter_tool(tab, tool)
+  tab.click("Save")
+}
+
+// Prints all the first machine's sheets, and goes back to the board.
+pub fn print_sheets(tab: BrowserTab) {
+  for step in ["Setup sheets", "Print", "Board"] { tab.click(step) }
+}
+
+// The jobs whose cards say that their sheets have changed.
+pub fn stale_cards(tab: BrowserTab) -> List<Text> { tab.texts(css(".job:has(.stale) h3")) }
+
+// The steps of a sheet that's on the screen, with each line as its pocket, tool out and tool in.
+pub fn steps_on_sheet(tab: BrowserTab, job: Str) -> Text {
+  tab.texts(css("[aria-label={job}] .steps :is(.pocket, .tool-name b, .muted, p)")).join(" ")
+}
+
+// Each of a machine's sheets, as its job and then its steps. It goes back to the board.
+pub fn sheets_of(tab: BrowserTab, machine: Str = "Mill") -> List<Text> {
+  for step in ["Setup sheets", role(:tab, machine)] { tab.click(step) }
+  sheets = tab.texts(css(".setup-sheet h2")).map(job => "{job}: {steps_on_sheet(tab, job)}")
+  tab.click("Board")
+  sheets
+}
+
 pub fn open_hours(tab: BrowserTab) {
   for step in ["Shop", "Hours and rate…"] { tab.click(step) }
 }
@@ -119,6 +167,8 @@ pub fn special_days_in(tab: BrowserTab) -> List<Text> {
 pub fn finishes_on(tab: BrowserTab, lane: Str) -> List<Text> {
   in_lane(tab, lane, ".finish strong")
 }
+
+pub fn move_shown(tab: BrowserTab) -> List<Text> { tab.texts(css("[aria-label='Offer: Move'] p")) }
 
 pub fn stay_shown(tab: BrowserTab) -> List<Text> {
   tab.texts(css("[aria-label='Offer: Stay late'] :is(li, p)"))

@@ -2,7 +2,7 @@
 // the screen. It knows nothing of how the page plans, or of what the page saves.
 import random
 import test_tabs { BrowserTab, css, open_tab, role }
-import ./page_steps { in_lane, open_shop, set_field }
+import ./page_steps { enter_tool, in_lane, open_shop, set_field, stale_cards, steps_on_sheet }
 import ./rules/job { Job }
 import ./rules/machine { Machine }
 import ./rules/shop { Shop }
@@ -44,7 +44,7 @@ const second_thoughts: List<Step> = [
 
 // Which machine a sheet is for, what it says about T numbers and pockets, and which tools had those
 // numbers. No two tools here ever have one name, so a name tells which tool it is.
-data Paper { lane: Lane, orders: List<Text>, tools: List<Text> }
+data Paper { lane: Lane, orders: Text, tools: List<Text> }
 
 // Each T number's tool, as the tab that's left on the crib lists them.
 fn read_crib(tab: BrowserTab) -> Map<Text, Text> {
@@ -55,9 +55,8 @@ fn read_crib(tab: BrowserTab) -> Map<Text, Text> {
 }
 
 fn read_sheet(desk: BrowserTab, lane: Lane, part: Str, crib: Map<Text, Text>) -> Paper {
-  orders = desk.texts(css("[aria-label={part}] .steps :is(.pocket, .tool-name b, .muted)"))
-  said = orders.join(" ")
-  Paper { lane, orders, tools: said.words().list().filter_map(word => copy crib.get(word)) }
+  orders = steps_on_sheet(desk, part)
+  Paper { lane, orders, tools: orders.words().list().filter_map(word => copy crib.get(word)) }
 }
 
 fn open_sheets(desk: BrowserTab, lane: Lane) -> List<Text> {
@@ -87,8 +86,7 @@ fn check_warnings(
     stale.append(here)
   }
 
-  expect board.texts(css(".job:has(.stale) h3")) == stale
-    and board.count(css(".stale")) == stale.size
+  expect stale_cards(board) == stale and board.count(css(".stale")) == stale.size
   stale
 }
 
@@ -145,8 +143,7 @@ fn renumber(board: BrowserTab, at: Int, number: Int) {
 fn retool(board: BrowserTab, part: Str, name: Str) {
   board.click("Edit {part}")
   board.press_in("Tools", "backspace")
-  board.type("Tools", name)
-  board.press("enter")
+  enter_tool(board, name)
   board.click("Save")
 }
 

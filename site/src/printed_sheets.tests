@@ -1,7 +1,10 @@
 // A sheet that's been printed stays as it is, while the plan that it came from may change.
 import json
 import test_tabs { BrowserTab, css, open_tab, wait }
-import ./page_steps { back_up, in_lane, open_save, open_shop, restore, saved_in, set_field }
+import ./page_steps {
+  add_job, add_tool_to, back_up, in_lane, open_save, open_shop, print_sheets, restore, saved_in,
+  set_field, stale_cards,
+}
 import ./rules/samples { on_january }
 import ./trial { probe_shop, tool_id, two_pocket_shop }
 
@@ -9,17 +12,12 @@ with test_tabs
 
 const warning = "Sheet changed. Print it again."
 
-// Prints all the first machine's sheets, and goes back to the board.
-fn print(tab: BrowserTab) {
-  for step in ["Setup sheets", "Print", "Board"] { tab.click(step) }
-}
-
 // The jobs whose cards have the warning, which have to be those whose sheets have it.
 fn warned(tab: BrowserTab) -> List<Text> {
   tab.click("Setup sheets")
   on_sheets = tab.texts(css(".setup-sheet:has(.stale) h2"))
   tab.click("Board")
-  expect tab.texts(css(".job:has(.stale) h3")) == on_sheets
+  expect stale_cards(tab) == on_sheets
   expect tab.texts(css(".stale")) == on_sheets.map(_ => Text(warning))
   on_sheets
 }
@@ -36,7 +34,7 @@ test "a job is warned of while its sheet isn't the one that was printed" {
 // Base's printed sheet swaps T1 out, and its current one T2.
 fn open_stale() -> BrowserTab {
   tab = open_shop(two_pocket_shop())
-  print(tab)
+  print_sheets(tab)
   set_field(tab, "Clamp", "Machine", "Mill")
   tab
 }
@@ -128,7 +126,7 @@ test "the largest machine's question opens at its top, and has every pocket" {
   }))
 
   tab = open_shop(shop)
-  print(tab)
+  print_sheets(tab)
   tab.click("Tool crib")
   set_field(tab, "T3", "Number", "9")
   for step in ["Board", "Start Base"] { tab.click(step) }
@@ -142,7 +140,7 @@ test "the largest machine's question opens at its top, and has every pocket" {
 fn open_printed() -> BrowserTab {
   tab = open_shop(two_pocket_shop())
   set_field(tab, "Clamp", "Machine", "Mill")
-  print(tab)
+  print_sheets(tab)
   tab
 }
 
@@ -162,7 +160,7 @@ test "neither Undo nor Redo changes what was printed, and the warning is never o
   tab.set_printing(true)
   expect not tab.is_visible(warning)
   tab.set_printing(false)
-  print(tab)
+  print_sheets(tab)
   expect warned(tab).is_empty() and not tab.is_disabled("Redo")
   tab.click("Start Base")
   expect tab.is_visible("Running Base")
@@ -197,7 +195,7 @@ test "a sheet is stale if it removes or loads another T number" {
 
 test "where a removed tool is kept doesn't make a sheet stale" {
   tab = open_shop()
-  print(tab)
+  print_sheets(tab)
   set_field(tab, "Clamp", "Machine", "None yet")
   tab.click("Setup sheets")
   expect tab.has_text(css("[aria-label=Base]"), "return to the crib") and warned(tab).is_empty()
@@ -216,7 +214,7 @@ test "only the sheets that are shown are remembered" {
 test "printing in another tab is heard, and leaves this one its Undo" {
   tab = open_shop(two_pocket_shop())
   set_field(tab, "Clamp", "Machine", "Mill")
-  print(open_tab("/"))
+  print_sheets(open_tab("/"))
   tab.click("Undo")
   expect in_lane(tab, "Waiting") == ["Clamp"] and warned(tab) == ["Base"]
 }
@@ -224,34 +222,18 @@ test "printing in another tab is heard, and leaves this one its Undo" {
 test "a job that's done is forgotten at the next printing, and Undo still brings back its paper" {
   tab = open_printed()
   for step in ["Start Base", "Done with Base"] { tab.click(step) }
-  print(tab)
+  print_sheets(tab)
   expect saved_in(tab).printed.keys() == [12]
   for _ in 0..3 { tab.click("Undo") }
   expect warned(tab) == ["Base"]
 }
 
-fn add_job(tab: BrowserTab, name: Str, tool: Str) {
-  tab.click("Add job")
-  for (field, value) in [
-    ("Part", name),
-    ("Run hours", "1"),
-    ("Due", "2027-03-02"),
-    ("Machine", "Mill"),
-    ("Tools", tool),
-  ] {
-    tab.type(field, value)
-  }
-
-  tab.press("tab")
-  tab.click("Save")
-}
-
 test "a new job doesn't get the paper of one that was undone" {
   tab = open_shop(two_pocket_shop())
-  add_job(tab, "Hub", "T2")
-  print(tab)
+  add_job(tab, "Hub", ["T2"])
+  print_sheets(tab)
   tab.click("Undo")
-  add_job(tab, "Shaft", "T3")
+  add_job(tab, "Shaft", ["T3"])
   expect in_lane(tab, "Mill") == ["Base", "Shaft"] and warned(tab).is_empty()
 }
 
@@ -267,7 +249,7 @@ test "a new machine isn't taken for one that was undone, though its sheet is the
   move_base_to_new(tab, "Haas")
   for step in ["Setup sheets", "Haas", "Print", "Board", "Undo", "Undo"] { tab.click(step) }
   move_base_to_new(tab, "Okuma")
-  expect tab.texts(css(".job:has(.stale) h3")) == ["Base"]
+  expect stale_cards(tab) == ["Base"]
 }
 
 // The two-pocket shop with both jobs queued, as it was saved before printing was remembered.
@@ -301,26 +283,19 @@ test "a backup carries what was printed to another browser" {
   expect warned(other) == ["Base"]
 }
 
-fn add_to_arm(tab: BrowserTab, tool: Str) {
-  for step in ["Board", "Edit Arm"] { tab.click(step) }
-  tab.type("Tools", tool)
-  tab.press("enter")
-  tab.click("Save")
-}
-
 test "a sheet is stale if its T number has gone to another cutter, but not if that's renamed" {
   tab = open_shop(probe_shop())
-  add_to_arm(tab, "3/8 reamer")
-  print(tab)
+  add_tool_to(tab, "Arm", "3/8 reamer")
+  print_sheets(tab)
   tab.click("Undo")
-  add_to_arm(tab, each("5/8 reamer", "3/8 reamer"))
+  add_tool_to(tab, "Arm", each("5/8 reamer", "3/8 reamer"))
   expect warned(tab) == ["Arm", "Base"]
   tab.reload()
   expect warned(tab) == ["Arm", "Base"]
   for step in ["Start Arm", "Cancel"] { tab.click(step) }
   expect not saved_in(tab).is_running(11)
 
-  print(tab)
+  print_sheets(tab)
   tab.click("Tool crib")
   set_field(tab, "T8", "Name", ".625 reamer")
   expect warned(tab).is_empty()
@@ -331,12 +306,12 @@ fn make_t4_a_saw(tab: BrowserTab) {
     tab.click(step)
   }
 
-  add_to_arm(tab, "T4 Saw")
+  add_tool_to(tab, "Arm", "T4 Saw")
 }
 
 test "a tool that's deleted and made anew is another, until Undo brings back the first" {
   tab = open_shop(probe_shop())
-  print(tab)
+  print_sheets(tab)
   make_t4_a_saw(tab)
   expect warned(tab) == ["Arm"]
   for _ in 0..3 { tab.click("Undo") }
@@ -363,7 +338,7 @@ test "the sheets of an old save or backup go by numbers alone until they're prin
 
   make_t4_a_saw(tab)
   expect warned(tab).is_empty()
-  print(tab)
+  print_sheets(tab)
   for _ in 0..3 { tab.click("Undo") }
   expect warned(tab) == ["Arm"]
 }
@@ -376,7 +351,7 @@ test "Redo doesn't start a job whose sheet is stale, until that's printed again"
     tab.click(step)
   }
 
-  print(tab)
+  print_sheets(tab)
   tab.click("Redo")
   expect warned(tab) == ["Arm", "Base"] and not tab.is_visible(refusal)
   before = saved_in(tab)
@@ -386,7 +361,7 @@ test "Redo doesn't start a job whose sheet is stale, until that's printed again"
   expect before.machines[0].pockets == [1, 2, 3, 9].map(number => some(tool_id(number)))
   expect before.machines[0].locked == [tool_id(9)]
 
-  print(tab)
+  print_sheets(tab)
   tab.click("Redo")
   expect tab.is_visible("Running Arm") and saved_in(tab).machines[0].pockets[1] == tool_id(4)
   for step in ["Put back Arm", "Undo"] { tab.click(step) }
@@ -403,7 +378,7 @@ test "a Redo that's refused loses no step, ahead or behind, and an earlier yes d
   tab.click("Undo")
   expect in_lane(tab, "Waiting") == ["Clamp"] and tab.is_disabled("Undo")
   tab.click("Redo")
-  print(open_tab("/"))
+  print_sheets(open_tab("/"))
   for _ in 0..2 { tab.click("Redo") }
   expect saved_in(tab).job(11) is none and tab.is_disabled("Redo")
 }

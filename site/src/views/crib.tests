@@ -1,5 +1,5 @@
 import test_tabs { css, open_tab, wait }
-import ../page_steps { in_lane, open_shop }
+import ../page_steps { enter_tool, in_lane, open_shop }
 
 with test_tabs
 
@@ -41,8 +41,7 @@ test "only an unused tool can be deleted, and a new one takes its number" {
 test "a job isn't saved with a tool that another tab has just deleted" {
   tab = open_shop()
   tab.click("Edit Dowel")
-  tab.type("Tools", "T7")
-  tab.press("enter")
+  enter_tool(tab, "T7")
   other = open_tab("/")
   for step in ["Tool crib", "Edit T7", "Delete"] { other.click(step) }
   tab.click("Save")

@@ -1,12 +1,7 @@
-import test_tabs { BrowserTab, open_tab }
-import ../page_steps { finishes_on, in_lane, open_shop, set_field }
+import test_tabs { open_tab }
+import ../page_steps { add_tool_to, enter_tool, finishes_on, in_lane, open_shop, set_field }
 
 with test_tabs
-
-fn pick_tool(tab: BrowserTab, search: Str) {
-  tab.type("Tools", search)
-  tab.press("enter")
-}
 
 test "a new job is planned with tools from the crib, and with ones that are typed in" {
   tab = open_shop()
@@ -16,7 +11,7 @@ test "a new job is planned with tools from the crib, and with ones that are type
   tab.type("Run hours", "1")
   tab.type("Run minutes", "30")
   tab.type("Fixture minutes", "5")
-  for search in ["face", "T40 Die", "Saw"] { pick_tool(tab, search) }
+  for search in ["face", "T40 Die", "Saw"] { enter_tool(tab, search) }
   tab.type("Due", "2027-03-02")
   tab.type("Machine", "Mill")
   tab.click("Save")
@@ -33,7 +28,7 @@ test "a half-filled form says what's missing, and canceling it leaves no trace" 
   tab.click("Save")
   expect tab.is_visible("Give the job a name.")
   tab.type("Part", "Eyebolt")
-  pick_tool(tab, "Saw")
+  enter_tool(tab, "Saw")
   tab.click("Save")
   expect tab.is_visible("Give the job a run time.")
   tab.type("Run minutes", "90")
@@ -55,9 +50,7 @@ test "an edited job keeps its rank, and the jobs behind it move" {
 
 test "an edit can't give a job more tools than its machine holds" {
   tab = open_shop()
-  tab.click("Edit Base")
-  pick_tool(tab, "T6")
-  tab.click("Save")
+  add_tool_to(tab, "Base", "T6")
   expect tab.is_visible("Base needs 4 tools at once, and this machine holds only 3.")
   tab.type("Machine", "None yet")
   tab.click("Save")

@@ -2,8 +2,8 @@ import test_tabs { BrowserTab, css, role, wait }
 import ../calendar_model { Time }
 import ../offer_model { Stay, model_stay }
 import ../page_steps {
-  finishes_on, in_lane, open_lagging, open_shop, save_elsewhere, saved_in, special_days_in,
-  stay_shown,
+  enter_tool, finishes_on, in_lane, open_lagging, open_shop, save_elsewhere, saved_in,
+  special_days_in, stay_shown,
 }
 import ../plan_model { model_plan_with_rush }
 import ../price_model { Price, best_rank, model_prices }
@@ -52,11 +52,7 @@ test "a new rush job is priced at once, and its card goes on saying what it cost
   tab.click("Rush job")
   tab.type("Part", "Hub")
   tab.type("Run hours", "5")
-  for code in ["T5", "T6", "T7"] {
-    tab.type("Tools", code)
-    tab.press("enter")
-  }
-
+  for code in ["T5", "T6", "T7"] { enter_tool(tab, code) }
   tab.type("Due", "2027-03-01")
   tab.click("Save and price it")
   expect tab.texts(css(".breakdown li"))

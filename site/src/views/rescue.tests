@@ -1,7 +1,7 @@
 import test_tabs { BrowserTab, css, open_tab, role, wait }
 import ../page_steps {
-  finishes_on, in_lane, miss, open_lagging, open_shop, saved_in, set_hours, set_special_day,
-  special_days_in, stay_shown,
+  finishes_on, in_lane, miss, move_shown, open_lagging, open_shop, saved_in, set_hours,
+  set_special_day, special_days_in, stale_cards, stay_shown,
 }
 import ../rules/job { Job }
 import ../trial { part, small_shop, tool_id }
@@ -16,8 +16,6 @@ const clamps_stay: List<Text> = [
   "That's 1h 15m of overtime, for $75 extra.",
   "Clamp finishes Mon Mar 1, 4:05 PM.",
 ]
-
-fn move_shown(tab: BrowserTab) -> List<Text> { tab.texts(css("[aria-label='Offer: Move'] p")) }
 
 fn open_offers(tab: BrowserTab, job: Str = "Clamp") { tab.click("Get it out on time: {job}") }
 
@@ -142,7 +140,7 @@ test "a move may go any distance and add swaps, and makes stale only the sheets 
 
   tab.click("Move it")
   expect finishes_on(tab, "Saw")[4] == "Tue Mar 2, 2:20 PM"
-  expect tab.texts(css(".job:has(.stale) h3")) == ["A"]
+  expect stale_cards(tab) == ["A"]
 }
 
 test "offers that are left open follow the clock" {

@@ -1,6 +1,6 @@
 // Typing a job's tools into its form, with Enter after each or with text left in the field.
 import test_tabs { BrowserTab, css, open_tab, role }
-import ../page_steps { in_lane, open_shop, saved_in, set_field }
+import ../page_steps { add_job, fill_in_job, in_lane, open_shop, saved_in, set_field }
 import ../rules/shop { Shop }
 import ../tool_model { Session, outcome }
 import ../trial { probe_shop, shop_with, tool_id }
@@ -14,30 +14,22 @@ fn stocked_shop() -> Shop {
   )
 }
 
-fn fill_in_job(shop: Shop, tools: [Text]) -> BrowserTab {
+// Opens the shop, with a new job called Hub filled in and not yet saved.
+fn open_hub(shop: Shop, tools: [Text]) -> BrowserTab {
   tab = open_shop(shop)
-  tab.click("Add job")
-  tab.type("Part", "Hub")
-  tab.type("Run hours", "1")
-  tab.type("Due", "2027-03-02")
-  tab.type("Machine", "Mill")
-  for text in tools {
-    tab.type("Tools", text)
-    tab.press("enter")
-  }
-
+  fill_in_job(tab, "Hub", tools)
   tab
 }
 
 fn save_job(shop: Shop, tools: [Text]) -> BrowserTab {
-  tab = fill_in_job(shop, tools)
-  tab.click("Save")
+  tab = open_shop(shop)
+  add_job(tab, "Hub", tools)
   tab
 }
 
 // Enters `tools`, and saves the job with `left` still in the field.
 fn save_leaving(shop: Shop, tools: [Text], left: Str) -> BrowserTab {
-  tab = fill_in_job(shop, tools)
+  tab = open_hub(shop, tools)
   tab.type("Tools", left)
   tab.click("Save")
   tab
@@ -115,7 +107,7 @@ test "Enter takes the number that was typed, and not one that begins the same wa
 }
 
 test "partial matches stay in the list, behind the tool that's meant" {
-  tab = fill_in_job(stocked_shop(), [])
+  tab = open_hub(stocked_shop(), [])
   expect offered(tab, "drill") == ["T4 · Drill", "T3 · Spot drill"]
   expect offered(tab, "mill") == ["T1 · Face mill", "T2 · End mill", "New: mill"]
   expect offered(tab, "T5") == ["New: T5", "T50 · Tap"]
@@ -148,7 +140,7 @@ test "Enter still takes a whole name, part of one that has no digit typed, or a 
 }
 
 test "a near size is listed below the new tool, and can be chosen" {
-  tab = fill_in_job(sizes_shop(), [])
+  tab = open_hub(sizes_shop(), [])
   expect offered(tab, "15/16") == ["New: 15/16", `T2 · 15/16" drill`]
   tab.click(role(:option, `T2 · 15/16" drill`))
   expect offered(tab, "15/16") == ["New: 15/16", `T2 · 15/16" drill (already on the job)`]
@@ -158,7 +150,7 @@ test "a near size is listed below the new tool, and can be chosen" {
 }
 
 test "digits alone are a whole name, or else a number in the crib, or else a new name" {
-  tab = fill_in_job(shop_with([(1, "3"), (2, "Tap"), (3, "Drill #29")]), [])
+  tab = open_hub(shop_with([(1, "3"), (2, "Tap"), (3, "Drill #29")]), [])
   expect offered(tab, "3") == ["T1 · 3", "T3 · Drill #29"]
   expect offered(tab, "2") == ["T2 · Tap", "T3 · Drill #29", "New: 2"]
   expect offered(tab, "002") == ["T2 · Tap", "New: 002"]
@@ -173,9 +165,7 @@ test "entering a tool again doesn't take the next one in the list" {
 }
 
 test "a tool that's on the job is marked in the list, and its chip isn't doubled" {
-  tab = fill_in_job(stocked_shop(), [
-    "T7", "face", "Saw", "T07 Reamer", "T1", "reamer", "SAW", "face",
-  ])
+  tab = open_hub(stocked_shop(), ["T7", "face", "Saw", "T07 Reamer", "T1", "reamer", "SAW", "face"])
   expect chips(tab) == ["New: T07 Reamer ×", "T1 · Face mill ×", "New: Saw ×"]
   expect offered(tab, "T1") == ["T1 · Face mill (already on the job)"]
   expect offered(tab, "face") == ["T1 · Face mill (already on the job)", "New: face"]
@@ -184,14 +174,14 @@ test "a tool that's on the job is marked in the list, and its chip isn't doubled
 }
 
 test "a chip that's removed takes its tool off the job, however often it was entered" {
-  tab = fill_in_job(stocked_shop(), ["T4", "T1", "drill", "T04 Drill"])
+  tab = open_hub(stocked_shop(), ["T4", "T1", "drill", "T04 Drill"])
   tab.click("Remove: T4 · Drill")
   tab.click("Save")
   expect card(tab) == ["T1", "Setup 0m · 0 swaps"]
 }
 
 test "a pasted list gives the job each of its tools" {
-  tab = fill_in_job(stocked_shop(), [])
+  tab = open_hub(stocked_shop(), [])
   tab.paste("Tools", "T1, T2, T3")
   tab.press("enter")
   expect chips(tab) == ["T1 · Face mill ×", "T2 · End mill ×", "T3 · Spot drill ×"]
@@ -201,13 +191,13 @@ test "a pasted list gives the job each of its tools" {
 }
 
 test "a list is one offer, which says what each of its numbers is" {
-  tab = fill_in_job(stocked_shop(), ["T1"])
+  tab = open_hub(stocked_shop(), ["T1"])
   expect offered(tab, "T4 T1 T9 t04")
     == ["T4 · Drill, T1 · Face mill (already on the job), New: T9"]
 }
 
 test "a long list's offer fits a phone" {
-  tab = fill_in_job(stocked_shop(), [])
+  tab = open_hub(stocked_shop(), [])
   tab.resize(390, 800)
   tab.type("Tools", "T1, T2, T3, T4, T9, T50, T12, T13")
   box = tab.bounding_box(css("[role=option]"))
@@ -216,7 +206,7 @@ test "a long list's offer fits a phone" {
 }
 
 test "each tool of a list can be removed alone" {
-  tab = fill_in_job(stocked_shop(), ["T1, T2, T3"])
+  tab = open_hub(stocked_shop(), ["T1, T2, T3"])
   tab.click("Remove: T2 · End mill")
   expect chips(tab) == ["T1 · Face mill ×", "T3 · Spot drill ×"]
   tab.click("Remove: T3 · Spot drill")
@@ -241,7 +231,7 @@ test "text that has more than T numbers in it is one tool" {
 }
 
 test "a number or a whole name that's left in the field is on the job" {
-  tab = fill_in_job(stocked_shop(), ["T1"])
+  tab = open_hub(stocked_shop(), ["T1"])
   tab.type("Tools", each("T4", "drill", " t04 DRILL ", "T4 · Drill"))
   tab.press("tab")
   tab.click("Save")
@@ -332,7 +322,7 @@ test "text that's left in an edited job is dropped by Cancel, and kept by Save" 
 }
 
 test "text stays in the field when a chip is removed, and counts when Enter sends the form" {
-  tab = fill_in_job(stocked_shop(), ["T1", "T2"])
+  tab = open_hub(stocked_shop(), ["T1", "T2"])
   tab.type("Tools", "T4")
   tab.press("escape")
   tab.click("Remove: T2 · End mill")
@@ -341,7 +331,7 @@ test "text stays in the field when a chip is removed, and counts when Enter send
 }
 
 test "a rush job is priced with the tools that are left in the field" {
-  tab = fill_in_job(stocked_shop(), [])
+  tab = open_hub(stocked_shop(), [])
   tab.type("Machine", "None yet")
   tab.click("Rush")
   tab.type("Tools", "T1, T3, T4")
@@ -358,7 +348,7 @@ fn renumber_in_another_tab(from: Int, to: Int) {
 test "a tool that was entered by its number isn't saved under one that another tab gave it" {
   texts: List<Text> =
     each(["T4"], ["4"], ["drill", "T04 Drill"], ["T4", "drill"], ["drill", "T1, T4"])
-  tab = fill_in_job(stocked_shop(), texts)
+  tab = open_hub(stocked_shop(), texts)
   renumber_in_another_tab(4, 40)
   tab.click("Save")
   expect tab.texts(css("form .alert"))
@@ -366,14 +356,14 @@ test "a tool that was entered by its number isn't saved under one that another t
 }
 
 test "a tool that was entered by its name follows its new number" {
-  tab = fill_in_job(stocked_shop(), ["drill"])
+  tab = open_hub(stocked_shop(), ["drill"])
   renumber_in_another_tab(4, 40)
   tab.click("Save")
   expect card(tab) == ["+T40", "Setup 10m · 1 swap"]
 }
 
 test "tools that another tab has just made aren't made again" {
-  tab = fill_in_job(stocked_shop(), ["saw", "T7"])
+  tab = open_hub(stocked_shop(), ["saw", "T7"])
   other = open_tab("/")
   other.click("Tool crib")
   for (number, name) in [("7", "Reamer"), ("9", "Saw")] {
@@ -441,7 +431,7 @@ test "whatever is typed, the page gives the job the tools that the model does" (
   set_time_limit(120s)
   var texts = session.entries.map(entry => entry.text())
   left: Text = if is_last_entered { "" } else { texts.pop() else "" }
-  tab = fill_in_job(session.shop(), texts)
+  tab = open_hub(session.shop(), texts)
   if not left.is_empty() {
     tab.type("Tools", left)
     tab.press("tab")
