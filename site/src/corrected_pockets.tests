@@ -64,6 +64,16 @@ test "a line goes if its tool has moved, its pocket has gone, or what it removes
   expect running(tab) == corrected
 }
 
+test "Tool plan doesn't count a line that has left the running job's sheet" {
+  tab = open_shop(probe_shop())
+  for step in ["Start Arm", "Tool plan"] { tab.click(step) }
+  expect tab.texts(css(".verdict strong")) == ["2 swaps"]
+  tab.click("Board")
+  enter_pockets(tab, [4, 2, 3, 1])
+  for step in ["Save", "Tool plan"] { tab.click(step) }
+  expect tab.texts(css(".verdict strong")) == ["1 swap"]
+}
+
 // Where a job's sheet says that each tool is, by a line or under Already loaded.
 fn places_on_sheet(tab: BrowserTab, job: Str) -> List<Text> {
   pockets = tab.texts(css("[aria-label={job}] li .pocket"))

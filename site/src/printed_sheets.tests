@@ -3,9 +3,10 @@ import json
 import test_tabs { BrowserTab, css, open_tab, wait }
 import ./page_steps {
   add_job, add_tool_to, back_up, in_lane, open_save, open_shop, print_sheets, restore, saved_in,
-  set_field, stale_cards,
+  set_field, sheets_of, stale_cards,
 }
 import ./rules/samples { on_january }
+import ./rules/shop { Shop }
 import ./trial { probe_shop, tool_id, two_pocket_shop }
 
 with test_tabs
@@ -341,6 +342,47 @@ test "the sheets of an old save or backup go by numbers alone until they're prin
   print_sheets(tab)
   for _ in 0..3 { tab.click("Undo") }
   expect warned(tab) == ["Arm"]
+}
+
+// The probe shop with T3, T2, T1 and T9 in the mill, as the page saved it once all its sheets were
+// printed. It has each line both by number and by id.
+const printed_save =
+  `{"tools":[{"id":51,"number":1,"name":"Face mill"},{"id":52,"number":2,"name":"End mill"},`
+    + `{"id":53,"number":3,"name":"Spot drill"},{"id":54,"number":4,"name":"Drill"},{"id":55,`
+    + `"number":5,"name":"Tap"},{"id":56,"number":6,"name":"Reamer"},{"id":57,"number":7,`
+    + `"name":"Ball mill"},{"id":59,"number":9,"name":"Probe"}],"machines":[{"id":1,"name":"Mill",`
+    + `"swap_minutes":10,"pockets":[53,52,51,59],"locked":[],"queue":[{"id":11,"name":"Arm",`
+    + `"customer":"","run_minutes":60,"fixture_minutes":0,"due":"2027-03-02","tools":[51,54],`
+    + `"is_rush":false},{"id":12,"name":"Base","customer":"","run_minutes":120,"fixture_minutes":0,`
+    + `"due":"2027-03-02","tools":[52,53],"is_rush":false},{"id":13,"name":"Clamp","customer":"",`
+    + `"run_minutes":120,"fixture_minutes":40,"due":"2027-03-01","tools":[51,55],`
+    + `"is_rush":false}]}],"waiting":[{"id":14,"name":"Dowel","customer":"","run_minutes":60,`
+    + `"fixture_minutes":0,"due":"2027-03-02","tools":[55,59],"is_rush":false}],`
+    + `"shift":{"opens":420,"closes":900,"week":"weekdays","special_days":[]},"hourly_rate":120,`
+    + `"latest_stay":1080,"next_id":100,"is_example":false,"printed":[[11,{"machine":1,`
+    + `"swaps":[{"pocket":3,"removed":9,"loaded":4}],"already_loaded":[{"pocket":2,"tool":1}],`
+    + `"meant":{"swaps":[{"pocket":3,"removed":59,"loaded":54}],"already_loaded":[{"pocket":2,`
+    + `"id":51}]}}],[12,{"machine":1,"swaps":[],"already_loaded":[{"pocket":0,"tool":3},`
+    + `{"pocket":1,"tool":2}],"meant":{"swaps":[],"already_loaded":[{"pocket":0,"id":53},`
+    + `{"pocket":1,"id":52}]}}],[13,{"machine":1,"swaps":[{"pocket":0,"removed":3,"loaded":5}],`
+    + `"already_loaded":[{"pocket":2,"tool":1}],"meant":{"swaps":[{"pocket":0,"removed":53,`
+    + `"loaded":55}],"already_loaded":[{"pocket":2,"id":51}]}}]],"edition":0}`
+
+test "a save with printed sheets opens with none stale, and a new T number marks just its own" {
+  var shop = probe_shop()
+  shop.save_machine(1, "Mill", 10, [3, 2, 1, 9].map(number => some(tool_id(number))))
+  first = open_shop(shop)
+  expect sheets_of(first)[1]
+    == "Base: Nothing to load or remove. Already loaded: T2 in pocket 2, T3 in pocket 1."
+  print_sheets(first)
+  expect saved_in(first) == Shop.read(printed_save)
+  first.close()
+
+  tab = open_save(printed_save)
+  expect warned(tab).is_empty()
+  tab.click("Tool crib")
+  set_field(tab, "T3", "Number", "8")
+  expect warned(tab) == ["Base", "Clamp"]
 }
 
 const refusal = "Arm's sheet has changed since it was printed. Print it again, or press Start."

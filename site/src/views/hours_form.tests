@@ -3,6 +3,7 @@ import ../page_steps {
   finishes_on, in_lane, open_hours, open_shop, open_special_days, saved_in, set_hours,
   set_special_day, special_days_in,
 }
+import ../rules/shop { Shop }
 import ../trial { part, probe_shop }
 
 with test_tabs
@@ -42,16 +43,16 @@ test "the latest stay is six at first, and an empty shop keeps a new one" {
 }
 
 // The mill's only job needs 50 hours, and is due on Monday, March 8.
-fn open_long_job() -> BrowserTab {
+fn shop_with_long_job() -> Shop {
   var shop = probe_shop()
   for id in [12, 13] { shop.remove_job(id) }
   shop.save_job(part(11, "Arm", [1], 50, 8), 1)
-  open_shop(shop)
+  shop
 }
 
 // The page is closed for the wait, so that it needn't look at the clock every five seconds.
 fn start_and_wait_a_week(and_then: Duration = 0s) -> BrowserTab {
-  first = open_long_job()
+  first = open_shop(shop_with_long_job())
   first.click("Start Arm")
   first.close()
   wait(24h * 7 + and_then)
@@ -91,8 +92,28 @@ test "closing later keeps the days that a running job has had, in one step of Un
   expect outlook(tab) == "Late. Finishes Tue Mar 9, 5:00 PM"
 }
 
+test "new hours keep every day since the earliest of two running jobs began" {
+  var shop = shop_with_long_job()
+  shop.save_machine(2, "Lathe", 5, [none, none])
+  shop.save_job(part(15, "Pin", [], 40, 8), 2)
+  open_shop(shop).close()
+  for (job, pause) in [("Pin", 48h), ("Arm", 24h)] {
+    earlier = open_tab("/")
+    earlier.click("Start {job}")
+    earlier.close()
+    wait(pause)
+  }
+
+  tab = open_tab("/")
+  set_hours(tab, "Closes", "17:00")
+  expect special_days_in(tab)
+    == ["Wed Mar 3", "Tue Mar 2", "Mon Mar 1"].map(date => "{date} 7:00 AM to 3:00 PM")
+  expect in_lane(tab, "Lathe", ".outlook") == ["Finishes Fri Mar 5, 3:00 PM"]
+  expect in_lane(tab, "Mill", ".outlook") == ["Finishes Wed Mar 10, 11:00 AM"]
+}
+
 test "new hours add no special days if nothing is running, or only a job that began today" {
-  open_long_job().close()
+  open_shop(shop_with_long_job()).close()
   wait(24h * 7)
   tab = open_tab("/")
   if each(true, false) { tab.click("Start Arm") }

@@ -1,7 +1,7 @@
 import test_tabs { BrowserTab, css, open_tab }
-import ../page_steps { open_shop, set_field, set_special_day }
+import ../page_steps { finishes_on, open_shop, set_field, set_special_day }
 import ../rules/samples { hours }
-import ../trial { march, part, small_shop }
+import ../trial { march, part, probe_shop, small_shop }
 
 with test_tabs
 
@@ -42,6 +42,17 @@ test "the timeline reaches the last finish, and skips the weekend" {
   tab = open_shop()
   set_field(tab, "Clamp", "Run hours", "35")
   expect tab.texts(css(".days span"))[4..] == ["Fri Mar 5", "Mon Mar 8"]
+}
+
+test "the timeline ends after 60 working days, and the cards go on" {
+  var shop = probe_shop()
+  shop.save_job(part(11, "Arm", [1], 500, 2), 1)
+  shop.remove_job(13)
+  tab = open_shop(shop)
+  days = tab.texts(css(".days span"))
+  expect days.size == 60 and days.last() == "Fri May 21"
+  expect tab.texts(css(".bar")) == ["Arm"]
+  expect finishes_on(tab, "Mill") == ["Wed May 26, 1:00 PM", "Wed May 26, 3:00 PM"]
 }
 
 test "the timeline leaves out a closed day, and draws and marks a short one" {

@@ -1,10 +1,10 @@
 import test_tabs { BrowserTab, css, open_tab, role, wait }
 import ../page_steps {
-  finishes_on, in_lane, miss, move_shown, open_lagging, open_shop, saved_in, set_hours,
+  finishes_on, in_lane, miss, move_shown, open_lagging, open_shop, saved_in, set_field, set_hours,
   set_special_day, special_days_in, stale_cards, stay_shown,
 }
 import ../rules/job { Job }
-import ../trial { part, small_shop, tool_id }
+import ../trial { part, probe_shop, small_shop, tool_id }
 
 with test_tabs
 
@@ -84,6 +84,30 @@ test "overtime fills the earliest day first, in quarter hours from each day's ow
   set_special_day(tab, 2)
   open_offers(tab)
   expect tab.is_visible(neither)
+}
+
+test "a latest stay of midnight allows the whole evening, and one after midnight allows none" {
+  tab = open_shop(probe_shop())
+  set_field(tab, "Clamp", "Run hours", "6")
+  set_hours(tab, "Latest I'll stay", "00:00")
+  open_offers(tab)
+  expect stay_shown(tab)[..2]
+    == ["Mon Mar 1 until 7:00 PM", "That's 4h of overtime, for $240 extra."]
+
+  tab.click("Close")
+  set_hours(tab, "Latest I'll stay", "00:30")
+  open_offers(tab)
+  expect tab.is_visible(neither)
+}
+
+test "a Stay late keeps its closing time, though the usual one later passes it" {
+  tab = open_shop(probe_shop())
+  for step in ["Edit Mill", "Pocket 4 Locked", "Save"] { tab.click(step) }
+  open_offers(tab)
+  tab.click("Stay late")
+  set_hours(tab, "Closes", "17:00")
+  expect special_days_in(tab) == ["Mon Mar 1 7:00 AM to 3:15 PM"]
+  expect finishes_on(tab, "Mill")[2] == "Mon Mar 1, 3:10 PM"
 }
 
 fn start_long_dowel() -> BrowserTab {

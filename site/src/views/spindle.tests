@@ -1,6 +1,6 @@
 import test_tabs { open_tab, wait }
 import ../page_steps { finishes_on, in_lane, open_shop, saved_in, set_field }
-import ../trial { two_pocket_shop }
+import ../trial { probe_shop, two_pocket_shop }
 
 with test_tabs
 
@@ -29,6 +29,16 @@ test "a job that's put back goes first, with its tools still loaded" {
   for step in ["Start Arm", "Done with Arm", "Start Base", "Put back Base"] { tab.click(step) }
   expect in_lane(tab, "Mill") == ["Base", "Clamp"]
   expect in_lane(tab, "Mill", ".setup")[0] == "Setup 0m · 0 swaps"
+}
+
+test "Put back forgets the time that a job has run" {
+  tab = open_shop(probe_shop())
+  tab.click("Start Arm")
+  wait(65m + 10s)
+  tab.click("Put back Arm")
+  expect finishes_on(tab, "Mill")
+    == ["Mon Mar 1, 11:05 AM", "Mon Mar 1, 1:05 PM", "Tue Mar 2, 7:55 AM"]
+  expect in_lane(tab, "Mill", ".is-late h3") == ["Clamp"]
 }
 
 test "Put back says that the swaps still count, if there were any" {
