@@ -139,25 +139,25 @@ Removing stops whichever job is running
   check: prove rules/machine.stet
 
 Placing a job leaves it where it was too
-  in:    rules/shop.stet
+  in:    rules/shop/jobs.stet
   right: changed.remove_job(job.id)
   wrong: changed.waiting.retain(other => other.id != job.id)
   check: prove rules/shop.stet
 
 Placing a job ignores the rank
-  in:    rules/shop.stet
+  in:    rules/shop/jobs.stet
   right: machine.insert(rank, job)
   wrong: machine.insert(0, job)
   check: prove rules/shop.stet
 
 Placing a job takes the wrong machine
-  in:    rules/shop.stet
+  in:    rules/shop/machines.stet
   right: @machines.first_where(machine => machine.id == id)
   wrong: @machines.first_where(machine => machine.id >= id)
   check: prove rules/shop.stet
 
 Deleting a machine loses its running job
-  in:    rules/shop.stet
+  in:    rules/shop/machines.stet
   right: @machines.remove(at).jobs()
   wrong: @machines.remove(at).queue
   check: prove rules/shop.stet
@@ -267,7 +267,7 @@ A job that ends sooner counts as delayed
   check: test rules/impact.tests --only "the model says"
 
 An edited job goes last
-  in:    rules/shop.stet
+  in:    rules/shop/jobs.stet
   right: @place_job(job, on, rank)
   wrong: @place_job(job, on, max(rank, list.size))
   check: test rules/shop.tests --only "plain lists"
@@ -343,7 +343,7 @@ Enter in an empty Tools field takes the first tool
   check: test views/tool_picker.tests --only "no text"
 
 Start never asks
-  in:    rules/shop.stet
+  in:    rules/shop/starting.stet
   right: not @is_stale(on, next)
   wrong: true
   check: test paper_model.tests
@@ -355,7 +355,7 @@ Undo takes back a printing
   check: test paper_model.tests
 
 Redo starts a stale job
-  in:    rules/shop.stet
+  in:    rules/shop/history.stet
   right: and @is_stale(machine.id, turn) {
   wrong: and @is_stale(machine.id, turn) and turn.job.is_rush {
   check: test paper_model.tests
@@ -397,7 +397,7 @@ Print remembers sheets that aren't shown
   check: test printed_sheets.tests --only "that are shown"
 
 Undo carries one shop's paper to another
-  in:    rules/shop.stet
+  in:    rules/shop/history.stet
   right: edition: @edition + 1
   wrong: edition: @edition
   check: test printed_sheets.tests --only "an old backup"
@@ -423,19 +423,19 @@ A special day counts before it has begun
   check: prove rules/shift.stet
 
 Saving the hours loses the special days
-  in:    rules/shop.stet
+  in:    rules/shop/hours.stet
   right: ..earlier, opens
   wrong: opens
   check: test open_forms.tests --only "Save loses none"
 
 New hours only spare the days of the latest running job
-  in:    rules/shop.stet
+  in:    rules/shop/hours.stet
   right: .since.day).min()
   wrong: .since.day).max()
   check: prove rules/shop.stet
 
 Redo gives a running job hours that nobody worked
-  in:    rules/shop.stet
+  in:    rules/shop/history.stet
   right: if not @shift.has_usual_hours_of(earlier) {
   wrong: if @shift.has_usual_hours_of(earlier) {
   check: test views/hours_form.tests --only "later day"
