@@ -270,7 +270,7 @@ An edited job goes last
   in:    rules/shop/jobs.stet
   right: @place_job(job, on, rank)
   wrong: @place_job(job, on, max(rank, list.size))
-  check: test rules/shop.tests --only "plain lists"
+  check: test rules/shop/jobs.tests --only "plain lists"
 
 # What the page does with the rules' answers.
 

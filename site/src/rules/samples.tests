@@ -3,6 +3,8 @@ import time { Date }
 import ./job { Job }
 import ./machine { Machine }
 import ./shift { OpenHours, Shift, WallTime }
+import ./shop { Shop }
+import ./tool { Tool }
 import ./tooling { Pocket, ToolId }
 
 // January 4, 2027 is a Monday.
@@ -36,4 +38,17 @@ pub fn mill_with(pockets: [Pocket], queue: [Job], locked: [ToolId] = []) -> Mach
   var mill = Machine(100, "Mill", 10, pockets, locked: locked)
   for rank, job in queue { mill.insert(rank, job) }
   mill
+}
+
+// Machine 100 has two pockets and machine 101 has one.
+pub fn mill_and_lathe() -> Shop {
+  Shop {
+    tools: [1, 2, 3, 4].map(id => Tool { id, number: id, name: "Drill" }),
+    machines: [
+      mill_with([1, 3], [job_with(11, [1]), job_with(12, [1, 2])]),
+      Machine(101, "Lathe", 5, [none]),
+    ],
+    waiting: [job_with(13, [2])],
+    next_id: 200,
+  }
 }
