@@ -362,8 +362,8 @@ Redo starts a stale job
 
 A Redo that's refused loses its step
   in:    state.stet
-  right: // The step goes back, to be redone once the sheet isn't stale.
-  wrong: @history.redo(edit next)
+  right: => say_stale(job)
+  wrong: => { @history.redo(edit before); say_stale(job) }
   check: test printed_sheets.tests --only "loses no step"
 
 A sheet may remove any tool
@@ -436,8 +436,14 @@ New hours only spare the days of the latest running job
 
 Redo gives a running job hours that nobody worked
   in:    rules/shop/history.stet
-  right: if not @shift.has_usual_hours_of(earlier) {
-  wrong: if @shift.has_usual_hours_of(earlier) {
+  right: or @shift.has_usual_hours_of(earlier) {
+  wrong: or not @shift.has_usual_hours_of(earlier) {
+  check: test views/hours_form.tests --only "later day"
+
+A Redo that adds special days isn't a new change
+  in:    rules/shop/history.stet
+  right: if has_added_days {
+  wrong: if has_added_days and not is_same_shop {
   check: test views/hours_form.tests --only "later day"
 
 A move may break a promise

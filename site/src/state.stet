@@ -109,23 +109,36 @@ pub fn undo_change() {
 
 pub fn redo_change() {
   catch_up()
-  var next = copy @shop, changed = copy @shop
-  if not @history.redo(edit next) { return }
-  changed.redo(next, clock.read()) catch stale {
-    // The step goes back, to be redone once the sheet isn't stale.
-    @history.undo(edit next)
-    toasts.show(
-      "{stale.job}'s sheet has changed since it was printed. Print it again, or press Start.",
-      kind: :warning,
-    )
-    return
+  next = step_ahead() else return
+  var before = copy @shop, changed = copy @shop
+  match changed.redo(next, clock.read()) {
+    :as_it_was => {
+      @history.redo(edit before)
+      save(changed)
+    }
+    // This is a new change, since the steps ahead would drop those days.
+    :with_new_special_days => {
+      @history.record(before)
+      save(changed)
+    }
+    // The step stays ahead, to be redone once the sheet isn't stale.
+    :refused(job) => say_stale(job)
   }
+}
 
-  // A step that had to add special days is a new change, since the steps ahead would drop them.
-  if changed.shift != next.shift {
-    @history.undo(edit next)
-    @history.record(@shop)
-  }
+// The shop that Redo leads to. A History can't show a step without taking it, so this goes there
+// and back.
+fn step_ahead() -> Shop? {
+  var visited = copy @shop
+  if not @history.redo(edit visited) { return none }
+  next = copy visited
+  @history.undo(edit visited)
+  next
+}
 
-  save(changed)
+fn say_stale(job: Str) {
+  toasts.show(
+    "{job}'s sheet has changed since it was printed. Print it again, or press Start.",
+    kind: :warning,
+  )
 }

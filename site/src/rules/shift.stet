@@ -85,8 +85,9 @@ pub fn Shift.hours_on(self, day: Int) -> OpenHours? {
 }
 
 // Gives the days in `first..end` the hours that they have in `was`, as special days where they
-// differ.
-pub fn Shift.keep_days(edit self, was: Shift, first: Int, end: Int) {
+// differ. Returns whether any did.
+pub fn Shift.keep_days(edit self, was: Shift, first: Int, end: Int) -> ignorable Bool {
+  claim result == (self != old self)
   claim self == Shift { ..old self, special_days: @special_days }
   claim every day: DayNumber {
     if first <= day < end and (old self).hours_of(day) != was.hours_of(day) {
@@ -103,10 +104,15 @@ pub fn Shift.keep_days(edit self, was: Shift, first: Int, end: Int) {
     same_hours_take_as_long(self, was, day, end)
   }
 
+  var has_changed = false
   for day in first..end {
     hours = was.hours_on(day)
-    if @hours_on(day) != hours { @special_days[day] = hours }
+    if @hours_on(day) == hours { continue }
+    @special_days[day] = hours
+    has_changed = true
   }
+
+  has_changed
 }
 
 // The work minute at the midnight that begins this day.

@@ -1,8 +1,6 @@
 // What Undo, Redo and Replace do to the shop. state.stet keeps the steps.
 part of shop
 
-pub data StaleSheet { job: Text }
-
 pub fn Shop.replace_with(edit self, other: Shop) { self = Shop { ..other, edition: @edition + 1 } }
 
 // Undo and Redo can't take back a sheet of paper, or the ids of the job and machine that it's for.
@@ -25,27 +23,31 @@ pub fn Shop.revert_to(edit self, other: Shop) {
   self = reverted
 }
 
-// Steps forward to `next`, unless that would start a job whose printed sheet is stale.
-pub fn Shop.redo(edit self, next: Shop, now: WallTime) {
-  claim fails
-    == (next.edition == old @edition and any machine in old @machines {
-      any turn in plan.plan_queue(machine, old @shift, (old @shift).work_minute(now)) {
-        next.is_running(turn.job.id) and (old self).is_stale(machine.id, turn)
-      }
-    })
+pub type RedoOutcome =
+  | as_it_was
+  // New hours were redone on a later day than they were saved, and had to add special days.
+  | with_new_special_days
+  // The step would have started this job, whose printed sheet is stale. Nothing has changed.
+  | refused(job: Text)
 
-  claim if fails { identical(self, old self) }
-  claim if succeeds {
+// Steps forward to `next`, unless that would start a job whose printed sheet is stale.
+pub fn Shop.redo(edit self, next: Shop, now: WallTime) -> RedoOutcome {
+  spec is_refused = next.edition == old @edition and (old self).would_start_stale_job(next, now)
+  claim (result is :refused(_)) == is_refused
+  claim if is_refused {
+    identical(self, old self)
+  } else {
     self == Shop { ..next, shift: @shift, printed: @printed, next_id: @next_id }
+      and (result == :as_it_was) == (@shift == next.shift)
   }
 
-  claim if succeeds and next.edition == old @edition {
+  claim if not is_refused and next.edition == old @edition {
     every id: JobId {
       @printed.get(id) == ((old @printed).get(id) else next.printed.get(id))
     }
   }
 
-  claim if succeeds {
+  claim if not is_refused {
     if next.edition == old @edition and not next.shift.has_usual_hours_of(old @shift) {
       @shift.has_usual_hours_of(next.shift) and @has_had_the_time_of(old @shift, now)
     } else {
@@ -53,17 +55,34 @@ pub fn Shop.redo(edit self, next: Shop, now: WallTime) {
     }
   }
 
-  if next.edition != @edition { return @revert_to(next) }
+  // A shop that replaces this one has its own jobs, paper and hours.
+  is_same_shop = next.edition == @edition
+  if is_same_shop and @stale_job_running_in(next, now) is some(job) { return :refused(job.name) }
+
+  earlier = copy @shift
+  @revert_to(next)
+  if not is_same_shop or @shift.has_usual_hours_of(earlier) { return :as_it_was }
+  has_added_days = @keep_days_worked(earlier, now)
+  if has_added_days { :with_new_special_days } else { :as_it_was }
+}
+
+// A job that's queued here with a stale sheet, and running in `next`.
+fn Shop.stale_job_running_in(self, next: Shop, now: WallTime) -> Job? {
+  claim (result is not none) == @would_start_stale_job(next, now)
+
   for machine in @machines {
     for turn in plan.plan_queue(machine, @shift, @shift.work_minute(now)) {
-      if next.is_running(turn.job.id) and @is_stale(machine.id, turn) {
-        fail StaleSheet { job: turn.job.name }
-      }
+      if next.is_running(turn.job.id) and @is_stale(machine.id, turn) { return turn.job }
     }
   }
 
-  // New hours may be redone on a later day than they were saved.
-  earlier = copy @shift
-  @revert_to(next)
-  if not @shift.has_usual_hours_of(earlier) { @keep_days_worked(earlier, now) }
+  none
+}
+
+spec fn Shop.would_start_stale_job(self, next: Shop, now: WallTime) -> Bool {
+  any machine in @machines {
+    any turn in plan.plan_queue(machine, @shift, @shift.work_minute(now)) {
+      next.is_running(turn.job.id) and @is_stale(machine.id, turn)
+    }
+  }
 }

@@ -23,9 +23,10 @@ pub fn Shop.set_usual_hours(edit self, hours: OpenHours, week: Week, now: WallTi
   @keep_days_worked(earlier, now)
 }
 
-// The days that running jobs have had before today go back to the hours of `was`.
-fn Shop.keep_days_worked(edit self, was: Shift, now: WallTime) {
-  first = @machines.filter_map(machine => machine.running?.since.day).min() else return
+// The days that running jobs have had before today go back to the hours of `was`. Returns
+// whether that took any new special days.
+fn Shop.keep_days_worked(edit self, was: Shift, now: WallTime) -> ignorable Bool {
+  first = @machines.filter_map(machine => machine.running?.since.day).min() else return false
   @shift.keep_days(was, first, now.day)
 }
 
