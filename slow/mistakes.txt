@@ -293,8 +293,8 @@ The dialog ticks the wrong place
   check: test views/pricing.tests --only "opens at"
 
 A sheet calls a tool loaded when it's still to go in
-  in:    views/sheets.stet
-  right:  or turn.loads(tool.id)
+  in:    rules/printout.stet
+  right: and not turn.loads(id)
   wrong:
   check: test views/sheets.tests --only "already loaded only"
 
@@ -381,12 +381,12 @@ A tool that's only left in the machine counts as already loaded
 A T number may go to another tool unnoticed
   in:    rules/printout.stet
   right: self == current or self ==
-  wrong: Printout { ..self, meant: none } ==
+  wrong: Printout { ..self, by_id: none } ==
   check: prove rules/shop.stet
 
 A sheet from an old save is always stale
   in:    rules/printout.stet
-  right: or self == Printout { ..current, meant: none }
+  right: or self == Printout { ..current, by_id: none }
   wrong:
   check: test printed_sheets.tests --only "numbers alone"
 

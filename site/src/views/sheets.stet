@@ -3,6 +3,7 @@ import icons { Icon }
 import ../dates
 import ../rules/job { JobId }
 import ../rules/plan { Plan, Turn }
+import ../rules/printout { already_loaded_for }
 import ../rules/tooling { Swap }
 import ../state
 import ../words
@@ -92,14 +93,15 @@ view SwapLine(swap: Swap, later: [Turn]) {
   </li>
 }
 
+// These are in the crib's order, as the tools on a job's card are.
 view AlreadyLoaded(turn: Turn) {
-  kept = state.shop.tools.filter_map(tool => {
-    pocket = try turn.pockets.find(tool.id)
-    if not turn.job.tools.has(tool.id) or turn.loads(tool.id) { return none }
-    "{tool.code()} in pocket {pocket + 1}"
+  lines = already_loaded_for(turn)
+  places = state.shop.tools.filter_map(tool => {
+    line = try lines.first_where(it => it.id == tool.id)
+    "{tool.code()} in pocket {line.pocket + 1}"
   })
 
-  if not kept.is_empty() {
-    <p class="kept muted">"Already loaded: {kept.join(", ")}."</p>
+  if not places.is_empty() {
+    <p class="kept muted">"Already loaded: {places.join(", ")}."</p>
   }
 }
