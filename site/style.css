@@ -104,12 +104,6 @@ main > [role=tabpanel] { margin: 0; padding: 0 }
   gap: .75rem;
 }
 
-.tool-picker { --gap: .375rem }
-
-/* A list of T numbers is one option, which may be long. */
-.tool-picker [role=option] { max-width: min(33rem, 85vw); white-space: normal }
-.tool-picker [role=option]:has(.no-tool) { display: none }
-
 .panel {
   padding: 1rem 1.25rem;
   border-radius: 10px;

@@ -337,9 +337,9 @@ Enter takes a partial match for a size
   check: test views/tool_picker.tests --only "another size"
 
 Enter in an empty Tools field takes the first tool
-  in:    rules/tool_choice.stet
-  right: [List<ToolChoice>()] + singly
-  wrong: singly
+  in:    views/tool_picker.stet
+  right: and list.other_rows.is_empty() { return [] }
+  wrong: { return list.other_rows.map(choice => [choice]) }
   check: test views/tool_picker.tests --only "no text"
 
 Start never asks

@@ -48,47 +48,49 @@ pub fn ToolChoice.number(self) -> Size? {
   }
 }
 
-// What the field's list offers for `text`, with the tools that each offer adds. Enter takes the
-// first.
-pub fn offers(text: Str, chosen: [ToolChoice], crib: [Tool]) -> List<List<ToolChoice>> {
+// The list under the field. Its first row is what Enter takes, which is several tools for a list of
+// T numbers, and none if there's no text. Each of the other rows is one tool.
+pub data ToolList { first_row: List<ToolChoice>, other_rows: List<ToolChoice> }
+
+pub fn ToolList.new(text: Str, chosen: [ToolChoice], crib: [Tool]) -> ToolList {
   claim every entry in entries_in(text) {
     number = Entry.read(entry).number
     if number is not none {
-      not result.is_empty() and any it in result[0] { it.number() == number }
+      any it in result.first_row { it.number() == number }
     }
   }
 
   // Text with a digit may be a size, and a cutter whose size is nearly the same would scrap the
   // part.
   claim if has_digit(text) {
-    not result.is_empty() and every choice in result[0] {
+    every choice in result.first_row {
       any entry in entries_in(text) { is_just(entry, choice, crib) }
     }
   }
 
   // Enter never adds a tool that wasn't asked for, by its number, its name or a part of those.
-  claim if result.first() is some(taken) {
-    every choice in taken { not text.is_empty() and is_asked_for(choice, text, crib) }
+  claim every choice in result.first_row {
+    not text.is_empty() and is_asked_for(choice, text, crib)
   }
 
-  found = crib.filter(tool => text_search.contains(tool.label(), text))
-  partial = found.map(tool => ToolChoice.from_crib(tool.id, none))
-  unchosen = partial.filter(choice => not choice.is_among(chosen))
-  if text.is_empty() {
-    // The first offer is of nothing, so that Enter adds a tool only after an arrow key.
-    return if unchosen.is_empty() { [] } else { [List<ToolChoice>()] + singly(unchosen) }
-  }
+  matches = crib
+    .filter(tool => text_search.contains(tool.label(), text))
+    .map(tool => ToolChoice.from_crib(tool.id, none))
+  not_on_job = matches.filter(choice => not choice.is_among(chosen))
+  if meant_by(text, chosen, crib) is some(meant) { return ToolList.led_by(meant, not_on_job) }
 
-  if meant_by(text, chosen, crib) is some(meant) {
-    return [meant] + singly(unchosen.filter(choice => not choice.is_among(meant)))
-  }
+  prove entries_in(text) == [text]
+  new_tool = ToolChoice.typed(text)
 
   // If every match is on the job, Enter takes one again and doesn't name a new tool after a search.
-  listed = (if unchosen.is_empty() { partial } else { unchosen }) + [ToolChoice.typed(text)]
-  if not has_digit(text) { return singly(listed) }
-  prove entries_in(text) == [text]
-  first = numbered(text, crib) else ToolChoice.typed(text)
-  [[first]] + singly(listed.filter(choice => not choice.is_among([first])))
+  rows = (if not_on_job.is_empty() { matches } else { not_on_job }) + [new_tool]
+  first = if has_digit(text) { numbered(text, crib) else new_tool } else { rows[0] }
+  prove is_asked_for(first, text, crib)
+  ToolList.led_by([first], rows)
+}
+
+fn ToolList.led_by(first_row: [ToolChoice], rows: [ToolChoice]) -> ToolList {
+  ToolList { first_row, other_rows: rows.filter(choice => not choice.is_among(first_row)) }
 }
 
 // The crib's tool with this number, if the text is digits alone.
@@ -116,8 +118,6 @@ spec fn is_asked_for(choice: ToolChoice, text: Str, crib: [Tool]) -> Bool {
 }
 
 fn has_digit(text: Str) -> Bool { text.chars.any(c => unicode.is_digit(c)) }
-
-fn singly(choices: [ToolChoice]) -> List<List<ToolChoice>> { choices.map(choice => [choice]) }
 
 // The tools that `text` gives by their numbers or a whole name, or none if it may be only a search.
 fn meant_by(text: Str, chosen: [ToolChoice], crib: [Tool]) -> List<ToolChoice>? {

@@ -35,8 +35,8 @@ fn save_leaving(shop: Shop, tools: [Text], left: Str) -> BrowserTab {
   tab
 }
 
-// What the list offers for this text. Enter would take the first.
-fn offered(tab: BrowserTab, text: Str) -> List<Text> {
+// The list's rows for this text. Enter would take the first.
+fn rows_for(tab: BrowserTab, text: Str) -> List<Text> {
   tab.type("Tools", text)
   tab.texts(css("[role=option]"))
 }
@@ -108,9 +108,9 @@ test "Enter takes the number that was typed, and not one that begins the same wa
 
 test "partial matches stay in the list, behind the tool that's meant" {
   tab = open_hub(stocked_shop(), [])
-  expect offered(tab, "drill") == ["T4 · Drill", "T3 · Spot drill"]
-  expect offered(tab, "mill") == ["T1 · Face mill", "T2 · End mill", "New: mill"]
-  expect offered(tab, "T5") == ["New: T5", "T50 · Tap"]
+  expect rows_for(tab, "drill") == ["T4 · Drill", "T3 · Spot drill"]
+  expect rows_for(tab, "mill") == ["T1 · Face mill", "T2 · End mill", "New: mill"]
+  expect rows_for(tab, "T5") == ["New: T5", "T50 · Tap"]
   tab.press("enter")
   tab.click("Save")
   expect card(tab) == ["+T5", "Setup 10m · 1 swap"]
@@ -141,9 +141,9 @@ test "Enter still takes a whole name, part of one that has no digit typed, or a 
 
 test "a near size is listed below the new tool, and can be chosen" {
   tab = open_hub(sizes_shop(), [])
-  expect offered(tab, "15/16") == ["New: 15/16", `T2 · 15/16" drill`]
+  expect rows_for(tab, "15/16") == ["New: 15/16", `T2 · 15/16" drill`]
   tab.click(role(:option, `T2 · 15/16" drill`))
-  expect offered(tab, "15/16") == ["New: 15/16", `T2 · 15/16" drill (already on the job)`]
+  expect rows_for(tab, "15/16") == ["New: 15/16", `T2 · 15/16" drill (already on the job)`]
   tab.type("Tools", "")
   tab.click("Save")
   expect card(tab) == ["+T2", "Setup 10m · 1 swap"]
@@ -151,10 +151,10 @@ test "a near size is listed below the new tool, and can be chosen" {
 
 test "digits alone are a whole name, or else a number in the crib, or else a new name" {
   tab = open_hub(shop_with([(1, "3"), (2, "Tap"), (3, "Drill #29")]), [])
-  expect offered(tab, "3") == ["T1 · 3", "T3 · Drill #29"]
-  expect offered(tab, "2") == ["T2 · Tap", "T3 · Drill #29", "New: 2"]
-  expect offered(tab, "002") == ["T2 · Tap", "New: 002"]
-  expect offered(tab, "29") == ["New: 29", "T3 · Drill #29"]
+  expect rows_for(tab, "3") == ["T1 · 3", "T3 · Drill #29"]
+  expect rows_for(tab, "2") == ["T2 · Tap", "T3 · Drill #29", "New: 2"]
+  expect rows_for(tab, "002") == ["T2 · Tap", "New: 002"]
+  expect rows_for(tab, "29") == ["New: 29", "T3 · Drill #29"]
 }
 
 test "entering a tool again doesn't take the next one in the list" {
@@ -167,10 +167,10 @@ test "entering a tool again doesn't take the next one in the list" {
 test "a tool that's on the job is marked in the list, and its chip isn't doubled" {
   tab = open_hub(stocked_shop(), ["T7", "face", "Saw", "T07 Reamer", "T1", "reamer", "SAW", "face"])
   expect chips(tab) == ["New: T07 Reamer ×", "T1 · Face mill ×", "New: Saw ×"]
-  expect offered(tab, "T1") == ["T1 · Face mill (already on the job)"]
-  expect offered(tab, "face") == ["T1 · Face mill (already on the job)", "New: face"]
-  expect offered(tab, "mill") == ["T2 · End mill", "New: mill"]
-  expect offered(tab, "") == ["T2 · End mill", "T3 · Spot drill", "T4 · Drill", "T50 · Tap"]
+  expect rows_for(tab, "T1") == ["T1 · Face mill (already on the job)"]
+  expect rows_for(tab, "face") == ["T1 · Face mill (already on the job)", "New: face"]
+  expect rows_for(tab, "mill") == ["T2 · End mill", "New: mill"]
+  expect rows_for(tab, "") == ["T2 · End mill", "T3 · Spot drill", "T4 · Drill", "T50 · Tap"]
 }
 
 test "a chip that's removed takes its tool off the job, however often it was entered" {
@@ -190,13 +190,13 @@ test "a pasted list gives the job each of its tools" {
   expect crib(tab).size == 5
 }
 
-test "a list is one offer, which says what each of its numbers is" {
+test "a list is one row, which says what each of its numbers is" {
   tab = open_hub(stocked_shop(), ["T1"])
-  expect offered(tab, "T4 T1 T9 t04")
+  expect rows_for(tab, "T4 T1 T9 t04")
     == ["T4 · Drill, T1 · Face mill (already on the job), New: T9"]
 }
 
-test "a long list's offer fits a phone" {
+test "a long list's row fits a phone" {
   tab = open_hub(stocked_shop(), [])
   tab.resize(390, 800)
   tab.type("Tools", "T1, T2, T3, T4, T9, T50, T12, T13")
