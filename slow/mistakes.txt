@@ -276,8 +276,8 @@ An edited job goes last
 
 The table marks the earliest place as best
   in:    views/pricing.stet
-  right: best(offered)?.rank
-  wrong: offered.first()?.rank
+  right: best(prices)?.rank
+  wrong: prices.first()?.rank
   check: test views/pricing.tests --only "busy shops"
 
 The table shows the shortest delay

@@ -6,7 +6,7 @@ import ./trial { shop_with_many_savings }
 with test_tabs
 
 fn other_way(number: Int) -> Text {
-  css("[aria-label=Lathe] details .offer:nth-of-type({number}) button")
+  css("[aria-label=Lathe] details .suggestion:nth-of-type({number}) button")
 }
 
 test "a double click on a button that changes the shop does just what one click does" {

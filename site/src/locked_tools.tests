@@ -110,7 +110,7 @@ test "suggestions and offers go by the lock" {
   tab = open_shop(probe_shop())
   expect tab.count(css(".suggestions")) == 0
   toggle(tab, [4])
-  expect in_lane(tab, "Mill", ".suggestions .offer")[0]
+  expect in_lane(tab, "Mill", ".suggestions .suggestion")[0]
     == "Save 1 swap, 10m Apply Run Base before Arm. Gets Clamp out on time."
 
   tab.click("Get it out on time: Clamp")

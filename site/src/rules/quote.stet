@@ -93,18 +93,18 @@ pub fn quotes(machine: Machine, job: Job, shift: Shift, now: WorkMinute) -> List
 
 // The best place gets the job out on time, or as nearly as it can. After that it makes the fewest
 // other jobs late, then takes the fewest swaps, and then holds up the fewest jobs.
-pub fn best(offered: [Quote]) -> Quote? {
-  claim (result is none) == offered.is_empty()
+pub fn best(prices: [Quote]) -> Quote? {
+  claim (result is none) == prices.is_empty()
   claim if result is some(chosen) {
-    offered.has(chosen) and every other in offered { not other.beats(chosen) }
+    prices.has(chosen) and every other in prices { not other.beats(chosen) }
   }
 
   // The job is never sent out late when some place would have got it out on time.
   claim if result is some(chosen) and chosen.turn.is_late() {
-    every other in offered { other.turn.is_late() }
+    every other in prices { other.turn.is_late() }
   }
 
-  offered.min_by(quote => {
+  prices.min_by(quote => {
     minutes_late = max(0, quote.turn.finish - quote.turn.deadline)
     (minutes_late, quote.impact.made_late().size, quote.impact.extra_swaps, -quote.rank)
   })

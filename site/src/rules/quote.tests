@@ -10,16 +10,16 @@ fn quotes_for(job: Job, second_is_due: Int = 29) -> List<Quote> {
 }
 
 test "breaking into a queue costs the swaps to put its tools back" {
-  offered = quotes_for(job_with(9, [3, 4]))
-  expect offered.map(quote => quote.knock_on_swaps()) == [2, 2, 0]
-  expect offered.map(quote => quote.machine_minutes()) == [100, 100, 80]
-  expect best(offered)?.rank == 2
+  prices = quotes_for(job_with(9, [3, 4]))
+  expect prices.map(quote => quote.knock_on_swaps()) == [2, 2, 0]
+  expect prices.map(quote => quote.machine_minutes()) == [100, 100, 80]
+  expect best(prices)?.rank == 2
 }
 
 test "the best place is on time even if that costs swaps or another job's date" {
-  offered = quotes_for(job_with(9, [3, 4], due: 4), second_is_due: 4)
-  expect best(offered)?.rank == 1
-  expect offered[1].impact.made_late() == ["Job 2"]
+  prices = quotes_for(job_with(9, [3, 4], due: 4), second_is_due: 4)
+  expect best(prices)?.rank == 1
+  expect prices[1].impact.made_late() == ["Job 2"]
 }
 
 test "a job that's late wherever it goes is best run first" {
@@ -62,10 +62,10 @@ fn compare_with_model(scene: Scene, day: SomeDay, hour: Hour, queued_at: Place?)
   job = scene.rush_job()
   if queued_at is some(rank) and shop.machines[0].fits(job) { shop.place_job(job, 10, rank) }
   now = shop.shift.work_minute(wall_time((day, hour * 60)))
-  offered = quotes(shop.machines[0], job, shop.shift, now)
+  prices = quotes(shop.machines[0], job, shop.shift, now)
   expected = model_prices(scene, (day, hour * 60))
-  expect offered.size == expected.size
-  for rank, quote in offered {
+  expect prices.size == expected.size
+  for rank, quote in prices {
     finish = shop.shift.finish_time(quote.turn.finish)
     expect expected[rank] == Price {
       own_swaps: quote.turn.swaps.size,
@@ -79,7 +79,7 @@ fn compare_with_model(scene: Scene, day: SomeDay, hour: Hour, queued_at: Place?)
     }
   }
 
-  expect best(offered).map(quote => Int(quote.rank)) == best_rank(expected)
+  expect best(prices).map(quote => Int(quote.rank)) == best_rank(expected)
 }
 
 test "no price is below the job's own time, and placing the job gives what was quoted" (
@@ -102,6 +102,6 @@ test "a job with years to spare goes last when every place costs the same" {
 }
 
 test "an idle machine has one place, and the job's own swaps are all that it adds" {
-  offered = quotes(mill_with([1, none], []), job_with(9, [1, 2]), seven_to_three, monday_morning)
-  expect offered.map(quote => (quote.machine_minutes(), quote.knock_on_swaps())) == [(70, 0)]
+  prices = quotes(mill_with([1, none], []), job_with(9, [1, 2]), seven_to_three, monday_morning)
+  expect prices.map(quote => (quote.machine_minutes(), quote.knock_on_swaps())) == [(70, 0)]
 }

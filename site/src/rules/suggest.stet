@@ -84,7 +84,7 @@ spec fn has_move(found: [Suggestion], from: Int, to: Int) -> Bool {
   any it in found { it.from == from and it.to == to }
 }
 
-// A move down by one place is left out, since it's offered as the next job's move up.
+// A move down by one place is left out, since it's suggested as the next job's move up.
 spec fn is_worth_suggesting(
   from: Size,
   to: Size,

@@ -51,12 +51,12 @@ test "every nearby move that's safe and saves swaps is found" (
 
   mill = mill_with([none, none], jobs)
   before = plan_queue(mill, seven_to_three, monday_morning)
-  offered = suggestions(mill, seven_to_three, monday_morning).map(it => it.turns)
+  suggested = suggestions(mill, seven_to_three, monday_morning).map(it => it.turns)
   for from in 0..jobs.size {
     for to in max(0, from - 3)..min(jobs.size, from + 4) {
       after = plan_queue(mill.reordered(from, to), seven_to_three, monday_morning)
       is_safe = after.all(turn => before[turn.job.id].is_late() or not turn.is_late())
-      expect offered.has(after) == (is_safe and count_swaps(after) < count_swaps(before))
+      expect suggested.has(after) == (is_safe and count_swaps(after) < count_swaps(before))
     }
   }
 }

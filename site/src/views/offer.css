@@ -1,4 +1,4 @@
-.way {
+.offer {
   display: flex;
   flex-wrap: wrap;
   align-items: end;
@@ -10,7 +10,7 @@
   overflow-wrap: anywhere;
 }
 
-.way > div { display: grid; flex: 1 1 16rem; gap: .2rem }
+.offer > div { display: grid; flex: 1 1 16rem; gap: .2rem }
 h3 { font-size: 1rem }
 .evenings { max-height: 9rem; margin: 0; padding: 0; overflow-y: auto; list-style: none }
 .evenings li { margin: 0 }

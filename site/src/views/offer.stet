@@ -26,9 +26,9 @@ pub fn take_offer(accept: fn(edit Shop, WallTime) -> Bool) {
   })
 }
 
-// One way to get jobs out on time, and the button that takes it.
-pub view Way(title: Str, button: Str, on.accept, children: view()) {
-  <section class="way" aria-label="Offer: {title}">
+// A move or some overtime that gets jobs out on time, and the button that takes it.
+pub view Offer(title: Str, button: Str, on.accept, children: view()) {
+  <section class="offer" aria-label="Offer: {title}">
     <div><h3>{title}</h3>children()</div>
     // If the first click of two is refused, the second would take an offer that nobody has read.
     <button class="primary" on.click={if event.click_count <= 1 { on.accept() }}>

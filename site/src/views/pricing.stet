@@ -15,7 +15,7 @@ import ../rules/quote { Quote, best, likeliest_machine, quotes }
 import ../state
 import ../words
 import ./breakdown { Breakdown }
-import ./offer { OvertimeFacts, Way, take_offer }
+import ./offer { Offer, OvertimeFacts, take_offer }
 import ./per_machine { MachineTabs }
 
 pub view Pricing(job: Job) {
@@ -46,8 +46,8 @@ view NoPlace(reason: Str) {
 
 view Places(job: Job, machine: Machine) {
   var picked = machine.queue.find_where(it => it.id == job.id)
-  live offered = quotes(machine, job, state.shop.shift, state.now)
-  live shown = @offered.first_where(it => it.rank == @picked) else best(@offered)
+  live prices = quotes(machine, job, state.shop.shift, state.now)
+  live shown = @prices.first_where(it => it.rank == @picked) else best(@prices)
 
   fn place(rank: Size) {
     state.change_as_shown(shop => shop.place_job(job, machine.id, rank)) catch refusal {
@@ -60,7 +60,7 @@ view Places(job: Job, machine: Machine) {
   if @shown is some(shown) {
     <Breakdown price={shown} swap_minutes={machine.swap_minutes}/>
     <PlaceTable
-      offered={@offered}
+      prices={@prices}
       others={machine.queue.filter(it => it.id != job.id)}
       picked={shown.rank}
       on.pick={@picked = value}
@@ -95,9 +95,9 @@ view StayLate(job: Job, on_machine: MachineId, price: Quote) {
   }
 
   if @offer is some(shown) {
-    <Way title="Stay late" button="Put it there and stay late" on.accept={accept(shown)}>
+    <Offer title="Stay late" button="Put it there and stay late" on.accept={accept(shown)}>
       <OvertimeFacts overtime={shown}/>
-    </Way>
+    </Offer>
   } else {
     <p class="alert warning no-overtime">
       "Staying late can't get {locale.list(@late)} out on time."
@@ -138,7 +138,7 @@ fn row_for(price: Quote, others: [Job]) -> PlaceRow {
   }
 }
 
-view PlaceTable(offered: [Quote], others: [Job], picked: Int, on.pick: Int) {
+view PlaceTable(prices: [Quote], others: [Job], picked: Int, on.pick: Int) {
   live columns = [
     data_table.column("place", "Place", sortable: false, width: 270, cell_class: "wrap"),
     data_table.column("finish", "Finishes", sortable: false, width: 215),
@@ -146,9 +146,9 @@ view PlaceTable(offered: [Quote], others: [Job], picked: Int, on.pick: Int) {
     data_table.column("cost", "Cost", sortable: false, width: 85, numeric: true),
     data_table.column("delays", "Other jobs", sortable: false, cell_class: "wrap"),
   ]
-  live rows = offered.map(price => row_for(price, others))
+  live rows = prices.map(price => row_for(price, others))
   live table = data_table.table(@rows, row => "{row.rank}", @columns, is_paged: false)
-  live best_rank = best(offered)?.rank
+  live best_rank = best(prices)?.rank
 
   task keep_picked_in_sight {
     restart on picked

@@ -176,7 +176,7 @@ test "a price says if no overtime is enough, and offers none for a job that was 
   expect tab.texts(css(".no-overtime")) == ["Staying late can't get Dowel out on time."]
   expect not tab.is_visible("Put it there and stay late")
   tab.click("After Base")
-  expect tab.count(css(".no-overtime, .way")) == 0
+  expect tab.count(css(".no-overtime, .offer")) == 0
 }
 
 test "a job isn't placed if the clock has changed its overtime" {

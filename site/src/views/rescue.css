@@ -15,4 +15,4 @@
 
 h2 { outline: none }
 .standing { margin-block: .25rem .75rem }
-.ways { display: grid; gap: .75rem }
+.offers { display: grid; gap: .75rem }

@@ -12,7 +12,7 @@ import ../rules/overtime { Overtime }
 import ../rules/plan { Plan }
 import ../state
 import ../words
-import ./offer { OvertimeFacts, Way, take_offer }
+import ./offer { Offer, OvertimeFacts, take_offer }
 
 pub view RescueButton(job: Job) {
   <button
@@ -36,7 +36,7 @@ pub view Rescue(id: JobId) {
         "{turn.job.name} is due {dates.day(turn.job.due)}, and finishes {dates.finish(turn.finish)}."
       </p>
       if turn.is_late() {
-        <div class="ways"><Offers job={turn.job} plan={plan}/></div>
+        <div class="offers"><Offers job={turn.job} plan={plan}/></div>
       } else {
         <p class="alert success">"{turn.job.name} is on time now."</p>
       }
@@ -71,14 +71,14 @@ view MoveOffer(job: Job, plan: Plan, shown: Move) {
     })
   }
 
-  <Way title="Move" button="Move it" on.accept={accept()}>
+  <Offer title="Move" button="Move it" on.accept={accept()}>
     <p>"Place: " <strong>{words.place(shown.to, shown.turns.map(turn => turn.job))}</strong></p>
     <p>
       {swaps_changed(@impact.extra_swaps)}
       if @delayed.is_empty() { " Delays no jobs." } else { " Delays {locale.list(@delayed)}." }
     </p>
     <p>"{job.name} finishes " <strong>{dates.finish(shown.turns[shown.to].finish)}</strong> "."</p>
-  </Way>
+  </Offer>
 }
 
 fn swaps_changed(extra: Int) -> Text {
@@ -91,7 +91,7 @@ view StayOffer(job: Job, shown: Overtime) {
     take_offer((shop, now) => overtime.stay_late(edit shop, job.id, shown, now))
   }
 
-  <Way title="Stay late" button="Stay late" on.accept={accept()}>
+  <Offer title="Stay late" button="Stay late" on.accept={accept()}>
     <OvertimeFacts overtime={shown}/>
-  </Way>
+  </Offer>
 }

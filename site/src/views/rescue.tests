@@ -54,7 +54,7 @@ test "no move delays a rush job or makes one late, and no day goes past the late
   tab.click("Close")
   set_hours(tab, "Latest I'll stay", "16:10")
   open_offers(tab)
-  expect tab.is_visible(neither) and tab.count(css(".way")) == 0
+  expect tab.is_visible(neither) and tab.count(css(".offer")) == 0
 }
 
 test "overtime fills the earliest day first, in quarter hours from each day's own closing" {
@@ -213,7 +213,7 @@ test "open offers go when another tab has dealt with the job" {
   other = open_tab("/")
   open_offers(other)
   other.click("Move it")
-  expect tab.is_visible("Clamp is on time now.") and tab.count(css(".way")) == 0
+  expect tab.is_visible("Clamp is on time now.") and tab.count(css(".offer")) == 0
   for step in ["Edit Clamp", "Delete"] { other.click(step) }
   expect tab.is_visible("This job is no longer on a machine.")
 }

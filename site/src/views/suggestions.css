@@ -6,9 +6,9 @@
   font-size: .78rem;
 }
 
-.offer { display: grid; grid-template-columns: 1fr auto; align-items: center; gap: .15rem .5rem }
+.suggestion { display: grid; grid-template-columns: 1fr auto; align-items: center; gap: .15rem .5rem }
 
-.offer strong {
+.suggestion strong {
   display: flex;
   align-items: center;
   gap: .3rem;
@@ -16,8 +16,8 @@
   font-size: .85rem;
 }
 
-.offer p { grid-column: 1 / -1; overflow-wrap: anywhere }
-.offer button { background: var(--good); color: var(--paper); font-weight: 600 }
+.suggestion p { grid-column: 1 / -1; overflow-wrap: anywhere }
+.suggestion button { background: var(--good); color: var(--paper); font-weight: 600 }
 
 details { padding: 0; border: 0 }
 
@@ -28,4 +28,4 @@ summary {
   font-weight: 500;
 }
 
-details .offer { margin-top: .4rem; padding-top: .4rem; border-top: 1px solid var(--rule) }
+details .suggestion { margin-top: .4rem; padding-top: .4rem; border-top: 1px solid var(--rule) }

@@ -18,25 +18,25 @@ pub view Suggestions(plan: Plan) {
   best = @found.first() else return
 
   <aside class="suggestions" aria-label="Suggestions for {plan.machine.name}">
-    <Offer plan={plan} suggestion={best}/>
+    <SuggestedMove plan={plan} suggestion={best}/>
     if @found.size > 1 {
       <details>
         <summary>{(@found.size - 1).with_noun("other way", "other ways")}</summary>
         for other in @found[1..] key (other.from, other.to) {
-          <Offer plan={plan} suggestion={other}/>
+          <SuggestedMove plan={plan} suggestion={other}/>
         }
       </details>
     }
   </aside>
 }
 
-view Offer(plan: Plan, suggestion: Suggestion) {
+view SuggestedMove(plan: Plan, suggestion: Suggestion) {
   live impact = Impact.between(plan.queued, suggestion.turns)
   live move = describe(plan, suggestion)
   live saving =
     "{words.swaps(suggestion.swaps_saved)}, {words.duration(-@impact.extra_setup_minutes)}"
 
-  <div class="offer">
+  <div class="suggestion">
     <strong><Icon name={icons.lightbulb}/>"Save {@saving}"</strong>
     // The next suggestion takes over this button, so a double click would apply that one unread.
     <button

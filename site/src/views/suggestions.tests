@@ -6,12 +6,12 @@ with test_tabs
 
 test "a suggestion saves what it says it will" {
   tab = open_shop()
-  expect tab.texts(css(".offer strong")) == ["Save 2 swaps, 20m"]
-  expect tab.texts(css(".offer p")) == ["Run Clamp before Base. Gets Clamp out on time."]
+  expect tab.texts(css(".suggestion strong")) == ["Save 2 swaps, 20m"]
+  expect tab.texts(css(".suggestion p")) == ["Run Clamp before Base. Gets Clamp out on time."]
   tab.click("Apply: Run Clamp before Base")
   expect in_lane(tab, "Mill") == ["Arm", "Clamp", "Base"]
   expect in_lane(tab, "Mill", "hgroup p") == ["3 pockets · 3 swaps"]
-  expect tab.count(css(".offer")) == 0 and tab.count(css(".job.is-late")) == 0
+  expect tab.count(css(".suggestion")) == 0 and tab.count(css(".job.is-late")) == 0
 }
 
 test "a suggestion is withdrawn once it would make a job late" {
@@ -31,7 +31,7 @@ test "a suggestion owns up to delaying a job that's already late" {
   tab.press_in("Move Base", "space")
   tab.press("up")
   tab.press("space")
-  expect tab.texts(css(".offer p"))
+  expect tab.texts(css(".suggestion p"))
     == ["Run Base after Clamp. Gets Clamp out on time. Delays Base, already late."]
 }
 
@@ -45,15 +45,15 @@ test "Apply goes by the clock, though the board is a few seconds behind it" {
   expect in_lane(tab, "Mill") == ["Arm", "Base", "Clamp"]
 }
 
-test "the board offers the four largest savings" {
+test "the board suggests the four largest savings" {
   tab = open_shop(shop_with_many_savings())
   tab.click("3 other ways")
-  expect in_lane(tab, "Lathe", ".offer strong") == List.filled(4, "Save 2 swaps, 10m")
+  expect in_lane(tab, "Lathe", ".suggestion strong") == List.filled(4, "Save 2 swaps, 10m")
 }
 
 test "a double click on Apply doesn't also make the move that's suggested next" {
   tab = open_shop(shop_with_many_savings())
   expect in_lane(tab, "Lathe", "hgroup p") == ["1 pocket · 5 swaps"]
-  tab.double_click(css("[aria-label=Lathe] .suggestions > .offer button"))
+  tab.double_click(css("[aria-label=Lathe] .suggestions > .suggestion button"))
   expect in_lane(tab, "Lathe", "hgroup p") == ["1 pocket · 3 swaps"]
 }
