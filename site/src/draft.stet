@@ -1,6 +1,7 @@
 // A job as it stands in its form, where anything may still be missing.
 import time { Date }
 import unicode
+import ./problem { Problem }
 import ./rules/job { Job, JobId, Minutes }
 import ./rules/machine { MachineId }
 import ./rules/shop { Shop }
@@ -8,9 +9,6 @@ import ./rules/tool_choice { ToolChoice }
 import ./words
 
 pub type Hours = Int where 0 <= it <= job.max_hours, "Enter whole hours, up to 10000."
-
-// Why a form can't be saved, in words for the person.
-pub data Problem { message: Text }
 
 pub data JobDraft {
   id: JobId? = none,
@@ -74,13 +72,13 @@ pub fn JobDraft.save_in(self, edit shop: Shop) -> JobId {
   }
 
   name = unicode.trim(@name)
-  if name.is_empty() { fail Problem { message: "Give the job a name." } }
+  if name.is_empty() { fail Problem("Give the job a name.") }
   run_minutes = @run_minutes()
-  due = @due else fail Problem { message: "Give the job a due date." }
+  due = @due else fail Problem("Give the job a due date.")
   var changed = shop
   id = @id else changed.new_id()
   tools = tool_choice.resolve(@tools, unicode.trim(@tool_text), edit changed) catch refusal {
-    fail Problem { message: words.crib_refusal(refusal) }
+    fail Problem(words.crib_refusal(refusal))
   }
 
   saved = Job {
@@ -94,9 +92,7 @@ pub fn JobDraft.save_in(self, edit shop: Shop) -> JobId {
     is_rush: @is_rush,
   }
 
-  changed.save_job(saved, @machine) catch refusal {
-    fail Problem { message: words.refusal(refusal) }
-  }
+  changed.save_job(saved, @machine) catch refusal { fail Problem(words.refusal(refusal)) }
 
   shop = changed
   id
@@ -112,6 +108,6 @@ spec fn JobDraft.describes(self, saved: Job) -> Bool {
 
 fn JobDraft.run_minutes(self) -> Minutes {
   total = Int(@hours else 0) * 60 + Int(@minutes else 0)
-  if total == 0 { fail Problem { message: "Give the job a run time." } }
-  Minutes.of(total) else fail Problem { message: "A run can't be over {job.max_hours} hours." }
+  if total == 0 { fail Problem("Give the job a run time.") }
+  Minutes.of(total) else fail Problem("A run can't be over {job.max_hours} hours.")
 }

@@ -4,11 +4,13 @@ import uploads
 import widgets/dialog
 import ../clock
 import ../dialogs
+import ../problem { Problem }
 import ../rules/shop { Shop }
 import ../state
+import ./controls { ProblemAlert }
 
 pub view Backup() {
-  var problem: Text? = none
+  var problem: Problem? = none
 
   action restore(file: File) {
     skip if running
@@ -18,7 +20,8 @@ pub view Backup() {
       replace_shop(shop, "Replace this shop with the backup?")
       dialogs.close()
     } else {
-      @problem = "That file isn't a Changeover backup, or it's damaged. Nothing has changed."
+      @problem =
+        Problem("That file isn't a Changeover backup, or it's damaged. Nothing has changed.")
     }
   }
 
@@ -27,7 +30,7 @@ pub view Backup() {
     <p>
       "Your shop is only saved in this browser. A backup keeps it safe, or takes it to another."
     </p>
-    if @problem is some(message) { <p class="alert danger" role="alert">{message}</p> }
+    <ProblemAlert problem={@problem}/>
     <footer>
       <button class="ghost" on.click={dialogs.close()}>"Close"</button>
       <uploads.FileButton

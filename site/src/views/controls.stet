@@ -2,6 +2,7 @@
 import icons { Icon }
 import widgets/dialog
 import ../dialogs
+import ../problem { Problem, problem_with }
 import ../state
 import ../subject { Subject }
 
@@ -11,12 +12,16 @@ pub view IconButton(label: Str, icon: icons.Drawing, ...button) {
   </button>
 }
 
+pub view ProblemAlert(problem: Problem?) {
+  if problem is some(it) { <p class="alert danger" role="alert">{it.message}</p> }
+}
+
 // A click outside doesn't close it, so that a half-filled form isn't lost by accident. `subject`
 // is none if the form makes something new.
 pub view FormDialog(
   title: Str,
   subject: Subject?,
-  problem: Text?,
+  problem: Problem?,
   submit: Str = "Save",
   can_delete: Bool = false,
   on.save,
@@ -24,11 +29,11 @@ pub view FormDialog(
   children: view(),
 ) {
   var opened_on = copy state.shop
-  var conflict: Text? = none
+  var conflict: Problem? = none
 
   fn is_up_to_date() -> Bool {
     state.catch_up()
-    @conflict = subject?.conflict(@opened_on, state.shop)
+    @conflict = problem_with(() => subject?.check_unchanged(@opened_on, state.shop))
     @conflict is none
   }
 
@@ -36,9 +41,7 @@ pub view FormDialog(
     <form on.submit={if is_up_to_date() { on.save() }}>
       <h2>{title}</h2>
       children()
-      if (@conflict else problem) is some(message) {
-        <p class="alert danger" role="alert">{message}</p>
-      }
+      <ProblemAlert problem={@conflict else problem}/>
       <footer>
         if can_delete {
           <button type="button" class="ghost delete" on.click={if is_up_to_date() { on.delete() }}>

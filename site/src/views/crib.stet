@@ -4,6 +4,7 @@ import icons { Icon }
 import unicode
 import extra/data_table { DataTable }
 import ../dialogs
+import ../problem { Problem, problem_with }
 import ../rules/tool { Tool, ToolNumber }
 import ../state
 import ../subject { Subject }
@@ -62,31 +63,29 @@ pub view Crib() {
 pub view ToolForm(initial: Tool?) {
   var number: ToolNumber? = initial?.number else state.shop.free_tool_number()
   var name: Text = initial?.name else ""
-  var problem: Text? = none
+  var problem: Problem? = none
 
-  fn try_save() -> Text? {
-    chosen = @number else return "Give the tool a number."
+  fn save() {
+    chosen = @number else fail Problem("Give the tool a number.")
     trimmed: Text = unicode.trim(@name)
-    if trimmed.is_empty() { return "Give the tool a name." }
+    if trimmed.is_empty() { fail Problem("Give the tool a name.") }
     state.change(shop => {
       id = initial?.id else shop.new_id()
       shop.save_tool(Tool { id, number: chosen, name: trimmed })
     }) catch refusal {
-      return words.crib_refusal(refusal)
+      fail Problem(words.crib_refusal(refusal))
     }
 
     dialogs.close()
-    none
   }
 
-  fn try_delete() -> Text? {
-    tool = try initial
+  fn delete() {
+    tool = initial else return
     state.change(shop => shop.remove_tool(tool)) catch refusal {
-      return words.crib_refusal(refusal)
+      fail Problem(words.crib_refusal(refusal))
     }
 
     dialogs.close()
-    none
   }
 
   <FormDialog
@@ -94,8 +93,8 @@ pub view ToolForm(initial: Tool?) {
     subject={initial.map(it => Subject.tool(it.id))}
     problem={@problem}
     can_delete={initial is not none}
-    on.save={@problem = try_save()}
-    on.delete={@problem = try_delete()}
+    on.save={@problem = problem_with(() => save())}
+    on.delete={@problem = problem_with(() => delete())}
   >
     <div class="fields">
       <label>"Number" <input inputmode="numeric" value={edit @number}/></label>

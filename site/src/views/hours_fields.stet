@@ -1,6 +1,6 @@
 // The times that are typed for the usual hours, or for a special day.
 import time { TimeOfDay }
-import ../draft { Problem }
+import ../problem { Problem }
 import ../rules/shift { OpenHours, minutes_a_day, shortest_shift }
 
 pub fn time_at(minute: Int) -> TimeOfDay {
@@ -15,12 +15,10 @@ pub fn closing_minute(at: TimeOfDay) -> Int {
 }
 
 pub fn read_hours(opens: TimeOfDay?, closes: TimeOfDay?) -> OpenHours {
-  first = minute_of(opens else fail Problem { message: "Say when the shop opens." })
-  last = closing_minute(closes else fail Problem { message: "Say when the shop closes." })
+  first = minute_of(opens else fail Problem("Say when the shop opens."))
+  last = closing_minute(closes else fail Problem("Say when the shop closes."))
   if last - first < shortest_shift {
-    fail Problem {
-      message: "The shop has to close by midnight, and at least an hour after it opens.",
-    }
+    fail Problem("The shop has to close by midnight, and at least an hour after it opens.")
   }
 
   OpenHours { opens: first, closes: last }

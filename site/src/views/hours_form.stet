@@ -1,6 +1,7 @@
 import time { TimeOfDay }
 import ../clock
 import ../dialogs
+import ../problem { Problem, problem_with }
 import ../rules/shift { Week }
 import ../rules/shop { Dollars }
 import ../state
@@ -13,12 +14,12 @@ pub view HoursForm() {
   var latest: TimeOfDay? = time_at(state.shop.latest_stay)
   var week = state.shop.shift.week
   var rate: Dollars? = state.shop.hourly_rate
-  var problem: Text? = none
+  var problem: Problem? = none
 
-  fn try_save() -> Text? {
-    hours = read_hours(@opens, @closes) catch mistake { return mistake.message }
-    latest_stay = closing_minute(@latest else return "Say how late you'll stay.")
-    dollars = @rate else return "Say what an hour of machine time is worth."
+  fn save() {
+    hours = read_hours(@opens, @closes)
+    latest_stay = closing_minute(@latest else fail Problem("Say how late you'll stay."))
+    dollars = @rate else fail Problem("Say what an hour of machine time is worth.")
     state.change(shop => {
       shop.set_usual_hours(hours, @week, clock.read())
       shop.latest_stay = latest_stay
@@ -26,14 +27,13 @@ pub view HoursForm() {
     })
 
     dialogs.close()
-    none
   }
 
   <FormDialog
     title="Hours and rate"
     subject={:hours}
     problem={@problem}
-    on.save={@problem = try_save()}
+    on.save={@problem = problem_with(() => save())}
   >
     <div class="fields">
       <label>"Opens" <input type="time" value={edit @opens}/></label>

@@ -1,5 +1,6 @@
 import ../dialogs
 import ../draft { JobDraft }
+import ../problem { Problem, problem_with }
 import ../state
 import ../subject { Subject }
 import ./controls { FormDialog }
@@ -7,15 +8,11 @@ import ./tool_picker { ToolPicker }
 
 pub view JobForm(initial: JobDraft) {
   var draft = initial
-  var problem: Text? = none
+  var problem: Problem? = none
   live needs_a_place = initial.id is none and @draft.is_rush and @draft.machine is none
 
   fn save() {
-    id = state.change(shop => @draft.save_in(edit shop)) catch refused {
-      @problem = refused.message
-      return
-    }
-
+    id = state.change(shop => @draft.save_in(edit shop))
     if @needs_a_place { dialogs.show(:price(id)) } else { dialogs.close() }
   }
 
@@ -31,7 +28,7 @@ pub view JobForm(initial: JobDraft) {
     problem={@problem}
     submit={if @needs_a_place { "Save and price it" } else { "Save" }}
     can_delete={initial.id is not none}
-    on.save={save()}
+    on.save={@problem = problem_with(() => save())}
     on.delete={delete()}
   >
     <div class="fields">

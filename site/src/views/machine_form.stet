@@ -1,5 +1,6 @@
 import unicode
 import ../dialogs
+import ../problem { Problem, problem_with }
 import ../rules/job { Minutes }
 import ../rules/machine { Machine }
 import ../rules/tooling { Pocket, ToolId }
@@ -18,7 +19,7 @@ pub view MachineForm(initial: Machine?) {
   // This never shrinks, so typing 1 on the way to 12 doesn't empty any pockets.
   var pockets: List<Pocket> = initial?.pockets else []
   var locked_pockets = Set.of(initial?.locked_pockets() else [])
-  var problem: Text? = none
+  var problem: Problem? = none
   live shown =
     List.filled_by(@capacity else 0, at => if at < @pockets.size { @pockets[at] } else { none })
 
@@ -32,13 +33,13 @@ pub view MachineForm(initial: Machine?) {
     if is_locked { _ = @locked_pockets.add(at) } else { _ = @locked_pockets.swap_remove(at) }
   }
 
-  fn try_save() -> Text? {
+  fn save() {
     trimmed: Text = unicode.trim(@name)
-    if trimmed.is_empty() { return "Give the machine a name." }
-    if @capacity is none { return "Say how many pockets it has." }
-    minutes = @swap_minutes else return "Say how long a swap takes."
+    if trimmed.is_empty() { fail Problem("Give the machine a name.") }
+    if @capacity is none { fail Problem("Say how many pockets it has.") }
+    minutes = @swap_minutes else fail Problem("Say how long a swap takes.")
     if @shown.any(pocket => pocket is some(tool) and state.shop.tool(tool) is none) {
-      return words.crib_refusal(:tool_is_gone)
+      fail Problem(words.crib_refusal(:tool_is_gone))
     }
 
     var locked = List<ToolId>()
@@ -50,11 +51,10 @@ pub view MachineForm(initial: Machine?) {
       id = initial?.id else shop.new_id()
       shop.save_machine(id, trimmed, minutes, @shown, locked: locked)
     }) catch refusal {
-      return words.refusal(refusal)
+      fail Problem(words.refusal(refusal))
     }
 
     dialogs.close()
-    none
   }
 
   fn delete() {
@@ -68,7 +68,7 @@ pub view MachineForm(initial: Machine?) {
     subject={initial.map(it => Subject.machine(it.id))}
     problem={@problem}
     can_delete={initial is not none}
-    on.save={@problem = try_save()}
+    on.save={@problem = problem_with(() => save())}
     on.delete={delete()}
   >
     <label>"Name" <input autofocus value={edit @name}/></label>

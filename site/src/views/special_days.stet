@@ -6,10 +6,11 @@ import extra/data_table
 import widgets/dialog
 import ../dates
 import ../dialogs
+import ../problem { Problem, problem_with }
 import ../rules/shift { OpenHours }
 import ../state
 import ../words
-import ./controls { IconButton }
+import ./controls { IconButton, ProblemAlert }
 import ./hours_fields { read_hours, time_at }
 
 pub view SpecialDays() {
@@ -80,21 +81,16 @@ view DayForm() {
   var is_closed = true
   var opens: TimeOfDay? = time_at(state.shop.shift.opens)
   var closes: TimeOfDay? = time_at(state.shop.shift.closes)
-  var problem: Text? = none
+  var problem: Problem? = none
 
-  fn try_add() -> Text? {
-    day = (@date else return "Say which date it is.").day_number()
-    var special: OpenHours? = none
-    if not @is_closed {
-      special = read_hours(@opens, @closes) catch mistake { return mistake.message }
-    }
-
+  fn add() {
+    day = (@date else fail Problem("Say which date it is.")).day_number()
+    special: OpenHours? = if @is_closed { none } else { read_hours(@opens, @closes) }
     state.change_as_shown(shop => shop.shift.special_days[day] = special)
     Window.reveal_row("special-days", "{day}")
-    none
   }
 
-  <form on.submit={@problem = try_add()}>
+  <form on.submit={@problem = problem_with(() => add())}>
     <div class="fields">
       <label>"Date" <input type="date" autofocus value={edit @date}/></label>
       <label class="closed">
@@ -105,7 +101,7 @@ view DayForm() {
       <label>"Opens" <input type="time" disabled={@is_closed} value={edit @opens}/></label>
       <label>"Closes" <input type="time" disabled={@is_closed} value={edit @closes}/></label>
     </div>
-    if @problem is some(message) { <p class="alert danger" role="alert">{message}</p> }
+    <ProblemAlert problem={@problem}/>
     <footer>
       <button type="button" on.click={dialogs.close()}>"Close"</button>
       <button class="primary">"Add day"</button>
