@@ -4,8 +4,8 @@ import unicode
 import ./problem { Problem }
 import ./rules/job { Job, JobId, Minutes }
 import ./rules/machine { MachineId }
-import ./rules/shop { Shop }
-import ./rules/tool_choice { ToolChoice }
+import ./rules/shop { CribRefusal, Shop }
+import ./rules/tool_choice { ChoiceRefusal, ToolChoice }
 import ./words
 
 pub type Hours = Int where 0 <= it <= job.max_hours, "Enter whole hours, up to 10000."
@@ -78,7 +78,10 @@ pub fn JobDraft.save_in(self, edit shop: Shop) -> JobId {
   var changed = shop
   id = @id else changed.new_id()
   tools = tool_choice.resolve(@tools, unicode.trim(@tool_text), edit changed) catch refusal {
-    fail Problem(words.crib_refusal(refusal))
+    match refusal {
+      ChoiceRefusal(reason) => fail Problem(words.choice_refusal(reason))
+      CribRefusal(reason) => fail Problem(words.crib_refusal(reason))
+    }
   }
 
   saved = Job {

@@ -5,6 +5,7 @@ import ./rules/job { Job }
 import ./rules/machine { Refusal }
 import ./rules/shift { OpenHours, WallTime, minutes_a_day }
 import ./rules/shop { CribRefusal }
+import ./rules/tool_choice { ChoiceRefusal }
 
 pub fn duration(minutes: Int) -> Text {
   if minutes < 60 { return "{minutes}m" }
@@ -65,10 +66,15 @@ pub fn refusal(reason: Refusal) -> Text {
 pub fn crib_refusal(reason: CribRefusal) -> Text {
   match reason {
     :number_is_taken(tool) => "{tool.code()} is already the {tool.name}."
-    :number_is_out_of_range => "A tool's number is from 1 to 99999."
     :tool_is_gone => "One of these tools is no longer in the crib."
-    :tool_was_renumbered(from, tool) => "T{from} has become {tool.code()} since you entered it. Remove it, and enter the one you want."
-    :search_was_left(text) => "\"{text}\" is still in Tools. Choose a tool for it, or clear it."
     :tool_is_in_use(tool) => "{tool.label()} can't be deleted while a job or a machine has it."
+  }
+}
+
+pub fn choice_refusal(reason: ChoiceRefusal) -> Text {
+  match reason {
+    :search_was_left(text) => "\"{text}\" is still in Tools. Choose a tool for it, or clear it."
+    :number_is_out_of_range => "A tool's number is from 1 to 99999."
+    :tool_was_renumbered(from, tool) => "T{from} has become {tool.code()} since you entered it. Remove it, and enter the one you want."
   }
 }

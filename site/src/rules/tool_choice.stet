@@ -14,6 +14,12 @@ pub type ToolChoice =
 
 pub ToolChoice is Json
 
+// What's wrong with the field's own chips or text. The crib may refuse them too.
+pub type ChoiceRefusal =
+  | search_was_left(Text)
+  | number_is_out_of_range
+  | tool_was_renumbered(from: Int, now: Tool)
+
 // What was typed, taken apart. The number may be out of range, and the name may be empty.
 data Entry { number: Size?, name: Str }
 
@@ -179,7 +185,7 @@ pub fn resolve(chips: [ToolChoice], text: Str, edit shop: Shop) -> List<ToolId> 
   claim every tool in old shop.tools { shop.tools.has(tool) }
   claim if succeeds { has_all_shown(chips, text, result, shop.tools) }
 
-  meant = meant_by(text, chips, shop.tools) else fail CribRefusal.search_was_left(text)
+  meant = meant_by(text, chips, shop.tools) else fail ChoiceRefusal.search_was_left(text)
   spec crib = shop.tools
   ids = resolve_each(chips + meant, edit shop)
 
@@ -259,7 +265,7 @@ fn ToolChoice.resolve(self, edit shop: Shop) -> Tool {
     :from_crib(id, entered_as) => {
       tool = shop.tool(id) else fail CribRefusal.tool_is_gone
       if entered_as is some(number) and number != tool.number {
-        fail CribRefusal.tool_was_renumbered(number, tool)
+        fail ChoiceRefusal.tool_was_renumbered(number, tool)
       }
 
       tool
@@ -274,7 +280,7 @@ fn Entry.resolve(self, edit shop: Shop) -> Tool {
     return tool
   }
 
-  number =
-    ToolNumber.of(@number else shop.free_tool_number()) else fail CribRefusal.number_is_out_of_range
+  number = ToolNumber.of(@number else shop.free_tool_number())
+    else fail ChoiceRefusal.number_is_out_of_range
   shop.add_tool(number, if @name.is_empty() { "Unnamed" } else { @name })
 }

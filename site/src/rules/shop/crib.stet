@@ -1,13 +1,7 @@
 // Adding, changing and deleting the crib's tools.
 part of shop
 
-pub type CribRefusal =
-  | number_is_taken(Tool)
-  | number_is_out_of_range
-  | tool_is_in_use(Tool)
-  | tool_is_gone
-  | tool_was_renumbered(from: Int, now: Tool)
-  | search_was_left(Text)
+pub type CribRefusal = number_is_taken(Tool) | tool_is_in_use(Tool) | tool_is_gone
 
 pub fn Shop.tool(self, id: ToolId) -> read Tool? { @tools.first_where(tool => tool.id == id) }
 
