@@ -133,7 +133,7 @@ fn least_overtime(shop: Shop, machine: Machine, ids: [JobId], now: WallTime) -> 
   claim if result is some(offer) { offer.is_allowed(shop, now) }
 
   spare = spare_evenings(shop, now, try last_missed_day(ids, machine, shop.shift, now))
-  quarters = try fewest_quarters(spare, ids, machine, shop.shift, now)
+  quarters = try Search { spare, ids, machine, shift: shop.shift, now }.fewest_quarters()
   evenings = first_quarters(spare, quarters)
   shift = pushed(shop.shift, evenings)
   finishes = turns_of(ids, machine, shift, now)
@@ -141,48 +141,36 @@ fn least_overtime(shop: Shop, machine: Machine, ids: [JobId], now: WallTime) -> 
   Overtime { evenings, quarters, finishes }
 }
 
-// How many of the spare quarter hours it takes. Each try is planned afresh, since the hours also
-// decide when a running job's time began.
-fn fewest_quarters(
+// The search for how many of the spare quarter hours it takes to get these jobs out on time.
+data Search {
   spare: [Evening],
   ids: [JobId],
-  machine: Machine,
-  shift: Shift,
+  machine: read Machine,
+  shift: read Shift,
   now: WallTime,
-) -> Int? {
+}
+
+// Returns none if it takes none, or all of them aren't enough.
+fn Search.fewest_quarters(self) -> Int? {
   claim if result is some(count) {
-    0 < count <= quarters_in(spare)
-      and is_enough(count, spare, ids, machine, shift, now)
-      and not is_enough(count - 1, spare, ids, machine, shift, now)
+    0 < count <= quarters_in(@spare) and @is_enough(count) and not @is_enough(count - 1)
   } else {
-    is_enough(0, spare, ids, machine, shift, now)
-      or not is_enough(count_quarters(spare), spare, ids, machine, shift, now)
+    @is_enough(0) or not @is_enough(count_quarters(@spare))
   }
 
-  var too_few = 0, enough = count_quarters(spare)
-  if is_enough(too_few, spare, ids, machine, shift, now) { return none }
-  if not is_enough(enough, spare, ids, machine, shift, now) { return none }
+  var too_few = 0, enough = count_quarters(@spare)
+  if @is_enough(too_few) or not @is_enough(enough) { return none }
   while enough - too_few > 1 {
     middle = too_few + (enough - too_few) / 2
-    if is_enough(middle, spare, ids, machine, shift, now) {
-      enough = middle
-    } else {
-      too_few = middle
-    }
+    if @is_enough(middle) { enough = middle } else { too_few = middle }
   }
 
   enough
 }
 
-fn is_enough(
-  count: Int,
-  spare: [Evening],
-  ids: [JobId],
-  machine: Machine,
-  shift: Shift,
-  now: WallTime,
-) -> Bool {
-  are_on_time(ids, machine, pushed(copy shift, first_quarters(spare, count)), now)
+// Each try is planned afresh, since the hours also decide when a running job's time began.
+fn Search.is_enough(self, quarters: Int) -> Bool {
+  are_on_time(@ids, @machine, pushed(copy @shift, first_quarters(@spare, quarters)), @now)
 }
 
 // The latest due date of those jobs that are late, or none if they're all on time.
@@ -289,7 +277,7 @@ spec fn Overtime.is_just_enough(
     and quarters_in(@evenings) == @quarters
     and @evenings == first_quarters(spare, @quarters)
     and are_on_time(ids, machine, pushed(shop.shift, @evenings), now)
-    and not is_enough(@quarters - 1, spare, ids, machine, shop.shift, now)
+    and not Search { spare, ids, machine, shift: shop.shift, now }.is_enough(@quarters - 1)
 }
 
 spec fn Overtime.is_allowed(self, shop: Shop, now: WallTime) -> Bool {
