@@ -520,13 +520,13 @@ A lock after the first takes no pocket
   wrong: min(1, locked.count(tool => not job.tools.has(tool)))
   check: prove rules/machine.stet
 
-A lock isn't heeded by the running job's sheet
+The running job's sheet removes a tool that's back in the machine
   in:    rules/machine.stet
   right: and (swap.removed is none or not @pockets.has(swap.removed))
   wrong:
   check: prove rules/plan.stet
 
-A lock's pocket may be loaded by the running job's sheet
+The running job's sheet loads a tool into a pocket that holds another
   in:    rules/machine.stet
   right: held == swap.loaded and
   wrong: held is not none and
