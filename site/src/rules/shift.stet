@@ -106,6 +106,9 @@ pub fn Shift.keep_days(edit self, was: Shift, first: Int, end: Int) -> ignorable
 
   var has_changed = false
   for day in first..end {
+    invariant has_changed
+      == any done in first..day { (old self).hours_of(done) != was.hours_of(done) }
+
     hours = was.hours_on(day)
     if @hours_on(day) == hours { continue }
     @special_days[day] = hours
