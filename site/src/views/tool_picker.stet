@@ -28,6 +28,8 @@ pub view ToolPicker(edit chosen: List<ToolChoice>, edit text: Text) {
 // MultiSelect always has an active option, which Enter takes. So a first row that has no tools
 // stays in the list, where it's hidden, and Enter adds a tool only after an arrow key.
 fn rows_of(list: ToolList) -> List<List<ToolChoice>> {
+  claim (result.first() else []) == list.first_row
+
   if list.first_row.is_empty() and list.other_rows.is_empty() { return [] }
   [list.first_row] + list.other_rows.map(choice => [choice])
 }
